@@ -1,0 +1,47 @@
+// shadow --listen HOST:PORT
+//
+// Relays requests to a primary service, and compares its answers with those of two shadows. TOKENS
+// holds comma-separated `role:token` pairs. README.md has the protocol.
+
+import cli
+import net
+import tasks
+import server/config
+import server/listener
+import ./protocol { Role }
+import ./relay { Relay }
+import ./talk
+
+data Options is cli.Cli {
+  listen: net.Address,  // where clients and services connect
+}
+
+fn read_tokens() -> config.Tokens {
+  tokens = config.tokens_from_env("TOKENS")
+  for name in tokens.names() {
+    if Role.from_name(name) is none { fail config.exit_error(2, "TOKENS has no such role: {name}") }
+  }
+
+  if not tokens.has("primary") {
+    fail config.exit_error(2, "TOKENS needs a token for the primary")
+  }
+
+  tokens
+}
+
+// The exit code is 2 for a bad option or setting, and 1 for any other failure.
+fn main() {
+  Options { listen: address } = cli.read<Options>("shadow")
+  tokens = read_tokens()
+  with Relay = relay.new() {
+    has_listened = listener.serve(
+      address.host,
+      address.port,
+      talk.options,
+      port => Console.line("listening on {address.line_with_port(port)}"),
+      connection => talk.handle_connection(edit connection, tokens),
+      talk.send_goodbye,
+    )
+    if not has_listened { tasks.quit(1) }
+  }
+}

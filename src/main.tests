@@ -1,0 +1,65 @@
+// These tests run the real main on a simulated network and clock, and play the clients and the
+// services. A service's connection is named after its role.
+import tasks
+import server/scenarios { checkpoint, close, start, wait, write_bytes }
+
+with scenarios
+
+fn token_of(role: Str) -> Text { "{role}-0123456789abcdef" }
+
+fn with_server(scenario: fn()) {
+  tokens = ["primary", "secondary", "candidate"].map(role => "{role}:{token_of(role)}").join(",")
+  scenarios.run(main, settings: ["--listen", "127.0.0.1:8090", "TOKENS={tokens}"], scenario)
+}
+
+// Sends text on the named connection, which stays open, and returns what arrives within 200 ms.
+fn send(connection: Str, text: Str) -> Text {
+  write_bytes(connection, text, 200ms).bytes().utf8_lossy()
+}
+
+fn log_in(role: Str) {
+  expect send(role, "login {token_of(role)}\n") == "ok {role}\n"
+}
+
+fn is_last_reply(connection: Str, text: Str, expected: Str) -> Bool {
+  reply = write_bytes(connection, text, 200ms)
+  reply.bytes() == expected.bytes and reply.is_closed()
+}
+
+test "a token decides the role, and a wrong one gets nothing" {
+  with_server(() => {
+    for role in ["primary", "secondary", "candidate"] { log_in(role) }
+    expect is_last_reply("a", "login primary\n", "error denied\n")
+    expect is_last_reply("b", "login \n", "error denied\n")
+    expect is_last_reply("c", "answer 1 forged\n", "error bad_line\n")
+  })
+}
+
+test "a role has one service at a time, however long it's quiet" {
+  with_server(() => {
+    log_in("primary")
+    wait(5m)
+    expect is_last_reply("rival", "login {token_of("primary")}\n", "error taken\n")
+    close("primary")
+    log_in("primary")
+  })
+}
+
+test "of several services that log in at once, one gets the role" {
+  with_server(() => {
+    replies = simulate(only: [], () => {
+      tasks.map_index(3, i => send("service-{i}", "login {token_of("candidate")}\n"))
+    })
+
+    expect replies.sorted() == ["error taken\n", "error taken\n", "ok candidate\n"]
+  })
+}
+
+test "it doesn't start with a misspelled role, or with no token for the primary" {
+  tokens = each("primary:{token_of("a")},canidate:{token_of("b")}", "candidate:{token_of("a")}")
+  scenarios.run(main, autostart: false, () => {
+    since = checkpoint()
+    start(["--listen", "127.0.0.1:8090", "TOKENS={tokens}"])
+    expect since.exit_codes() == [2]
+  })
+}
