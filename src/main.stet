@@ -1,4 +1,4 @@
-// shadow --listen HOST:PORT
+// shadow --listen HOST:PORT [--timeout DURATION]
 //
 // Relays requests to a primary service, and compares its answers with those of two shadows. TOKENS
 // holds comma-separated `role:token` pairs. README.md has the protocol.
@@ -12,8 +12,11 @@ import ./protocol { Role }
 import ./relay { Relay }
 import ./talk
 
+type Timeout = Duration where it > 0s
+
 data Options is cli.Cli {
-  listen: net.Address,  // where clients and services connect
+  listen: net.Address,     // where clients and services connect
+  timeout: Timeout = 30s,  // how long a service has to answer
 }
 
 fn read_tokens() -> config.Tokens {
@@ -31,7 +34,7 @@ fn read_tokens() -> config.Tokens {
 
 // The exit code is 2 for a bad option or setting, and 1 for any other failure.
 fn main() {
-  Options { listen: address } = cli.read<Options>("shadow")
+  Options { listen: address, timeout } = cli.read<Options>("shadow")
   tokens = read_tokens()
   with Relay = relay.new() {
     has_listened = listener.serve(
@@ -39,7 +42,7 @@ fn main() {
       address.port,
       talk.options,
       port => Console.line("listening on {address.line_with_port(port)}"),
-      connection => talk.handle_connection(edit connection, tokens),
+      connection => talk.handle_connection(edit connection, tokens, timeout),
       talk.send_goodbye,
     )
     if not has_listened { tasks.quit(1) }

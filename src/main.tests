@@ -17,6 +17,8 @@ fn send(connection: Str, text: Str) -> Text {
   write_bytes(connection, text, 200ms).bytes().utf8_lossy()
 }
 
+fn receive(connection: Str) -> Text { send(connection, "") }
+
 fn log_in(role: Str) {
   expect send(role, "login {token_of(role)}\n") == "ok {role}\n"
 }
@@ -61,5 +63,55 @@ test "it doesn't start with a misspelled role, or with no token for the primary"
     since = checkpoint()
     start(["--listen", "127.0.0.1:8090", "TOKENS={tokens}"])
     expect since.exit_codes() == [2]
+  })
+}
+
+test "each client gets the answer to its own request, byte for byte" {
+  with_server(() => {
+    log_in("primary")
+    expect send("a", "read user 7\n") == ""
+    expect send("b", "write pay  two spaces\r\n") == ""
+    expect receive("primary") == "read 1 user 7\nwrite 2 pay  two spaces\r\n"
+
+    _ = send("primary", "answer 2  paid \r\nanswer 2 again\nanswer 9 unasked\nanswer 1 \n")
+    expect receive("a") == "ok \n"
+    expect receive("b") == "ok  paid \r\n"
+  })
+}
+
+test "a reply doesn't wait for the client's next request to be answered" {
+  with_server(() => {
+    log_in("primary")
+    _ = send("a", "read one\nread two\n")
+    expect send("primary", "") == "read 1 one \n"
+    expect send("primary", "answer 1 first\n") == "read 2 two \n"
+    expect receive("a") == "ok first\n"
+  })
+}
+
+test "a client is told when the primary is absent or leaves, and nothing is sent again" {
+  with_server(() => {
+    expect send("a", "write pay 1\n") == "error unavailable\n"
+    log_in("primary")
+    _ = send("a", "write pay 2\n")
+    expect is_last_reply("primary", "nonsense\n", "write 1 pay 2\n")
+    expect receive("a") == "error lost\n"
+
+    close("primary")
+    log_in("primary")
+    expect receive("primary") == ""
+  })
+}
+
+test "an answer that's too late isn't taken for the next one" {
+  with_server(() => {
+    log_in("primary")
+    _ = send("a", "read slow\n")
+    wait(29s)
+    expect receive("a") == ""
+    wait(1s)
+    expect send("a", "read quick\n") == "error timeout\n"
+    _ = send("primary", "answer 1 late\nanswer 2 prompt\n")
+    expect receive("a") == "ok prompt\n"
   })
 }

@@ -1,10 +1,70 @@
 // The lines that travel between the relay and those who connect to it. A line ends at LF alone, and
 // a CR is data like any other byte, so that bodies and answers pass through unchanged.
 
-pub const max_line_size = 1024
+const max_endpoint_size = 128
+pub const max_line_size = 1 << 20
 
 // The primary and the secondary run the old code, and the candidate runs the new.
 pub type Role = primary | secondary | candidate
 
+// A client marks a request that has side effects as a write.
+pub type Effect = read | write
+
+pub type Endpoint = Text
+  where 1 <= it.size <= max_endpoint_size and it.bytes.all(byte => byte is '!'..='~')
+
+pub data Request { effect: Effect, endpoint: Endpoint, body: List<u8> }
+
+// The relay numbers each request that it passes on, and a service's answer repeats the number.
+pub type CallId = Int
+
+// Requests that have yet to be written to one service.
+pub type Outbox = Map<CallId, Frozen<Request>>
+
+// It's shared, so that keeping an answer for a comparison doesn't copy it.
+pub type Answer = Frozen<List<u8>>
+
+pub type Reply =
+  | answer(Answer)
+  | unavailable  // No primary was connected, so the request went nowhere.
+  | lost         // The primary disconnected before it answered.
+  | timeout      // The primary didn't answer in time.
+
 // Returns the token of a `login TOKEN` line.
 pub fn parse_login(line: [u8]) -> Str? { (try line.strip_prefix("login ")).utf8() }
+
+// Reads a client's `read ENDPOINT BODY` or `write ENDPOINT BODY`.
+pub fn parse_request(line: [u8]) -> Request? {
+  claim if result is some(request) { line.starts_with("read ") == (request.effect is :read) }
+
+  if line.strip_prefix("read ") is some(rest) { return parse_target(:read, rest) }
+  parse_target(:write, try line.strip_prefix("write "))
+}
+
+fn parse_target(effect: Effect, target: [u8]) -> Request? {
+  (endpoint, body) = target.cut(' ')
+  Request { effect, endpoint: try Endpoint.of(try endpoint.utf8()), body: copy (body else []) }
+}
+
+// Reads a service's `answer ID ANSWER`.
+pub fn parse_answer(line: [u8]) -> (CallId, [u8])? {
+  (id, answer) = (try line.strip_prefix("answer ")).cut(' ')
+  (try id.parse_digits(10), answer else [])
+}
+
+// Every service gets the same line for a request.
+pub fn call_line(id: CallId, request: Request) -> List<u8> {
+  concat(["{request.effect.name} {id} {request.endpoint} ", request.body, "\n"])
+}
+
+pub fn reply_line(reply: Reply) -> List<u8> {
+  claim if reply is :answer(answer) { result == "ok ".bytes + answer.value + "\n".bytes }
+  claim if reply is not :answer(_) { result.starts_with("error ") }
+
+  match reply {
+    :answer(answer) => concat(["ok ", answer.value, "\n"])
+    :unavailable => "error unavailable\n"
+    :lost => "error lost\n"
+    :timeout => "error timeout\n"
+  }
+}

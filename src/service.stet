@@ -1,7 +1,12 @@
 // The connection of a service that has logged in.
+import net
+import tasks
 import server/listener
 import ./protocol { Role }
 import ./relay { Relay }
+
+const stall_timeout = 60s  // How long a service may read nothing, or pause in the middle of a line.
+const batch_size = 64 << 10  // Small requests are joined into writes of about this size.
 
 // However the connection ends, even in a panic, dropping its Seat frees the role.
 unique type Seat { role: Role } cleanup leave(role)
@@ -16,9 +21,47 @@ pub fn serve(edit connection: listener.Connection, role: Role) {
   seat = Seat { role }
   Log.line("the {role.name} joined")
 
-  connection.idle_timeout = forever  // There may be no traffic. TCP keepalive drops a dead service.
   connection.send("ok {seat.role.name}\n")
-  connection.mark_idle()
-  _ = connection.read_until('\n', protocol.max_line_size)
-  connection.send("error bad_line\n")
+  connection.flush()
+
+  // Writing has its own task, so that answers are read even while the service is slow to read.
+  socket = connection.socket
+  tasks.cancel_when(
+    () => read_answers(edit connection, role),
+    () => {
+      write_calls(socket, role) catch reason {
+        Log.line("can't write to the {role.name}: {reason}")
+      }
+    },
+  )
+}
+
+fn read_answers(edit connection: listener.Connection, role: Role) {
+  connection.idle_timeout = forever  // There may be no traffic. TCP keepalive drops a dead service.
+  connection.read_timeout = stall_timeout
+  loop {
+    connection.mark_idle()
+    line = connection.read_until('\n', protocol.max_line_size)
+
+    // There's no goodbye for a bad line, since it could land inside a request that's being written.
+    (id, answer) = protocol.parse_answer(line) else {
+      Log.line("the {role.name} sent a line that isn't an answer")
+      return
+    }
+
+    Relay.receive(role, id, Frozen.of(copy answer))
+  }
+}
+
+fn write_calls(socket: net.ConnId, role: Role) {
+  var connection = listener.wrap_outgoing(socket, stall_timeout)
+  while relay.on_unsent(role).wait_until(forever, () => Relay.has_unsent(role)) {
+    var batch = List<u8>()
+    for id, request in Relay.take_unsent(role) {
+      batch.append(protocol.call_line(id, request.value))
+      if batch.size >= batch_size { connection.send(replace(edit batch, [])) }
+    }
+
+    connection.send(batch)
+  }
 }

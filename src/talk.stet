@@ -3,18 +3,24 @@ import net
 import server/auth_throttle
 import server/config
 import server/listener
+import ./client
 import ./protocol { Role }
 import ./service
 
 pub const options: listener.Options = listener.Options {
   shutdown_timeout: 10s,
   files_per_connection: 0,
+  memory_per_connection: 64 << 10,
 }
 
-pub fn handle_connection(edit connection: listener.Connection, tokens: config.Tokens) {
+pub fn handle_connection(
+  edit connection: listener.Connection,
+  tokens: config.Tokens,
+  timeout: Duration,
+) {
   connection.mark_idle()
   line = connection.read_until('\n', protocol.max_line_size)
-  token = protocol.parse_login(line) else return connection.send("error bad_line\n")
+  token = protocol.parse_login(line) else return client.serve(edit connection, line, timeout)
   match auth_throttle.verify_token_text(connection.socket, token, tokens) {
     :valid(name) => {
       service.serve(edit connection, Role.from_name(name) else panic("main checked the names"))
