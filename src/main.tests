@@ -1,7 +1,7 @@
 // These tests run the real main on a simulated network and clock, and play the clients and the
 // services. A service's connection is named after its role.
 import tasks
-import server/scenarios { checkpoint, close, start, wait, write_bytes }
+import server/scenarios { checkpoint, close, send_sigterm, start, wait, write_bytes }
 
 with scenarios
 
@@ -113,5 +113,38 @@ test "an answer that's too late isn't taken for the next one" {
     expect send("a", "read quick\n") == "error timeout\n"
     _ = send("primary", "answer 1 late\nanswer 2 prompt\n")
     expect receive("a") == "ok prompt\n"
+  })
+}
+
+test "a line that's too long fails only its own request" {
+  with_server(() => {
+    log_in("primary")
+    _ = send("a", "read huge\n")
+    _ = send("b", "read small\n")
+    filler = "x".repeat(protocol.max_line_size)
+    _ = send("primary", "answer 1 {filler}\nanswer 2 fine\n")
+    expect receive("a") == "error answer_too_long\n"
+    expect receive("b") == "ok fine\n"
+
+    expect send("a", "read huge {filler}\n") == "error too_long\n"
+    expect receive("primary") == ""
+  })
+}
+
+test "a shutdown waits for the primary's last answer, and for nobody who is idle" {
+  with_server(() => {
+    log_in("primary")
+    log_in("candidate")
+    _ = send("idle", "")
+    _ = send("a", "write pay 1\n")
+    since = checkpoint()
+    _ = tasks.all(send_sigterm, () => {
+      wait(2s)
+      _ = send("primary", "answer 1 paid\n")
+    })
+
+    expect receive("a") == "ok paid\n"
+    expect since.exit_codes() == [0]
+    expect checkpoint().at - since.at < 3000
   })
 }

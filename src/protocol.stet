@@ -26,9 +26,10 @@ pub type Answer = Frozen<List<u8>>
 
 pub type Reply =
   | answer(Answer)
-  | unavailable  // No primary was connected, so the request went nowhere.
-  | lost         // The primary disconnected before it answered.
-  | timeout      // The primary didn't answer in time.
+  | unavailable      // No primary was connected, so the request went nowhere.
+  | lost             // The primary disconnected before it answered.
+  | timeout          // The primary didn't answer in time.
+  | answer_too_long  // The primary's line was over the limit.
 
 // Returns the token of a `login TOKEN` line.
 pub fn parse_login(line: [u8]) -> Str? { (try line.strip_prefix("login ")).utf8() }
@@ -66,5 +67,6 @@ pub fn reply_line(reply: Reply) -> List<u8> {
     :unavailable => "error unavailable\n"
     :lost => "error lost\n"
     :timeout => "error timeout\n"
+    :answer_too_long => "error answer_too_long\n"
   }
 }

@@ -20,6 +20,8 @@ pub shared port Relay = Switchboard {
   has_unsent,
   take_unsent,
   receive,
+  refuse_long_answer,
+  has_waiting_clients,
   has_reply,
   close,
 }
@@ -59,6 +61,10 @@ pub fn Switchboard.take_unsent(edit self, role: Role) -> Outbox {
 pub fn Switchboard.receive(edit self, role: Role, id: CallId, answer: protocol.Answer) {
   if role is :primary { @reply(id, :answer(answer)) }
 }
+
+pub fn Switchboard.refuse_long_answer(edit self, id: CallId) { @reply(id, :answer_too_long) }
+
+pub fn Switchboard.has_waiting_clients(self) -> Bool { not @calls.waiting.is_empty() }
 
 fn Switchboard.reply(edit self, id: CallId, take reply: Reply) {
   @calls.settle(id, reply)

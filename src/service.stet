@@ -7,6 +7,8 @@ import ./relay { Relay }
 
 const stall_timeout = 60s  // How long a service may read nothing, or pause in the middle of a line.
 const batch_size = 64 << 10  // Small requests are joined into writes of about this size.
+const drain_check_interval = 250ms
+const never_woken = tasks.Notify.new()
 
 // However the connection ends, even in a panic, dropping its Seat frees the role.
 unique type Seat { role: Role } cleanup leave(role)
@@ -40,8 +42,11 @@ fn read_answers(edit connection: listener.Connection, role: Role) {
   connection.idle_timeout = forever  // There may be no traffic. TCP keepalive drops a dead service.
   connection.read_timeout = stall_timeout
   loop {
-    connection.mark_idle()
-    line = connection.read_until('\n', protocol.max_line_size)
+    if role is :primary { wait_while_needed(edit connection) } else { connection.mark_idle() }
+    line = connection.read_until('\n', protocol.max_line_size) catch :too_long {
+      skip_long_answer(edit connection, role)
+      continue
+    }
 
     // There's no goodbye for a bad line, since it could land inside a request that's being written.
     (id, answer) = protocol.parse_answer(line) else {
@@ -51,6 +56,24 @@ fn read_answers(edit connection: listener.Connection, role: Role) {
 
     Relay.receive(role, id, Frozen.of(copy answer))
   }
+}
+
+// Waits for the primary's next line. It isn't marked as idle, since a shutdown would then drop it
+// while clients are still waiting for its answers.
+fn wait_while_needed(edit connection: listener.Connection) {
+  while connection.wait_for_input_or(never_woken, drain_check_interval, () => false) is not :input {
+    if listener.is_draining() and not Relay.has_waiting_clients() {
+      fail listener.EndReason.draining
+    }
+  }
+}
+
+// One answer that's too long mustn't cost the other clients theirs, so the connection stays open.
+fn skip_long_answer(edit connection: listener.Connection, role: Role) {
+  (id, _) = protocol.parse_answer(connection.buffered()) else fail listener.EndReason.too_long
+  Log.line("the {role.name}'s answer to request {id} is too long")
+  if role is :primary { Relay.refuse_long_answer(id) }
+  connection.skip_line()
 }
 
 fn write_calls(socket: net.ConnId, role: Role) {
