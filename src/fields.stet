@@ -1,0 +1,70 @@
+// An answer as a tree of fields, and the names that a report gives them.
+import json
+
+const max_name_size = 200
+const plain_name = ascii_set_where(c => c is 'a'..='z' | 'A'..='Z' | '0'..='9' | '_' | '-')
+
+// Each value has one spelling here, so `==` compares values.
+pub type Leaf =
+  | absent
+  | null
+  | bool(Bool)
+  | number(Text)
+  | string(Text)
+  | opaque(List<u8>)  // a whole answer that isn't JSON
+
+pub type Value = leaf(Leaf) | list(List<Value>) | object(Map<Text, Value>)
+
+// A path of these leads from a whole answer to one of its fields.
+pub type Step = member(Text) | item(Size)
+
+// JSON that could be read in two ways, with a repeated name or half a surrogate pair, is opaque
+// too. So is JSON that's over 100 levels deep.
+pub fn parse(answer: [u8]) -> Value {
+  if json.has_lone_surrogate(answer) { return :leaf(:opaque(copy answer)) }
+  document = json.parse_with(answer, json.Options { from_request: true }) catch _ {
+    return :leaf(:opaque(copy answer))
+  }
+
+  from_json(document.root())
+}
+
+fn from_json(node: json.Node) -> Value {
+  match node.value() {
+    :null => :leaf(:null)
+    :bool(truth) => :leaf(:bool(truth))
+    :number(digits) => :leaf(:number(json.normalize(digits) catch _ { panic("it was parsed") }))
+    :text(text) => :leaf(:string(text))
+    :list(items) => :list(items.map(item => from_json(item)))
+    :object(members) => {
+      var values = Map<Text, Value>()
+      for member in members { values[member.name] = from_json(member.value) }
+      :object(values)
+    }
+    :missing | :raw => panic("the whole document was parsed")
+  }
+}
+
+// Names one field, as in `$.items[2].price`.
+pub fn exact_name(path: [Step]) -> Text { name(path, has_positions: true) }
+
+// Names a field together with its likes in a list's other items, as in `$.items[*].price`.
+pub fn general_name(path: [Step]) -> Text { name(path, has_positions: false) }
+
+fn name(path: [Step], has_positions: Bool) -> Text {
+  var text = "$"
+  for step in path {
+    match step {
+      :item(position) => text.add(if has_positions { "[{position}]" } else { "[*]" })
+      :member(member) => {
+        shown = member.first_bytes(max_name_size)
+        is_plain = not shown.is_empty() and shown.bytes.all(byte => plain_name.has(byte))
+        text.add(if is_plain { ".{shown}" } else { "[{json.quote(shown)}]" })
+      }
+    }
+
+    if text.size > max_name_size { return "{text.first_bytes(max_name_size)}…" }
+  }
+
+  text
+}
