@@ -1,0 +1,183 @@
+// Compares the three answers to one request, field by field.
+import ./fields { Step, Value }
+
+// One comparison lists at most this many patterns of difference, and as many noisy fields.
+pub const max_findings = 1000
+
+const absent: Value = :leaf(:absent)
+
+// A candidate that didn't answer is absent.
+pub data Answers { primary: Value, secondary: Value, candidate: Value }
+
+pub type Kind =
+  | unanswered  // The candidate gave no answer at all.
+  | missing     // Only the old copies have the field.
+  | extra       // Only the candidate has the field.
+  | wrong_type
+  | wrong_value
+
+// Differences are grouped by this. The field's name leaves out positions in lists.
+pub data Pattern { field: Text, kind: Kind }
+
+pub data Difference { path: ProofOnly<List<Step>>, field: Text }
+
+pub data Findings {
+  differences: Map<Pattern, Difference> = Map(),  // the first of each pattern
+  noise: Set<Text> = Set(),
+  is_partial: Bool = false,  // whether a difference was left out for lack of room
+}
+
+spec fn inside(value: Value, step: Step) -> Value {
+  match step {
+    :member(name) => if value is :object(members) { members.get(name) else absent } else { absent }
+    :item(position) => if value is :list(items) { items.get(position) else absent } else { absent }
+  }
+}
+
+spec fn field_at(answer: Value, path: [Step]) -> Value {
+  last = path.last() else return answer
+  inside(field_at(answer, path[..path.size - 1]), last)
+}
+
+// What a list or an object holds are fields of their own.
+spec fn agree(a: Value, b: Value) -> Bool {
+  (a is :list(_) and b is :list(_))
+    or (a is :object(_) and b is :object(_))
+    or (a is :leaf(x) and b is :leaf(y) and x == y)
+}
+
+spec fn counts_against_candidate(answers: Answers, path: [Step]) -> Bool {
+  agree(field_at(answers.primary, path), field_at(answers.secondary, path))
+    and not agree(field_at(answers.primary, path), field_at(answers.candidate, path))
+}
+
+spec fn are_fair(findings: Findings, answers: Answers) -> Bool {
+  every pattern, difference in findings.differences {
+    counts_against_candidate(answers, difference.path)
+      and difference.path.size <= Size.max_items()
+      and pattern.field == fields.general_name(difference.path)
+  }
+}
+
+pub fn compare(answers: Answers) -> Findings {
+  // A field counts against the candidate only when both old copies agreed on it.
+  claim are_fair(result, answers)
+
+  // A candidate that answers just as either old copy did is never blamed.
+  claim if identical(answers.candidate, answers.primary)
+      or identical(answers.candidate, answers.secondary) {
+    result.differences.is_empty()
+  }
+
+  var findings = Findings {}, path = List<Step>()
+  visit(
+    proof_only(answers),
+    edit path,
+    answers.primary,
+    answers.secondary,
+    answers.candidate,
+    edit findings,
+  )
+  findings
+}
+
+// Judges the field at `path` and all that it holds.
+fn visit(
+  answers: ProofOnly<Answers>,
+  edit path: List<Step>,
+  primary: Value,
+  secondary: Value,
+  candidate: Value,
+  edit findings: Findings,
+) {
+  proved require identical(primary, field_at(answers.primary, path))
+  proved require identical(secondary, field_at(answers.secondary, path))
+  proved require identical(candidate, field_at(answers.candidate, path))
+  proved require are_fair(findings, answers)
+  claim are_fair(findings, answers)
+  claim path == old path
+
+  if not is_alike(primary, secondary) { return findings.add_noise(path) }
+  if not is_alike(primary, candidate) { return findings.add_difference(path, primary, candidate) }
+
+  if primary is :list(a) and secondary is :list(b) and candidate is :list(c) {
+    // If the old copies disagree on the length, then so may the candidate.
+    length = if a.size == b.size { max(a.size, c.size) } else { max(a.size, b.size) }
+    for position in 0..length {
+      invariant path == old path and are_fair(findings, answers)
+
+      path.push(:item(position))
+      visit(
+        answers,
+        edit path,
+        a.get(position) else absent,
+        b.get(position) else absent,
+        c.get(position) else absent,
+        edit findings,
+      )
+      path.pop()
+    }
+  }
+
+  if primary is :object(a) and secondary is :object(b) and candidate is :object(c) {
+    for name in all_names(a, b, c) {
+      invariant path == old path and are_fair(findings, answers)
+
+      path.push(:member(name))
+      visit(
+        answers,
+        edit path,
+        a.get(name) else absent,
+        b.get(name) else absent,
+        c.get(name) else absent,
+        edit findings,
+      )
+      path.pop()
+    }
+  }
+}
+
+fn all_names(a: Map<Text, Value>, b: Map<Text, Value>, c: Map<Text, Value>) -> Set<Text> {
+  var names = Set.of(a.keys())
+  names.extend(b.keys())
+  names.extend(c.keys())
+  names
+}
+
+fn is_alike(a: Value, b: Value) -> Bool {
+  match a {
+    :leaf(leaf) => b is :leaf(other) and leaf == other
+    :list(_) => b is :list(_)
+    :object(_) => b is :object(_)
+  }
+}
+
+fn Findings.add_noise(edit self, path: [Step]) {
+  if @noise.size < max_findings { @noise.add(fields.general_name(path)) }
+}
+
+fn Findings.add_difference(edit self, path: [Step], primary: Value, candidate: Value) {
+  pattern = Pattern { field: fields.general_name(path), kind: kind_of(path, primary, candidate) }
+  if @differences.has(pattern) { return }
+  if @differences.size >= max_findings {
+    @is_partial = true
+    return
+  }
+
+  @differences[pattern] = Difference { path: proof_only(path), field: fields.exact_name(path) }
+}
+
+fn kind_of(path: [Step], primary: Value, candidate: Value) -> Kind {
+  if candidate is :leaf(:absent) {
+    return if path.is_empty() { :unanswered } else { :missing }
+  }
+
+  if primary is :leaf(:absent) { return :extra }
+  :leaf(expected) = primary else return :wrong_type
+  :leaf(found) = candidate else return :wrong_type
+  match (expected, found) {
+    (:bool(_), :bool(_)) | (:number(_), :number(_)) => :wrong_value
+    (:string(_), :string(_)) | (:opaque(_), :opaque(_)) => :wrong_value
+    else => :wrong_type
+  }
+}
