@@ -1,4 +1,6 @@
 // Compares the three answers to one request, field by field.
+import json
+import ./excerpt
 import ./fields { Step, Value }
 
 // One comparison lists at most this many patterns of difference, and as many noisy fields.
@@ -19,7 +21,10 @@ pub type Kind =
 // Differences are grouped by this. The field's name leaves out positions in lists.
 pub data Pattern { field: Text, kind: Kind }
 
-pub data Difference { path: ProofOnly<List<Step>>, field: Text }
+// The field's exact name, and short forms of the values that it had.
+pub data Example { at: Text, old_copies: json.Tree?, candidate: json.Tree? }
+
+pub data Difference { path: ProofOnly<List<Step>>, example: Example }
 
 pub data Findings {
   differences: Map<Pattern, Difference> = Map(),  // the first of each pattern
@@ -164,7 +169,13 @@ fn Findings.add_difference(edit self, path: [Step], primary: Value, candidate: V
     return
   }
 
-  @differences[pattern] = Difference { path: proof_only(path), field: fields.exact_name(path) }
+  example = Example {
+    at: fields.exact_name(path),
+    old_copies: excerpt.of_value(primary, candidate),
+    candidate: excerpt.of_value(candidate, primary),
+  }
+
+  @differences[pattern] = Difference { path: proof_only(path), example }
 }
 
 fn kind_of(path: [Step], primary: Value, candidate: Value) -> Kind {

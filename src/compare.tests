@@ -42,7 +42,7 @@ expect judge("[1]", "[1,2]", "[]") == "missing $[*], noise $[*]"
 test "noise in one item doesn't excuse the same field in another" {
   findings = findings_of("[1,5,6]", "[2,5,6]", "[3,7,8]")
   expect describe(findings) == "wrong_value $[*], noise $[*]"
-  expect findings.differences.values().map(difference => difference.field) == ["$[1]"]
+  expect findings.differences.values().map(difference => difference.example.at) == ["$[1]"]
 }
 
 test "a candidate that gave no answer is reported" {

@@ -1,0 +1,49 @@
+import ./compare { Answers }
+import ./fields { parse }
+
+fn Report.add(edit self, line: Str, primary: Str, secondary: Str, candidate: Str) {
+  answers = Answers {
+    primary: parse(primary),
+    secondary: parse(secondary),
+    candidate: parse(candidate),
+  }
+
+  @record(protocol.parse_request(line) else panic("a bad request"), compare.compare(answers))
+}
+
+test "differences are grouped, counted once a request, and shown by their first example" {
+  var report = Report()
+  report.add("read user 1", `{"at":1}`, `{"at":2}`, `{"at":3,"debug":true}`)
+  report.add("read user 2", `{"at":1}`, `{"at":2}`, `{"at":3}`)
+  report.add("read prices a", "[1,2,3]", "[1,2,3]", "[1,20,30]")
+  report.add("read prices b", "[4]", "[4]", "[40]")
+  report.add("read stock", "[4]", "[4]", "[40]")
+  expect report.snapshot().lines() == [
+    `comparisons {"compared":5,"differed":4,"partly_listed":0}`,
+    `difference {"endpoint":"prices","field":"$[*]","kind":"wrong_value","count":2,"request":"a","example":{"at":"$[1]","old_copies":2,"candidate":20}}`,
+    `difference {"endpoint":"stock","field":"$[*]","kind":"wrong_value","count":1,"request":"","example":{"at":"$[0]","old_copies":4,"candidate":40}}`,
+    `difference {"endpoint":"user","field":"$.debug","kind":"extra","count":1,"request":"1","example":{"at":"$.debug","candidate":true}}`,
+    `noise {"endpoint":"user","field":"$.at","count":2}`,
+  ]
+}
+
+test "a full report goes on counting what it lists, and says what it left out" {
+  var report = Report(Limits { rows: 3, patterns_per_endpoint: 2 })
+  report.add("read a", `{}`, `{}`, `{"x":1,"y":1,"z":1}`)
+  report.add("read b", "1", "1", "2")
+  report.add("read c", "1", "1", "2")
+  report.add("read b", "1", "1", "2")
+  report.add("read d", `{"w":1,"x":1,"y":1,"z":1}`, `{}`, `{}`)
+
+  snapshot = report.snapshot()
+  expect snapshot.totals == Totals { compared: 5, differed: 4, partly_listed: 2 }
+  expect snapshot.differences.map(row => "{row.endpoint} {row.field} {row.count}").sorted()
+    == ["a $.x 1", "a $.y 1", "b $ 2"]
+  expect snapshot.noise.size == 3
+}
+
+test "a comparison that left something out is counted too" {
+  var report = Report()
+  report.record(Request { effect: :read, endpoint: "a", body: [] }, Findings { is_partial: true })
+  expect report.snapshot().totals.partly_listed == 1
+}
