@@ -19,7 +19,8 @@ pub fn serve(edit connection: listener.Connection, take first_line: List<u8>, ti
 }
 
 fn ask_primary(take request: Request, timeout: Duration) -> Reply {
-  call = OpenCall { id: Relay.submit(Frozen.of(request)) else return :unavailable }
+  id = Relay.submit(Frozen.of(request), Clock.monotonic() + timeout) else return :unavailable
+  call = OpenCall { id }
   _ = relay.on_reply(call.id).wait_until(timeout, () => Relay.has_reply(call.id))
   Relay.close(call.id) else :timeout
 }

@@ -87,6 +87,7 @@ pub fn compare(answers: Answers) -> Findings {
 }
 
 // Judges the field at `path` and all that it holds.
+// allow(may-not-terminate): each call goes one level into answers of at most 100.
 fn visit(
   answers: ProofOnly<Answers>,
   edit path: List<Step>,

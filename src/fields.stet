@@ -29,6 +29,7 @@ pub fn parse(answer: [u8]) -> Value {
   from_json(document.root())
 }
 
+// allow(may-not-terminate): each call goes one level into a document of at most 100.
 fn from_json(node: json.Node) -> Value {
   match node.value() {
     :null => :leaf(:null)

@@ -8,8 +8,10 @@ import net
 import tasks
 import server/config
 import server/listener
+import ./comparer
 import ./protocol { Role }
 import ./relay { Relay }
+import ./report { Reports }
 import ./talk
 
 type Timeout = Duration where it > 0s
@@ -36,7 +38,7 @@ fn read_tokens() -> config.Tokens {
 fn main() {
   Options { listen: address, timeout } = cli.read<Options>("shadow")
   tokens = read_tokens()
-  with Relay = relay.new() {
+  with Relay = relay.new(), Reports = report.new() {
     has_listened = listener.serve(
       address.host,
       address.port,
@@ -44,6 +46,7 @@ fn main() {
       port => Console.line("listening on {address.line_with_port(port)}"),
       connection => talk.handle_connection(edit connection, tokens, timeout),
       talk.send_goodbye,
+      background: comparer.run,
     )
     if not has_listened { tasks.quit(1) }
   }

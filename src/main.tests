@@ -23,6 +23,10 @@ fn log_in(role: Str) {
   expect send(role, "login {token_of(role)}\n") == "ok {role}\n"
 }
 
+fn log_in_services() {
+  for role in ["primary", "secondary", "candidate"] { log_in(role) }
+}
+
 fn is_last_reply(connection: Str, text: Str, expected: Str) -> Bool {
   reply = write_bytes(connection, text, 200ms)
   reply.bytes() == expected.bytes and reply.is_closed()
@@ -30,7 +34,7 @@ fn is_last_reply(connection: Str, text: Str, expected: Str) -> Bool {
 
 test "a token decides the role, and a wrong one gets nothing" {
   with_server(() => {
-    for role in ["primary", "secondary", "candidate"] { log_in(role) }
+    log_in_services()
     expect is_last_reply("a", "login primary\n", "error denied\n")
     expect is_last_reply("b", "login \n", "error denied\n")
     expect is_last_reply("c", "answer 1 forged\n", "error bad_line\n")
@@ -146,5 +150,45 @@ test "a shutdown waits for the primary's last answer, and for nobody who is idle
     expect receive("a") == "ok paid\n"
     expect since.exit_codes() == [0]
     expect checkpoint().at - since.at < 3000
+  })
+}
+
+test "a read goes to all three services, and a write only to the primary" {
+  with_server(() => {
+    log_in_services()
+    _ = send("a", "write pay 5\n")
+    _ = send("b", "read user 7\n")
+    expect receive("primary") == "write 1 pay 5\nread 2 user 7\n"
+    expect receive("secondary") == "read 2 user 7\n"
+    expect receive("candidate") == "read 2 user 7\n"
+  })
+}
+
+test "a client gets no shadow's answer, and waits for none" {
+  with_server(() => {
+    log_in_services()
+    _ = send("a", "read user 7\n")
+    _ = send("candidate", "answer 1 new\n")
+    _ = send("secondary", "answer 1 second\n")
+    expect receive("a") == ""
+    _ = send("primary", "answer 1 first\n")
+    expect receive("a") == "ok first\n"
+
+    _ = send("a", "read user 8\n")
+    close("candidate")
+    _ = send("primary", "answer 2 alone\n")
+    expect receive("a") == "ok alone\n"
+  })
+}
+
+test "shadows that have stopped reading hold nobody up" {
+  with_server(() => {
+    log_in_services()
+    body = "x".repeat(40_000)
+    for id in 1..=8 {
+      _ = send("a", "read big {body}\n")
+      expect send("primary", "answer {id} done\n") == "read {id} big {body}\n"
+      expect receive("a") == "ok done\n"
+    }
   })
 }

@@ -4,10 +4,12 @@ must only panic explicitly
 
 import tasks
 import ./calls { Calls }
-import ./protocol { CallId, Outbox, Reply, Request, Role }
+import ./protocol { Answer, CallId, Outbox, Reply, Request, Role }
+import ./trials { Copies, Sample, Trials }
 
 const reply_arrived = tasks.Notify.new()
 const outbox_filled = tasks.Notify.new()
+pub const sample_ready = tasks.Notify.new()
 
 pub fn on_reply(id: CallId) -> tasks.Notify { reply_arrived.derive(id) }
 
@@ -18,22 +20,41 @@ pub shared port Relay = Switchboard {
   leave,
   submit,
   has_unsent,
-  take_unsent,
+  take_for_primary,
+  take_for_secondary,
+  take_for_candidate,
   receive,
   refuse_long_answer,
   has_waiting_clients,
   has_reply,
   close,
+  expire,
+  take_samples,
+  count_lost,
 }
 
-pub type Switchboard { connected: Set<Role> = Set(), calls: Calls = Calls() }
+// What a client is told depends only on `calls` and on whether the primary is connected. The claims
+// below say that nothing a shadow does can touch either.
+pub type Switchboard { connected: Set<Role> = Set(), calls: Calls = Calls(), trials: Trials }
 
-pub fn new() -> Switchboard { Switchboard {} }
+pub fn new(max_trial_bytes: Size = 64 << 20) -> Switchboard {
+  Switchboard { trials: Trials(max_trial_bytes) }
+}
+
+spec fn looks_the_same_to_clients(a: Switchboard, b: Switchboard) -> Bool {
+  identical(a.calls, b.calls) and a.connected.has(:primary) == b.connected.has(:primary)
+}
 
 // Returns false if another service already has this role.
-pub fn Switchboard.join(edit self, role: Role) -> Bool { @connected.add(role) }
+pub fn Switchboard.join(edit self, role: Role) -> Bool {
+  claim role is :primary or looks_the_same_to_clients(self, old self)
+
+  @connected.add(role)
+}
 
 pub fn Switchboard.leave(edit self, role: Role) {
+  claim role is :primary or looks_the_same_to_clients(self, old self)
+
   @connected.swap_remove(role)
 
   // These may have taken effect, so they're never sent again.
@@ -42,24 +63,64 @@ pub fn Switchboard.leave(edit self, role: Role) {
   }
 }
 
-// Returns none if there's no primary to send the request to.
-pub fn Switchboard.submit(edit self, request: Frozen<Request>) -> CallId? {
+// Queues a request for the primary, and for both shadows if it can be copied. Returns none if
+// there's no primary.
+pub fn Switchboard.submit(edit self, request: Frozen<Request>, deadline: MonotonicTime) -> CallId? {
+  // The state of the shadows is never a reason to refuse a request.
+  claim (result is not none) == (old @connected).has(:primary)
+  claim if result is some(id) { @calls.unsent.get(id) == request and not @has_reply(id) }
+  claim identical(@calls.replies, old @calls.replies)
+
   if not @connected.has(:primary) { return none }
   id = @calls.open(request)
   on_unsent(:primary).wake_all()
+
+  has_shadows = @connected.has(:secondary) and @connected.has(:candidate)
+  if has_shadows and @trials.start(id, request, deadline) {
+    on_unsent(:secondary).wake_all()
+    on_unsent(:candidate).wake_all()
+  }
+
   id
 }
 
 pub fn Switchboard.has_unsent(self, role: Role) -> Bool {
-  role is :primary and not @calls.unsent.is_empty()
+  match role {
+    :primary => not @calls.unsent.is_empty()
+    :secondary => not @trials.for_secondary.is_empty()
+    :candidate => not @trials.for_candidate.is_empty()
+  }
 }
 
-pub fn Switchboard.take_unsent(edit self, role: Role) -> Outbox {
-  if role is :primary { @calls.take_unsent() } else { Map() }
+pub fn Switchboard.take_for_primary(edit self) -> Outbox { @calls.take_unsent() }
+
+pub fn Switchboard.take_for_secondary(edit self) -> Copies {
+  claim looks_the_same_to_clients(self, old self)
+
+  @trials.take_for_secondary()
 }
 
-pub fn Switchboard.receive(edit self, role: Role, id: CallId, answer: protocol.Answer) {
+pub fn Switchboard.take_for_candidate(edit self) -> Copies {
+  claim looks_the_same_to_clients(self, old self)
+
+  @trials.take_for_candidate()
+}
+
+pub fn Switchboard.receive(edit self, role: Role, id: CallId, answer: Answer) {
+  claim role is :primary or looks_the_same_to_clients(self, old self)
+
+  // The primary's answer is ready for its client at once, whatever the shadows have done.
+  claim if role is :primary and (old @calls.waiting).has(id) {
+    @calls.replies.get(id) == :answer(answer)
+  }
+
+  claim every other: CallId {
+    other == id or @calls.replies.get(other) == (old @calls.replies).get(other)
+  }
+
   if role is :primary { @reply(id, :answer(answer)) }
+  @trials.record(role, id, answer)
+  if not @trials.ready.is_empty() { sample_ready.wake_all() }
 }
 
 pub fn Switchboard.refuse_long_answer(edit self, id: CallId) { @reply(id, :answer_too_long) }
@@ -74,4 +135,35 @@ fn Switchboard.reply(edit self, id: CallId, take reply: Reply) {
 pub fn Switchboard.has_reply(self, id: CallId) -> Bool { @calls.replies.has(id) }
 
 // Ends a client's wait, and returns its reply if one has arrived.
-pub fn Switchboard.close(edit self, id: CallId) -> Reply? { @calls.close(id) }
+pub fn Switchboard.close(edit self, id: CallId) -> Reply? {
+  claim result == (old @calls.replies).get(id)
+
+  @calls.close(id)
+}
+
+pub fn Switchboard.expire(edit self, now: MonotonicTime) {
+  claim looks_the_same_to_clients(self, old self)
+
+  @trials.expire(now)
+  if not @trials.ready.is_empty() { sample_ready.wake_all() }
+}
+
+// Takes the oldest samples, until they come to `enough_bytes`. Returns none if there aren't any.
+pub fn Switchboard.take_samples(edit self, enough_bytes: Size) -> List<Sample>? {
+  claim looks_the_same_to_clients(self, old self)
+
+  var samples = List<Sample>(), bytes = 0
+  while bytes < enough_bytes and @trials.take_ready() is some(sample) {
+    bytes += sample.size
+    samples.push(sample)
+  }
+
+  if samples.is_empty() { none } else { samples }
+}
+
+// Counts samples that were taken, but whose comparison was stopped.
+pub fn Switchboard.count_lost(edit self, count: Size) {
+  claim looks_the_same_to_clients(self, old self)
+
+  for _ in 0..count { @trials.count_abandoned() }
+}

@@ -2,7 +2,7 @@
 import net
 import tasks
 import server/listener
-import ./protocol { Role }
+import ./protocol { Outbox, Role }
 import ./relay { Relay }
 
 const stall_timeout = 60s  // How long a service may read nothing, or pause in the middle of a line.
@@ -77,14 +77,25 @@ fn skip_long_answer(edit connection: listener.Connection, role: Role) {
 }
 
 fn write_calls(socket: net.ConnId, role: Role) {
+  // No request with side effects is ever written to a shadow.
+  claim before protocol.call_line(_, request) { role is :primary or request.effect is :read }
+
   var connection = listener.wrap_outgoing(socket, stall_timeout)
   while relay.on_unsent(role).wait_until(forever, () => Relay.has_unsent(role)) {
     var batch = List<u8>()
-    for id, request in Relay.take_unsent(role) {
+    for id, request in take_unsent(role) {
       batch.append(protocol.call_line(id, request.value))
       if batch.size >= batch_size { connection.send(replace(edit batch, [])) }
     }
 
     connection.send(batch)
+  }
+}
+
+fn take_unsent(role: Role) -> Outbox {
+  match role {
+    :primary => Relay.take_for_primary()
+    :secondary => Relay.take_for_secondary().outbox
+    :candidate => Relay.take_for_candidate().outbox
   }
 }

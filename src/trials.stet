@@ -22,6 +22,10 @@ pub data Trial {
   candidate: Answer? = none,
 }
 
+// Requests on their way to a shadow. The type carries the rule to the task that writes them.
+pub type Copies { pub readonly outbox: Outbox }
+  claim every _, request in @outbox { request.effect is :read }
+
 pub type Trials {
   pub readonly max_bytes: Size,
   pub readonly bytes: Size = 0,
@@ -109,8 +113,10 @@ fn Trials.finish(edit self, id: CallId) {
 
 fn Trials.abandon(edit self, id: CallId) {
   @remove(id)
-  @abandoned += 1
+  @count_abandoned()
 }
+
+pub fn Trials.count_abandoned(edit self) { @abandoned += 1 }
 
 fn Trials.remove(edit self, id: CallId) {
   @for_secondary.swap_remove(id)
@@ -118,9 +124,13 @@ fn Trials.remove(edit self, id: CallId) {
   if @open.swap_remove(id) is some(trial) { @bytes -= trial.size }
 }
 
-pub fn Trials.take_for_secondary(edit self) -> Outbox { replace(edit @for_secondary, Map()) }
+pub fn Trials.take_for_secondary(edit self) -> Copies {
+  Copies { outbox: replace(edit @for_secondary, Map()) }
+}
 
-pub fn Trials.take_for_candidate(edit self) -> Outbox { replace(edit @for_candidate, Map()) }
+pub fn Trials.take_for_candidate(edit self) -> Copies {
+  Copies { outbox: replace(edit @for_candidate, Map()) }
+}
 
 pub fn Trials.take_ready(edit self) -> Sample? {
   sample = try @ready.pop_front()

@@ -1,0 +1,50 @@
+// The background work, which turns finished trials into the report.
+import cores
+import shared_state
+import tasks
+import ./compare { Answers, Findings }
+import ./fields
+import ./relay { Relay }
+import ./report { Reports }
+import ./trials { Sample }
+
+const expiry_interval = 250ms
+
+// Small samples go to the helper thread together, since a busy core gives this task few turns.
+const batch_bytes = 256 << 10
+
+pub fn run() {
+  _ = tasks.all(
+    () => {
+      while tasks.sleep(expiry_interval) is :woke { Relay.expire(Clock.monotonic()) }
+    },
+    () => tasks.workers(
+      max_tasks: 1,
+      () => relay.sample_ready.wait_for_item(() => Relay.take_samples(batch_bytes)),
+      samples => tasks.isolated(() => compare_all(samples)) catch stop {
+        Log.line("{samples.size} comparisons were lost: {stop}")
+        Relay.count_lost(samples.size)
+      },
+    ),
+  )
+}
+
+fn compare_all(samples: [Sample]) {
+  // This runs on another thread, so that clients don't wait for it. It's canceled at shutdown.
+  findings = cores.compute(() => samples.map(sample => compare_sample(sample))) else return
+  shared_state.change(Reports, (state, _) => {
+    for i, sample in samples { state.record(sample.request.value, findings[i]) }
+  })
+}
+
+fn compare_sample(sample: Sample) -> Findings {
+  compare.compare(Answers {
+    primary: fields.parse(sample.primary.value),
+    secondary: fields.parse(sample.secondary.value),
+    candidate: if sample.candidate is some(answer) {
+      fields.parse(answer.value)
+    } else {
+      :leaf(:absent)
+    },
+  })
+}
