@@ -9,6 +9,7 @@ import tasks
 import server/config
 import server/listener
 import ./comparer
+import ./operator
 import ./protocol { Role }
 import ./relay { Relay }
 import ./report { Reports }
@@ -17,14 +18,16 @@ import ./talk
 type Timeout = Duration where it > 0s
 
 data Options is cli.Cli {
-  listen: net.Address,     // where clients and services connect
+  listen: net.Address,     // where clients, services and operators connect
   timeout: Timeout = 30s,  // how long a service has to answer
 }
 
 fn read_tokens() -> config.Tokens {
   tokens = config.tokens_from_env("TOKENS")
   for name in tokens.names() {
-    if Role.from_name(name) is none { fail config.exit_error(2, "TOKENS has no such role: {name}") }
+    if Role.from_name(name) is none and name != operator.name {
+      fail config.exit_error(2, "TOKENS has no such role: {name}")
+    }
   }
 
   if not tokens.has("primary") {

@@ -8,7 +8,8 @@ with scenarios
 fn token_of(role: Str) -> Text { "{role}-0123456789abcdef" }
 
 fn with_server(scenario: fn()) {
-  tokens = ["primary", "secondary", "candidate"].map(role => "{role}:{token_of(role)}").join(",")
+  roles = ["primary", "secondary", "candidate", "operator"]
+  tokens = roles.map(role => "{role}:{token_of(role)}").join(",")
   scenarios.run(main, settings: ["--listen", "127.0.0.1:8090", "TOKENS={tokens}"], scenario)
 }
 
@@ -26,6 +27,17 @@ fn log_in(role: Str) {
 fn log_in_services() {
   for role in ["primary", "secondary", "candidate"] { log_in(role) }
 }
+
+// Returns the lines of the report, after the one that counts them.
+fn read_report() -> List<Text> {
+  log_in("operator")
+  lines = send("operator", "report\n").lines().map(line => "{line}")
+  close("operator")
+  expect lines[0] == "ok {lines.size - 1}"
+  copy lines[1..]
+}
+
+fn answer(role: Str, id: Int, text: Str) { _ = send(role, "answer {id} {text}\n") }
 
 fn is_last_reply(connection: Str, text: Str, expected: Str) -> Bool {
   reply = write_bytes(connection, text, 200ms)
@@ -190,5 +202,109 @@ test "shadows that have stopped reading hold nobody up" {
       expect send("primary", "answer {id} done\n") == "read {id} big {body}\n"
       expect receive("a") == "ok done\n"
     }
+  })
+}
+
+test "the report tells a real difference from noise, until it's reset" {
+  with_server(() => {
+    log_in_services()
+    _ = send("a", "read user 7\n")
+    answer("candidate", 1, `{"name":"ann","at":3}`)
+    answer("primary", 1, `{"name":"Ann","at":1}`)
+    answer("secondary", 1, `{"name":"Ann","at":2}`)
+
+    // This time the old copies disagree on the name, so it doesn't count.
+    _ = send("a", "read user 8\n")
+    answer("primary", 2, `{"name":"Bo","at":4}`)
+    answer("secondary", 2, `{"name":"Bob","at":5}`)
+    answer("candidate", 2, `{"name":"bo","at":6}`)
+
+    expect read_report() == [
+      `relay {"connected":["primary","secondary","candidate"],"writes":0,"copied":2,"not_copied":0,"abandoned":0,"pending":0}`,
+      `comparisons {"compared":2,"differed":1,"partly_listed":0}`,
+      `difference {"endpoint":"user","field":"$.name","kind":"wrong_value","count":1,"request":"7","example":{"at":"$.name","old_copies":"Ann","candidate":"ann"}}`,
+      `noise {"endpoint":"user","field":"$.at","count":2}`,
+      `noise {"endpoint":"user","field":"$.name","count":1}`,
+    ]
+
+    log_in("operator")
+    expect send("operator", "reset\n") == "ok\n"
+    close("operator")
+    expect read_report()[1..] == [`comparisons {"compared":0,"differed":0,"partly_listed":0}`]
+  })
+}
+
+test "every request is accounted for, and only the candidate's silence counts against it" {
+  with_server(() => {
+    log_in("primary")
+    log_in("candidate")
+    _ = send("a", "read early\n")
+    expect receive("candidate") == ""
+    log_in("secondary")
+    _ = send("b", "write pay\n")
+    _ = send("c", "read hangs\n")
+    _ = send("d", "read flaky\n")
+    for role in ["primary", "secondary", "candidate"] { answer(role, 2, "to a write, from {role}") }
+    for role in ["primary", "secondary"] { answer(role, 3, "1") }
+    answer("primary", 4, "1")
+    answer("candidate", 4, "2")
+    expect read_report()[0].ends_with(`"abandoned":0,"pending":2}`)
+
+    wait(30s)
+    answer("candidate", 3, "1")
+    expect read_report() == [
+      `relay {"connected":["primary","secondary","candidate"],"writes":1,"copied":2,"not_copied":1,"abandoned":1,"pending":0}`,
+      `comparisons {"compared":1,"differed":1,"partly_listed":0}`,
+      `difference {"endpoint":"hangs","field":"$","kind":"unanswered","count":1,"request":"","example":{"at":"$","old_copies":1}}`,
+    ]
+  })
+}
+
+test "only the operator can read or reset the report, and it can't answer" {
+  with_server(() => {
+    log_in_services()
+    log_in("operator")
+    command = each("report\n", "reset\n")
+    expect is_last_reply("a", command, "error bad_line\n")
+    expect is_last_reply("candidate", command, "")
+
+    _ = send("b", "read user\n")
+    expect is_last_reply("operator", "answer 1 forged\n", "error bad_line\n")
+    expect receive("b") == ""
+  })
+}
+
+// Answers the requests that have arrived, last first, with the role's name and the request's body.
+fn echo(role: Str) -> List<Text> {
+  calls = receive(role).lines().map(line => "{line}")
+  for call in calls.reversed() {
+    [_, id, _, body] = call.words().list() else panic("not a request")
+    source = if role == "candidate" { "new" } else { "old" }
+    _ = send(role, "answer {id} [\"{source}\",\"{role}\",{body}]\n")
+  }
+
+  calls
+}
+
+test "clients and services that all act at once are never mixed up" {
+  with_server(() => {
+    log_in_services()
+    simulate(only: [], () => {
+      _ = tasks.map_index(
+        4,
+        i => send("client-{i}", "{if i == 0 { "write" } else { "read" }} echo {i}\n"),
+      )
+      seen = tasks.map(["primary", "secondary", "candidate"], role => echo(role))
+      expect seen.map(calls => calls.size) == [4, 3, 3]
+      expect (seen[1] + seen[2]).all(call => call.starts_with("read "))
+    })
+
+    for i in 0..4 {
+      expect receive("client-{i}") == "ok [\"old\",\"primary\",{i}]\n"
+    }
+
+    report = read_report()
+    expect report[1] == `comparisons {"compared":3,"differed":3,"partly_listed":0}`
+    expect report.size == 4 and report[2].contains(`"at":"$[0]"`)
   })
 }

@@ -31,6 +31,11 @@ pub type Reply =
   | timeout          // The primary didn't answer in time.
   | answer_too_long  // The primary's line was over the limit.
 
+// What an operator may ask for.
+pub type Command = report | reset
+
+pub fn parse_command(line: [u8]) -> Command? { Command.from_name(try line.utf8()) }
+
 // Returns the token of a `login TOKEN` line.
 pub fn parse_login(line: [u8]) -> Str? { (try line.strip_prefix("login ")).utf8() }
 

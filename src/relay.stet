@@ -2,6 +2,7 @@
 // so every guard in it has to be proved. Nothing here waits.
 must only panic explicitly
 
+import json { Json }
 import tasks
 import ./calls { Calls }
 import ./protocol { Answer, CallId, Outbox, Reply, Request, Role }
@@ -31,11 +32,29 @@ pub shared port Relay = Switchboard {
   expire,
   take_samples,
   count_lost,
+  status,
+}
+
+// Each count is of requests that were queued for the primary since the relay started.
+pub data Status is Json {
+  connected: List<Role>,
+  writes: Int,
+  copied: Int,
+  not_copied: Int,  // reads that came while a shadow was absent, or while there was no room
+  abandoned: Int,   // copied, but ended with nothing to compare
+  pending: Int,     // copied, and waiting for an answer or for their turn to be compared
 }
 
 // What a client is told depends only on `calls` and on whether the primary is connected. The claims
 // below say that nothing a shadow does can touch either.
-pub type Switchboard { connected: Set<Role> = Set(), calls: Calls = Calls(), trials: Trials }
+pub type Switchboard {
+  connected: Set<Role> = Set(),
+  calls: Calls = Calls(),
+  trials: Trials,
+  writes: Int = 0,
+  copied: Int = 0,
+  not_copied: Int = 0,
+}
 
 pub fn new(max_trial_bytes: Size = 64 << 20) -> Switchboard {
   Switchboard { trials: Trials(max_trial_bytes) }
@@ -76,9 +95,14 @@ pub fn Switchboard.submit(edit self, request: Frozen<Request>, deadline: Monoton
   on_unsent(:primary).wake_all()
 
   has_shadows = @connected.has(:secondary) and @connected.has(:candidate)
-  if has_shadows and @trials.start(id, request, deadline) {
+  if request.effect is :write {
+    @writes += 1
+  } else if has_shadows and @trials.start(id, request, deadline) {
+    @copied += 1
     on_unsent(:secondary).wake_all()
     on_unsent(:candidate).wake_all()
+  } else {
+    @not_copied += 1
   }
 
   id
@@ -166,4 +190,15 @@ pub fn Switchboard.count_lost(edit self, count: Size) {
   claim looks_the_same_to_clients(self, old self)
 
   for _ in 0..count { @trials.count_abandoned() }
+}
+
+pub fn Switchboard.status(self) -> Status {
+  Status {
+    connected: Role.all.filter(role => @connected.has(role)),
+    writes: @writes,
+    copied: @copied,
+    not_copied: @not_copied,
+    abandoned: @trials.abandoned,
+    pending: @trials.open.size + @trials.ready.size,
+  }
 }

@@ -49,6 +49,8 @@ fn Report.visit_tables(edit self, edit visitor: Visitor) {
 
 pub fn new() -> SharedState<Report> { shared_state.new(Report(), Report.visit_tables) }
 
+pub fn Report.reset(edit self) { self = Report(@limits) }
+
 pub fn Report.record(edit self, request: Request, findings: Findings) {
   var is_partial = findings.is_partial
   for pattern, difference in findings.differences {

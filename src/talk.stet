@@ -4,6 +4,7 @@ import server/auth_throttle
 import server/config
 import server/listener
 import ./client
+import ./operator
 import ./protocol { Role }
 import ./service
 
@@ -22,6 +23,7 @@ pub fn handle_connection(
   line = connection.read_until('\n', protocol.max_line_size)
   token = protocol.parse_login(line) else return client.serve(edit connection, line, timeout)
   match auth_throttle.verify_token_text(connection.socket, token, tokens) {
+    :valid(name) if name == operator.name => operator.serve(edit connection)
     :valid(name) => {
       service.serve(edit connection, Role.from_name(name) else panic("main checked the names"))
     }
