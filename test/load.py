@@ -1,0 +1,170 @@
+#!/usr/bin/env python3
+"""Runs the built relay on real sockets, with many clients, the largest lines and bad shadows."""
+import contextlib
+import json
+import os
+import socket
+import subprocess
+import threading
+import time
+from concurrent.futures import ThreadPoolExecutor
+
+PORT = int(os.environ["PORT"])
+ROLES = ["primary", "secondary", "candidate", "operator"]
+MAX_LINE = 1 << 20
+
+
+def token(role):
+    return f"{role}-0123456789abcdef"
+
+
+class Peer:
+    def __init__(self, role=None):
+        self.socket = socket.create_connection(("127.0.0.1", PORT), timeout=60)
+        self.socket.setsockopt(socket.IPPROTO_TCP, socket.TCP_NODELAY, 1)
+        self.input = self.socket.makefile("rb")
+        if role:
+            assert self.ask(f"login {token(role)}".encode()) == f"ok {role}".encode()
+
+    def ask(self, line):
+        self.socket.sendall(line + b"\n")
+        return self.input.readline()[:-1]
+
+
+def start_service(role, answer):
+    """Answers one request at a time, and reads nothing while it writes. Returns the marks it saw."""
+    peer, marks = Peer(role), set()
+
+    def serve():
+        with contextlib.suppress(OSError):
+            for line in peer.input:
+                mark, number, _, body = line[:-1].split(b" ", 3)
+                marks.add(mark)
+                peer.socket.sendall(b"answer %s %s\n" % (number, answer(body)))
+
+    threading.Thread(target=serve, daemon=True).start()
+    return marks
+
+
+def read_report():
+    operator, report = Peer("operator"), {"difference": [], "noise": []}
+    for _ in range(int(operator.ask(b"report").split()[1])):
+        kind, row = operator.input.readline().decode().split(" ", 1)
+        if kind in report:
+            report[kind].append(json.loads(row))
+        else:
+            report.update(json.loads(row))
+    return report
+
+
+def settled_report():
+    deadline = time.monotonic() + 60
+    while True:
+        report = read_report()
+        if report["copied"] == report["compared"] + report["abandoned"]:
+            return report
+        assert time.monotonic() < deadline, "the comparisons never finished"
+        time.sleep(0.1)
+
+
+def run_clients(count, client):
+    with ThreadPoolExecutor(count) as pool:
+        list(pool.map(lambda number: client(Peer(), number), range(count)))
+
+
+def many_clients():
+    def answer(name, at):
+        return lambda body: b'{"id":%s,"name":"%s","at":%d}' % (body, name, at)
+
+    start_service("primary", answer(b"Ann", 1))
+    shadows = [start_service("secondary", answer(b"Ann", 2)),
+               start_service("candidate", answer(b"ann", 3))]
+
+    def client(peer, number):
+        for i in range(100):
+            body, mark = b"%d" % (number * 100 + i), b"write" if i % 10 == 0 else b"read"
+            assert peer.ask(b"%s user %s" % (mark, body)) == b"ok " + answer(b"Ann", 1)(body)
+
+    run_clients(100, client)
+    report = settled_report()
+    assert shadows == [{b"read"}, {b"read"}]
+    assert (report["writes"], report["compared"]) == (1000, 9000)
+    assert [(row["field"], row["count"]) for row in report["difference"]] == [("$.name", 9000)]
+    assert [(row["field"], row["count"]) for row in report["noise"]] == [("$.at", 9000)]
+
+
+def largest_answers():
+    """Each shape fills a line with as many fields as fit, and the candidate gets them all wrong."""
+    room = MAX_LINE - len(b"answer 1 ")
+
+    def items(size, digit):
+        return b"[" + b",".join([digit] * ((size - 1) // 2)) + b"]"
+
+    def answers(digit):
+        members = b",".join(b'"%05d":%s' % (i, digit) for i in range(100_000))
+        shapes = {
+            b"list": items(room, digit),
+            b"deep": b"[" * 99 + items(room - 198, digit) + b"]" * 99,
+            b"long": b'{"' + b"n" * 500_000 + b'":' + items(room - 500_005, digit) + b"}",
+            b"wide": b"{" + members + b"}",
+        }
+        return {name: text.ljust(room) for name, text in shapes.items()}
+
+    old, new = answers(b"0"), answers(b"1")
+    for role, table in [("primary", old), ("secondary", old), ("candidate", new)]:
+        start_service(role, lambda body, table=table: table[body.strip()])
+
+    client = Peer()
+    for name in old:
+        assert client.ask(b"read %s %s" % (name, name.ljust(MAX_LINE - 10))) == b"ok " + old[name]
+
+    report = settled_report()
+    assert (report["differed"], report["partly_listed"], len(report["difference"])) == (4, 1, 1003)
+    assert all(len(json.dumps(row)) < 1000 for row in report["difference"])
+
+
+def stuck_shadows():
+    """Shadows that read nothing use up the room for copies, and clients don't notice."""
+    start_service("primary", lambda body: body)
+    stuck = [Peer("secondary"), Peer("candidate")]
+
+    def client(peer, number):
+        body = b"%d" % number + b"x" * 1_000_000
+        for _ in range(10):
+            assert peer.ask(b"read echo " + body) == b"ok " + body
+
+    run_clients(20, client)
+    report = read_report()
+    assert report["connected"] == ROLES[:3] and report["not_copied"] > 0
+    assert report["copied"] + report["not_copied"] == 200 and report["pending"] <= 67
+    del stuck
+
+
+def full_report():
+    wide = json.dumps({f"{i:04}" + "n" * 190: "v" * 100 for i in range(1000)}).encode()
+    start_service("primary", lambda _: b'{"noisy":%s}' % wide)
+    start_service("secondary", lambda _: b'{"noisy":{}}')
+    start_service("candidate", lambda _: b'{"noisy":{},%s' % wide[1:])
+    client = Peer()
+    for i in range(12):
+        assert client.ask(b"read endpoint-%d " % i).startswith(b"ok ")
+
+    report = settled_report()
+    assert (len(report["difference"]), len(report["noise"])) == (10_000, 10_000)
+    assert report["partly_listed"] == 2
+
+
+for scene in [many_clients, largest_answers, stuck_shadows, full_report]:
+    tokens = ",".join(f"{role}:{token(role)}" for role in ROLES)
+    relay = subprocess.Popen(
+        [os.environ["PROGRAM"], "--listen", f"127.0.0.1:{PORT}", "--timeout", "60s"],
+        env={**os.environ, "TOKENS": tokens}, stdout=subprocess.PIPE)
+    try:
+        assert relay.stdout.readline().startswith(b"listening"), "the relay didn't start"
+        started = time.monotonic()
+        scene()
+        print(f"{scene.__name__}: {time.monotonic() - started:.1f} s", flush=True)
+        relay.terminate()
+        assert relay.wait(15) == 0, "the relay didn't stop cleanly"
+    finally:
+        relay.kill()
