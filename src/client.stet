@@ -3,18 +3,24 @@ import server/listener
 import ./protocol { CallId, Reply, Request }
 import ./relay { Relay }
 
+pub const options: listener.Options = listener.Options {
+  shutdown_timeout: 10s,
+  files_per_connection: 0,
+  memory_per_connection: 64 << 10,
+}
+
 // However the connection ends, even in a panic, the relay forgets its call.
 unique type OpenCall { id: CallId } cleanup Relay.close(id)
 
-pub fn serve(edit connection: listener.Connection, take first_line: List<u8>, timeout: Duration) {
-  var line = first_line
+pub fn serve(edit connection: listener.Connection, timeout: Duration) {
   loop {
+    connection.mark_idle()
+
     // A bad line closes the connection, since the client may be speaking some other protocol.
-    request = protocol.parse_request(line) else return connection.send("error bad_line\n")
+    request = protocol.parse_request(connection.read_until('\n', protocol.max_line_size))
+      else return connection.send("error bad_line\n")
     connection.flush()  // An earlier reply mustn't wait for this one.
     connection.send(protocol.reply_line(ask_primary(request, timeout)))
-    connection.mark_idle()
-    line = connection.read_until('\n', protocol.max_line_size)
   }
 }
 

@@ -1,16 +1,23 @@
 // These tests run the real main on a simulated network and clock, and play the clients and the
 // services. A service's connection is named after its role.
 import tasks
-import server/scenarios { checkpoint, close, send_sigterm, start, wait, write_bytes }
+import server/scenarios { checkpoint, close, connect_to, send_sigterm, start, wait, write_bytes }
+import ./protocol
 
 with scenarios
+
+fn use_control_port(connection: Str) { connect_to(connection, 7001) }
 
 fn token_of(role: Str) -> Text { "{role}-0123456789abcdef" }
 
 fn with_server(scenario: fn()) {
   roles = ["primary", "secondary", "candidate", "operator"]
   tokens = roles.map(role => "{role}:{token_of(role)}").join(",")
-  scenarios.run(main, settings: ["--listen", "127.0.0.1:8090", "TOKENS={tokens}"], scenario)
+  scenarios.run(
+    main,
+    settings: ["--listen", "127.0.0.1:8090", "--control", "127.0.0.1:7001", "TOKENS={tokens}"],
+    scenario,
+  )
 }
 
 // Sends text on the named connection, which stays open, and returns what arrives within 200 ms.
@@ -21,6 +28,7 @@ fn send(connection: Str, text: Str) -> Text {
 fn receive(connection: Str) -> Text { send(connection, "") }
 
 fn log_in(role: Str) {
+  use_control_port(role)
   expect send(role, "login {token_of(role)}\n") == "ok {role}\n"
 }
 
@@ -47,9 +55,15 @@ fn is_last_reply(connection: Str, text: Str, expected: Str) -> Bool {
 test "a token decides the role, and a wrong one gets nothing" {
   with_server(() => {
     log_in_services()
+    for connection in ["a", "b", "c", "d"] { use_control_port(connection) }
     expect is_last_reply("a", "login primary\n", "error denied\n")
     expect is_last_reply("b", "login \n", "error denied\n")
     expect is_last_reply("c", "answer 1 forged\n", "error bad_line\n")
+    expect is_last_reply("d", "report\n", "error bad_line\n")
+
+    // Nobody logs in at the clients' port.
+    expect is_last_reply("e", "login {token_of("operator")}\n", "error bad_line\n")
+    expect is_last_reply("f", "answer 1 forged\n", "error bad_line\n")
   })
 }
 
@@ -57,6 +71,7 @@ test "a role has one service at a time, however long it's quiet" {
   with_server(() => {
     log_in("primary")
     wait(5m)
+    use_control_port("rival")
     expect is_last_reply("rival", "login {token_of("primary")}\n", "error taken\n")
     close("primary")
     log_in("primary")
@@ -65,6 +80,7 @@ test "a role has one service at a time, however long it's quiet" {
 
 test "of several services that log in at once, one gets the role" {
   with_server(() => {
+    for i in 0..3 { use_control_port("service-{i}") }
     replies = simulate(only: [], () => {
       tasks.map_index(3, i => send("service-{i}", "login {token_of("candidate")}\n"))
     })
@@ -77,7 +93,7 @@ test "it doesn't start with a misspelled role, or with no token for the primary"
   tokens = each("primary:{token_of("a")},canidate:{token_of("b")}", "candidate:{token_of("a")}")
   scenarios.run(main, autostart: false, () => {
     since = checkpoint()
-    start(["--listen", "127.0.0.1:8090", "TOKENS={tokens}"])
+    start(["--listen", "127.0.0.1:8090", "--control", "127.0.0.1:7001", "TOKENS={tokens}"])
     expect since.exit_codes() == [2]
   })
 }

@@ -32,7 +32,7 @@ pub fn serve(edit connection: listener.Connection, role: Role) {
     () => read_answers(edit connection, role),
     () => {
       write_calls(socket, role) catch reason {
-        Log.line("can't write to the {role.name}: {reason}")
+        if not tasks.is_canceled() { Log.line("can't write to the {role.name}: {reason}") }
       }
     },
   )

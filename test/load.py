@@ -20,7 +20,8 @@ def token(role):
 
 class Peer:
     def __init__(self, role=None):
-        self.socket = socket.create_connection(("127.0.0.1", PORT), timeout=60)
+        port = PORT + 1 if role else PORT
+        self.socket = socket.create_connection(("127.0.0.1", port), timeout=60)
         self.socket.setsockopt(socket.IPPROTO_TCP, socket.TCP_NODELAY, 1)
         self.input = self.socket.makefile("rb")
         if role:
@@ -157,10 +158,12 @@ def full_report():
 for scene in [many_clients, largest_answers, stuck_shadows, full_report]:
     tokens = ",".join(f"{role}:{token(role)}" for role in ROLES)
     relay = subprocess.Popen(
-        [os.environ["PROGRAM"], "--listen", f"127.0.0.1:{PORT}", "--timeout", "60s"],
+        [os.environ["PROGRAM"], "--listen", f"127.0.0.1:{PORT}", "--control", f"127.0.0.1:{PORT + 1}",
+         "--timeout", "60s"],
         env={**os.environ, "TOKENS": tokens}, stdout=subprocess.PIPE)
     try:
-        assert relay.stdout.readline().startswith(b"listening"), "the relay didn't start"
+        for _ in range(2):
+            assert relay.stdout.readline().startswith(b"listening"), "the relay didn't start"
         started = time.monotonic()
         scene()
         print(f"{scene.__name__}: {time.monotonic() - started:.1f} s", flush=True)
