@@ -6,7 +6,7 @@ import ./relay { Relay }
 pub const options: listener.Options = listener.Options {
   shutdown_timeout: 10s,
   files_per_connection: 0,
-  memory_per_connection: 64 << 10,
+  memory_per_connection: 2 * protocol.max_line_size,  // a request and its answer
 }
 
 // However the connection ends, even in a panic, the relay forgets its call.

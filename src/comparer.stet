@@ -13,7 +13,8 @@ const expiry_interval = 250ms
 // Small samples go to the helper thread together, since a busy core gives this task few turns.
 const batch_bytes = 256 << 10
 
-pub fn run() {
+pub fn run(max_bytes: Size) {
+  limits = tasks.Limits { memory: max_bytes }
   _ = tasks.all(
     () => {
       while tasks.sleep(expiry_interval) is :woke { Relay.expire(Clock.monotonic()) }
@@ -21,7 +22,7 @@ pub fn run() {
     () => tasks.workers(
       max_tasks: 1,
       () => relay.sample_ready.wait_for_item(() => Relay.take_samples(batch_bytes)),
-      samples => tasks.isolated(() => compare_all(samples)) catch stop {
+      samples => tasks.isolated(limits: limits, () => compare_all(samples)) catch stop {
         Log.line("{samples.size} comparisons were lost: {stop}")
         Relay.count_lost(samples.size)
       },

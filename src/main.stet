@@ -8,6 +8,7 @@ import net
 import tasks
 import server/config
 import server/listener
+import ./budget { Budget }
 import ./client
 import ./comparer
 import ./login
@@ -26,10 +27,11 @@ data Options is cli.Cli {
 fn main() {
   options = cli.read<Options>("shadow")
   tokens = login.read_tokens()
-  with Relay = relay.new(), Reports = report.new() {
+  memory = budget.for_this_process()
+  with Relay = relay.new(memory.trial_bytes), Reports = report.new(memory.report_rows) {
     _ = tasks.all(
       () => serve_clients(options.listen, options.timeout),
-      () => serve_control(options.control, tokens),
+      () => serve_control(options.control, tokens, memory),
     )
   }
 }
@@ -46,7 +48,7 @@ fn serve_clients(address: net.Address, timeout: Duration) {
   if not has_listened { tasks.quit(1) }
 }
 
-fn serve_control(address: net.Address, tokens: config.Tokens) {
+fn serve_control(address: net.Address, tokens: config.Tokens, memory: Budget) {
   has_listened = listener.serve(
     address.host,
     address.port,
@@ -54,7 +56,7 @@ fn serve_control(address: net.Address, tokens: config.Tokens) {
     port => Console.line("listening for services on {address.line_with_port(port)}"),
     connection => login.serve(edit connection, tokens),
     send_goodbye,
-    background: comparer.run,
+    background: () => comparer.run(memory.comparison_bytes),
   )
   if not has_listened { tasks.quit(1) }
 }

@@ -56,9 +56,7 @@ pub type Switchboard {
   not_copied: Int = 0,
 }
 
-pub fn new(max_trial_bytes: Size = 64 << 20) -> Switchboard {
-  Switchboard { trials: Trials(max_trial_bytes) }
-}
+pub fn new(max_trial_bytes: Size) -> Switchboard { Switchboard { trials: Trials(max_trial_bytes) } }
 
 spec fn looks_the_same_to_clients(a: Switchboard, b: Switchboard) -> Bool {
   identical(a.calls, b.calls) and a.connected.has(:primary) == b.connected.has(:primary)

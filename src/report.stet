@@ -6,7 +6,7 @@ import ./excerpt
 import ./protocol { Request }
 
 // The second limit stops one endpoint whose field names vary from crowding out the others.
-pub data Limits { rows: Size = 10_000, patterns_per_endpoint: Size = 1000 }
+pub data Limits { rows: Size, patterns_per_endpoint: Size = 1000 }
 
 pub shared port Reports = SharedState<Report>
 
@@ -39,7 +39,7 @@ pub type Report {
 }
   claim @differences.size() <= @limits.rows and @noise.size() <= @limits.rows
 
-pub fn Report.new(limits: Limits = Limits {}) -> Report { Report { limits } }
+pub fn Report.new(limits: Limits) -> Report { Report { limits } }
 
 fn Report.visit_tables(edit self, edit visitor: Visitor) {
   @differences.visit(edit visitor)
@@ -47,7 +47,9 @@ fn Report.visit_tables(edit self, edit visitor: Visitor) {
   @noise.visit(edit visitor)
 }
 
-pub fn new() -> SharedState<Report> { shared_state.new(Report(), Report.visit_tables) }
+pub fn new(rows: Size) -> SharedState<Report> {
+  shared_state.new(Report(Limits { rows }), Report.visit_tables)
+}
 
 pub fn Report.reset(edit self) { self = Report(@limits) }
 

@@ -12,7 +12,7 @@ fn Report.add(edit self, line: Str, primary: Str, secondary: Str, candidate: Str
 }
 
 test "differences are grouped, counted once a request, and shown by their first example" {
-  var report = Report()
+  var report = Report(Limits { rows: 100 })
   report.add("read user 1", `{"at":1}`, `{"at":2}`, `{"at":3,"debug":true}`)
   report.add("read user 2", `{"at":1}`, `{"at":2}`, `{"at":3}`)
   report.add("read prices a", "[1,2,3]", "[1,2,3]", "[1,20,30]")
@@ -43,7 +43,7 @@ test "a full report goes on counting what it lists, and says what it left out" {
 }
 
 test "a comparison that left something out is counted too" {
-  var report = Report()
+  var report = Report(Limits { rows: 100 })
   report.record(Request { effect: :read, endpoint: "a", body: [] }, Findings { is_partial: true })
   expect report.snapshot().totals.partly_listed == 1
 }

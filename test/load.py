@@ -155,12 +155,35 @@ def full_report():
     assert report["partly_listed"] == 2
 
 
-for scene in [many_clients, largest_answers, stuck_shadows, full_report]:
+def little_memory():
+    """A crowd of large requests, with answers too costly to compare, doesn't cost the primary."""
+    answer = b"[" + b",".join([b'{"":[0]}'] * 116_000) + b"]"
+    crowd = [Peer() for _ in range(100)]
+    replies = [peer.ask(b"read early ") for peer in crowd]
+    assert set(replies) == {b"error unavailable", b"error full"}
+
+    # The services can still dial in, though the clients have taken every slot.
+    for role in ROLES[:3]:
+        start_service(role, lambda _: answer)
+
+    def client(peer):
+        for _ in range(10):
+            assert peer.ask(b"read big " + b"x" * 1_000_000) == b"ok " + answer
+
+    admitted = [peer for peer, reply in zip(crowd, replies) if reply == b"error unavailable"]
+    with ThreadPoolExecutor(len(admitted)) as pool:
+        list(pool.map(client, admitted))
+    report = settled_report()
+    assert report["connected"] == ROLES[:3] and report["abandoned"] > 0
+
+
+for scene, memory in [(many_clients, "2G"), (largest_answers, "2G"), (stuck_shadows, "2G"),
+                      (full_report, "2G"), (little_memory, "200M")]:
     tokens = ",".join(f"{role}:{token(role)}" for role in ROLES)
     relay = subprocess.Popen(
         [os.environ["PROGRAM"], "--listen", f"127.0.0.1:{PORT}", "--control", f"127.0.0.1:{PORT + 1}",
          "--timeout", "60s"],
-        env={**os.environ, "TOKENS": tokens}, stdout=subprocess.PIPE)
+        env={**os.environ, "TOKENS": tokens, "STET_MEMORY": memory}, stdout=subprocess.PIPE)
     try:
         for _ in range(2):
             assert relay.stdout.readline().startswith(b"listening"), "the relay didn't start"
