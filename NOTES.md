@@ -2,9 +2,9 @@
 
 ## Open questions
 - **When do the old copies agree on a field that holds other fields?** The spec doesn't say. Here
-  they agree on an object if both have an object there, and on a list if both have one of the same
-  length. What's inside is judged field by field. So a candidate that drops a whole object is
-  reported, even if a timestamp inside that object was noise.
+  they agree on an object if both have an object there, and on a list if both have a list. What's
+  inside is judged field by field. So a candidate that drops a whole object is reported, even if a
+  timestamp inside that object was noise.
 - **Is silence a difference?** Here it is. If both old copies answer and agree on the answer's outer
   shape, a candidate that doesn't answer in time is reported, even if it had only been restarted.
 - **Who keeps the shadows' data up to date?** Requests with side effects never reach them, so the
@@ -19,3 +19,27 @@
 4. A field counts against the candidate only when both old copies agreed on it for that request.
 5. No real difference is lost silently. It is in the report, or the report counts what was left out.
 6. Nobody can act as a service or read the report without that role's token.
+
+## Other rules
+- JSON is compared by value, so spacing, the order of members and `1` against `1.0` don't matter. A
+  null isn't the same as a missing member.
+- JSON with a repeated name, half a surrogate pair, a byte-order mark or over 100 levels is compared
+  as a whole, byte for byte, so noise anywhere in it hides the rest.
+- Lists are compared by position. If the old copies' lists differ in length, items that the candidate
+  has beyond both are ignored.
+- If the old copies give a field different types, all that's inside it is noise.
+- An example shows 80 bytes of the request and of each value, starting near the first byte that
+  differs. A field's name is cut at 200 bytes, and names that are the same up to there share a row.
+- The report lists 10,000 differences, at most 1,000 of them for one endpoint, and 10,000 noisy
+  fields. Further noise is ignored as usual, but isn't listed.
+- The report is kept only in memory. A comparison that's under way at a `reset` lands in the new one.
+- Unfinished comparisons may hold 64 MiB. With a memory limit under 2 GB, that and the report's rows
+  shrink (src/budget.stet), and a very large comparison may be abandoned.
+- There's room for one client for each 8 MB of the memory limit. A client or an operator that is idle
+  for 60 s is disconnected.
+- A client's requests are relayed one at a time, so it needs several connections to overlap them.
+- Only a service's first answer to a request counts, and one with an unknown id is ignored. A
+  shadow's answer that's too long counts as no answer.
+- A service is disconnected if it sends a line that isn't an answer, or if for 60 s it reads nothing
+  that it's sent or stops in the middle of a line.
+- At SIGTERM, requests that the primary already has get up to about 10 s to be answered.
