@@ -324,3 +324,22 @@ test "clients and services that all act at once are never mixed up" {
     expect report.size == 4 and report[2].contains(`"at":"$[0]"`)
   })
 }
+
+test "a service that stalls loses its role, so that another can take over" {
+  with_server(() => {
+    log_in_services()
+    _ = send("a", "read big {"x".repeat(200_000)}\n")
+    _ = send("primary", "answer 1 half a li")
+    _ = receive("secondary")
+    wait(65s)
+    expect receive("a") == "error timeout\n"
+    expect read_report()[0].starts_with(`relay {"connected":["secondary"],`)
+  })
+}
+
+test "a service that sends an endless line of nonsense is dropped without a word" {
+  with_server(() => {
+    log_in("candidate")
+    expect is_last_reply("candidate", "x".repeat(protocol.max_line_size + 1), "")
+  })
+}

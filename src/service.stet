@@ -70,7 +70,7 @@ fn wait_while_needed(edit connection: listener.Connection) {
 
 // One answer that's too long mustn't cost the other clients theirs, so the connection stays open.
 fn skip_long_answer(edit connection: listener.Connection, role: Role) {
-  (id, _) = protocol.parse_answer(connection.buffered()) else fail listener.EndReason.too_long
+  (id, _) = protocol.parse_answer(connection.buffered()) else fail listener.EndReason.aborted
   Log.line("the {role.name}'s answer to request {id} is too long")
   if role is :primary { Relay.refuse_long_answer(id) }
   connection.skip_line()
