@@ -86,7 +86,12 @@ pub fn Switchboard.submit(edit self, request: Frozen<Request>, deadline: Monoton
   // The state of the shadows is never a reason to refuse a request.
   claim (result is not none) == (old @connected).has(:primary)
   claim if result is some(id) { @calls.unsent.get(id) == request and not @has_reply(id) }
+
+  // Nor is it a reason to drop another client's.
   claim identical(@calls.replies, old @calls.replies)
+  claim every id in old @calls.waiting {
+    @calls.waiting.has(id) and @calls.unsent.get(id) == (old @calls.unsent).get(id)
+  }
 
   if not @connected.has(:primary) { return none }
   id = @calls.open(request)
@@ -137,7 +142,10 @@ pub fn Switchboard.receive(edit self, role: Role, id: CallId, answer: Answer) {
   }
 
   claim every other: CallId {
-    other == id or @calls.replies.get(other) == (old @calls.replies).get(other)
+    if other != id {
+      @calls.replies.get(other) == (old @calls.replies).get(other)
+        and @calls.waiting.has(other) == (old @calls.waiting).has(other)
+    }
   }
 
   if role is :primary { @reply(id, :answer(answer)) }
