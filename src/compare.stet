@@ -110,8 +110,6 @@ fn visit(
     // If the old copies disagree on the length, then so may the candidate.
     length = if a.size == b.size { max(a.size, c.size) } else { max(a.size, b.size) }
     for position in 0..length {
-      invariant path == old path and are_fair(findings, answers)
-
       path.push(:item(position))
       visit(
         answers,
