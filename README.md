@@ -57,6 +57,7 @@ the commonest differences first. `reset` clears all but the `relay` line, as for
 |-|-|
 | `not_copied` | reads that came while a shadow was absent, or while there was no room for copies |
 | `abandoned` | copied requests that weren't compared, since an old copy didn't answer or room ran out |
+| `pending` | copied requests that are waiting for an answer, or whose comparison isn't in the report yet |
 | `partly_listed` | requests with a difference that the report had no room for |
 | `kind` | `missing`, `extra`, `wrong_type`, `wrong_value`, or `unanswered` if the candidate was silent |
 | `count` | requests, however many of a list's items had the pattern |

@@ -14,7 +14,6 @@ const expiry_interval = 250ms
 const batch_bytes = 256 << 10
 
 pub fn run(max_bytes: Size) {
-  limits = tasks.Limits { memory: max_bytes }
   _ = tasks.all(
     () => {
       while tasks.sleep(expiry_interval) is :woke { Relay.expire(Clock.monotonic()) }
@@ -22,17 +21,38 @@ pub fn run(max_bytes: Size) {
     () => tasks.workers(
       max_tasks: 1,
       () => relay.sample_ready.wait_for_item(() => Relay.take_samples(batch_bytes)),
-      samples => tasks.isolated(limits: limits, () => compare_all(samples)) catch stop {
-        Log.line("{samples.size} comparisons were lost: {stop}")
-        Relay.count_lost(samples.size)
-      },
+      samples => compare_or_abandon(samples, max_bytes),
     ),
   )
+}
+
+fn compare_or_abandon(samples: [Sample], max_bytes: Size) {
+  // However the comparison ends, its samples don't stay pending.
+  claim Relay.end_samples(:abandoned) called
+
+  // They count as compared only once the report has been changed.
+  claim before Relay.end_samples(outcome) { outcome is :abandoned or add_to_report returned _ }
+
+  tasks.isolated(
+    limits: tasks.Limits { memory: max_bytes },
+    () => compare_all(samples),
+  ) catch stop {
+    Log.line("{samples.size} comparisons were lost: {stop}")
+  }
+
+  Relay.end_samples(:abandoned)  // There are none left if they were compared.
 }
 
 fn compare_all(samples: [Sample]) {
   // This runs on another thread, so that clients don't wait for it. It's canceled at shutdown.
   findings = cores.compute(() => samples.map(sample => compare_sample(sample))) else return
+
+  // There's no wait between these, so an operator sees both or neither.
+  add_to_report(samples, findings)
+  Relay.end_samples(:compared)
+}
+
+fn add_to_report(samples: [Sample], findings: [Findings]) {
   shared_state.change(Reports, (state, _) => {
     for i, sample in samples { state.record(sample.request.value, findings[i]) }
   })

@@ -6,7 +6,7 @@ import json { Json }
 import tasks
 import ./calls { Calls }
 import ./protocol { Answer, CallId, Outbox, Reply, Request, Role }
-import ./trials { Copies, Sample, Trials }
+import ./trials { Copies, Outcome, Sample, Trials }
 
 const reply_arrived = tasks.Notify.new()
 const outbox_filled = tasks.Notify.new()
@@ -31,7 +31,7 @@ pub shared port Relay = Switchboard {
   close,
   expire,
   take_samples,
-  count_lost,
+  end_samples,
   status,
 }
 
@@ -41,8 +41,8 @@ pub data Status is Json {
   writes: Int,
   copied: Int,
   not_copied: Int,  // reads that came while a shadow was absent, or while there was no room
-  abandoned: Int,   // copied, but ended with nothing to compare
-  pending: Int,     // copied, and waiting for an answer or for their turn to be compared
+  abandoned: Int,   // copied, but ended without a comparison
+  pending: Int,     // copied, and neither abandoned nor in the report yet
 }
 
 // What a client is told depends only on `calls` and on whether the primary is connected. The claims
@@ -52,9 +52,10 @@ pub type Switchboard {
   calls: Calls = Calls(),
   trials: Trials,
   writes: Int = 0,
-  copied: Int = 0,
   not_copied: Int = 0,
 }
+  // Every request that was accepted is counted, and only once.
+  claim @calls.next_id - 1 == @writes + @trials.started + @not_copied
 
 pub fn new(max_trial_bytes: Size) -> Switchboard { Switchboard { trials: Trials(max_trial_bytes) } }
 
@@ -101,7 +102,6 @@ pub fn Switchboard.submit(edit self, request: Frozen<Request>, deadline: Monoton
   if request.effect is :write {
     @writes += 1
   } else if has_shadows and @trials.start(id, request, deadline) {
-    @copied += 1
     on_unsent(:secondary).wake_all()
     on_unsent(:candidate).wake_all()
   } else {
@@ -179,6 +179,7 @@ pub fn Switchboard.expire(edit self, now: MonotonicTime) {
 }
 
 // Takes the oldest samples, until they come to `enough_bytes`. Returns none if there aren't any.
+// They stay pending until `end_samples`.
 pub fn Switchboard.take_samples(edit self, enough_bytes: Size) -> List<Sample>? {
   claim looks_the_same_to_clients(self, old self)
 
@@ -191,20 +192,28 @@ pub fn Switchboard.take_samples(edit self, enough_bytes: Size) -> List<Sample>? 
   if samples.is_empty() { none } else { samples }
 }
 
-// Counts samples that were taken, but whose comparison was stopped.
-pub fn Switchboard.count_lost(edit self, count: Size) {
+// Ends all the samples that have been taken, so only one batch may be compared at a time.
+pub fn Switchboard.end_samples(edit self, outcome: Outcome) {
   claim looks_the_same_to_clients(self, old self)
+  claim @trials.taken == 0
+  claim @trials.compared
+    == old @trials.compared + if outcome is :compared { old @trials.taken } else { 0 }
 
-  for _ in 0..count { @trials.count_abandoned() }
+  @trials.end_taken(outcome)
 }
 
 pub fn Switchboard.status(self) -> Status {
+  // Every copied request is compared, abandoned or pending.
+  claim result.copied == @trials.compared + result.abandoned + result.pending
+  claim result.abandoned == @trials.abandoned
+  claim result.writes + result.copied + result.not_copied == @calls.next_id - 1
+
   Status {
     connected: Role.all.filter(role => @connected.has(role)),
     writes: @writes,
-    copied: @copied,
+    copied: @trials.started,
     not_copied: @not_copied,
     abandoned: @trials.abandoned,
-    pending: @trials.open.size + @trials.ready.size,
+    pending: @trials.open.size + @trials.ready.size + @trials.taken,
   }
 }

@@ -22,6 +22,9 @@ pub data Trial {
   candidate: Answer? = none,
 }
 
+// How a trial ends. It's `compared` once its findings are in the report.
+pub type Outcome = compared | abandoned
+
 // Requests on their way to a shadow. The type carries the rule to the task that writes them.
 pub type Copies { pub readonly outbox: Outbox }
   claim every _, request in @outbox { request.effect is :read }
@@ -33,8 +36,15 @@ pub type Trials {
   pub readonly ready: Deque<Sample> = Deque(),
   pub readonly for_secondary: Outbox = Map(),
   pub readonly for_candidate: Outbox = Map(),
-  pub readonly abandoned: Int = 0,  // trials that ended with nothing to compare
+  pub readonly started: Int = 0,
+  pub readonly taken: Int = 0,  // samples that are being compared just now
+  pub readonly compared: Int = 0,
+  pub readonly abandoned: Int = 0,  // trials that ended without a comparison
 }
+  // Every trial is in just one of these stages, so none goes missing.
+  claim @started == @open.size + @ready.size + @taken + @compared + @abandoned
+  claim @taken >= 0 and @compared >= 0 and @abandoned >= 0
+
   // A request with side effects is never copied.
   claim every _, request in @for_secondary { request.effect is :read }
   claim every _, request in @for_candidate { request.effect is :read }
@@ -61,6 +71,7 @@ pub fn Trials.start(
 
   size = overhead + request.endpoint.size + request.body.size
   if request.effect is not :read or size > @max_bytes - @bytes or @open.has(id) { return false }
+  @started += 1
   @bytes += size
   @open[id] = Trial { request, deadline, size }
   @for_secondary[id] = request
@@ -106,22 +117,18 @@ fn Trials.finish(edit self, id: CallId) {
     size: trial.size,
   }
 
-  @remove(id)
-  @bytes += sample.size
+  @open.swap_remove(id)
+  @for_secondary.swap_remove(id)
+  @for_candidate.swap_remove(id)
   @ready.push_back(sample)
 }
 
 fn Trials.abandon(edit self, id: CallId) {
-  @remove(id)
-  @count_abandoned()
-}
-
-pub fn Trials.count_abandoned(edit self) { @abandoned += 1 }
-
-fn Trials.remove(edit self, id: CallId) {
+  trial = @open.swap_remove(id) else return
   @for_secondary.swap_remove(id)
   @for_candidate.swap_remove(id)
-  if @open.swap_remove(id) is some(trial) { @bytes -= trial.size }
+  @bytes -= trial.size
+  @abandoned += 1
 }
 
 pub fn Trials.take_for_secondary(edit self) -> Copies {
@@ -135,5 +142,16 @@ pub fn Trials.take_for_candidate(edit self) -> Copies {
 pub fn Trials.take_ready(edit self) -> Sample? {
   sample = try @ready.pop_front()
   @bytes -= sample.size
+  @taken += 1
   sample
+}
+
+// Ends the trials whose samples have been taken.
+pub fn Trials.end_taken(edit self, outcome: Outcome) {
+  match outcome {
+    :compared => @compared += @taken
+    :abandoned => @abandoned += @taken
+  }
+
+  @taken = 0
 }

@@ -51,3 +51,17 @@ test "a request or an answer that doesn't fit gives up its trial, and frees the 
   expect trials.start(3, request_of("read user"), deadline)
   expect trials.take_for_secondary().outbox.keys() == [3]
 }
+
+test "a sample that's been taken ends once, in the way that's said first" {
+  var trials = Trials(10_000)
+  outcome = each(Outcome.all)
+  expect trials.start(1, request_of("read user"), Clock.monotonic() + 1s)
+  for role in Role.all { trials.record(role, 1, answer_of("yes")) }
+  expect trials.take_ready() is not none
+  expect (trials.taken, trials.compared, trials.abandoned) == (1, 0, 0)
+
+  trials.end_taken(outcome)
+  trials.end_taken(:abandoned)
+  expect (trials.taken, trials.compared, trials.abandoned)
+    == if outcome is :compared { (0, 1, 0) } else { (0, 0, 1) }
+}

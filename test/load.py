@@ -55,14 +55,16 @@ def read_report():
             report[kind].append(json.loads(row))
         else:
             report.update(json.loads(row))
+    assert report["copied"] == report["compared"] + report["abandoned"] + report["pending"]
     return report
 
 
 def settled_report():
+    """Waits as an operator would, until nothing is pending."""
     deadline = time.monotonic() + 60
     while True:
         report = read_report()
-        if report["copied"] == report["compared"] + report["abandoned"]:
+        if report["pending"] == 0:
             return report
         assert time.monotonic() < deadline, "the comparisons never finished"
         time.sleep(0.1)
@@ -124,6 +126,16 @@ def largest_answers():
     assert all(len(json.dumps(row)) < 1000 for row in report["difference"])
 
 
+def slow_comparison():
+    """A request is still pending while its answers are being compared."""
+    answer = b"[" + b",".join([b"1"] * 524_001) + b"]"
+    for role in ROLES[:3]:
+        start_service(role, lambda _: answer)
+
+    assert Peer().ask(b"read ones ") == b"ok " + answer
+    assert settled_report()["compared"] == 1
+
+
 def stuck_shadows():
     """Shadows that read nothing use up the room for copies, and clients don't notice."""
     start_service("primary", lambda body: body)
@@ -177,8 +189,8 @@ def little_memory():
     assert report["connected"] == ROLES[:3] and report["abandoned"] > 0
 
 
-for scene, memory in [(many_clients, "2G"), (largest_answers, "2G"), (stuck_shadows, "2G"),
-                      (full_report, "2G"), (little_memory, "200M")]:
+for scene, memory in [(many_clients, "2G"), (largest_answers, "2G"), (slow_comparison, "2G"),
+                      (stuck_shadows, "2G"), (full_report, "2G"), (little_memory, "200M")]:
     tokens = ",".join(f"{role}:{token(role)}" for role in ROLES)
     relay = subprocess.Popen(
         [os.environ["PROGRAM"], "--listen", f"127.0.0.1:{PORT}", "--control", f"127.0.0.1:{PORT + 1}",
