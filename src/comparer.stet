@@ -53,12 +53,35 @@ fn compare_all(samples: [Sample]) {
 }
 
 fn add_to_report(samples: [Sample], findings: [Findings]) {
+  proved require findings.size == samples.size
+  proved require every i, sample in samples { identical(findings[i], compare_sample(sample)) }
+
+  // What was found is reported under the request that it was found for.
+  claim before report.Report.record(_, request, found) {
+    any i, sample in samples {
+      request == sample.request.value and identical(found, findings[i])
+    }
+  }
+
   shared_state.change(Reports, (state, _) => {
     for i, sample in samples { state.record(sample.request.value, findings[i]) }
   })
 }
 
 fn compare_sample(sample: Sample) -> Findings {
+  // Each answer is compared in the role that gave it.
+  claim before compare.compare(answers) {
+    identical(answers.primary, fields.parse(sample.primary.value))
+      and identical(answers.secondary, fields.parse(sample.secondary.value))
+      and if sample.candidate is some(answer) {
+        identical(answers.candidate, fields.parse(answer.value))
+      } else {
+        answers.candidate is :leaf(:absent)
+      }
+  }
+
+  claim last compare.compare returned findings and identical(result, findings)
+
   compare.compare(Answers {
     primary: fields.parse(sample.primary.value),
     secondary: fields.parse(sample.secondary.value),

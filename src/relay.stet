@@ -57,6 +57,9 @@ pub type Switchboard {
   // Every request that was accepted is counted, and only once.
   claim @calls.next_id - 1 == @writes + @trials.started + @not_copied
 
+  // No trial is left over from an earlier request with the same id.
+  claim every id, _ in @trials.open { id < @calls.next_id }
+
 pub fn new(max_trial_bytes: Size) -> Switchboard { Switchboard { trials: Trials(max_trial_bytes) } }
 
 spec fn looks_the_same_to_clients(a: Switchboard, b: Switchboard) -> Bool {
@@ -93,6 +96,19 @@ pub fn Switchboard.submit(edit self, request: Frozen<Request>, deadline: Monoton
   claim every id in old @calls.waiting {
     @calls.waiting.has(id) and @calls.unsent.get(id) == (old @calls.unsent).get(id)
   }
+
+  // A trial has the id and the request that the primary is sent, and the shadows are sent the same.
+  claim if result is some(id) and @trials.started > old @trials.started {
+    @trials.open.get(id)?.request == request
+      and @trials.for_secondary.get(id) == request
+      and @trials.for_candidate.get(id) == request
+  }
+
+  // A read is copied whenever both shadows are there and it fits.
+  claim (@trials.started > old @trials.started)
+    == (request.effect is :read
+      and (every role: Role { @connected.has(role) })
+      and (old @trials).has_room_for(request.value))
 
   if not @connected.has(:primary) { return none }
   id = @calls.open(request)
@@ -148,6 +164,8 @@ pub fn Switchboard.receive(edit self, role: Role, id: CallId, answer: Answer) {
     }
   }
 
+  claim trials.has_recorded(old @trials, @trials, role, id, answer)
+
   if role is :primary { @reply(id, :answer(answer)) }
   @trials.record(role, id, answer)
   if not @trials.ready.is_empty() { sample_ready.wake_all() }
@@ -173,6 +191,7 @@ pub fn Switchboard.close(edit self, id: CallId) -> Reply? {
 
 pub fn Switchboard.expire(edit self, now: MonotonicTime) {
   claim looks_the_same_to_clients(self, old self)
+  claim trials.has_expired(old @trials, @trials, now)
 
   @trials.expire(now)
   if not @trials.ready.is_empty() { sample_ready.wake_all() }
@@ -182,9 +201,15 @@ pub fn Switchboard.expire(edit self, now: MonotonicTime) {
 // They stay pending until `end_samples`.
 pub fn Switchboard.take_samples(edit self, enough_bytes: Size) -> List<Sample>? {
   claim looks_the_same_to_clients(self, old self)
+  claim (result else []) + @trials.ready.items() == (old @trials.ready).items()
+  claim @trials.taken == old @trials.taken + (result?.size else 0)
+  claim if enough_bytes > 0 { (result is none) == (old @trials.ready).is_empty() }
 
   var samples = List<Sample>(), bytes = 0
   while bytes < enough_bytes and @trials.take_ready() is some(sample) {
+    invariant samples + @trials.ready.items() == (old @trials.ready).items()
+    invariant @trials.taken == old @trials.taken + samples.size
+
     bytes += sample.size
     samples.push(sample)
   }

@@ -49,14 +49,91 @@ pub type Trials {
   claim every _, request in @for_secondary { request.effect is :read }
   claim every _, request in @for_candidate { request.effect is :read }
 
+  // A shadow is asked just what its answer will be kept under.
+  claim every id, request in @for_secondary { @open.get(id)?.request == request }
+  claim every id, request in @for_candidate { @open.get(id)?.request == request }
+
   // However slow the shadows are, what's kept for them stays within the budget.
   claim @bytes
     == @open.values().sum(trial => trial.size) + @ready.items().sum(sample => sample.size)
   claim @bytes <= @max_bytes
-  claim every id, _ in @for_secondary { @open.has(id) }
-  claim every id, _ in @for_candidate { @open.has(id) }
+
+pub spec fn answer_from(trial: Trial, role: Role) -> Answer? {
+  match role {
+    :primary => trial.primary
+    :secondary => trial.secondary
+    :candidate => trial.candidate
+  }
+}
+
+spec fn with_answer(trial: Trial, role: Role, answer: Answer, size: Size) -> Trial {
+  match role {
+    :primary => Trial { ..trial, primary: answer, size }
+    :secondary => Trial { ..trial, secondary: answer, size }
+    :candidate => Trial { ..trial, candidate: answer, size }
+  }
+}
+
+// What's left to compare when a trial ends: one sample, or none if an old copy hasn't answered.
+spec fn samples_of(ended: Trial?) -> [Sample] {
+  trial = ended else return []
+  primary = trial.primary else return []
+  secondary = trial.secondary else return []
+  [
+    Sample {
+      request: trial.request,
+      primary,
+      secondary,
+      candidate: trial.candidate,
+      size: trial.size,
+    },
+  ]
+}
+
+spec fn is_the_same_except(id: CallId, a: Map<CallId, Trial>, b: Map<CallId, Trial>) -> Bool {
+  every other: CallId { other == id or a.get(other) == b.get(other) }
+}
+
+// Whether `after` is `before` with `answer` kept under its own request and role, and nowhere else.
+pub spec fn has_recorded(
+  before: Trials,
+  after: Trials,
+  role: Role,
+  id: CallId,
+  answer: Answer,
+) -> Bool {
+  trial = before.open.get(id) else return identical(after, before)
+  if answer_from(trial, role) is not none { return identical(after, before) }
+  if not is_the_same_except(id, after.open, before.open) { return false }
+
+  (was_ready, ready) = (before.ready.items(), after.ready.items())
+  if before.bytes + answer.size > before.max_bytes {
+    return not after.open.has(id) and ready == was_ready and after.abandoned == before.abandoned + 1
+  }
+
+  size = Size.of(trial.size + answer.size) else return false
+  kept = with_answer(trial, role, answer, size)
+  if kept.primary is none or kept.secondary is none or kept.candidate is none {
+    after.open.get(id) == kept and ready == was_ready
+  } else {
+    not after.open.has(id) and ready == was_ready + samples_of(kept)
+  }
+}
+
+// Whether `after` is `before` with just the trials that are due ended, and their samples ready.
+pub spec fn has_expired(before: Trials, after: Trials, now: MonotonicTime) -> Bool {
+  due = before.due(now)
+  after.ready.items() == before.ready.items() + due.flat_map(id => samples_of(before.open.get(id)))
+    and every id: CallId {
+      after.open.get(id) == if due.has(id) { none } else { before.open.get(id) }
+    }
+}
 
 pub fn Trials.new(max_bytes: Size) -> Trials { Trials { max_bytes } }
+
+pub spec fn Trials.has_room_for(self, request: Request) -> Bool {
+  @bytes + overhead + request.endpoint.size + request.body.size <= @max_bytes
+}
 
 // Copies a request to both shadows. Returns false if it has side effects, or if there's no room.
 pub fn Trials.start(
@@ -67,6 +144,22 @@ pub fn Trials.start(
 ) -> Bool {
   claim if result {
     @for_secondary.get(id) == request and @for_candidate.get(id) == request
+  }
+
+  // A trial begins with its own request and no answers, and leaves the others alone.
+  claim if result {
+    @open.get(id) is some(trial)
+      and (trial.request, trial.deadline) == (request, deadline)
+      and (every role: Role { answer_from(trial, role) is none })
+  }
+
+  claim result or identical(self, old self)
+  claim @ready.items() == (old @ready).items()
+  claim every other: CallId {
+    other == id
+      or (@open.get(other) == (old @open).get(other)
+        and @for_secondary.get(other) == (old @for_secondary).get(other)
+        and @for_candidate.get(other) == (old @for_candidate).get(other))
   }
 
   size = overhead + request.endpoint.size + request.body.size
@@ -81,6 +174,8 @@ pub fn Trials.start(
 
 // Only a service's first answer counts.
 pub fn Trials.record(edit self, role: Role, id: CallId, answer: Answer) {
+  claim has_recorded(old self, self, role, id, answer)
+
   edit trial = @open.get(id) else return
   edit slot = match role {
     :primary => trial.primary
@@ -99,13 +194,35 @@ pub fn Trials.record(edit self, role: Role, id: CallId, answer: Answer) {
 }
 
 pub fn Trials.expire(edit self, now: MonotonicTime) {
-  for id in @open.filter_map((id, trial) => if trial.deadline <= now { id } else { none }) {
+  claim has_expired(old self, self, now)
+
+  due_ids = @due(now)
+  for at, id in due_ids {
+    invariant @ready.items()
+      == (old @ready).items() + due_ids[..at].flat_map(done => samples_of((old @open).get(done)))
+    invariant every other: CallId {
+      @open.get(other) == if due_ids[..at].has(other) { none } else { (old @open).get(other) }
+    }
+
     @finish(id)
   }
 }
 
+fn Trials.due(self, now: MonotonicTime) -> List<CallId> {
+  claim every id: CallId {
+    result.has(id) == (@open.get(id) is some(trial) and trial.deadline <= now)
+  }
+
+  claim every i in 0..result.size { not result[..i].has(result[i]) }
+
+  @open.filter_map((id, trial) => if trial.deadline <= now { id } else { none })
+}
+
 // Without both old copies' answers, noise can't be told from a real difference.
 fn Trials.finish(edit self, id: CallId) {
+  claim @ready.items() == (old @ready).items() + samples_of((old @open).get(id))
+  claim not @open.has(id) and is_the_same_except(id, @open, old @open)
+
   trial = @open.get(id) else return
   primary = trial.primary else return @abandon(id)
   secondary = trial.secondary else return @abandon(id)
@@ -140,6 +257,10 @@ pub fn Trials.take_for_candidate(edit self) -> Copies {
 }
 
 pub fn Trials.take_ready(edit self) -> Sample? {
+  claim result == (old @ready).items().first()
+  claim if result is some(sample) { [sample] + @ready.items() == (old @ready).items() }
+  claim identical(@open, old @open)
+
   sample = try @ready.pop_front()
   @bytes -= sample.size
   @taken += 1
