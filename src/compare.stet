@@ -56,16 +56,42 @@ spec fn counts_against_candidate(answers: Answers, path: [Step]) -> Bool {
     and not agree(field_at(answers.primary, path), field_at(answers.candidate, path))
 }
 
+spec fn have_one_type(a: Value, b: Value) -> Bool {
+  (a is :leaf(:bool(_)) and b is :leaf(:bool(_)))
+    or (a is :leaf(:number(_)) and b is :leaf(:number(_)))
+    or (a is :leaf(:string(_)) and b is :leaf(:string(_)))
+    or (a is :leaf(:opaque(_)) and b is :leaf(:opaque(_)))
+}
+
+spec fn kind_at(answers: Answers, path: [Step]) -> Kind {
+  (expected, found) = (field_at(answers.primary, path), field_at(answers.candidate, path))
+  if answers.candidate is :leaf(:absent) and path.size == 0 { return :unanswered }
+  if found is :leaf(:absent) { return :missing }
+  if expected is :leaf(:absent) { return :extra }
+  if have_one_type(expected, found) { :wrong_value } else { :wrong_type }
+}
+
+// Whether `example` names the field at `path`, and shows the values that it had.
+spec fn shows(example: Example, answers: Answers, path: [Step]) -> Bool {
+  (expected, found) = (field_at(answers.primary, path), field_at(answers.candidate, path))
+  example.at == fields.exact_name(path)
+    and identical(example.old_copies, excerpt.of_value(expected, found))
+    and identical(example.candidate, excerpt.of_value(found, expected))
+}
+
 spec fn are_fair(findings: Findings, answers: Answers) -> Bool {
   every pattern, difference in findings.differences {
     counts_against_candidate(answers, difference.path)
       and difference.path.size <= Size.max_items()
       and pattern.field == fields.general_name(difference.path)
+      and pattern.kind == kind_at(answers, difference.path)
+      and shows(difference.example, answers, difference.path)
   }
 }
 
 pub fn compare(answers: Answers) -> Findings {
-  // A field counts against the candidate only when both old copies agreed on it.
+  // A field counts against the candidate only when both old copies agreed on it. Its kind is
+  // right, and its example is of that field.
   claim are_fair(result, answers)
 
   // A candidate that answers just as either old copy did is never blamed.

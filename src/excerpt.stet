@@ -19,6 +19,17 @@ pub fn of_bytes(bytes: [u8], from: Size = 0) -> Text {
 
 // Shows `value`, or returns none if it's absent. Of a long one, it shows where `other` differs.
 pub fn of_value(value: Value, other: Value) -> json.Tree? {
+  claim (result is none) == (value is :leaf(:absent))
+  claim if value is :leaf(:null) { result is some(:null) }
+  claim if value is :leaf(:bool(truth)) { result is some(:bool(shown)) and shown == truth }
+  claim if value is :leaf(:string(text)) and text.size <= 80 {
+    result is some(:text(shown)) and shown == text
+  }
+
+  claim if value is :leaf(:number(digits)) and digits.size <= 80 {
+    result is some(:number(shown)) and shown == json.Number.of(digits)
+  }
+
   match value {
     :leaf(:absent) => none
     :leaf(:null) => some(:null)

@@ -20,3 +20,11 @@ test "an excerpt is short, whatever the bytes" (bytes: List<u8>, other: List<u8>
   expect around_difference(long, long + other).char_count() <= 82
   expect around_difference(long + other, long).char_count() <= 82
 }
+
+// A number is respelled before it's shown, and a spelling that wasn't JSON would lose the
+// comparison.
+test "a number of any size is shown as the same number" {
+  number = each("0", "-0", "-1.50", "0.000001", "9".repeat(30))
+    + each("", "e0", "E+400", "e-400", "e99999999999999999999999", "e-99999999999999999999999")
+  expect fields.parse(show(number)) == fields.parse(number)
+}
