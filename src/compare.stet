@@ -89,6 +89,40 @@ spec fn are_fair(findings: Findings, answers: Answers) -> Bool {
   }
 }
 
+// Whether the field that `step` leads to from `parent` is judged by itself. It isn't if the parent
+// is already noise or a difference, or if it's an item beyond two old lists of different lengths.
+spec fn leads_on(answers: Answers, parent: [Step], step: Step) -> Bool {
+  primary = field_at(answers.primary, parent)
+  secondary = field_at(answers.secondary, parent)
+  candidate = field_at(answers.candidate, parent)
+  match step {
+    :member(_) => primary is :object(_) and secondary is :object(_) and candidate is :object(_)
+    :item(position) => primary is :list(a)
+      and secondary is :list(b)
+      and candidate is :list(_)
+      and (a.size == b.size or position < max(a.size, b.size))
+  }
+}
+
+spec fn is_real_difference(answers: Answers, path: [Step]) -> Bool {
+  counts_against_candidate(answers, path)
+    and every depth in 0..path.size { leads_on(answers, path[..depth], path[depth]) }
+}
+
+spec fn accounts_for(findings: Findings, answers: Answers, path: [Step]) -> Bool {
+  findings.is_partial or any pattern, _ in findings.differences {
+    pattern.field == fields.general_name(path) and pattern.kind == kind_at(answers, path)
+  }
+}
+
+// Findings only grow, and they become partial only when they're full.
+spec fn keeps_all(before: Findings, after: Findings) -> Bool {
+  after.differences.size >= before.differences.size
+    and (after.is_partial == before.is_partial
+      or (after.is_partial and after.differences.size >= 1000))
+    and every pattern, _ in before.differences { after.differences.has(pattern) }
+}
+
 pub fn compare(answers: Answers) -> Findings {
   // A field counts against the candidate only when both old copies agreed on it. Its kind is
   // right, and its example is of that field.
@@ -99,6 +133,13 @@ pub fn compare(answers: Answers) -> Findings {
       or identical(answers.candidate, answers.secondary) {
     result.differences.is_empty()
   }
+
+  // No real difference is missed, unless there are too many to list and the findings say so.
+  claim every field: List<Step> {
+    if is_real_difference(answers, field) { accounts_for(result, answers, field) }
+  }
+
+  claim if result.is_partial { result.differences.size >= 1000 }
 
   var findings = Findings {}, path = List<Step>()
   visit(
@@ -128,6 +169,19 @@ fn visit(
   proved require are_fair(findings, answers)
   claim are_fair(findings, answers)
   claim path == old path
+  claim keeps_all(old findings, findings)
+  claim every field: List<Step> {
+    if path.is_prefix_of(field) and is_real_difference(answers, field) {
+      accounts_for(findings, answers, field)
+    }
+  }
+
+  // Nothing inside this field is judged unless all three answers agree on the field itself.
+  prove every field: List<Step> {
+    if path.is_prefix_of(field) and is_real_difference(answers, field) and field != path {
+      leads_on(answers, path, field[path.size])
+    }
+  }
 
   if not is_alike(primary, secondary) { return findings.add_noise(path) }
   if not is_alike(primary, candidate) { return findings.add_difference(path, primary, candidate) }
@@ -136,6 +190,17 @@ fn visit(
     // If the old copies disagree on the length, then so may the candidate.
     length = if a.size == b.size { max(a.size, c.size) } else { max(a.size, b.size) }
     for position in 0..length {
+      invariant path == old path and are_fair(findings, answers)
+      invariant keeps_all(old findings, findings)
+      invariant every field: List<Step> {
+        if path.is_prefix_of(field)
+            and is_real_difference(answers, field)
+            and field.get(path.size) is some(:item(done))
+            and done < position {
+          accounts_for(findings, answers, field)
+        }
+      }
+
       path.push(:item(position))
       visit(
         answers,
@@ -150,8 +215,18 @@ fn visit(
   }
 
   if primary is :object(a) and secondary is :object(b) and candidate is :object(c) {
-    for name in all_names(a, b, c) {
+    names = all_names(a, b, c)
+    for name in names {
       invariant path == old path and are_fair(findings, answers)
+      invariant keeps_all(old findings, findings)
+      invariant every field: List<Step> {
+        if path.is_prefix_of(field)
+            and is_real_difference(answers, field)
+            and field.get(path.size) is some(:member(done))
+            and not _rest.has(done) {
+          accounts_for(findings, answers, field)
+        }
+      }
 
       path.push(:member(name))
       visit(
@@ -168,6 +243,10 @@ fn visit(
 }
 
 fn all_names(a: Map<Text, Value>, b: Map<Text, Value>, c: Map<Text, Value>) -> Set<Text> {
+  claim every name: Text {
+    result.has(name) == (a.has(name) or b.has(name) or c.has(name))
+  }
+
   var names = Set.of(a.keys())
   names.extend(b.keys())
   names.extend(c.keys())
