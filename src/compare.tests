@@ -8,10 +8,12 @@ fn findings_of(primary: Str, secondary: Str, candidate: Str) -> Findings {
   })
 }
 
-fn describe(findings: Findings) -> Text {
+fn lines_of(findings: Findings) -> List<Text> {
   differences = findings.differences.keys().map(pattern => "{pattern.kind.name} {pattern.field}")
-  (differences + findings.noise.keys().map(field => "noise {field}")).join(", ")
+  differences + findings.noise.keys().map(field => "noise {field}")
 }
+
+fn describe(findings: Findings) -> Text { lines_of(findings).join(", ") }
 
 fn judge(primary: Str, secondary: Str, candidate: Str) -> Text {
   describe(findings_of(primary, secondary, candidate))
@@ -66,13 +68,17 @@ type Cell = gone | zero | one | word
 data Row { x: Cell, y: Cell }
 data Sketch { top: Cell, rows: [Row; 2] }
 
-fn object_of(cells: [(Str, Cell)]) -> List<Text> {
-  cells.filter_map(((name, cell)) => match cell {
+fn Cell.json(self) -> Text? {
+  match self {
     :gone => none
-    :zero => "\"{name}\":0"
-    :one => "\"{name}\":1"
-    :word => "\"{name}\":\"w\""
-  })
+    :zero => "0"
+    :one => "1"
+    :word => `"w"`
+  }
+}
+
+fn object_of(cells: [(Str, Cell)]) -> List<Text> {
+  cells.filter_map(((name, cell)) => "\"{name}\":{try cell.json()}")
 }
 
 fn Sketch.json(self) -> Text {
@@ -104,4 +110,144 @@ test "it finds just what a plain model does" (a: Sketch, b: Sketch, c: Sketch, i
   actual = judge(a.json(), secondary.json(), c.json())
   expect Set.of(actual.split_text(", ").filter(line => line != "").map(line => "{line}"))
     == expected
+}
+
+// Three answers of any shape. They're alike except where the plan forks, and there each takes its
+// own branch. A cell that's gone is left out, so lists vary in length too.
+type Plan = cell(Cell) | list(List<Plan>) | object(Plan, Plan) | fork(Plan, Plan, Plan)
+
+// Each of an answer's fields by its exact name, with its value as an example would show it.
+type Listing = Map<Text, Text>
+
+// Returns one answer's JSON, or none if it's gone, and adds its fields to `shown`.
+fn Plan.write(self, branch: Int, name: Str, edit shown: Listing) -> Text? {
+  var parts = List<Text>()
+  match self {
+    :fork(first, _, _) if branch == 0 => return first.write(branch, name, edit shown)
+    :fork(_, second, _) if branch == 1 => return second.write(branch, name, edit shown)
+    :fork(_, _, third) => return third.write(branch, name, edit shown)
+    :cell(cell) => {
+      shown[name] = try cell.json()
+      cell.json()
+    }
+    :list(items) => {
+      shown[name] = `"[…]"`
+      for item in items {
+        if item.write(branch, "{name}[{parts.size}]", edit shown) is some(text) { parts.push(text) }
+      }
+
+      "[{parts.join(",")}]"
+    }
+    :object(x, y) => {
+      shown[name] = `"{…}"`
+      if x.write(branch, "{name}.x", edit shown) is some(text) { parts.push(`"x":` + text) }
+      if y.write(branch, "{name}.y", edit shown) is some(text) { parts.push(`"y":` + text) }
+      "\{{parts.join(",")}}"
+    }
+  }
+}
+
+fn general(name: Str) -> Text {
+  name.bytes.filter(byte => not byte.is_digit()).utf8_lossy().replace("[]", "[*]")
+}
+
+// Returns "noise", the kind of difference, or none if there's nothing to say of this field.
+fn verdict(name: Str, primary: Listing, secondary: Listing, candidate: Listing) -> Text? {
+  for outer in primary.keys() + secondary.keys() + candidate.keys() {
+    is_inside = name.starts_with("{outer}.") or name.starts_with("{outer}[")
+    if is_inside and [secondary, candidate].any(each => each.get(outer) != primary.get(outer)) {
+      return none
+    }
+  }
+
+  if primary.get(name) != secondary.get(name) { return "noise" }
+  if primary.get(name) == candidate.get(name) { return none }
+  found = candidate.get(name) else return if name == "$" { "unanswered" } else { "missing" }
+  if primary.get(name) is some(expected) {
+    return if [expected, found].all(value => value.to_int() is not none) {
+      "wrong_value"
+    } else {
+      "wrong_type"
+    }
+  }
+
+  (list, _) = name.cut_last('[')
+  has_noisy_length = name.ends_with("]")
+    and any i in 0..=primary.size { primary.has("{list}[{i}]") != secondary.has("{list}[{i}]") }
+  if has_noisy_length { none } else { "extra" }
+}
+
+fn expect_as_the_model(plan: Plan, branches: [Int]) {
+  var shown = List.filled(3, Listing()), values = List<Value>()
+  for role, branch in branches {
+    values.push(plan.write(branch, "$", edit shown[role]).map(text => parse(text)) else absent)
+  }
+
+  findings = compare(Answers { primary: values[0], secondary: values[1], candidate: values[2] })
+  expected = shown.flat_map(each => each.keys()).filter_map(name => {
+    "{try verdict(name, shown[0], shown[1], shown[2])} {general(name)}"
+  })
+
+  expect Set.of(lines_of(findings)) == Set.of(expected)
+  for pattern, difference in findings.differences {
+    example = difference.example
+    expect general(example.at) == pattern.field
+    expect verdict(example.at, shown[0], shown[1], shown[2]) == pattern.kind.name
+    expect example.old_copies?.json() == shown[0].get(example.at)
+    expect example.candidate?.json() == shown[2].get(example.at)
+  }
+}
+
+// The model is slow, so a plan is drawn as a few parts, with each before those that it holds.
+type Length = Int where 0 <= it <= 3
+type Part = cell(Cell) | list(Length) | object | fork
+
+fn plan_of(parts: [Part], edit used: Int) -> Plan {
+  part = parts.get(used) else return :cell(:zero)
+  used += 1
+  var inner = List<Plan>()
+  count = match part {
+    :cell(_) => 0
+    :list(length) => length
+    :object => 2
+    :fork => 3
+  }
+
+  for _ in 0..count { inner.push(plan_of(parts, edit used)) }
+
+  match part {
+    :cell(cell) => :cell(cell)
+    :list(_) => :list(inner)
+    :object => :object(inner[0], inner[1])
+    :fork => :fork(inner[0], inner[1], inner[2])
+  }
+}
+
+test "it agrees with a plain model on answers of any shape" (parts: [Part; 16]) {
+  var used = 0
+  while used < parts.size {
+    plan = plan_of(parts, edit used)
+    expect_as_the_model(plan, [0, 1, 2])
+    expect_as_the_model(plan, [0, 0, 2])
+  }
+}
+
+test "it agrees with a plain model on every three of some small answers" {
+  lists: List<List<Cell>> = [
+    [],
+    [:zero],
+    [:one],
+    [:zero, :zero],
+    [:zero, :word],
+    [:one, :zero, :zero],
+  ]
+  objects: List<(Cell, Cell)> = [(:gone, :gone), (:zero, :gone), (:zero, :one), (:gone, :word)]
+  answers = Cell.all.map(cell => Plan.cell(cell))
+    + lists.map(cells => Plan.list(cells.map(cell => Plan.cell(cell))))
+    + objects.map(((x, y)) => Plan.object(:cell(x), :cell(y)))
+  for a in answers {
+    for b in answers {
+      for c in answers { expect_as_the_model(:fork(a, b, c), [0, 1, 2]) }
+    }
+  }
 }
