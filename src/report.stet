@@ -39,6 +39,16 @@ pub type Report {
 }
   claim @differences.size() <= @limits.rows and @noise.size() <= @limits.rows
 
+  // A row says which endpoint and pattern it counts, and at least one request had it.
+  claim every key: (Text, Pattern) {
+    if @differences.get(key) is some(row) {
+      row.endpoint == key.0
+        and row.field == key.1.field
+        and row.kind == key.1.kind
+        and row.count >= 1
+    }
+  }
+
 pub fn Report.new(limits: Limits) -> Report { Report { limits } }
 
 fn Report.visit_tables(edit self, edit visitor: Visitor) {
@@ -53,9 +63,46 @@ pub fn new(rows: Size) -> SharedState<Report> {
 
 pub fn Report.reset(edit self) { self = Report(@limits) }
 
+spec fn count_of(row: DifferenceRow?) -> Int { row?.count else 0 }
+
 pub fn Report.record(edit self, request: Request, findings: Findings) {
+  claim @totals.compared == old @totals.compared + 1
+  claim @totals.differed == old @totals.differed + Int(not findings.differences.is_empty())
+
+  // A listed pattern goes up by one if this request had it, and nothing else does.
+  claim every key: (Text, Pattern) {
+    if key.0 != request.endpoint or not findings.differences.has(key.1) {
+      identical(@differences.get(key), (old @differences).get(key))
+    } else {
+      count_of(@differences.get(key))
+        == count_of((old @differences).get(key)) + Int(@differences.has(key))
+    }
+  }
+
+  // No difference is lost silently: it's listed, or the request counts as partly listed.
+  claim @totals.partly_listed
+    == old @totals.partly_listed + Int(
+      findings.is_partial or any pattern, _ in findings.differences {
+        not @differences.has((request.endpoint, pattern))
+      }
+    )
+
   var is_partial = findings.is_partial
   for pattern, difference in findings.differences {
+    invariant every key: (Text, Pattern) {
+      if key.0 != request.endpoint or not findings.differences.has(key.1) or _rest.has(key.1) {
+        identical(@differences.get(key), (old @differences).get(key))
+      } else {
+        count_of(@differences.get(key))
+          == count_of((old @differences).get(key)) + Int(@differences.has(key))
+      }
+    }
+
+    invariant is_partial
+      == (findings.is_partial or any done, _ in findings.differences {
+        not _rest.has(done) and not @differences.has((request.endpoint, done))
+      })
+
     if not @count_difference(request, pattern, difference.example) { is_partial = true }
   }
 
@@ -73,6 +120,23 @@ fn Report.count_difference(
   pattern: Pattern,
   example: Example,
 ) -> Bool {
+  // A new row shows this request's example, and a row that's there keeps its first.
+  claim if result and not (old @differences).has((request.endpoint, pattern)) {
+    @differences.get((request.endpoint, pattern)) is some(row)
+      and identical(row.example, example)
+      and row.request == excerpt.of_bytes(request.body)
+  }
+
+  claim if (old @differences).get((request.endpoint, pattern)) is some(was) {
+    result
+      and @differences.get((request.endpoint, pattern)) is some(row)
+      and identical(row, DifferenceRow { ..was, count: row.count })
+  }
+
+  claim result
+    or @differences.size() >= @limits.rows
+    or (@patterns_per_endpoint.get(request.endpoint) else 0) >= @limits.patterns_per_endpoint
+
   key: (Text, Pattern) = (request.endpoint, pattern)
   if edit @differences.get_to_edit(key) is some(row) {
     row.count += 1

@@ -47,3 +47,15 @@ test "a comparison that left something out is counted too" {
   report.record(Request { effect: :read, endpoint: "a", body: [] }, Findings { is_partial: true })
   expect report.snapshot().totals.partly_listed == 1
 }
+
+test "a reset gives all the room back" {
+  var report = Report(Limits { rows: 1, patterns_per_endpoint: 1 })
+  report.add("read a", `{"at":1}`, `{"at":2}`, `{"x":1}`)
+  report.reset()
+  report.add("read a", `{"on":1}`, `{"on":2}`, `{"y":1}`)
+
+  snapshot = report.snapshot()
+  expect snapshot.totals == Totals { compared: 1, differed: 1 }
+  expect snapshot.differences.map(row => row.field) == ["$.y"]
+  expect snapshot.noise.map(row => row.field) == ["$.on"]
+}
