@@ -7,6 +7,8 @@ pub type Calls {
   pub readonly unsent: Outbox = Map(),
   pub readonly waiting: Set<CallId> = Set(),
   pub readonly replies: Map<CallId, Reply> = Map(),
+  // `next_id` at the latest `take_unsent`
+  pub readonly taken_below: ProofOnly<CallId> = proof_only(1),
 }
   // An id is never used twice, so a late answer can't reach a later client.
   claim every id in @waiting { id < @next_id }
@@ -14,6 +16,10 @@ pub type Calls {
 
   // A request doesn't stay in the outbox once its client has been told how it ended.
   claim every id, _ in @unsent { @waiting.has(id) }
+
+  // Nothing that has been taken for a primary is in the outbox again.
+  claim every id, _ in @unsent { id >= @taken_below }
+  claim @taken_below <= @next_id
 
 pub fn Calls.new() -> Calls { Calls {} }
 
@@ -57,5 +63,6 @@ pub fn Calls.close(edit self, id: CallId) -> Reply? {
 pub fn Calls.take_unsent(edit self) -> Outbox {
   claim identical(result, old @unsent) and @unsent.is_empty()
 
+  @taken_below = proof_only(@next_id)
   replace(edit @unsent, Map())
 }

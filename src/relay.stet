@@ -60,6 +60,17 @@ pub type Switchboard {
   // No trial is left over from an earlier request with the same id.
   claim every id, _ in @trials.open { id < @calls.next_id }
 
+  // Nothing winds the ids back, not even a new primary. `take_for_primary` relies on this.
+  claim every method { @calls.taken_below >= old @calls.taken_below }
+
+  // A request that waits for the primary is never changed, and only `submit` adds one.
+  claim every method except [submit] {
+    every id, request in @calls.unsent { (old @calls.unsent).get(id) == request }
+  }
+
+  // No client is left waiting for a primary that has gone.
+  claim @connected.has(:primary) or @calls.waiting.is_empty()
+
 pub fn new(max_trial_bytes: Size) -> Switchboard { Switchboard { trials: Trials(max_trial_bytes) } }
 
 spec fn looks_the_same_to_clients(a: Switchboard, b: Switchboard) -> Bool {
@@ -69,19 +80,52 @@ spec fn looks_the_same_to_clients(a: Switchboard, b: Switchboard) -> Bool {
 // Returns false if another service already has this role.
 pub fn Switchboard.join(edit self, role: Role) -> Bool {
   claim role is :primary or looks_the_same_to_clients(self, old self)
+  claim result == not (old @connected).has(role)
+  claim every other: Role {
+    @connected.has(other) == (other == role or (old @connected).has(other))
+  }
+
+  claim identical(@calls, old @calls) and identical(@trials, old @trials)
 
   @connected.add(role)
 }
 
 pub fn Switchboard.leave(edit self, role: Role) {
   claim role is :primary or looks_the_same_to_clients(self, old self)
+  claim every other: Role {
+    @connected.has(other) == (other != role and (old @connected).has(other))
+  }
 
-  @connected.swap_remove(role)
+  claim identical(@trials, old @trials)
+
+  // Each client that waited for the primary is told that its request was lost, and a reply that had
+  // already arrived is kept. The next primary is sent none of these requests.
+  claim if role is :primary {
+    @calls.unsent.is_empty() and every id: CallId {
+      @calls.replies.get(id)
+        == if (old @calls.waiting).has(id) { :lost } else { (old @calls.replies).get(id) }
+    }
+  }
 
   // These may have taken effect, so they're never sent again.
   if role is :primary {
-    for id in @calls.waiting.keys() { @reply(id, :lost) }
+    ids = @calls.waiting.keys()
+    for at, id in ids {
+      invariant identical(@connected, old @connected) and identical(@trials, old @trials)
+      invariant every other: CallId {
+        if ids[..at].has(other) {
+          not @calls.waiting.has(other) and @calls.replies.get(other) == :lost
+        } else {
+          @calls.waiting.has(other) == (old @calls.waiting).has(other)
+            and @calls.replies.get(other) == (old @calls.replies).get(other)
+        }
+      }
+
+      @reply(id, :lost)
+    }
   }
+
+  @connected.swap_remove(role)
 }
 
 // Queues a request for the primary, and for both shadows if it can be copied. Returns none if
@@ -135,16 +179,26 @@ pub fn Switchboard.has_unsent(self, role: Role) -> Bool {
   }
 }
 
-pub fn Switchboard.take_for_primary(edit self) -> Outbox { @calls.take_unsent() }
+pub fn Switchboard.take_for_primary(edit self) -> Outbox {
+  claim identical(result, old @calls.unsent)
+
+  // No request is handed out twice, to this primary or to a later one, since each batch's ids are
+  // above all those of the batches before it.
+  claim every id, _ in result { old @calls.taken_below <= id < @calls.taken_below }
+
+  @calls.take_unsent()
+}
 
 pub fn Switchboard.take_for_secondary(edit self) -> Copies {
   claim looks_the_same_to_clients(self, old self)
+  claim identical(result.outbox, old @trials.for_secondary) and @trials.for_secondary.is_empty()
 
   @trials.take_for_secondary()
 }
 
 pub fn Switchboard.take_for_candidate(edit self) -> Copies {
   claim looks_the_same_to_clients(self, old self)
+  claim identical(result.outbox, old @trials.for_candidate) and @trials.for_candidate.is_empty()
 
   @trials.take_for_candidate()
 }
@@ -171,7 +225,18 @@ pub fn Switchboard.receive(edit self, role: Role, id: CallId, answer: Answer) {
   if not @trials.ready.is_empty() { sample_ready.wake_all() }
 }
 
-pub fn Switchboard.refuse_long_answer(edit self, id: CallId) { @reply(id, :answer_too_long) }
+pub fn Switchboard.refuse_long_answer(edit self, id: CallId) {
+  claim every other: CallId {
+    @calls.replies.get(other)
+      == if other == id and (old @calls.waiting).has(id) {
+        :answer_too_long
+      } else {
+        (old @calls.replies).get(other)
+      }
+  }
+
+  @reply(id, :answer_too_long)
+}
 
 pub fn Switchboard.has_waiting_clients(self) -> Bool { not @calls.waiting.is_empty() }
 
@@ -185,6 +250,13 @@ pub fn Switchboard.has_reply(self, id: CallId) -> Bool { @calls.replies.has(id) 
 // Ends a client's wait, and returns its reply if one has arrived.
 pub fn Switchboard.close(edit self, id: CallId) -> Reply? {
   claim result == (old @calls.replies).get(id)
+  claim not @calls.waiting.has(id) and not @calls.unsent.has(id) and not @has_reply(id)
+  claim every other: CallId {
+    other == id
+      or (@calls.replies.get(other) == (old @calls.replies).get(other)
+        and @calls.waiting.has(other) == (old @calls.waiting).has(other)
+        and @calls.unsent.get(other) == (old @calls.unsent).get(other))
+  }
 
   @calls.close(id)
 }
