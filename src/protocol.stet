@@ -39,9 +39,22 @@ pub fn parse_command(line: [u8]) -> Command? { Command.from_name(try line.utf8()
 // Returns the token of a `login TOKEN` line.
 pub fn parse_login(line: [u8]) -> Str? { (try line.strip_prefix("login ")).utf8() }
 
+spec fn mark_of(effect: Effect) -> [u8] {
+  if effect is :read { "read ".bytes } else { "write ".bytes }
+}
+
+// Whether `line` is how a client writes `request`. It may leave out the space before an empty body.
+spec fn spells(line: [u8], request: Request) -> Bool {
+  head = mark_of(request.effect) + request.endpoint.bytes
+  line == head + " ".bytes + request.body or (line == head and request.body.size == 0)
+}
+
 // Reads a client's `read ENDPOINT BODY` or `write ENDPOINT BODY`.
 pub fn parse_request(line: [u8]) -> Request? {
   claim if result is some(request) { line.starts_with("read ") == (request.effect is :read) }
+
+  // It reads every request that a client could write, and takes nothing else for one.
+  claim every request: Request { spells(line, request) == (result == request) }
 
   if line.strip_prefix("read ") is some(rest) { return parse_target(:read, rest) }
   parse_target(:write, try line.strip_prefix("write "))
@@ -54,18 +67,47 @@ fn parse_target(effect: Effect, target: [u8]) -> Request? {
 
 // Reads a service's `answer ID ANSWER`.
 pub fn parse_answer(line: [u8]) -> (CallId, [u8])? {
+  claim if result is some((id, answer)) {
+    line.starts_with("answer ")
+      and line[7..].cut(' ') is (digits, rest)
+      and digits.parse_digits(10) == id
+      and answer == (rest else [])
+  }
+
+  // Any answer to any request is read as it was sent.
+  claim every id: CallId {
+    if id >= 0 and line.starts_with("answer ".bytes + decimal(id) + " ".bytes) {
+      result is some((read_id, answer))
+        and read_id == id
+        and line == "answer ".bytes + decimal(id) + " ".bytes + answer
+    }
+  }
+
   (id, answer) = (try line.strip_prefix("answer ")).cut(' ')
   (try id.parse_digits(10), answer else [])
 }
 
 // Every service gets the same line for a request.
 pub fn call_line(id: CallId, request: Request) -> List<u8> {
+  claim result
+    == mark_of(request.effect)
+      + signed_decimal(id)
+      + " ".bytes
+      + request.endpoint.bytes
+      + " ".bytes
+      + request.body
+      + "\n".bytes
+
   concat(["{request.effect.name} {id} {request.endpoint} ", request.body, "\n"])
 }
 
 pub fn reply_line(reply: Reply) -> List<u8> {
   claim if reply is :answer(answer) { result == "ok ".bytes + answer.value + "\n".bytes }
   claim if reply is not :answer(_) { result.starts_with("error ") }
+
+  // Only a request that went nowhere is called unavailable, since a client may safely repeat that.
+  claim (result == "error unavailable\n".bytes) == (reply is :unavailable)
+  claim (result == "error lost\n".bytes) == (reply is :lost)
 
   match reply {
     :answer(answer) => concat(["ok ", answer.value, "\n"])
