@@ -13,7 +13,22 @@ pub const options: listener.Options = listener.Options {
 unique type OpenCall { id: CallId } cleanup Relay.close(id)
 
 pub fn serve(edit connection: listener.Connection, timeout: Duration) {
+  // Each line is relayed at most once, as the request that it spells.
+  claim before Relay.submit(request, _) {
+    Relay.submit.calls.size < listener.Connection.read_until.calls.size
+      and last listener.Connection.read_until returned line
+      and protocol.parse_request(line) == request.value
+  }
+
+  // A client is sent nothing but a refusal of its line, or the reply to its latest request.
+  claim before listener.Connection.send(_, bytes) {
+    bytes == "error bad_line\n".bytes
+      or (last ask_primary returned reply and bytes == protocol.reply_line(reply))
+  }
+
   loop {
+    invariant Relay.submit.calls.size <= listener.Connection.read_until.calls.size
+
     connection.mark_idle()
 
     // A bad line closes the connection, since the client may be speaking some other protocol.
@@ -25,6 +40,19 @@ pub fn serve(edit connection: listener.Connection, timeout: Duration) {
 }
 
 fn ask_primary(take request: Request, timeout: Duration) -> Reply {
+  claim Relay.submit.calls.size == 1
+
+  // The reply is the one that the relay kept under this request's id.
+  claim if Relay.submit returned none { result is :unavailable }
+  claim if succeeds {
+    Relay.close.calls.all(call => Relay.submit.calls[0].result == some(some(call.args.id)))
+  }
+
+  // The first `close` has it, and the cleanup's finds nothing.
+  claim if succeeds and not Relay.submit returned none {
+    Relay.close.calls.first()?.result is some(reply) and result == (reply else :timeout)
+  }
+
   id = Relay.submit(Frozen.of(request), Clock.monotonic() + timeout) else return :unavailable
   call = OpenCall { id }
   _ = relay.on_reply(call.id).wait_until(timeout, () => Relay.has_reply(call.id))

@@ -31,6 +31,19 @@ pub fn read_tokens() -> config.Tokens {
 }
 
 pub fn serve(edit connection: listener.Connection, tokens: config.Tokens) {
+  // Nobody acts as a service or as the operator without that role's token.
+  claim before operator.serve(_) {
+    last auth_throttle.verify_token_text returned :valid(name) and name == "operator"
+  }
+
+  claim before service.serve(_, role) {
+    last auth_throttle.verify_token_text returned :valid(name) and name == role.name
+  }
+
+  claim before auth_throttle.verify_token_text(_, token, _) {
+    last listener.Connection.read_until returned line and line == "login ".bytes + token.bytes
+  }
+
   connection.mark_idle()
   line = connection.read_until('\n', max_login_size)
   token = protocol.parse_login(line) else return connection.send("error bad_line\n")

@@ -12,8 +12,21 @@ import ./budget { Budget }
 import ./client
 import ./comparer
 import ./login
+import ./operator
 import ./relay { Relay }
 import ./report { Reports }
+import ./service
+
+// The claims on these functions say who may call what. These rule out any way around them.
+claim never uses service.serve except [login.serve]
+claim never uses operator.serve except [login.serve]
+claim never uses Relay.join except [service.serve]
+claim never uses Relay.receive except [service.read_answers]
+claim never uses Relay.refuse_long_answer except [service.read_answers]
+claim never uses Relay.take_for_primary except [service.write_calls]
+claim never uses Relay.submit except [client.ask_primary]
+claim never uses Relay.status except [operator.serve]
+claim never uses Reports except [operator.serve, comparer.add_to_report]
 
 type Timeout = Duration where it > 0s
 

@@ -19,6 +19,18 @@ fn leave(role: Role) {
 }
 
 pub fn serve(edit connection: listener.Connection, role: Role) {
+  // A service acts only in the role that it logged in for, and only once it has the seat.
+  claim before Relay.join(joining) { joining == role }
+  claim before read_answers(_, acting) { acting == role and Relay.join returned true }
+  claim before write_calls(_, acting) { acting == role and Relay.join returned true }
+
+  // It frees its own seat when it goes, and one that was turned away frees nobody's.
+  claim if succeeds or fails {
+    every Relay.leave(leaving) returned _ { leaving == role }
+  }
+
+  claim if succeeds or fails { (Relay.leave called) == (Relay.join returned true) }
+
   if not Relay.join(role) { return connection.send("error taken\n") }
   seat = Seat { role }
   Log.line("the {role.name} joined")
@@ -39,6 +51,17 @@ pub fn serve(edit connection: listener.Connection, role: Role) {
 }
 
 fn read_answers(edit connection: listener.Connection, role: Role) {
+  // An answer is passed on under this connection's role, and the id in its own line.
+  claim before Relay.receive(sender, id, answer) {
+    sender == role
+      and last listener.Connection.read_until returned line
+      and protocol.parse_answer(line) is some((line_id, line_answer))
+      and id == line_id
+      and answer.value == line_answer
+  }
+
+  claim before Relay.refuse_long_answer(_) { role is :primary }
+
   connection.idle_timeout = forever  // There may be no traffic. TCP keepalive drops a dead service.
   connection.read_timeout = stall_timeout
   loop {
@@ -80,6 +103,13 @@ fn write_calls(socket: net.ConnId, role: Role) {
   // No request with side effects is ever written to a shadow.
   claim before protocol.call_line(_, request) { role is :primary or request.effect is :read }
 
+  // A line is made only for a request that was just taken from this role's outbox, under its own
+  // id.
+  claim before take_unsent(taker) { taker == role }
+  claim before protocol.call_line(id, request) {
+    last take_unsent returned outbox and outbox.get(id) is some(taken) and taken.value == request
+  }
+
   var connection = listener.wrap_outgoing(socket, stall_timeout)
   while relay.on_unsent(role).wait_until(forever, () => Relay.has_unsent(role)) {
     var batch = List<u8>()
@@ -93,6 +123,10 @@ fn write_calls(socket: net.ConnId, role: Role) {
 }
 
 fn take_unsent(role: Role) -> Outbox {
+  claim before Relay.take_for_primary() { role is :primary }
+  claim before Relay.take_for_secondary() { role is :secondary }
+  claim before Relay.take_for_candidate() { role is :candidate }
+
   match role {
     :primary => Relay.take_for_primary()
     :secondary => Relay.take_for_secondary().outbox
