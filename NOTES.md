@@ -40,6 +40,9 @@
 - A client's requests are relayed one at a time, so it needs several connections to overlap them.
 - Only a service's first answer to a request counts, and one with an unknown id is ignored. A
   shadow's answer that's too long counts as no answer.
+- A shadow may send one line for each request that it's been sent. Further lines, and the rest of one
+  that's too long, are read slowly (at most 10,000 lines or 64 MB a second), so its answers behind
+  them may come too late.
 - A service is disconnected if it sends a line that isn't an answer, or if for 60 s it reads nothing
   that it's sent or stops in the middle of a line.
 - At SIGTERM, requests that the primary already has get up to about 10 s to be answered.

@@ -343,3 +343,36 @@ test "a service that sends an endless line of nonsense is dropped without a word
     expect is_last_reply("candidate", "x".repeat(protocol.max_line_size + 1), "")
   })
 }
+
+fn compared() -> Text { read_report()[1] }
+
+test "a shadow's flood is read slowly, and holds up no client and no other service" {
+  shadow = each("secondary", "candidate")
+  with_server(() => {
+    log_in_services()
+    _ = send("a", "read user 7\n")
+    _ = send(shadow, "answer 9 x\n".repeat(5000) + "answer 1 same\n")
+    for role in ["primary", "secondary", "candidate"] {
+      if role != shadow { answer(role, 1, "same") }
+    }
+
+    expect receive("a") == "ok same\n"
+    expect compared() == `comparisons {"compared":0,"differed":0,"partly_listed":0}`
+    wait(5s)  // The simulated clock rounds each pause up to a millisecond.
+    expect compared() == `comparisons {"compared":1,"differed":0,"partly_listed":0}`
+  })
+}
+
+test "a shadow's answer that's too long counts as none, and its next one is read" {
+  with_server(() => {
+    log_in_services()
+    _ = send("a", "read huge\n")
+    _ = send("b", "read small\n")
+    for role in ["primary", "secondary"] { _ = send(role, "answer 1 1\nanswer 2 2\n") }
+    _ = send("candidate", "answer 1 {"x".repeat(protocol.max_line_size + 100_000)}\nanswer 2 2\n")
+    expect receive("a") == "ok 1\n"
+    expect compared() == `comparisons {"compared":1,"differed":0,"partly_listed":0}`
+    wait(30s)
+    expect read_report()[2].contains(`"endpoint":"huge","field":"$","kind":"unanswered"`)
+  })
+}

@@ -25,6 +25,7 @@ pub shared port Relay = Switchboard {
   take_for_secondary,
   take_for_candidate,
   receive,
+  count_line,
   refuse_long_answer,
   has_waiting_clients,
   has_reply,
@@ -53,6 +54,9 @@ pub type Switchboard {
   trials: Trials,
   writes: Int = 0,
   not_copied: Int = 0,
+
+  // For each shadow, the requests that it's been sent since it joined, less the lines it sent back.
+  lines_owed: [i128; 3] = [0; 3],
 }
   // Every request that was accepted is counted, and only once.
   claim @calls.next_id - 1 == @writes + @trials.started + @not_copied
@@ -126,6 +130,7 @@ pub fn Switchboard.leave(edit self, role: Role) {
   }
 
   @connected.swap_remove(role)
+  @lines_owed[Int(role)] = 0
 }
 
 // Queues a request for the primary, and for both shadows if it can be copied. Returns none if
@@ -193,6 +198,7 @@ pub fn Switchboard.take_for_secondary(edit self) -> Copies {
   claim looks_the_same_to_clients(self, old self)
   claim identical(result.outbox, old @trials.for_secondary) and @trials.for_secondary.is_empty()
 
+  @lines_owed[Int(Role.secondary)] += @trials.for_secondary.size
   @trials.take_for_secondary()
 }
 
@@ -200,6 +206,7 @@ pub fn Switchboard.take_for_candidate(edit self) -> Copies {
   claim looks_the_same_to_clients(self, old self)
   claim identical(result.outbox, old @trials.for_candidate) and @trials.for_candidate.is_empty()
 
+  @lines_owed[Int(Role.candidate)] += @trials.for_candidate.size
   @trials.take_for_candidate()
 }
 
@@ -223,6 +230,17 @@ pub fn Switchboard.receive(edit self, role: Role, id: CallId, answer: Answer) {
   if role is :primary { @reply(id, :answer(answer)) }
   @trials.record(role, id, answer)
   if not @trials.ready.is_empty() { sample_ready.wake_all() }
+}
+
+// Counts a line from a shadow. Returns false if it has sent more lines than it was sent requests.
+// A late answer is still owed, so a shadow that has fallen behind can catch up at full speed.
+pub fn Switchboard.count_line(edit self, role: Role) -> Bool {
+  claim looks_the_same_to_clients(self, old self) and identical(@trials, old @trials)
+
+  edit owed = @lines_owed[Int(role)]
+  if owed <= 0 { return false }
+  owed -= 1
+  true
 }
 
 pub fn Switchboard.refuse_long_answer(edit self, id: CallId) {

@@ -62,6 +62,9 @@ fn read_answers(edit connection: listener.Connection, role: Role) {
 
   claim before Relay.refuse_long_answer(_) { role is :primary }
 
+  // The primary is never held back, since clients are waiting for it.
+  claim before hold_back(_) { role is not :primary }
+
   connection.idle_timeout = forever  // There may be no traffic. TCP keepalive drops a dead service.
   connection.read_timeout = stall_timeout
   loop {
@@ -78,7 +81,18 @@ fn read_answers(edit connection: listener.Connection, role: Role) {
     }
 
     Relay.receive(role, id, Frozen.of(copy answer))
+    if role is not :primary and not Relay.count_line(role) { hold_back(line.size) }
   }
+}
+
+// Pauses a shadow that has sent `bytes` that nobody asked for, for far longer than they took to
+// read. Clients share its core, and a flood would keep them waiting for their turn on it. Merely
+// yielding isn't enough, since the network is polled only every millisecond or so on a busy core.
+fn hold_back(bytes: Size) {
+  _ = tasks.sleep(100us + 1us * (bytes / 64))
+
+  // A flood never lets up, so the listener wouldn't find this connection idle.
+  if listener.is_draining() { fail listener.EndReason.draining }
 }
 
 // Waits for the primary's next line. It isn't marked as idle, since a shutdown would then drop it
@@ -95,8 +109,21 @@ fn wait_while_needed(edit connection: listener.Connection) {
 fn skip_long_answer(edit connection: listener.Connection, role: Role) {
   (id, _) = protocol.parse_answer(connection.buffered()) else fail listener.EndReason.aborted
   Log.line("the {role.name}'s answer to request {id} is too long")
-  if role is :primary { Relay.refuse_long_answer(id) }
-  connection.skip_line()
+  if role is :primary {
+    Relay.refuse_long_answer(id)
+    return connection.skip_line()
+  }
+
+  // A shadow's line may never end, so it's dropped at the pace of any other unwanted input.
+  _ = Relay.count_line(role)
+  loop {
+    end = connection.buffered().find('\n')
+    size = if end is some(at) { at + 1 } else { connection.buffered().size }
+    connection.skip(size)
+    hold_back(size)
+    if end is not none { return }
+    connection.fill_buffer()
+  }
 }
 
 fn write_calls(socket: net.ConnId, role: Role) {

@@ -4,6 +4,7 @@ import contextlib
 import json
 import os
 import socket
+import statistics
 import subprocess
 import threading
 import time
@@ -153,6 +154,54 @@ def stuck_shadows():
     del stuck
 
 
+def median_delay(client, mark):
+    """In seconds. It's the best of several rounds, since the machine may be busy for a while."""
+    def delay():
+        started = time.perf_counter()
+        assert client.ask(mark + b" echo 1") == b"ok 1"
+        return time.perf_counter() - started
+
+    return min(statistics.median(delay() for _ in range(200)) for _ in range(5))
+
+
+def flood(mark, first, again):
+    """A shadow sends without a pause. Unchecked, that adds 1 to 3 ms to every client's request.
+    It's still sending when the relay is told to stop."""
+    for role in ROLES[:2]:
+        start_service(role, lambda body: body)
+    shadow, client = Peer("candidate"), Peer()
+    quiet = median_delay(client, mark)
+
+    def send():
+        with contextlib.suppress(OSError):
+            shadow.socket.sendall(first)
+            while True:
+                shadow.socket.sendall(again)
+
+    threading.Thread(target=send, daemon=True).start()
+    time.sleep(0.5)
+    flooded = median_delay(client, mark)
+    assert flooded < 2 * quiet + 0.0004, f"{quiet * 1000:.2f} ms became {flooded * 1000:.2f} ms"
+    assert read_report()["connected"] == ROLES[:3]
+
+
+def flood_of_short_lines():
+    flood(b"read", b"", b"answer 999999 x\n" * 4096)
+
+
+# These clients write, since each copied read would entitle the shadow to one of its long lines.
+def flood_of_long_lines():
+    flood(b"write", b"", b"answer 999999 %s\n" % (b"x" * 1_000_000))
+
+
+def flood_of_overlong_lines():
+    flood(b"write", b"", b"answer 999999 %s\n" % (b"x" * MAX_LINE))
+
+
+def endless_line():
+    flood(b"read", b"answer 999999 ", b"x" * MAX_LINE)
+
+
 def full_report():
     wide = json.dumps({f"{i:04}" + "n" * 190: "v" * 100 for i in range(1000)}).encode()
     start_service("primary", lambda _: b'{"noisy":%s}' % wide)
@@ -190,7 +239,9 @@ def little_memory():
 
 
 for scene, memory in [(many_clients, "2G"), (largest_answers, "2G"), (slow_comparison, "2G"),
-                      (stuck_shadows, "2G"), (full_report, "2G"), (little_memory, "200M")]:
+                      (stuck_shadows, "2G"), (full_report, "2G"), (little_memory, "200M"),
+                      (flood_of_short_lines, "2G"), (flood_of_long_lines, "2G"),
+                      (flood_of_overlong_lines, "2G"), (endless_line, "2G")]:
     tokens = ",".join(f"{role}:{token(role)}" for role in ROLES)
     relay = subprocess.Popen(
         [os.environ["PROGRAM"], "--listen", f"127.0.0.1:{PORT}", "--control", f"127.0.0.1:{PORT + 1}",
@@ -203,6 +254,6 @@ for scene, memory in [(many_clients, "2G"), (largest_answers, "2G"), (slow_compa
         scene()
         print(f"{scene.__name__}: {time.monotonic() - started:.1f} s", flush=True)
         relay.terminate()
-        assert relay.wait(15) == 0, "the relay didn't stop cleanly"
+        assert relay.wait(7) == 0, "the relay didn't stop cleanly"
     finally:
         relay.kill()
