@@ -2,7 +2,7 @@
 // services. A service's connection is named after its role.
 import tasks
 import server/scenarios { checkpoint, close, connect_to, send_sigterm, start, wait, write_bytes }
-import ./protocol
+import ./protocol { Effect, Role }
 
 with scenarios
 
@@ -374,5 +374,164 @@ test "a shadow's answer that's too long counts as none, and its next one is read
     expect compared() == `comparisons {"compared":1,"differed":0,"partly_listed":0}`
     wait(30s)
     expect read_report()[2].contains(`"endpoint":"huge","field":"$","kind":"unanswered"`)
+  })
+}
+
+test "a burst of writes reaches the primary once each, and none reaches the next primary" {
+  with_server(() => {
+    log_in_services()
+
+    // The first fills the primary's socket, so the others queue up and go out in several batches.
+    bodies = List.filled_by(6, i => "{i}".repeat(if i == 0 { 100_000 } else { 30_000 }))
+    for i, body in bodies { _ = send("client-{i}", "write pay {body}\n") }
+    has_read = each(true, false)
+    if has_read {
+      expected = List.filled_by(6, i => "write {i + 1} pay {bodies[i]}")
+      expect receive("primary").lines().map(line => "{line}").sorted() == expected
+    }
+
+    close("primary")
+    log_in("primary")
+    for i in 0..6 { expect receive("client-{i}") == "error lost\n" }
+    for role in Role.all { expect receive(role.name) == "" }
+  })
+}
+
+// A plain model of the whole relay. Each request comes from a client of its own.
+type Age = Int where 0 <= it <= 2  // how many requests have come since
+
+type Action =
+  | request(Effect)
+  | answer(Role, Age, Bool)
+  | all_answer(Age, Bool)  // The Bool says whether the candidate's answer is like the others.
+  | leave(Role)
+  | rejoin
+  | time_out
+
+data ModelCall { is_waiting: Bool, is_pending: Bool, answers: Map<Role, Text> = Map() }
+
+data Model {
+  connected: Set<Role> = Set.of(Role.all),
+  calls: List<ModelCall> = [],
+  counts: Map<Text, Int> = Map(),
+  due: Map<Text, Text> = Map(),  // what each connection should be sent next
+}
+
+// It's quicker than `receive`, so that no request times out unless an action says so.
+fn exchange(connection: Str, text: Str = "") -> Text {
+  write_bytes(connection, text, 5ms).bytes().utf8_lossy()
+}
+
+fn Model.tell(edit self, id: Int, reply: Str) {
+  if @calls[id - 1].is_waiting { @due["client-{id}"] = "{reply}\n" }
+  @calls[id - 1].is_waiting = false
+}
+
+fn Model.end_trial(edit self, id: Int) {
+  if not replace(edit @calls[id - 1].is_pending, false) { return }
+  answers = @calls[id - 1].answers
+  if not answers.has(:primary) or not answers.has(:secondary) {
+    @counts.increment("abandoned")
+    return
+  }
+
+  @counts.increment("compared")
+  expected = answers.get(:primary)
+  if answers.get(:secondary) == expected and answers.get(:candidate) != expected {
+    @counts.increment("differed")
+  }
+}
+
+fn Model.request(edit self, effect: Effect) {
+  id = @calls.size + 1
+  reply = exchange("client-{id}", "{effect.name} user body {id}\n")
+  if not @connected.has(:primary) {
+    expect reply == "error unavailable\n"
+    return close("client-{id}")
+  }
+
+  expect reply == ""
+  is_copied = effect is :read and @connected.size == 3
+  @counts.increment(
+    if is_copied { "copied" } else if effect is :read { "not_copied" } else { "writes" }
+  )
+  @calls.push(ModelCall { is_waiting: true, is_pending: is_copied })
+  for role in Role.all {
+    if role is :primary or is_copied { @due[role.name] = "{effect.name} {id} user body {id}\n" }
+  }
+}
+
+fn Model.answer(edit self, role: Role, age: Age, is_usual: Bool) {
+  id = @calls.size - age
+  if id < 1 or not @connected.has(role) { return }
+  text = if is_usual { "usual {id}" } else { "{role.name} {id}" }
+  expect exchange(role.name, "answer {id} {text}\n") == ""
+  if role is :primary { @tell(id, "ok {text}") }
+  _ = @calls[id - 1].answers.get_or_insert(role, text)
+  if @calls[id - 1].answers.size == 3 { @end_trial(id) }
+}
+
+fn Model.act(edit self, action: Action) {
+  match action {
+    :request(effect) => @request(effect)
+    :answer(role, age, is_usual) => @answer(role, age, is_usual)
+    :all_answer(age, is_alike) => {
+      for role in Role.all { @answer(role, age, is_alike or role is not :candidate) }
+    }
+    :leave(role) => if @connected.has(role) {
+      @connected.swap_remove(role)
+      close(role.name)
+      if role is :primary {
+        for id in 1..=@calls.size { @tell(id, "error lost") }
+      }
+    }
+    :rejoin => for role in Role.all {
+      if @connected.add(role) { log_in(role.name) }
+    }
+    :time_out => {
+      wait(31s)
+      for id in 1..=@calls.size {
+        @tell(id, "error timeout")
+        @end_trial(id)
+      }
+    }
+  }
+}
+
+// Every service and every client that's still there has been sent just what's due.
+fn Model.expect_lines(edit self) {
+  for role in @connected {
+    expect exchange(role.name) == (@due.swap_remove(role.name) else "")
+  }
+
+  for i, call in @calls {
+    if call.is_waiting { expect exchange("client-{i + 1}") == "" }
+  }
+
+  for client, reply in replace(edit @due, Map()) { expect exchange(client) == reply }
+}
+
+fn Model.expect_counts(self) {
+  report = read_report().join("\n")
+  expect report.contains(`"pending":` + "{@calls.count(call => call.is_pending)}}")
+  for name in ["writes", "copied", "not_copied", "abandoned", "compared", "differed"] {
+    expect report.contains("\"{name}\":{@counts.get(name) else 0},")
+  }
+}
+
+test "the relay agrees with a plain model, as services come and go" (actions: [Action; 14]) {
+  with_server(() => {
+    log_in_services()
+    var model = Model {}
+    opening: List<Action> = [:request(:read), :request(:write), :request(:read)]
+    for action in opening + copy actions[..] {
+      model.act(action)
+      model.expect_lines()
+    }
+
+    model.expect_counts()
+    model.act(:time_out)
+    model.expect_lines()
+    model.expect_counts()
   })
 }
