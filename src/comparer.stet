@@ -19,7 +19,7 @@ pub fn run(max_bytes: Size) {
       while tasks.sleep(expiry_interval) is :woke { Relay.expire(Clock.monotonic()) }
     },
     () => tasks.workers(
-      max_tasks: 1,
+      max_tasks: 1,  // `Relay.end_samples` ends every sample that has been taken.
       () => relay.sample_ready.wait_for_item(() => Relay.take_samples(batch_bytes)),
       samples => compare_or_abandon(samples, max_bytes),
     ),

@@ -397,6 +397,33 @@ test "a burst of writes reaches the primary once each, and none reaches the next
   })
 }
 
+test "a shadow that catches up isn't slowed, and each of its answers is reported with its request" {
+  with_server(() => {
+    log_in_services()
+    log_in("operator")
+    ids = List.filled_by(40, i => i + 1)
+    for id in ids {
+      _ = exchange("client-{id}", "read endpoint-{id} body {id}\n")
+    }
+
+    for role in ["primary", "secondary"] {
+      _ = send(role, ids.map(id => "answer {id} {id}\n").join(""))
+    }
+
+    _ = receive("candidate")
+    _ = exchange("candidate", ids.map(id => "answer {id} -{id}\n").join(""))
+    report = exchange("operator", "report\n")
+    expect report.contains(`comparisons {"compared":40,"differed":40,"partly_listed":0}`)
+    for id in ids {
+      expect report.lines().any(
+        line => line.contains("\"endpoint-{id}\"")
+          and line.contains("\"body {id}\"")
+          and line.ends_with("\"old_copies\":{id},\"candidate\":-{id}}}")
+      )
+    }
+  })
+}
+
 // A plain model of the whole relay. Each request comes from a client of its own.
 type Age = Int where 0 <= it <= 2  // how many requests have come since
 

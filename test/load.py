@@ -128,13 +128,17 @@ def largest_answers():
 
 
 def slow_comparison():
-    """A request is still pending while its answers are being compared."""
+    """A request is still pending while its answers are being compared, and so is a quick one that
+    waits behind it."""
     answer = b"[" + b",".join([b"1"] * 524_001) + b"]"
     for role in ROLES[:3]:
-        start_service(role, lambda _: answer)
+        start_service(role, lambda body: body or answer)
 
-    assert Peer().ask(b"read ones ") == b"ok " + answer
-    assert settled_report()["compared"] == 1
+    client = Peer()
+    assert client.ask(b"read ones ") == b"ok " + answer
+    time.sleep(0.1)
+    assert client.ask(b"read one 1") == b"ok 1"
+    assert settled_report()["compared"] == 2
 
 
 def stuck_shadows():
