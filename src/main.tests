@@ -67,6 +67,24 @@ test "a token decides the role, and a wrong one gets nothing" {
   })
 }
 
+test "a refusal says nothing of a token, and guessing locks out nobody who has one" {
+  with_server(() => {
+    token = token_of("operator")
+    for i, near_miss in ["{token[..token.size - 1]}", "{token}0", "{token}\r", "operator:{token}"] {
+      use_control_port("near-{i}")
+      expect is_last_reply("near-{i}", "login {near_miss}\nreport\n", "error denied\n")
+    }
+
+    // A scene dials from a local address, whose guesses the library doesn't throttle.
+    for i in 0..40 {
+      use_control_port("guess")
+      expect is_last_reply("guess", "login {i}\nreport\n", "error denied\n")
+    }
+
+    log_in_services()
+  })
+}
+
 test "a role has one service at a time, however long it's quiet" {
   with_server(() => {
     log_in("primary")
