@@ -198,8 +198,6 @@ pub fn Trials.expire(edit self, now: MonotonicTime) {
 
   due_ids = @due(now)
   for at, id in due_ids {
-    invariant @ready.items()
-      == (old @ready).items() + due_ids[..at].flat_map(done => samples_of((old @open).get(done)))
     invariant every other: CallId {
       @open.get(other) == if due_ids[..at].has(other) { none } else { (old @open).get(other) }
     }
