@@ -10,6 +10,9 @@
 - **Who keeps the shadows' data up to date?** Requests with side effects never reach them, so the
   relay takes it that all three services read the same data. If they don't, what a write changed
   shows up as noise.
+- **Does a shadow's use of the core count as a client waiting for it?** Here it does only when the
+  shadow sends more than it was asked for, and that is slowed. Reading the answers that it owes can
+  still delay a client by a few milliseconds.
 
 ## Rules that must always hold
 1. A client gets exactly the primary's answer to its own request, or is told that there is none.
@@ -18,6 +21,7 @@
    once.
 4. A field counts against the candidate only when both old copies agreed on it for that request.
 5. No real difference is lost silently. It is in the report, or the report counts what was left out.
+   Every copied request is counted as compared, abandoned or pending.
 6. Nobody can act as a service or read the report without that role's token.
 
 ## Other rules
@@ -33,8 +37,8 @@
 - The report lists 10,000 differences, at most 1,000 of them for one endpoint, and 10,000 noisy
   fields. Further noise is ignored as usual, but isn't listed.
 - The report is kept only in memory. A comparison that's under way at a `reset` lands in the new one.
-- Unfinished comparisons may hold 64 MiB. With a memory limit under 2 GB, that and the report's rows
-  shrink (src/budget.stet), and a very large comparison may be abandoned.
+- Requests that wait to be compared may hold 64 MiB. With a memory limit under 2 GB, that and the
+  report's rows shrink (src/budget.stet), and a very large comparison may be abandoned.
 - There's room for one client for each 8 MB of the memory limit. A client or an operator that is idle
   for 60 s is disconnected.
 - A client's requests are relayed one at a time, so it needs several connections to overlap them.

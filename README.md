@@ -62,24 +62,72 @@ the commonest differences first. `reset` clears all but the `relay` line, as for
 | `kind` | `missing`, `extra`, `wrong_type`, `wrong_value`, or `unanswered` if the candidate was silent |
 | `count` | requests, however many of a list's items had the pattern |
 
+`copied` is `compared` + `abandoned` + `pending`, apart from comparisons that a `reset` has cleared.
+So the report is complete once `pending` is 0.
+
 ## What's proved
-- Of three parsed answers, a field is listed against the candidate only if both old copies agreed on
-  it and the candidate didn't. A candidate that answers just as either old copy did is never blamed
-  (src/compare.stet).
+Each proof is about one step, for the calls that return. That the steps add up to a working relay, in
+which each task is woken and gets its turn, is only tested.
+
+**Clients get the primary's answer** (src/client.stet, service.stet, relay.stet, calls.stet, protocol.stet)
+- Every well-formed request is read as it was written, and is accepted whenever the primary is
+  connected. The line that's made for a service has the client's mark, endpoint and body.
+- An answer is passed on under the id in its line, and the role of its connection. The primary's
+  becomes that request's reply at once, and changes no other's. What the client is sent holds the
+  reply that was kept under its request's id, byte for byte.
+- When the primary leaves, each waiting request's reply becomes `error lost`, and replies that had
+  arrived are kept.
+- In the shared state, a shadow that joins, answers, stays silent or leaves changes nothing that a
+  client can see. That says nothing of time or memory, which are only tested.
+
+**Writes** (the same files, and trials.stet)
 - Only a line that begins with `read` is taken as free of side effects, and only such requests are
-  queued for a shadow or put in a line for one (src/protocol.stet, trials.stet, service.stet).
-- In the relay's shared state, a request is accepted whenever the primary is connected. The primary's
-  answer becomes that request's reply at once, and changes no other's. A shadow that joins, answers,
-  stays silent or leaves changes nothing that a client can see (src/relay.stet, calls.stet).
-- The reply line holds the answer byte for byte (src/protocol.stet).
-- The sizes counted for unfinished comparisons stay within their budget (src/trials.stet).
+  queued for a shadow or put in a line for one.
+- A client's line is queued at most once, and is taken from the queue at most once, even if the
+  primary leaves and another dials in. Writing what was taken to the socket once is only tested.
+
+**Comparisons** (src/trials.stet, comparer.stet, compare.stet, report.stet)
+- A read is copied whenever all three services are connected and it fits the budget. A service's
+  first answer is kept under its own request and role, unless there's no room and the request is
+  abandoned. It's compared in that role, and what's found is recorded with that request.
+- A request becomes ready to compare just when all three have answered, or when it's expired with
+  both old copies' answers. The sizes counted for those that wait stay within the budget.
+- Of three parsed answers, a field is listed against the candidate only if both old copies agreed on
+  it and the candidate didn't. A candidate that answers just as either old copy did is never blamed.
+- Every such field's pattern is listed, unless the request has over 1,000 and is marked as partly
+  listed. That leaves out what's inside a field that is itself noise or a difference, and items
+  beyond two old lists of different lengths.
+- A difference has the right kind, and its example is made from that field's values. A null, a
+  boolean, or a number or string of up to 80 bytes is shown whole.
+- Recording a request adds one to each of its patterns' rows and to no other, or else counts it as
+  `partly_listed`. A row keeps its first example.
+- Every accepted request is counted as a write, copied or not copied, and every copied one as
+  compared, abandoned or pending.
+
+**Tokens** (src/login.stet, service.stet, main.stet)
+- A connection is served as a service or as the operator only after the library's check of its token
+  has named that role, and a role has one service at a time. No other code can hand in an answer or
+  read the report. The check itself is the library's, and isn't proved here.
 
 ## What's only tested
-- Reading JSON into fields, pairing the three answers to a request, that no difference is missed,
-  and the report's grouping, counts and examples.
-- The connections: that each has its token's role, carries the right lines and doesn't wait for
-  another, that a write is sent only once, and timeouts and shutdown (src/main.tests).
-- Many clients, the largest lines, shadows that stop reading, and little memory (test/load.py).
+- Reading JSON into fields, how a field's name is spelled, and how a long value is cut. The
+  comparison's claims use that code as it is (src/fields.tests, excerpt.tests).
+- Which fields are listed as noise, against a model on answers of any shape (src/compare.tests).
+- That every request of a batch is recorded, and the report's order, noise counts and lines
+  (src/comparer.tests, report.tests).
+- The relay as a whole, against a model in which services come and go. Also that a connection doesn't
+  wait for another, the replies to a wrong token, and timeouts and shutdown (src/main.tests).
+- Many clients, the largest lines, little memory, shadows that stop reading or flood the relay, and
+  that the counts add up in every report that's read (test/load.py).
+
+Shadows share the relay's core. What they send unasked is read slowly, so a flood hardly delays
+clients. But each answer that a shadow owes is read at once, and one of 1 MB can hold a client's
+request up by 2 or 3 ms.
+
+## What's checked at run time
+An endpoint's form and the timeout are checked as they're read. Indexes, counters and the depth of
+recursion keep a guard where they aren't proved safe. If one fails in a comparison, or that runs out of
+memory, its batch is counted as `abandoned`.
 
 ## The source
 client.stet, login.stet, service.stet and operator.stet handle the connections. They share
