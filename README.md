@@ -94,9 +94,9 @@ which each task is woken and gets its turn, is only tested.
   both old copies' answers. The sizes counted for those that wait stay within the budget.
 - Of three parsed answers, a field is listed against the candidate only if both old copies agreed on
   it and the candidate didn't. A candidate that answers just as either old copy did is never blamed.
-- Every such field's pattern is listed, unless the request has over 1,000 and is marked as partly
-  listed. That leaves out what's inside a field that is itself noise or a difference, and items
-  beyond two old lists of different lengths.
+- Every such field's pattern is listed, unless 1,000 are listed for the request and it's marked as
+  partly listed. That leaves out what's inside a field that is itself noise or a difference, and
+  items beyond two old lists of different lengths.
 - A difference has the right kind, and its example is made from that field's values. A null, a
   boolean, or a number or string of up to 80 bytes is shown whole.
 - Recording a request adds one to each of its patterns' rows and to no other, or else counts it as
