@@ -1,11 +1,13 @@
 #!/usr/bin/env python3
 """Runs the built relay on real sockets, with many clients, the largest lines and bad shadows."""
 import contextlib
+import fcntl
 import json
 import os
 import socket
 import statistics
 import subprocess
+import termios
 import threading
 import time
 from concurrent.futures import ThreadPoolExecutor
@@ -158,6 +160,31 @@ def stuck_shadows():
     del stuck
 
 
+def primary_hangs_up():
+    """The primary answers all that it has read and hangs up, while more requests are on their way
+    to it. The relay is still reading the answers when it finds that it can't write."""
+    answer = b"x" * 200_000
+    early, late = [Peer() for _ in range(20)], [Peer() for _ in range(20)]
+    for _ in range(20):
+        primary = Peer("primary")
+        for client in early:
+            client.socket.sendall(b"write pay early\n")
+        numbers = [primary.input.readline().split()[1] for _ in early]
+        late[0].socket.sendall(b"write pay late\n")
+        primary.socket.recv(1, socket.MSG_PEEK)  # Leaving this unread makes the close a reset.
+        primary.socket.sendall(b"".join(b"answer %s %s\n" % (n, answer) for n in numbers))
+        while any(fcntl.ioctl(primary.socket, termios.TIOCOUTQ, bytes(4))):
+            pass  # Not all of it has reached the relay's socket yet.
+        primary.input.close()
+        primary.socket.close()
+        for client in late[1:]:
+            client.socket.sendall(b"write pay late\n")
+
+        replies = [client.input.readline()[:-1] for client in early]
+        assert replies == [b"ok " + answer] * 20, f"{replies.count(b'error lost')} answers were lost"
+        assert {client.input.readline() for client in late} <= {b"error lost\n", b"error unavailable\n"}
+
+
 def median_delay(client, mark):
     """In seconds. It's the best of several rounds, since the machine may be busy for a while."""
     def delay():
@@ -245,7 +272,8 @@ def little_memory():
 for scene, memory in [(many_clients, "2G"), (largest_answers, "2G"), (slow_comparison, "2G"),
                       (stuck_shadows, "2G"), (full_report, "2G"), (little_memory, "200M"),
                       (flood_of_short_lines, "2G"), (flood_of_long_lines, "2G"),
-                      (flood_of_overlong_lines, "2G"), (endless_line, "2G")]:
+                      (flood_of_overlong_lines, "2G"), (endless_line, "2G"),
+                      (primary_hangs_up, "2G")]:
     tokens = ",".join(f"{role}:{token(role)}" for role in ROLES)
     relay = subprocess.Popen(
         [os.environ["PROGRAM"], "--listen", f"127.0.0.1:{PORT}", "--control", f"127.0.0.1:{PORT + 1}",
