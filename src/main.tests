@@ -580,3 +580,24 @@ test "the relay agrees with a plain model, as services come and go" (actions: [A
     model.expect_counts()
   })
 }
+
+test "what a service sent before it hung up counts, whatever is being written to it" {
+  (role, backlog, late_requests) = (each(Role.all), each(0, 50), each(0..3))
+  with_server(() => {
+    log_in_services()
+    _ = send("a", "read user 7\n")
+    for other in Role.all {
+      if other != role { answer(other.name, 1, "same") }
+    }
+
+    // The answer may be behind lines that take a while to read.
+    _ = receive(role.name)
+    _ = exchange(role.name, "answer 0 x\n".repeat(backlog) + "answer 1 same\n")
+    close(role.name)
+    for i in 0..late_requests { _ = exchange("late-{i}", "read user 8\n") }
+
+    expect receive("a") == "ok same\n"
+    wait(31s)
+    expect compared() == `comparisons {"compared":1,"differed":0,"partly_listed":0}`
+  })
+}
