@@ -49,6 +49,8 @@
   them may come too late.
 - A service is disconnected if it sends a line that isn't an answer, or if for 60 s it reads nothing
   that it's sent or stops in the middle of a line.
+- Answers that reached the relay before a service hung up still count. They get 2 s to be read, which
+  is too little only for a shadow that's being read slowly.
 - Wrong tokens are throttled only if they're short and come from a public address, so tokens have to
   be random.
 - At SIGTERM, requests that the primary already has get up to about 10 s to be answered.

@@ -6,6 +6,7 @@ import ./protocol { Outbox, Role }
 import ./relay { Relay }
 
 const stall_timeout = 60s  // How long a service may read nothing, or pause in the middle of a line.
+const last_answers_timeout = 2s  // How long a service is still read once it can't be written to.
 const batch_size = 64 << 10  // Small requests are joined into writes of about this size.
 const drain_check_interval = 250ms
 const never_woken = tasks.Notify.new()
@@ -45,6 +46,9 @@ pub fn serve(edit connection: listener.Connection, role: Role) {
     () => {
       write_calls(socket, role) catch reason {
         if not tasks.is_canceled() { Log.line("can't write to the {role.name}: {reason}") }
+
+        // If it has hung up, the reader ends by itself, after the answers that had arrived.
+        _ = tasks.sleep(last_answers_timeout)
       }
     },
   )
