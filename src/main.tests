@@ -601,3 +601,18 @@ test "what a service sent before it hung up counts, whatever is being written to
     expect compared() == `comparisons {"compared":1,"differed":0,"partly_listed":0}`
   })
 }
+
+test "a primary that has frozen doesn't keep its replacement out" {
+  with_server(() => {
+    log_in("primary")
+    _ = send("a", "read user 7\n")
+    wait(40s)
+    expect receive("a") == "error timeout\n"
+
+    use_control_port("replacement")
+    expect send("replacement", "login {token_of("primary")}\n") == "ok primary\n"
+    _ = send("a", "read user 8\n")
+    expect send("replacement", "answer 2 back\n") == "read 2 user 8\n"
+    expect receive("a") == "ok back\n"
+  })
+}
