@@ -451,6 +451,7 @@ type Action =
   | all_answer(Age, Bool)  // The Bool says whether the candidate's answer is like the others.
   | leave(Role)
   | rejoin
+  | rival(Role)  // Another service logs in with this role's token.
   | time_out
 
 data ModelCall { is_waiting: Bool, is_pending: Bool, answers: Map<Role, Text> = Map() }
@@ -460,6 +461,8 @@ data Model {
   calls: List<ModelCall> = [],
   counts: Map<Text, Int> = Map(),
   due: Map<Text, Text> = Map(),  // what each connection should be sent next
+  asked: Set<Role> = Set(),      // those that have had a request since their last answer
+  stalled: Set<Role> = Set(),    // those of them that have let its time run out
 }
 
 // It's quicker than `receive`, so that no request times out unless an action says so.
@@ -502,7 +505,10 @@ fn Model.request(edit self, effect: Effect) {
   )
   @calls.push(ModelCall { is_waiting: true, is_pending: is_copied })
   for role in Role.all {
-    if role is :primary or is_copied { @due[role.name] = "{effect.name} {id} user body {id}\n" }
+    if role is :primary or is_copied {
+      @due[role.name] = "{effect.name} {id} user body {id}\n"
+      @asked.add(role)
+    }
   }
 }
 
@@ -511,9 +517,33 @@ fn Model.answer(edit self, role: Role, age: Age, is_usual: Bool) {
   if id < 1 or not @connected.has(role) { return }
   text = if is_usual { "usual {id}" } else { "{role.name} {id}" }
   expect exchange(role.name, "answer {id} {text}\n") == ""
+  @asked.swap_remove(role)
+  @stalled.swap_remove(role)
   if role is :primary { @tell(id, "ok {text}") }
   _ = @calls[id - 1].answers.get_or_insert(role, text)
   if @calls[id - 1].answers.size == 3 { @end_trial(id) }
+}
+
+fn Model.leave(edit self, role: Role) {
+  @connected.swap_remove(role)
+  @asked.swap_remove(role)
+  @stalled.swap_remove(role)
+  close(role.name)
+  if role is :primary {
+    for id in 1..=@calls.size { @tell(id, "error lost") }
+  }
+}
+
+// A rival gets a role just when its service has stalled. This one leaves again at once.
+fn Model.rival(edit self, role: Role) {
+  use_control_port("rival")
+  reply = send("rival", "login {token_of(role.name)}\n")
+  close("rival")
+  expect reply == if @stalled.has(role) { "ok {role.name}\n" } else { "error taken\n" }
+  if @stalled.has(role) {
+    expect is_last_reply(role.name, "", "")
+    @leave(role)
+  }
 }
 
 fn Model.act(edit self, action: Action) {
@@ -523,18 +553,14 @@ fn Model.act(edit self, action: Action) {
     :all_answer(age, is_alike) => {
       for role in Role.all { @answer(role, age, is_alike or role is not :candidate) }
     }
-    :leave(role) => if @connected.has(role) {
-      @connected.swap_remove(role)
-      close(role.name)
-      if role is :primary {
-        for id in 1..=@calls.size { @tell(id, "error lost") }
-      }
-    }
+    :leave(role) => if @connected.has(role) { @leave(role) }
+    :rival(role) => if @connected.has(role) { @rival(role) }
     :rejoin => for role in Role.all {
       if @connected.add(role) { log_in(role.name) }
     }
     :time_out => {
       wait(31s)
+      @stalled = @asked
       for id in 1..=@calls.size {
         @tell(id, "error timeout")
         @end_trial(id)
