@@ -47,8 +47,9 @@
 - A shadow may send one line for each request that it's been sent. Further lines, and the rest of one
   that's too long, are read slowly (at most 10,000 lines or 64 MB a second), so its answers behind
   them may come too late.
-- A service is disconnected if it sends a line that isn't an answer, or if for 60 s it reads nothing
-  that it's sent or stops in the middle of a line.
+- A service is disconnected if it sends a line that isn't an answer, stops for 60 s in the middle of
+  a line, or leaves its socket full for 60 s. One that's only silent stays until another takes over,
+  and the requests that it had are not sent again.
 - Answers that reached the relay before a service hung up still count. They get 2 s to be read, which
   is too little only for a shadow that's being read slowly.
 - Wrong tokens are throttled only if they're short and come from a public address, so tokens have to

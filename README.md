@@ -48,7 +48,8 @@ ENDPOINT is up to 128 printable ASCII characters with no space, and the report i
 **Services** connect to `--control` and send `login TOKEN`. The token decides the role, and the reply
 is `ok ROLE`, or else `error denied`, `error try_later` or `error taken`. A service is then sent
 `read ID ENDPOINT BODY` or `write ID ENDPOINT BODY`. It sends back `answer ID ANSWER` on the same
-connection, in any order.
+connection, in any order. A role has one service at a time, and a newcomer takes it over only if that
+one has let a request time out and has answered nothing since it was asked.
 
 **Operators** log in the same way. `report` is answered by `ok N` and N lines like those above, with
 the commonest differences first. `reset` clears all but the `relay` line, as for a new candidate.

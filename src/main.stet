@@ -21,6 +21,7 @@ import ./service
 claim never uses service.serve except [login.serve]
 claim never uses operator.serve except [login.serve]
 claim never uses Relay.join except [service.serve]
+claim never uses Relay.oust_if_stalled except [service.serve]
 claim never uses Relay.receive except [service.read_answers]
 claim never uses Relay.refuse_long_answer except [service.read_answers]
 claim never uses Relay.take_for_primary except [service.write_calls]

@@ -642,3 +642,37 @@ test "a primary that has frozen doesn't keep its replacement out" {
     expect receive("a") == "ok back\n"
   })
 }
+
+test "of several services that come to replace a stalled one, one gets the role" {
+  role = each(Role.all)
+  with_server(() => {
+    log_in_services()
+
+    // It may be stuck anywhere: with its socket full, or in the middle of a line.
+    _ = send("a", "read big {"x".repeat(each(1, 200_000))}\n")
+    if each(true, false) { _ = write_bytes(role.name, "answer 1 half a li", 0s) }
+    wait(31s)
+    for i in 0..3 { use_control_port("service-{i}") }
+    replies = simulate(only: [], () => {
+      tasks.map_index(3, i => send("service-{i}", "login {token_of(role.name)}\n"))
+    })
+
+    expect replies.sorted() == ["error taken\n", "error taken\n", "ok {role.name}\n"]
+  })
+}
+
+test "a service keeps its role while it has time to answer, or if it answers other requests" {
+  with_server(() => {
+    log_in("primary")
+    _ = send("a", "read slow\n")
+    wait(29s)
+    use_control_port("early")
+    expect is_last_reply("early", "login {token_of("primary")}\n", "error taken\n")
+
+    _ = send("b", "read other\n")
+    answer("primary", 2, each("fine", "x".repeat(protocol.max_line_size)))
+    wait(40s)
+    use_control_port("late")
+    expect is_last_reply("late", "login {token_of("primary")}\n", "error taken\n")
+  })
+}

@@ -10,15 +10,20 @@ import ./trials { Copies, Outcome, Sample, Trials }
 
 const reply_arrived = tasks.Notify.new()
 const outbox_filled = tasks.Notify.new()
+const seat_changed = tasks.Notify.new()
 pub const sample_ready = tasks.Notify.new()
 
 pub fn on_reply(id: CallId) -> tasks.Notify { reply_arrived.derive(id) }
 
 pub fn on_unsent(role: Role) -> tasks.Notify { outbox_filled.derive(Int(role)) }
 
+pub fn on_seat(role: Role) -> tasks.Notify { seat_changed.derive(Int(role)) }
+
 pub shared port Relay = Switchboard {
   join,
   leave,
+  oust_if_stalled,
+  is_ousted,
   submit,
   has_unsent,
   take_for_primary,
@@ -46,8 +51,8 @@ pub data Status is Json {
   pending: Int,     // copied, and neither abandoned nor in the report yet
 }
 
-// What a client is told depends only on `calls` and on whether the primary is connected. The claims
-// below say that nothing a shadow does can touch either.
+// What a client is told depends only on `calls` and on whether the primary keeps its seat. The
+// claims below say that nothing a shadow does can touch either.
 pub type Switchboard {
   connected: Set<Role> = Set(),
   calls: Calls = Calls(),
@@ -57,6 +62,10 @@ pub type Switchboard {
 
   // For each shadow, the requests that it's been sent since it joined, less the lines it sent back.
   lines_owed: [i128; 3] = [0; 3],
+
+  // For each service, the deadline of the first request that it's had since its last answer.
+  answer_due: Map<Role, MonotonicTime> = Map(),
+  ousted: Set<Role> = Set(),  // services that have to leave, so that others can have their roles
 }
   // Every request that was accepted is counted, and only once.
   claim @calls.next_id - 1 == @writes + @trials.started + @not_copied
@@ -72,13 +81,25 @@ pub type Switchboard {
     every id, request in @calls.unsent { (old @calls.unsent).get(id) == request }
   }
 
+  // A service that joins isn't judged by what the last one in its role did.
+  claim every role: Role {
+    @connected.has(role) or not (@answer_due.has(role) or @ousted.has(role))
+  }
+
+  claim every method except [oust_if_stalled] {
+    every role in @ousted { (old @ousted).has(role) }
+  }
+
   // No client is left waiting for a primary that has gone.
   claim @connected.has(:primary) or @calls.waiting.is_empty()
 
 pub fn new(max_trial_bytes: Size) -> Switchboard { Switchboard { trials: Trials(max_trial_bytes) } }
 
 spec fn looks_the_same_to_clients(a: Switchboard, b: Switchboard) -> Bool {
-  identical(a.calls, b.calls) and a.connected.has(:primary) == b.connected.has(:primary)
+  identical(a.calls, b.calls)
+    and a.connected.has(:primary) == b.connected.has(:primary)
+    and a.answer_due.get(:primary) == b.answer_due.get(:primary)
+    and a.ousted.has(:primary) == b.ousted.has(:primary)
 }
 
 // Returns false if another service already has this role.
@@ -131,7 +152,28 @@ pub fn Switchboard.leave(edit self, role: Role) {
 
   @connected.swap_remove(role)
   @lines_owed[Int(role)] = 0
+  @answer_due.swap_remove(role)
+  @ousted.swap_remove(role)
+  on_seat(role).wake_all()
 }
+
+// Tells a service to leave if it has let a request time out, and has answered nothing since it was
+// asked. One that has frozen or lost its network can look connected for as long as it likes.
+pub fn Switchboard.oust_if_stalled(edit self, role: Role, now: MonotonicTime) {
+  claim role is :primary or looks_the_same_to_clients(self, old self)
+  claim every other: Role {
+    @ousted.has(other)
+      == ((old @ousted).has(other)
+        or (other == role and (old @answer_due).get(role) is some(due) and due <= now))
+  }
+
+  if @answer_due.get(role) is some(deadline) and deadline <= now {
+    @ousted.add(role)
+    on_seat(role).wake_all()
+  }
+}
+
+pub fn Switchboard.is_ousted(self, role: Role) -> Bool { @ousted.has(role) }
 
 // Queues a request for the primary, and for both shadows if it can be copied. Returns none if
 // there's no primary.
@@ -161,19 +203,25 @@ pub fn Switchboard.submit(edit self, request: Frozen<Request>, deadline: Monoton
 
   if not @connected.has(:primary) { return none }
   id = @calls.open(request)
-  on_unsent(:primary).wake_all()
+  prompt(:primary, deadline, edit @answer_due)
 
   has_shadows = @connected.has(:secondary) and @connected.has(:candidate)
   if request.effect is :write {
     @writes += 1
   } else if has_shadows and @trials.start(id, request, deadline) {
-    on_unsent(:secondary).wake_all()
-    on_unsent(:candidate).wake_all()
+    prompt(:secondary, deadline, edit @answer_due)
+    prompt(:candidate, deadline, edit @answer_due)
   } else {
     @not_copied += 1
   }
 
   id
+}
+
+// Call this when a request has been queued for a service.
+fn prompt(role: Role, deadline: MonotonicTime, edit answer_due: Map<Role, MonotonicTime>) {
+  if not answer_due.has(role) { answer_due[role] = deadline }
+  on_unsent(role).wake_all()
 }
 
 pub fn Switchboard.has_unsent(self, role: Role) -> Bool {
@@ -227,7 +275,11 @@ pub fn Switchboard.receive(edit self, role: Role, id: CallId, answer: Answer) {
 
   claim trials.has_recorded(old @trials, @trials, role, id, answer)
 
+  // A service that answers isn't stalled, however late it is.
+  claim not @answer_due.has(role)
+
   if role is :primary { @reply(id, :answer(answer)) }
+  @answer_due.swap_remove(role)
   @trials.record(role, id, answer)
   if not @trials.ready.is_empty() { sample_ready.wake_all() }
 }
@@ -253,6 +305,7 @@ pub fn Switchboard.refuse_long_answer(edit self, id: CallId) {
       }
   }
 
+  @answer_due.swap_remove(:primary)
   @reply(id, :answer_too_long)
 }
 

@@ -7,6 +7,7 @@ import ./relay { Relay }
 
 const stall_timeout = 60s  // How long a service may read nothing, or pause in the middle of a line.
 const last_answers_timeout = 2s  // How long a service is still read once it can't be written to.
+const handover_timeout = 5s  // How long a newcomer waits for an ousted service to leave.
 const batch_size = 64 << 10  // Small requests are joined into writes of about this size.
 const drain_check_interval = 250ms
 const never_woken = tasks.Notify.new()
@@ -21,6 +22,7 @@ fn leave(role: Role) {
 
 pub fn serve(edit connection: listener.Connection, role: Role) {
   // A service acts only in the role that it logged in for, and only once it has the seat.
+  claim before Relay.oust_if_stalled(ousted, _) { ousted == role }
   claim before Relay.join(joining) { joining == role }
   claim before read_answers(_, acting) { acting == role and Relay.join returned true }
   claim before write_calls(_, acting) { acting == role and Relay.join returned true }
@@ -32,6 +34,8 @@ pub fn serve(edit connection: listener.Connection, role: Role) {
 
   claim if succeeds or fails { (Relay.leave called) == (Relay.join returned true) }
 
+  Relay.oust_if_stalled(role, Clock.monotonic())
+  _ = relay.on_seat(role).wait_until(handover_timeout, () => not Relay.is_ousted(role))
   if not Relay.join(role) { return connection.send("error taken\n") }
   seat = Seat { role }
   Log.line("the {role.name} joined")
@@ -43,15 +47,26 @@ pub fn serve(edit connection: listener.Connection, role: Role) {
   socket = connection.socket
   tasks.cancel_when(
     () => read_answers(edit connection, role),
-    () => {
-      write_calls(socket, role) catch reason {
-        if not tasks.is_canceled() { Log.line("can't write to the {role.name}: {reason}") }
-
-        // If it has hung up, the reader ends by itself, after the answers that had arrived.
-        _ = tasks.sleep(last_answers_timeout)
-      }
-    },
+    () => tasks.cancel_when(
+      () => write_while_possible(socket, role),
+      () => wait_until_ousted(role),
+    ),
   )
+}
+
+fn write_while_possible(socket: net.ConnId, role: Role) {
+  write_calls(socket, role) catch reason {
+    if not tasks.is_canceled() { Log.line("can't write to the {role.name}: {reason}") }
+
+    // If it has hung up, the reader ends by itself, after the answers that had arrived.
+    _ = tasks.sleep(last_answers_timeout)
+  }
+}
+
+fn wait_until_ousted(role: Role) {
+  if relay.on_seat(role).wait_until(forever, () => Relay.is_ousted(role)) {
+    Log.line("the {role.name} has stopped answering, and another wants its role")
+  }
 }
 
 fn read_answers(edit connection: listener.Connection, role: Role) {
