@@ -45,6 +45,12 @@ fn read_report() -> List<Text> {
   copy lines[1..]
 }
 
+fn reset() {
+  log_in("operator")
+  expect send("operator", "reset\n") == "ok\n"
+  close("operator")
+}
+
 fn answer(role: Str, id: Int, text: Str) { _ = send(role, "answer {id} {text}\n") }
 
 fn is_last_reply(connection: Str, text: Str, expected: Str) -> Bool {
@@ -261,9 +267,7 @@ test "the report tells a real difference from noise, until it's reset" {
       `noise {"endpoint":"user","field":"$.name","count":1}`,
     ]
 
-    log_in("operator")
-    expect send("operator", "reset\n") == "ok\n"
-    close("operator")
+    reset()
     expect read_report()[1..] == [`comparisons {"compared":0,"differed":0,"partly_listed":0}`]
   })
 }
@@ -674,5 +678,19 @@ test "a service keeps its role while it has time to answer, or if it answers oth
     wait(40s)
     use_control_port("late")
     expect is_last_reply("late", "login {token_of("primary")}\n", "error taken\n")
+  })
+}
+
+test "a new candidate isn't blamed for what the old one left unanswered before a reset" {
+  with_server(() => {
+    log_in_services()
+    _ = send("a", "read user 7\n")
+    for role in ["primary", "secondary"] { answer(role, 1, "1") }
+    close("candidate")
+    log_in("candidate")
+    reset()
+
+    wait(31s)
+    expect read_report()[1..] == [`comparisons {"compared":0,"differed":0,"partly_listed":0}`]
   })
 }
