@@ -457,6 +457,7 @@ type Action =
   | rejoin
   | rival(Role)  // Another service logs in with this role's token.
   | time_out
+  | reset
 
 data ModelCall { is_waiting: Bool, is_pending: Bool, answers: Map<Role, Text> = Map() }
 
@@ -568,6 +569,14 @@ fn Model.act(edit self, action: Action) {
       for id in 1..=@calls.size {
         @tell(id, "error timeout")
         @end_trial(id)
+      }
+    }
+    :reset => {
+      // From here on, the report tells only of requests that are yet to come.
+      reset()
+      for name in ["compared", "differed"] { @counts[name] = 0 }
+      for id in 1..=@calls.size {
+        if replace(edit @calls[id - 1].is_pending, false) { @counts.increment("abandoned") }
       }
     }
   }

@@ -50,7 +50,8 @@ def start_service(role, answer):
     return marks
 
 
-def read_report():
+def read_report(cleared=(0,)):
+    """`cleared` has the numbers of comparisons that a reset may have cleared."""
     operator, report = Peer("operator"), {"difference": [], "noise": []}
     for _ in range(int(operator.ask(b"report").split()[1])):
         kind, row = operator.input.readline().decode().split(" ", 1)
@@ -58,7 +59,7 @@ def read_report():
             report[kind].append(json.loads(row))
         else:
             report.update(json.loads(row))
-    assert report["copied"] == report["compared"] + report["abandoned"] + report["pending"]
+    assert report["copied"] - report["compared"] - report["abandoned"] - report["pending"] in cleared
     return report
 
 
@@ -141,6 +142,24 @@ def slow_comparison():
     time.sleep(0.1)
     assert client.ask(b"read one 1") == b"ok 1"
     assert settled_report()["compared"] == 2
+
+
+def reset_while_comparing():
+    """Neither the request that's being compared nor those behind it reach the new report."""
+    def answer(digit):
+        return lambda body: body or b"[" + b",".join([digit] * 524_001) + b"]"
+
+    for role, digit in zip(ROLES, [b"1", b"1", b"2"]):
+        start_service(role, answer(digit))
+
+    client, operator = Peer(), Peer("operator")
+    for _ in range(3):
+        assert client.ask(b"read before ").startswith(b"ok [1,")
+    assert operator.ask(b"reset") == b"ok"
+    assert client.ask(b"read after 1") == b"ok 1"
+    while (report := read_report(cleared=range(4)))["pending"] > 0:
+        time.sleep(0.1)
+    assert (report["compared"], report["difference"]) == (1, []), report
 
 
 def stuck_shadows():
@@ -273,7 +292,7 @@ for scene, memory in [(many_clients, "2G"), (largest_answers, "2G"), (slow_compa
                       (stuck_shadows, "2G"), (full_report, "2G"), (little_memory, "200M"),
                       (flood_of_short_lines, "2G"), (flood_of_long_lines, "2G"),
                       (flood_of_overlong_lines, "2G"), (endless_line, "2G"),
-                      (primary_hangs_up, "2G")]:
+                      (primary_hangs_up, "2G"), (reset_while_comparing, "2G")]:
     tokens = ",".join(f"{role}:{token(role)}" for role in ROLES)
     relay = subprocess.Popen(
         [os.environ["PROGRAM"], "--listen", f"127.0.0.1:{PORT}", "--control", f"127.0.0.1:{PORT + 1}",
