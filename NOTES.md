@@ -36,7 +36,7 @@
   differs. A field's name is cut at 200 bytes, and names that are the same up to there share a row.
 - The report lists 10,000 differences, at most 1,000 of them for one endpoint, and 10,000 noisy
   fields. Further noise is ignored as usual, but isn't listed.
-- The report is kept only in memory. A comparison that's under way at a `reset` lands in the new one.
+- The report is kept only in memory. After a `reset` it tells only of requests that came later.
 - Requests that wait to be compared may hold 64 MiB. With a memory limit under 2 GB, that and the
   report's rows shrink (src/budget.stet), and a very large comparison may be abandoned.
 - There's room for one client for each 8 MB of the memory limit. A client or an operator that is idle

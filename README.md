@@ -52,12 +52,13 @@ connection, in any order. A role has one service at a time, and a newcomer takes
 one has let a request time out and has answered nothing since it was asked.
 
 **Operators** log in the same way. `report` is answered by `ok N` and N lines like those above, with
-the commonest differences first. `reset` clears all but the `relay` line, as for a new candidate.
+the commonest differences first. `reset` clears all but the `relay` line, and abandons the requests
+that are pending. Send it once a new candidate has logged in.
 
 | In the report | Is |
 |-|-|
 | `not_copied` | reads that came while a shadow was absent, or while there was no room for copies |
-| `abandoned` | copied requests that weren't compared, since an old copy didn't answer or room ran out |
+| `abandoned` | copied requests that weren't compared, since an old copy didn't answer, room ran out or a `reset` came first |
 | `pending` | copied requests that are waiting for an answer, or whose comparison isn't in the report yet |
 | `partly_listed` | requests with a difference that the report had no room for |
 | `kind` | `missing`, `extra`, `wrong_type`, `wrong_value`, or `unanswered` if the candidate was silent |

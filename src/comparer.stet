@@ -44,10 +44,14 @@ fn compare_or_abandon(samples: [Sample], max_bytes: Size) {
 }
 
 fn compare_all(samples: [Sample]) {
+  // Samples that a reset has abandoned meanwhile stay out of the new report.
+  claim before add_to_report(_, _) { last Relay.has_taken_samples returned true }
+
   // This runs on another thread, so that clients don't wait for it. It's canceled at shutdown.
   findings = cores.compute(() => samples.map(sample => compare_sample(sample))) else return
 
-  // There's no wait between these, so an operator sees both or neither.
+  // There's no wait between these, so an operator can't act partway through.
+  if not Relay.has_taken_samples() { return }
   add_to_report(samples, findings)
   Relay.end_samples(:compared)
 }

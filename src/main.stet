@@ -27,6 +27,7 @@ claim never uses Relay.refuse_long_answer except [service.read_answers]
 claim never uses Relay.take_for_primary except [service.write_calls]
 claim never uses Relay.submit except [client.ask_primary]
 claim never uses Relay.status except [operator.serve]
+claim never uses Relay.abandon_pending except [operator.serve]
 claim never uses Reports except [operator.serve, comparer.add_to_report]
 
 type Timeout = Duration where it > 0s

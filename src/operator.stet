@@ -19,6 +19,7 @@ pub fn serve(edit connection: listener.Connection) {
     match command {
       :report => connection.send(render_report() else fail listener.EndReason.aborted)
       :reset => {
+        Relay.abandon_pending()  // Those requests may have gone to another candidate.
         shared_state.change(Reports, (state, _) => state.reset())
         Log.line("the report was reset")
         connection.send("ok\n")

@@ -37,7 +37,9 @@ pub shared port Relay = Switchboard {
   close,
   expire,
   take_samples,
+  has_taken_samples,
   end_samples,
+  abandon_pending,
   status,
 }
 
@@ -360,6 +362,9 @@ pub fn Switchboard.take_samples(edit self, enough_bytes: Size) -> List<Sample>? 
   if samples.is_empty() { none } else { samples }
 }
 
+// It's false once the samples that were taken have been ended or abandoned.
+pub fn Switchboard.has_taken_samples(self) -> Bool { @trials.taken > 0 }
+
 // Ends all the samples that have been taken, so only one batch may be compared at a time.
 pub fn Switchboard.end_samples(edit self, outcome: Outcome) {
   claim looks_the_same_to_clients(self, old self)
@@ -368,6 +373,14 @@ pub fn Switchboard.end_samples(edit self, outcome: Outcome) {
     == old @trials.compared + if outcome is :compared { old @trials.taken } else { 0 }
 
   @trials.end_taken(outcome)
+}
+
+pub fn Switchboard.abandon_pending(edit self) {
+  claim looks_the_same_to_clients(self, old self)
+  claim @trials.open.is_empty() and @trials.ready.is_empty() and not @has_taken_samples()
+  claim @trials.started == old @trials.started and @trials.compared == old @trials.compared
+
+  @trials.abandon_all()
 }
 
 pub fn Switchboard.status(self) -> Status {

@@ -274,3 +274,13 @@ pub fn Trials.end_taken(edit self, outcome: Outcome) {
 
   @taken = 0
 }
+
+// Gives up every trial, including those whose samples have been taken.
+pub fn Trials.abandon_all(edit self) {
+  self = Trials {
+    max_bytes: @max_bytes,
+    started: @started,
+    compared: @compared,
+    abandoned: @started - @compared,
+  }
+}
