@@ -703,3 +703,12 @@ test "a new candidate isn't blamed for what the old one left unanswered before a
     expect read_report()[1..] == [`comparisons {"compared":0,"differed":0,"partly_listed":0}`]
   })
 }
+
+test "a first request whose body is the name of a version of HTTP is relayed" {
+  with_server(() => {
+    log_in("primary")
+    expect not write_bytes("a", "read search HTTP/2\n", 200ms).is_closed()
+    expect send("primary", "answer 1 found\n") == "read 1 search HTTP/2\n"
+    expect receive("a") == "ok found\n"
+  })
+}
