@@ -712,3 +712,30 @@ test "a first request whose body is the name of a version of HTTP is relayed" {
     expect receive("a") == "ok found\n"
   })
 }
+
+test "a first request is relayed whatever protocol it resembles, unless a browser could send it" {
+  effect = each(Effect.all)
+  endpoint = each("search", "/users/7", "*", "http://shop/")
+  body = each("HTTP/1.1", "HTTP/1.1\r", "HTTP/", "GET / HTTP/1.1\r", "\u{16}\u{3}\u{1}")
+  line = "{effect.name} {endpoint} {body}\n"
+  with_server(() => {
+    log_in("primary")
+    if endpoint.starts_with("/") and body == "HTTP/1.1\r" {
+      expect is_last_reply("a", line + "write pay 1\n", "error bad_line\n")
+      expect receive("primary") == ""
+    } else {
+      expect not write_bytes("a", line, 200ms).is_closed()
+      expect send("primary", "answer 1 done\n") == "{effect.name} 1 {endpoint} {body}\n"
+      expect receive("a") == "ok done\n"
+    }
+  })
+}
+
+test "a web page can't slip a request in behind a browser's own lines" {
+  opening = each("POST / HTTP/1.1\r\nHost: relay\r\n\r\n", "\u{16}\u{3}\u{1}\0\u{5}\u{1}hello\n")
+  with_server(() => {
+    log_in("primary")
+    expect write_bytes("a", opening + "write pay 1\n", 200ms).is_closed()
+    expect receive("primary") == ""
+  })
+}
