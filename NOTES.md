@@ -41,6 +41,8 @@
   report's rows shrink (src/budget.stet), and a very large comparison may be abandoned.
 - There's room for one client for each 8 MB of the memory limit. A client or an operator that is idle
   for 60 s is disconnected.
+- A connection's first request is a `bad_line` if a browser could have sent it: its endpoint begins
+  with `/`, and its body is `HTTP/1.1` and a CR.
 - A client's requests are relayed one at a time, so it needs several connections to overlap them.
 - Only a service's first answer to a request counts, and one with an unknown id is ignored. A
   shadow's answer that's too long counts as no answer.

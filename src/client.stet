@@ -5,6 +5,7 @@ import ./relay { Relay }
 
 pub const options: listener.Options = listener.Options {
   shutdown_timeout: 10s,
+  http: true,  // The listener's own check would drop `read search HTTP/2`, so `serve` has one.
   files_per_connection: 0,
   memory_per_connection: 2 * protocol.max_line_size,  // a request and its answer
 }
@@ -26,6 +27,7 @@ pub fn serve(edit connection: listener.Connection, timeout: Duration) {
       or (last ask_primary returned reply and bytes == protocol.reply_line(reply))
   }
 
+  var is_first = true
   loop {
     invariant Relay.submit.calls.size <= listener.Connection.read_until.calls.size
 
@@ -34,9 +36,18 @@ pub fn serve(edit connection: listener.Connection, timeout: Duration) {
     // A bad line closes the connection, since the client may be speaking some other protocol.
     request = protocol.parse_request(connection.read_until('\n', protocol.max_line_size))
       else return connection.send("error bad_line\n")
+    if is_first and could_be_from_browser(request) { return connection.send("error bad_line\n") }
+    is_first = false
+
     connection.flush()  // An earlier reply mustn't wait for this one.
     connection.send(protocol.reply_line(ask_primary(request, timeout)))
   }
+}
+
+// A web page can choose a browser's method and path, as in `write /pay HTTP/1.1`. Any other line
+// that a browser begins with isn't a request.
+fn could_be_from_browser(request: Request) -> Bool {
+  request.endpoint.starts_with("/") and request.body == "HTTP/1.1\r".bytes
 }
 
 fn ask_primary(take request: Request, timeout: Duration) -> Reply {
