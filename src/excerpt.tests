@@ -28,3 +28,11 @@ test "a number of any size is shown as the same number" {
     + each("", "e0", "E+400", "e-400", "e99999999999999999999999", "e-99999999999999999999999")
   expect fields.parse(show(number)) == fields.parse(number)
 }
+
+fn look_alike(a: [u8], b: [u8]) -> Bool {
+  (first, second) = (fields.parse(a), fields.parse(b))
+  of_value(first, second)?.json() == of_value(second, first)?.json()
+}
+
+expect not look_alike([0x08, 0x96, 0x01], [0x08, 0x97, 0x01])
+expect not look_alike("pong", `"pong"`)
