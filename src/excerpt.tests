@@ -36,3 +36,31 @@ fn look_alike(a: [u8], b: [u8]) -> Bool {
 
 expect not look_alike([0x08, 0x96, 0x01], [0x08, 0x97, 0x01])
 expect not look_alike("pong", `"pong"`)
+
+// The ways in which a rewrite might garble some bytes.
+fn respellings(bytes: [u8]) -> List<List<u8>> {
+  [
+    copy bytes,
+    bytes.utf8_lossy().into_bytes(),
+    json.quote(bytes.utf8_lossy()).into_bytes(),
+    bytes.map(byte => if byte < 0x80 { byte } else { byte ^ 1 }),
+    bytes.flat_map(byte => if byte < 0x80 { [byte] } else { "\\x{byte.hex(2)}".into_bytes() }),
+  ]
+}
+
+test "two answers that differ never look alike" (bytes: List<u8>, filler: u8, length: u8) {
+  for padding in [List<u8>(), List.filled(Int(length), filler)] {
+    answers = respellings(bytes).map(spelling => padding + spelling + padding)
+    for a in answers {
+      for b in answers {
+        expect fields.parse(a) == fields.parse(b) or not look_alike(a, b)
+      }
+    }
+  }
+}
+
+test "two short requests that differ never look alike" (bytes: [u8; 12]) {
+  for a in respellings(bytes) {
+    for b in respellings(bytes) { expect (of_bytes(a) == of_bytes(b)) == (a == b) }
+  }
+}
