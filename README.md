@@ -62,6 +62,7 @@ that are pending. Send it once a new candidate has logged in.
 | `pending` | copied requests that are waiting for an answer, or whose comparison isn't in the report yet |
 | `partly_listed` | requests with a difference that the report had no room for |
 | `kind` | `missing`, `extra`, `wrong_type`, `wrong_value`, or `unanswered` if the candidate was silent |
+| `example` | the first request's values. An answer that isn't JSON is shown as `{"not_json":TEXT}`. There and in `request`, `\xe9` stands for one byte |
 | `count` | requests, however many of a list's items had the pattern |
 
 `copied` is `compared` + `abandoned` + `pending`, apart from comparisons that a `reset` has cleared.

@@ -5,20 +5,24 @@ fn show(answer: Str, other: Str = "null") -> Text {
 expect show("12.50") == "12.5"
 expect show(`"12.50"`) == `"12.50"`
 expect show("null") == "null"
-expect show("not json") == `"not json"`
+expect show("not json") == `{"not_json":"not json"}`
 expect show(`{"a":1}`) == `"{…}"`
 expect of_value(:leaf(:absent), :leaf(:null)) is none
+expect of_bytes(concat(["é", [0xe9], `\xe9\n`])) == `é\xe9\x5cxe9\n`
 expect of_bytes("x" + "é".repeat(50)) == "x{"é".repeat(39)}…"
 
 test "a long text is shown where it differs" {
   (before, after) = ("é".repeat(500) + "-", "z".repeat(500))
-  expect show("{before}A{after}", "{before}B{after}") == "\"…{"é".repeat(10)}-A{"z".repeat(58)}…\""
+  shown = "\"…{"é".repeat(10)}-A{"z".repeat(58)}…\""
+  expect show("{before}A{after}", "{before}B{after}") == `{"not_json":` + "{shown}}"
+  expect show(json.quote("{before}A{after}"), json.quote("{before}B{after}")) == shown
 }
 
 test "an excerpt is short, whatever the bytes" (bytes: List<u8>, other: List<u8>, copies: u8) {
   long = List.filled(Int(copies), bytes).join([])
-  expect around_difference(long, long + other).char_count() <= 82
-  expect around_difference(long + other, long).char_count() <= 82
+  expect around_difference(long, long + other).utf8_lossy().char_count() <= 82
+  expect around_difference(long + other, long).utf8_lossy().char_count() <= 82
+  expect of_bytes(long).size <= 4 * 80 + "…".size
 }
 
 // A number is respelled before it's shown, and a spelling that wasn't JSON would lose the
