@@ -26,8 +26,9 @@ The demo plays a client and the three services, and ends with the report:
 and clients don't log in, so run it on a network that you trust.
 
 ## The protocol
-A message is one line of at most 1 MiB, ending in LF. A body or an answer is any bytes but LF, and
-passes through unchanged. Answers in JSON are compared by field, and any others as a whole.
+A message is one line of at most 1 MiB, ending in LF. A service has to accept 20 bytes more, for the
+id that the relay adds, and to ignore a last line that has no LF. A body or an answer is any bytes but
+LF, and passes through unchanged. Answers in JSON are compared by field, and any others as a whole.
 
 **Clients** connect to `--listen`, and get one reply to each request, in order.
 

@@ -33,3 +33,9 @@ test "a body reaches a service byte for byte" (body: List<u8>) {
 test "an answer is read byte for byte" (sent: List<u8>) {
   expect parse_answer(concat(["answer 7 ", sent])) is some((7, answer)) and answer == sent
 }
+
+test "a service's line is at most 20 bytes over the limit, apart from its LF" {
+  line = "write user ".pad_end(max_line_size, 'x')
+  request = parse_request(line) else panic("it's a request")
+  expect call_line(Int.max_value(), request).size - 1 == max_line_size + 20
+}
