@@ -5,14 +5,27 @@
   they agree on an object if both have an object there, and on a list if both have a list. What's
   inside is judged field by field. So a candidate that drops a whole object is reported, even if a
   timestamp inside that object was noise.
-- **Is silence a difference?** Here it is. If both old copies answer and agree on the answer's outer
-  shape, a candidate that doesn't answer in time is reported, even if it had only been restarted.
+- **Do the old copies agree on a member that neither has?** Here they do. So where names are
+  generated, as in `{"a1":…}`, `{"b2":…}` and `{"c3":…}`, a faultless candidate gets a new `extra` row
+  for each request, and those can use up the endpoint's 1,000. The alternative is to ignore extra
+  members wherever the old copies' names differ, as for lists, which would hide some real ones.
+- **Is silence a difference?** Here it is, if the old copies agree on the answer as a whole: two
+  objects, two lists or one value. So a candidate is blamed for requests that it lost in a restart.
+  But where the old copies give `at 1` and `at 2`, one that never answers is counted as compared, with
+  no difference. The alternative is a count of unanswered requests, apart from the differences.
+- **Should nearly valid JSON be compared by field?** Here it isn't (see Other rules). So one Latin-1
+  byte or `NaN` in an answer that has a timestamp hides every real difference in it, and the only sign
+  is a `noise` row for `$`. The alternative is to guess what such an answer means.
 - **Who keeps the shadows' data up to date?** Requests with side effects never reach them, so the
   relay takes it that all three services read the same data. If they don't, what a write changed
-  shows up as noise.
+  shows up as noise. If they do, a slower candidate can see a write that came after the old copies
+  had answered, and is blamed for it. The alternative is to abandon each read that overlaps a write,
+  which could leave few to compare.
 - **Does a shadow's use of the core count as a client waiting for it?** Here it does only when the
-  shadow sends more than it was asked for, and that is slowed. Reading the answers that it owes can
-  still delay a client by a few milliseconds.
+  shadow sends more lines than it was sent requests, and that is slowed. Its other lines are read at
+  once, even if it saves them up. One that left 20,000 requests unanswered and then sent 1 MB lines
+  took every client's request from 0.05 ms to 3 ms. The alternatives are a core for the shadows, or a
+  limit on their bytes that could make large answers late.
 
 ## Rules that must always hold
 1. A client gets exactly the primary's answer to its own request, or is told that there is none.
@@ -27,8 +40,8 @@
 ## Other rules
 - JSON is compared by value, so spacing, the order of members and `1` against `1.0` don't matter. A
   null isn't the same as a missing member.
-- JSON with a repeated name, half a surrogate pair, a byte-order mark or over 100 levels is compared
-  as a whole, byte for byte, so noise anywhere in it hides the rest.
+- JSON with a repeated name, half a surrogate pair, a byte that isn't UTF-8, a `NaN`, a byte-order mark
+  or over 100 levels is compared as a whole, byte for byte, so noise anywhere in it hides the rest.
 - Lists are compared by position. If the old copies' lists differ in length, items that the candidate
   has beyond both are ignored.
 - If the old copies give a field different types, all that's inside it is noise.
@@ -38,7 +51,8 @@
   fields. Further noise is ignored as usual, but isn't listed.
 - The report is kept only in memory. After a `reset` it tells only of requests that came later.
 - Requests that wait to be compared may hold 64 MiB. With a memory limit under 2 GB, that and the
-  report's rows shrink (src/budget.stet), and a very large comparison may be abandoned.
+  report's rows shrink (src/budget.stet), and a very large comparison may be abandoned, along with
+  the small ones in its batch.
 - There's room for one client for each 8 MB of the memory limit. A client or an operator that is idle
   for 60 s is disconnected.
 - A connection's first request is a `bad_line` if a browser could have sent it: its endpoint begins

@@ -70,17 +70,18 @@ that are pending. Send it once a new candidate has logged in.
 So the report is complete once `pending` is 0.
 
 ## What's proved
-Each proof is about one step, for the calls that return. That the steps add up to a working relay, in
-which each task is woken and gets its turn, is only tested.
+Each proof is about one step, for the calls that return, and starts from lines that have been read.
+That the steps add up to a working relay, in which every line that arrives is read and each task gets
+its turn, is only tested.
 
 **Clients get the primary's answer** (src/client.stet, service.stet, relay.stet, calls.stet, protocol.stet)
-- Every well-formed request is read as it was written, and is accepted whenever the primary is
-  connected. The line that's made for a service has the client's mark, endpoint and body.
+- Every well-formed request is parsed as it was written, and the shared state accepts it whenever the
+  primary is connected. The line that's made for a service has the client's mark, endpoint and body.
 - An answer is passed on under the id in its line, and the role of its connection. The primary's
   becomes that request's reply at once, and changes no other's. What the client is sent holds the
   reply that was kept under its request's id, byte for byte.
-- When the primary leaves, each waiting request's reply becomes `error lost`, and replies that had
-  arrived are kept.
+- When the primary leaves, each waiting request's reply becomes `error lost`, and answers that had
+  been read are kept.
 - In the shared state, a shadow that joins, answers, stays silent or leaves changes nothing that a
   client can see. That says nothing of time or memory, which are only tested.
 
@@ -112,21 +113,24 @@ which each task is woken and gets its turn, is only tested.
 - A connection is served as a service or as the operator only after the library's check of its token
   has named that role, and a role has one service at a time. No other code can hand in an answer or
   read the report. The check itself is the library's, and isn't proved here.
+- A newcomer can oust only the service in its own role, and only one that's marked as overdue. An
+  answer clears the mark. When the mark is set is only tested.
 
 ## What's only tested
-- Reading JSON into fields, how a field's name is spelled, and how a long value is cut. The
-  comparison's claims use that code as it is (src/fields.tests, excerpt.tests).
+- Reading JSON into fields, how a field's name is spelled, and how a long value or one that isn't JSON
+  is shown. The comparison's claims use that code as it is (src/fields.tests, excerpt.tests).
 - Which fields are listed as noise, against a model on answers of any shape (src/compare.tests).
 - That every request of a batch is recorded, and the report's order, noise counts and lines
   (src/comparer.tests, report.tests).
-- The relay as a whole, against a model in which services come and go. Also that a connection doesn't
-  wait for another, the replies to a wrong token, and timeouts and shutdown (src/main.tests).
+- The relay as a whole, against a model in which services come, stall and go, and the report is
+  reset. Also that a connection doesn't wait for another, that a service's last answers count, which
+  first lines are refused, the replies to a wrong token, and timeouts and shutdown (src/main.tests).
 - Many clients, the largest lines, little memory, shadows that stop reading or flood the relay, and
   that the counts add up in every report that's read (test/load.py).
 
-Shadows share the relay's core. What they send unasked is read slowly, so a flood hardly delays
-clients. But each answer that a shadow owes is read at once, and one of 1 MB can hold a client's
-request up by 2 or 3 ms.
+Shadows share the relay's core. A shadow may send one line for each request, and the rest are read
+slowly, so they hardly delay clients. But each line within that allowance is read at once, and while a
+shadow sends lines of 1 MB, a client's request can take about 3 ms longer.
 
 ## What's checked at run time
 An endpoint's form and the timeout are checked as they're read. Indexes, counters and the depth of
