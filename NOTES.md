@@ -46,7 +46,8 @@
   has beyond both are ignored.
 - If the old copies give a field different types, all that's inside it is noise.
 - An example shows 80 bytes of the request and of each value, starting near the first byte that
-  differs. A field's name is cut at 200 bytes, and names that are the same up to there share a row.
+  differs. A list, an object or a longer number is shown as a string, so only the `kind` tells it from
+  one. A field's name is cut at 200 bytes, and names that are the same up to there share a row.
 - The report lists 10,000 differences, at most 1,000 of them for one endpoint, and 10,000 noisy
   fields. Further noise is ignored as usual, but isn't listed.
 - The report is kept only in memory. After a `reset` it tells only of requests that came later.
