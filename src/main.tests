@@ -10,12 +10,13 @@ fn use_control_port(connection: Str) { connect_to(connection, 7001) }
 
 fn token_of(role: Str) -> Text { "{role}-0123456789abcdef" }
 
-fn with_server(scenario: fn()) {
+fn with_server(scenario: fn(), flags: List<Text> = []) {
   roles = ["primary", "secondary", "candidate", "operator"]
   tokens = roles.map(role => "{role}:{token_of(role)}").join(",")
   scenarios.run(
     main,
-    settings: ["--listen", "127.0.0.1:8090", "--control", "127.0.0.1:7001", "TOKENS={tokens}"],
+    settings: flags
+      + ["--listen", "127.0.0.1:8090", "--control", "127.0.0.1:7001", "TOKENS={tokens}"],
     scenario,
   )
 }
@@ -737,5 +738,39 @@ test "a web page can't slip a request in behind a browser's own lines" {
     log_in("primary")
     expect write_bytes("a", opening + "write pay 1\n", 200ms).is_closed()
     expect receive("primary") == ""
+  })
+}
+
+// All three services are connected, and have 1 s to answer.
+fn with_services(scenario: fn()) {
+  with_server(flags: ["--timeout", "1s"], scenario: () => {
+    log_in_services()
+    scenario()
+  })
+}
+
+// Sends the relay's `id`th request, and the services' answers in the order of their roles. Those
+// that `answers` doesn't reach stay silent.
+fn play(id: Int, request: Str, answers: [List<u8>]) {
+  _ = exchange("client", "{request}\n")
+  for i, text in answers {
+    _ = write_bytes(Role.all[i].name, concat(["answer {id} ", text, "\n"]), 5ms)
+  }
+
+  expect write_bytes("client", "", 5ms).bytes() == concat(["ok ", answers[0], "\n"])
+}
+
+// Lets the requests of `with_services` time out, and returns the lines after the `relay` line.
+fn settled_report() -> List<Text> {
+  wait(2s)
+  report = read_report()
+  expect report[0].ends_with(`"pending":0}`)
+  copy report[1..]
+}
+
+test "a candidate that never answers is reported, though the old copies' answers are noise" {
+  with_services(() => {
+    for i in 0..5 { play(i + 1, "read clock {i}", ["at 1", "at 2"]) }
+    expect settled_report()[0].ends_with(`"unanswered":5}`)
   })
 }
