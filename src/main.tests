@@ -490,6 +490,7 @@ fn Model.end_trial(edit self, id: Int) {
   }
 
   @counts.increment("compared")
+  if not answers.has(:candidate) { @counts.increment("unanswered") }
   expected = answers.get(:primary)
   if answers.get(:secondary) == expected and answers.get(:candidate) != expected {
     @counts.increment("differed")
@@ -575,7 +576,7 @@ fn Model.act(edit self, action: Action) {
     :reset => {
       // From here on, the report tells only of requests that are yet to come.
       reset()
-      for name in ["compared", "differed"] { @counts[name] = 0 }
+      for name in ["compared", "differed", "unanswered"] { @counts[name] = 0 }
       for id in 1..=@calls.size {
         if replace(edit @calls[id - 1].is_pending, false) { @counts.increment("abandoned") }
       }
@@ -602,6 +603,8 @@ fn Model.expect_counts(self) {
   for name in ["writes", "copied", "not_copied", "abandoned", "compared", "differed"] {
     expect report.contains("\"{name}\":{@counts.get(name) else 0},")
   }
+
+  expect report.contains(`"unanswered":` + "{@counts.get("unanswered") else 0}}")
 }
 
 test "the relay agrees with a plain model, as services come and go" (actions: [Action; 14]) {
@@ -772,5 +775,36 @@ test "a candidate that never answers is reported, though the old copies' answers
   with_services(() => {
     for i in 0..5 { play(i + 1, "read clock {i}", ["at 1", "at 2"]) }
     expect settled_report()[0].ends_with(`"unanswered":5}`)
+  })
+}
+
+// What a candidate may do with a request.
+type Conduct = answers | answers_with_nothing | hangs | is_late | leaves | restarts | says_too_much
+
+test "a request is unanswered just when the candidate gave no answer, whatever the old copies gave" {
+  conduct = each(Conduct.all)
+  (primary, secondary) = each(("1", "1"), ("1", "2"), ("[1]", "[2]"), ("[]", `{}`), ("", ""))
+  with_services(() => {
+    play(1, "read user 7", [copy primary.bytes, copy secondary.bytes])
+    match conduct {
+      :answers => answer("candidate", 1, "null")
+      :answers_with_nothing => answer("candidate", 1, "")
+      :hangs => {}
+      :is_late => {
+        wait(1.5s)
+        answer("candidate", 1, primary)
+      }
+      :leaves => close("candidate")
+      :restarts => {
+        close("candidate")
+        log_in("candidate")
+      }
+      :says_too_much => answer("candidate", 1, "x".repeat(protocol.max_line_size))
+    }
+
+    has_answered = conduct is :answers | :answers_with_nothing
+    counts = settled_report()[0]
+    expect counts.starts_with(`comparisons {"compared":1,`)
+    expect counts.ends_with(`"unanswered":` + "{Int(not has_answered)}}")
   })
 }
