@@ -9,10 +9,6 @@
   generated, as in `{"a1":…}`, `{"b2":…}` and `{"c3":…}`, a faultless candidate gets a new `extra` row
   for each request, and those can use up the endpoint's 1,000. The alternative is to ignore extra
   members wherever the old copies' names differ, as for lists, which would hide some real ones.
-- **Is silence a difference?** Here it is, if the old copies agree on the answer as a whole: two
-  objects, two lists or one value. So a candidate is blamed for requests that it lost in a restart.
-  But where the old copies give `at 1` and `at 2`, one that never answers is counted as compared, with
-  no difference. The alternative is a count of unanswered requests, apart from the differences.
 - **Should nearly valid JSON be compared by field?** Here it isn't (see Other rules). So one Latin-1
   byte or `NaN` in an answer that has a timestamp hides every real difference in it, and the only sign
   is a `noise` row for `$`. The alternative is to guess what such an answer means.
@@ -36,6 +32,8 @@
 5. No real difference is lost silently. It is in the report, or the report counts what was left out.
    Every copied request is counted as compared, abandoned or pending.
 6. Nobody can act as a service or read the report without that role's token.
+7. Every compared request that the candidate didn't answer is counted as `unanswered`, however full
+   the report is. No other request is.
 
 ## Other rules
 - JSON is compared by value, so spacing, the order of members and `1` against `1.0` don't matter. A
@@ -45,6 +43,7 @@
 - Lists are compared by position. If the old copies' lists differ in length, items that the candidate
   has beyond both are ignored.
 - If the old copies give a field different types, all that's inside it is noise.
+- A request that a candidate lost in a restart is unanswered, since that request may have crashed it.
 - An example shows 80 bytes of the request and of each value, starting near the first byte that
   differs. A list, an object or a longer number is shown as a string, so only the `kind` tells it from
   one. A field's name is cut at 200 bytes, and names that are the same up to there share a row.

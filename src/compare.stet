@@ -29,7 +29,8 @@ pub data Difference { path: ProofOnly<List<Step>>, example: Example }
 pub data Findings {
   differences: Map<Pattern, Difference> = Map(),  // the first of each pattern
   noise: Set<Text> = Set(),
-  is_partial: Bool = false,  // whether a difference was left out for lack of room
+  is_partial: Bool = false,     // whether a difference was left out for lack of room
+  is_unanswered: Bool = false,  // whether the candidate gave no answer
 }
 
 spec fn inside(value: Value, step: Step) -> Value {
@@ -141,6 +142,9 @@ pub fn compare(answers: Answers) -> Findings {
 
   claim if result.is_partial { result.differences.size >= 1000 }
 
+  // Silence is noted whether or not it's a difference.
+  claim result.is_unanswered == (answers.candidate is :leaf(:absent))
+
   var findings = Findings {}, path = List<Step>()
   visit(
     proof_only(answers),
@@ -150,6 +154,8 @@ pub fn compare(answers: Answers) -> Findings {
     answers.candidate,
     edit findings,
   )
+
+  findings.is_unanswered = answers.candidate is :leaf(:absent)
   findings
 }
 

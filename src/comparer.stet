@@ -86,6 +86,9 @@ fn compare_sample(sample: Sample) -> Findings {
 
   claim last compare.compare returned findings and identical(result, findings)
 
+  // No answer is taken for silence, not even an empty one.
+  claim result.is_unanswered == (sample.candidate is none)
+
   compare.compare(Answers {
     primary: fields.parse(sample.primary.value),
     secondary: fields.parse(sample.secondary.value),

@@ -21,6 +21,8 @@ pub type Step = member(Text) | item(Size)
 // JSON that could be read in two ways, with a repeated name or half a surrogate pair, is opaque
 // too. So is JSON that's over 100 levels deep.
 pub fn parse(answer: [u8]) -> Value {
+  claim result is not :leaf(:absent)
+
   if json.has_lone_surrogate(answer) { return :leaf(:opaque(copy answer)) }
   document = json.parse_with(answer, json.Options { from_request: true }) catch _ {
     return :leaf(:opaque(copy answer))
@@ -31,6 +33,8 @@ pub fn parse(answer: [u8]) -> Value {
 
 // allow(may-not-terminate): each call goes one level into a document of at most 100.
 fn from_json(node: json.Node) -> Value {
+  claim result is not :leaf(:absent)
+
   match node.value() {
     :null => :leaf(:null)
     :bool(truth) => :leaf(:bool(truth))

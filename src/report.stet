@@ -15,6 +15,7 @@ pub data Totals is Json {
   compared: Int = 0,
   differed: Int = 0,
   partly_listed: Int = 0,  // These had a difference that there was no room to list.
+  unanswered: Int = 0,     // The candidate gave no answer, whatever the old copies gave.
 }
 
 pub data DifferenceRow is Json {
@@ -68,6 +69,7 @@ spec fn count_of(row: DifferenceRow?) -> Int { row?.count else 0 }
 pub fn Report.record(edit self, request: Request, findings: Findings) {
   claim @totals.compared == old @totals.compared + 1
   claim @totals.differed == old @totals.differed + Int(not findings.differences.is_empty())
+  claim @totals.unanswered == old @totals.unanswered + Int(findings.is_unanswered)
 
   // A listed pattern goes up by one if this request had it, and nothing else does.
   claim every key: (Text, Pattern) {
@@ -111,6 +113,7 @@ pub fn Report.record(edit self, request: Request, findings: Findings) {
   @totals.compared += 1
   if not findings.differences.is_empty() { @totals.differed += 1 }
   if is_partial { @totals.partly_listed += 1 }
+  if findings.is_unanswered { @totals.unanswered += 1 }
 }
 
 // Returns false if the pattern is new and there's no room for it.
