@@ -812,3 +812,24 @@ test "a request is unanswered just when the candidate gave no answer, whatever t
     expect counts.ends_with(`"unanswered":` + "{Int(not has_answered)}}")
   })
 }
+
+// Writes each `?` as the one byte that is é in Latin-1.
+fn latin_1(text: Str) -> List<u8> {
+  text.bytes.map(byte => if byte == '?' { 0xe9 } else { byte })
+}
+
+test "a request whose answers are all noise is reported as unchecked" {
+  with_services(() => {
+    play(1, "read user 7", [
+      latin_1(`{"t":1,"name":"Ren?","cents":5}`),
+      latin_1(`{"t":2,"name":"Ren?","cents":5}`),
+      latin_1(`{"t":3,"name":"Ren?","cents":6}`),
+    ])
+
+    expect settled_report() == [
+      `comparisons {"compared":1,"differed":0,"partly_listed":0,"unchecked":1,"unanswered":0}`,
+      `unchecked {"endpoint":"user","answered":true,"count":1,"request":"7"}`,
+      `noise {"endpoint":"user","field":"$","count":1}`,
+    ]
+  })
+}
