@@ -495,6 +495,7 @@ fn Model.end_trial(edit self, id: Int) {
   @counts.increment("compared")
   if not answers.has(:candidate) { @counts.increment("unanswered") }
   expected = answers.get(:primary)
+  if answers.get(:secondary) != expected { @counts.increment("unchecked") }
   if answers.get(:secondary) == expected and answers.get(:candidate) != expected {
     @counts.increment("differed")
   }
@@ -579,7 +580,7 @@ fn Model.act(edit self, action: Action) {
     :reset => {
       // From here on, the report tells only of requests that are yet to come.
       reset()
-      for name in ["compared", "differed", "unanswered"] { @counts[name] = 0 }
+      for name in ["compared", "differed", "unchecked", "unanswered"] { @counts[name] = 0 }
       for id in 1..=@calls.size {
         if replace(edit @calls[id - 1].is_pending, false) { @counts.increment("abandoned") }
       }
@@ -603,7 +604,7 @@ fn Model.expect_lines(edit self) {
 fn Model.expect_counts(self) {
   report = read_report().join("\n")
   expect report.contains(`"pending":` + "{@calls.count(call => call.is_pending)}}")
-  for name in ["writes", "copied", "not_copied", "abandoned", "compared", "differed"] {
+  for name in ["writes", "copied", "not_copied", "abandoned", "compared", "differed", "unchecked"] {
     expect report.contains("\"{name}\":{@counts.get(name) else 0},")
   }
 

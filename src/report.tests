@@ -1,11 +1,11 @@
 import ./compare { Answers }
 import ./fields { parse }
 
-fn Report.add(edit self, line: Str, primary: Str, secondary: Str, candidate: Str) {
+fn Report.add(edit self, line: Str, primary: Str, secondary: Str, candidate: Str?) {
   answers = Answers {
     primary: parse(primary),
     secondary: parse(secondary),
-    candidate: parse(candidate),
+    candidate: if candidate is some(answer) { parse(answer) } else { :leaf(:absent) },
   }
 
   @record(protocol.parse_request(line) else panic("a bad request"), compare.compare(answers))
@@ -58,4 +58,71 @@ test "a reset gives all the room back" {
   expect snapshot.totals == Totals { compared: 1, differed: 1 }
   expect snapshot.differences.map(row => row.field) == ["$.y"]
   expect snapshot.noise.map(row => row.field) == ["$.on"]
+}
+
+// Two of these agree as a whole just when they have the same `whole`.
+table Reply      | text: Str         | whole: Str {
+  empty          | ""                | "empty"
+  null           | "null"            | "null"
+  one            | "1"               | "one"
+  one_again      | "1.0"             | "one"
+  two            | "2"               | "two"
+  not_json       | `{"t":1,"n":NaN}` | "not JSON"
+  other_not_json | `{"t":2,"n":NaN}` | "other, and not JSON"
+  empty_list     | "[]"              | "list"
+  list           | "[1]"             | "list"
+  object         | `{"a":1}`         | "object"
+  other_object   | `{"b":1}`         | "object"
+}
+
+type Place = user | cart | clock
+type Room = Int where 0 <= it <= 7
+data Call { endpoint: Place, primary: Reply, secondary: Reply, candidate: Reply? }
+
+// A plain model of the `unchecked` lines. A request's body is its position in `calls`.
+fn unchecked_lines(calls: [Call], room: Room) -> List<Text> {
+  var groups = Map<(Text, Bool), List<Int>>()
+  for i, call in calls {
+    if call.primary.whole == call.secondary.whole { continue }
+    groups.get_or_insert((call.endpoint.name, call.candidate is not none), []).push(i)
+  }
+
+  var lines = List<Text>()
+  for count in reverse 1..=calls.size {
+    for endpoint in ["cart", "clock", "user"] {
+      for answered in [false, true] {
+        group: (Text, Bool) = (endpoint, answered)
+        if not groups.keys().first_items(room).has(group) or groups[group].size != count {
+          continue
+        }
+
+        lines.push(
+          "unchecked \{\"endpoint\":\"{endpoint}\",\"answered\":{answered},"
+            + "\"count\":{count},\"request\":\"{groups[group][0]}\"}"
+        )
+      }
+    }
+  }
+
+  lines
+}
+
+test "what wasn't checked is counted however full the report is, and listed while there's room" (
+  calls: List<Call>,
+  room: Room,
+) {
+  var report = Report(Limits { rows: room })
+  for i, call in calls {
+    line = "read {call.endpoint.name} {i}"
+    report.add(line, call.primary.text, call.secondary.text, call.candidate?.text)
+  }
+
+  unchecked = calls.count(call => call.primary.whole != call.secondary.whole)
+  unanswered = calls.count(call => call.candidate is none)
+  lines = report.snapshot().lines()
+  expect lines[0].ends_with(",\"unchecked\":{unchecked},\"unanswered\":{unanswered}}")
+  expect lines[1..]
+    == lines.filter(line => line.starts_with("difference "))
+      + unchecked_lines(calls, room)
+      + lines.filter(line => line.starts_with("noise "))
 }
