@@ -32,8 +32,8 @@
 5. No real difference is lost silently. It is in the report, or the report counts what was left out.
    Every copied request is counted as compared, abandoned or pending.
 6. Nobody can act as a service or read the report without that role's token.
-7. Every compared request that the candidate didn't answer is counted as `unanswered`, however full
-   the report is. No other request is.
+7. Every compared request that the candidate didn't answer is counted as `unanswered`, and every one
+   in which nothing could be judged as `unchecked`, however full the report is. No other request is.
 
 ## Other rules
 - JSON is compared by value, so spacing, the order of members and `1` against `1.0` don't matter. A
@@ -47,8 +47,10 @@
 - An example shows 80 bytes of the request and of each value, starting near the first byte that
   differs. A list, an object or a longer number is shown as a string, so only the `kind` tells it from
   one. A field's name is cut at 200 bytes, and names that are the same up to there share a row.
-- The report lists 10,000 differences, at most 1,000 of them for one endpoint, and 10,000 noisy
-  fields. Further noise is ignored as usual, but isn't listed.
+- The report lists 10,000 differences, at most 1,000 of them for one endpoint, 10,000 groups of
+  unchecked requests and 10,000 noisy fields. Further unchecked requests are still counted. Further
+  noise is ignored as usual, but isn't listed.
+- `unchecked` lines with the same count are in order of endpoint, and then `false` before `true`.
 - The report is kept only in memory. After a `reset` it tells only of requests that came later.
 - Requests that wait to be compared may hold 64 MiB. With a memory limit under 2 GB, that and the
   report's rows shrink (src/budget.stet), and a very large comparison may be abandoned, along with

@@ -17,7 +17,7 @@ groups the other differences by pattern, with a short example of each.
 The demo plays a client and the three services, and ends with the report:
 
     relay {"connected":["primary","secondary","candidate"],"writes":1,"copied":4,"not_copied":0,"abandoned":0,"pending":0}
-    comparisons {"compared":4,"differed":4,"partly_listed":0,"unanswered":0}
+    comparisons {"compared":4,"differed":4,"partly_listed":0,"unchecked":0,"unanswered":0}
     difference {"endpoint":"cart","field":"$.coupon","kind":"missing","count":4,"request":"1","example":{"at":"$.coupon","old_copies":null}}
     difference {"endpoint":"cart","field":"$.items[*].cents","kind":"wrong_value","count":2,"request":"3","example":{"at":"$.items[2].cents","old_copies":599,"candidate":600}}
     noise {"endpoint":"cart","field":"$.trace","count":4}
@@ -62,6 +62,7 @@ that are pending. Send it once a new candidate has logged in.
 | `abandoned` | copied requests that weren't compared, since an old copy didn't answer, room ran out or a `reset` came first |
 | `pending` | copied requests that are waiting for an answer, or whose comparison isn't in the report yet |
 | `partly_listed` | requests with a difference that the report had no room for |
+| `unchecked` | compared requests in which nothing could be judged, since the old copies disagreed on the answer as a whole. Two objects or two lists never do, whatever they hold |
 | `unanswered` | compared requests for which the candidate was silent, late or gone, or sent too long a line, whether or not the old copies agreed. An empty answer is an answer |
 | `kind` | `missing`, `extra`, `wrong_type`, `wrong_value`, or `unanswered` if the candidate gave no answer where the old copies agreed |
 | `example` | the first request's values. An answer that isn't JSON is shown as `{"not_json":TEXT}`. There and in `request`, `\xe9` stands for one byte |
@@ -69,6 +70,12 @@ that are pending. Send it once a new candidate has logged in.
 
 `copied` is `compared` + `abandoned` + `pending`, apart from comparisons that a `reset` has cleared.
 So the report is complete once `pending` is 0.
+
+A request can be both `unchecked` and `unanswered`, and an abandoned one is neither. Unchecked requests
+are also listed, between the differences and the noise, by endpoint and by whether the candidate
+answered. The commonest come first, and `request` is the first of them to be compared:
+
+    unchecked {"endpoint":"clock","answered":false,"count":5,"request":"0"}
 
 ## What's proved
 Each proof is about one step, for the calls that return, and starts from lines that have been read.

@@ -30,6 +30,7 @@ pub data Findings {
   differences: Map<Pattern, Difference> = Map(),  // the first of each pattern
   noise: Set<Text> = Set(),
   is_partial: Bool = false,     // whether a difference was left out for lack of room
+  is_unchecked: Bool = false,   // whether the old copies disagreed on the answer as a whole
   is_unanswered: Bool = false,  // whether the candidate gave no answer
 }
 
@@ -144,6 +145,12 @@ pub fn compare(answers: Answers) -> Findings {
 
   // Silence is noted whether or not it's a difference.
   claim result.is_unanswered == (answers.candidate is :leaf(:absent))
+  claim result.is_unchecked == not agree(answers.primary, answers.secondary)
+
+  // A request looks like a pass only if the candidate's answer is like both old copies' as a whole.
+  claim if result.differences.is_empty() and not result.is_unchecked {
+    agree(answers.candidate, answers.primary) and agree(answers.candidate, answers.secondary)
+  }
 
   var findings = Findings {}, path = List<Step>()
   visit(
@@ -155,6 +162,7 @@ pub fn compare(answers: Answers) -> Findings {
     edit findings,
   )
 
+  findings.is_unchecked = not is_alike(answers.primary, answers.secondary)
   findings.is_unanswered = answers.candidate is :leaf(:absent)
   findings
 }

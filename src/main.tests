@@ -262,7 +262,7 @@ test "the report tells a real difference from noise, until it's reset" {
 
     expect read_report() == [
       `relay {"connected":["primary","secondary","candidate"],"writes":0,"copied":2,"not_copied":0,"abandoned":0,"pending":0}`,
-      `comparisons {"compared":2,"differed":1,"partly_listed":0,"unanswered":0}`,
+      `comparisons {"compared":2,"differed":1,"partly_listed":0,"unchecked":0,"unanswered":0}`,
       `difference {"endpoint":"user","field":"$.name","kind":"wrong_value","count":1,"request":"7","example":{"at":"$.name","old_copies":"Ann","candidate":"ann"}}`,
       `noise {"endpoint":"user","field":"$.at","count":2}`,
       `noise {"endpoint":"user","field":"$.name","count":1}`,
@@ -270,7 +270,7 @@ test "the report tells a real difference from noise, until it's reset" {
 
     reset()
     expect read_report()[1..]
-      == [`comparisons {"compared":0,"differed":0,"partly_listed":0,"unanswered":0}`]
+      == [`comparisons {"compared":0,"differed":0,"partly_listed":0,"unchecked":0,"unanswered":0}`]
   })
 }
 
@@ -294,7 +294,7 @@ test "every request is accounted for, and only the candidate's silence counts ag
     answer("candidate", 3, "1")
     expect read_report() == [
       `relay {"connected":["primary","secondary","candidate"],"writes":1,"copied":2,"not_copied":1,"abandoned":1,"pending":0}`,
-      `comparisons {"compared":1,"differed":1,"partly_listed":0,"unanswered":1}`,
+      `comparisons {"compared":1,"differed":1,"partly_listed":0,"unchecked":0,"unanswered":1}`,
       `difference {"endpoint":"hangs","field":"$","kind":"unanswered","count":1,"request":"","example":{"at":"$","old_copies":1}}`,
     ]
   })
@@ -344,7 +344,8 @@ test "clients and services that all act at once are never mixed up" {
     }
 
     report = read_report()
-    expect report[1] == `comparisons {"compared":3,"differed":3,"partly_listed":0,"unanswered":0}`
+    expect report[1]
+      == `comparisons {"compared":3,"differed":3,"partly_listed":0,"unchecked":0,"unanswered":0}`
     expect report.size == 4 and report[2].contains(`"at":"$[0]"`)
   })
 }
@@ -381,9 +382,11 @@ test "a shadow's flood is read slowly, and holds up no client and no other servi
     }
 
     expect receive("a") == "ok same\n"
-    expect compared() == `comparisons {"compared":0,"differed":0,"partly_listed":0,"unanswered":0}`
+    expect compared()
+      == `comparisons {"compared":0,"differed":0,"partly_listed":0,"unchecked":0,"unanswered":0}`
     wait(5s)  // The simulated clock rounds each pause up to a millisecond.
-    expect compared() == `comparisons {"compared":1,"differed":0,"partly_listed":0,"unanswered":0}`
+    expect compared()
+      == `comparisons {"compared":1,"differed":0,"partly_listed":0,"unchecked":0,"unanswered":0}`
   })
 }
 
@@ -395,7 +398,8 @@ test "a shadow's answer that's too long counts as none, and its next one is read
     for role in ["primary", "secondary"] { _ = send(role, "answer 1 1\nanswer 2 2\n") }
     _ = send("candidate", "answer 1 {"x".repeat(protocol.max_line_size + 100_000)}\nanswer 2 2\n")
     expect receive("a") == "ok 1\n"
-    expect compared() == `comparisons {"compared":1,"differed":0,"partly_listed":0,"unanswered":0}`
+    expect compared()
+      == `comparisons {"compared":1,"differed":0,"partly_listed":0,"unchecked":0,"unanswered":0}`
     wait(30s)
     expect read_report()[2].contains(`"endpoint":"huge","field":"$","kind":"unanswered"`)
   })
@@ -438,7 +442,7 @@ test "a shadow that catches up isn't slowed, and each of its answers is reported
     _ = exchange("candidate", ids.map(id => "answer {id} -{id}\n").join(""))
     report = exchange("operator", "report\n")
     expect report.contains(
-      `comparisons {"compared":40,"differed":40,"partly_listed":0,"unanswered":0}`
+      `comparisons {"compared":40,"differed":40,"partly_listed":0,"unchecked":0,"unanswered":0}`
     )
     for id in ids {
       expect report.lines().any(
@@ -645,7 +649,8 @@ test "what a service sent before it hung up counts, whatever is being written to
 
     expect receive("a") == "ok same\n"
     wait(31s)
-    expect compared() == `comparisons {"compared":1,"differed":0,"partly_listed":0,"unanswered":0}`
+    expect compared()
+      == `comparisons {"compared":1,"differed":0,"partly_listed":0,"unchecked":0,"unanswered":0}`
   })
 }
 
@@ -709,7 +714,7 @@ test "a new candidate isn't blamed for what the old one left unanswered before a
 
     wait(31s)
     expect read_report()[1..]
-      == [`comparisons {"compared":0,"differed":0,"partly_listed":0,"unanswered":0}`]
+      == [`comparisons {"compared":0,"differed":0,"partly_listed":0,"unchecked":0,"unanswered":0}`]
   })
 }
 

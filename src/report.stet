@@ -5,7 +5,8 @@ import ./compare { Example, Findings, Kind, Pattern }
 import ./excerpt
 import ./protocol { Request }
 
-// The second limit stops one endpoint whose field names vary from crowding out the others.
+// Each kind of line has `rows` of its own. The second limit stops one endpoint whose field names
+// vary from crowding out the others.
 pub data Limits { rows: Size, patterns_per_endpoint: Size = 1000 }
 
 pub shared port Reports = SharedState<Report>
@@ -15,6 +16,7 @@ pub data Totals is Json {
   compared: Int = 0,
   differed: Int = 0,
   partly_listed: Int = 0,  // These had a difference that there was no room to list.
+  unchecked: Int = 0,      // The old copies disagreed on the whole answer, so nothing was judged.
   unanswered: Int = 0,     // The candidate gave no answer, whatever the old copies gave.
 }
 
@@ -27,18 +29,32 @@ pub data DifferenceRow is Json {
   example: Example,
 }
 
+pub data UncheckedRow is Json {
+  endpoint: Text,
+  answered: Bool,  // by the candidate
+  count: Int,
+  request: Text,  // the first of them to be compared
+}
+
 pub data NoiseRow is Json { endpoint: Text, field: Text, count: Int }
 
-pub data Snapshot { totals: Totals, differences: List<DifferenceRow>, noise: List<NoiseRow> }
+pub data Snapshot {
+  totals: Totals,
+  differences: List<DifferenceRow>,
+  unchecked: List<UncheckedRow>,
+  noise: List<NoiseRow>,
+}
 
 pub type Report {
   limits: Limits,
   totals: Totals = Totals {},
   differences: Table<(Text, Pattern), DifferenceRow> = Table(),
   patterns_per_endpoint: Table<Text, Int> = Table(),
+  unchecked: Table<(Text, Bool), UncheckedRow> = Table(),
   noise: Table<(Text, Text), NoiseRow> = Table(),
 }
   claim @differences.size() <= @limits.rows and @noise.size() <= @limits.rows
+  claim @unchecked.size() <= @limits.rows
 
   // A row says which endpoint and pattern it counts, and at least one request had it.
   claim every key: (Text, Pattern) {
@@ -55,6 +71,7 @@ pub fn Report.new(limits: Limits) -> Report { Report { limits } }
 fn Report.visit_tables(edit self, edit visitor: Visitor) {
   @differences.visit(edit visitor)
   @patterns_per_endpoint.visit(edit visitor)
+  @unchecked.visit(edit visitor)
   @noise.visit(edit visitor)
 }
 
@@ -69,6 +86,9 @@ spec fn count_of(row: DifferenceRow?) -> Int { row?.count else 0 }
 pub fn Report.record(edit self, request: Request, findings: Findings) {
   claim @totals.compared == old @totals.compared + 1
   claim @totals.differed == old @totals.differed + Int(not findings.differences.is_empty())
+
+  // These are counted however full the report is.
+  claim @totals.unchecked == old @totals.unchecked + Int(findings.is_unchecked)
   claim @totals.unanswered == old @totals.unanswered + Int(findings.is_unanswered)
 
   // A listed pattern goes up by one if this request had it, and nothing else does.
@@ -108,11 +128,16 @@ pub fn Report.record(edit self, request: Request, findings: Findings) {
     if not @count_difference(request, pattern, difference.example) { is_partial = true }
   }
 
+  if findings.is_unchecked {
+    @count_unchecked(request, answered: not findings.is_unanswered)
+  }
+
   for field in findings.noise { @count_noise(request.endpoint, field) }
 
   @totals.compared += 1
   if not findings.differences.is_empty() { @totals.differed += 1 }
   if is_partial { @totals.partly_listed += 1 }
+  if findings.is_unchecked { @totals.unchecked += 1 }
   if findings.is_unanswered { @totals.unanswered += 1 }
 }
 
@@ -161,6 +186,20 @@ fn Report.count_difference(
   true
 }
 
+fn Report.count_unchecked(edit self, request: Request, answered: Bool) {
+  key: (Text, Bool) = (request.endpoint, answered)
+  if edit @unchecked.get_to_edit(key) is some(row) {
+    row.count += 1
+  } else if @unchecked.size() < @limits.rows {
+    @unchecked.put(key, UncheckedRow {
+      endpoint: request.endpoint,
+      answered,
+      count: 1,
+      request: excerpt.of_bytes(request.body),
+    })
+  }
+}
+
 fn Report.count_noise(edit self, endpoint: Str, field: Str) {
   key: (Text, Text) = (endpoint, field)
   if edit @noise.get_to_edit(key) is some(row) {
@@ -171,8 +210,9 @@ fn Report.count_noise(edit self, endpoint: Str, field: Str) {
 }
 
 pub fn Report.snapshot(self) -> Snapshot {
-  var snapshot = Snapshot { totals: @totals, differences: [], noise: [] }
+  var snapshot = Snapshot { totals: @totals, differences: [], unchecked: [], noise: [] }
   @differences.each((_, row) => snapshot.differences.push(row))
+  @unchecked.each((_, row) => snapshot.unchecked.push(row))
   @noise.each((_, row) => snapshot.noise.push(row))
   snapshot
 }
@@ -181,8 +221,10 @@ pub fn Report.snapshot(self) -> Snapshot {
 pub fn Snapshot.lines(self) -> List<Text> {
   differences =
     @differences.sorted_by(row => (-row.count, row.endpoint[..], row.field[..], Int(row.kind)))
+  unchecked = @unchecked.sorted_by(row => (-row.count, row.endpoint[..], row.answered))
   noise = @noise.sorted_by(row => (-row.count, row.endpoint[..], row.field[..]))
   ["comparisons {json.encode(@totals)}"]
     + differences.map(row => "difference {json.encode(row)}")
+    + unchecked.map(row => "unchecked {json.encode(row)}")
     + noise.map(row => "noise {json.encode(row)}")
 }

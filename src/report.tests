@@ -19,7 +19,7 @@ test "differences are grouped, counted once a request, and shown by their first 
   report.add("read prices b", "[4]", "[4]", "[40]")
   report.add("read stock", "[4]", "[4]", "[40]")
   expect report.snapshot().lines() == [
-    `comparisons {"compared":5,"differed":4,"partly_listed":0,"unanswered":0}`,
+    `comparisons {"compared":5,"differed":4,"partly_listed":0,"unchecked":0,"unanswered":0}`,
     `difference {"endpoint":"prices","field":"$[*]","kind":"wrong_value","count":2,"request":"a","example":{"at":"$[1]","old_copies":2,"candidate":20}}`,
     `difference {"endpoint":"stock","field":"$[*]","kind":"wrong_value","count":1,"request":"","example":{"at":"$[0]","old_copies":4,"candidate":40}}`,
     `difference {"endpoint":"user","field":"$.debug","kind":"extra","count":1,"request":"1","example":{"at":"$.debug","candidate":true}}`,

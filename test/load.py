@@ -52,13 +52,13 @@ def start_service(role, answer):
 
 def read_report(cleared=(0,)):
     """`cleared` has the numbers of comparisons that a reset may have cleared."""
-    operator, report = Peer("operator"), {"difference": [], "noise": []}
+    operator, report = Peer("operator"), {"difference": [], "unchecked_rows": [], "noise": []}
     for _ in range(int(operator.ask(b"report").split()[1])):
         kind, row = operator.input.readline().decode().split(" ", 1)
-        if kind in report:
-            report[kind].append(json.loads(row))
-        else:
+        if kind in ("relay", "comparisons"):
             report.update(json.loads(row))
+        else:  # A count is named `unchecked` too.
+            report["unchecked_rows" if kind == "unchecked" else kind].append(json.loads(row))
     assert report["copied"] - report["compared"] - report["abandoned"] - report["pending"] in cleared
     return report
 
