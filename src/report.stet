@@ -66,6 +66,10 @@ pub type Report {
     }
   }
 
+  claim every key: (Text, Bool) {
+    if @unchecked.get(key) is some(row) { row.endpoint == key.0 and row.answered == key.1 }
+  }
+
 pub fn Report.new(limits: Limits) -> Report { Report { limits } }
 
 fn Report.visit_tables(edit self, edit visitor: Visitor) {
@@ -108,6 +112,20 @@ pub fn Report.record(edit self, request: Request, findings: Findings) {
         not @differences.has((request.endpoint, pattern))
       }
     )
+
+  // An unchecked request adds one to its own group's row and to no other. Only other such rows can
+  // crowd it out, and a row keeps its first request.
+  claim every key: (Text, Bool) {
+    if not findings.is_unchecked or key.0 != request.endpoint or key.1 == findings.is_unanswered {
+      @unchecked.get(key) == (old @unchecked).get(key)
+    } else if (old @unchecked).get(key) is some(was) {
+      @unchecked.get(key) is some(row) and row.count == was.count + 1 and row.request == was.request
+    } else if @unchecked.get(key) is some(row) {
+      row.count == 1 and row.request == excerpt.of_bytes(request.body)
+    } else {
+      @unchecked.size() >= @limits.rows
+    }
+  }
 
   var is_partial = findings.is_partial
   for pattern, difference in findings.differences {
