@@ -784,7 +784,15 @@ fn settled_report() -> List<Text> {
 test "a candidate that never answers is reported, though the old copies' answers are noise" {
   with_services(() => {
     for i in 0..5 { play(i + 1, "read clock {i}", ["at 1", "at 2"]) }
-    expect settled_report()[0].ends_with(`"unanswered":5}`)
+    expect settled_report() == [
+      `comparisons {"compared":5,"differed":0,"partly_listed":0,"unchecked":5,"unanswered":5}`,
+      `unchecked {"endpoint":"clock","answered":false,"count":5,"request":"0"}`,
+      `noise {"endpoint":"clock","field":"$","count":5}`,
+    ]
+
+    reset()
+    expect settled_report()
+      == [`comparisons {"compared":0,"differed":0,"partly_listed":0,"unchecked":0,"unanswered":0}`]
   })
 }
 
@@ -837,5 +845,44 @@ test "a request whose answers are all noise is reported as unchecked" {
       `unchecked {"endpoint":"user","answered":true,"count":1,"request":"7"}`,
       `noise {"endpoint":"user","field":"$","count":1}`,
     ]
+  })
+}
+
+test "two objects are checked, though all that they hold is noise" {
+  with_services(() => {
+    play(1, "read cart 1", [`{"t":1}`, `{"t":2}`, `{"t":3}`])
+    play(2, "read cart 2", [`{"t":1}`, `{"t":2}`])
+    expect settled_report() == [
+      `comparisons {"compared":2,"differed":1,"partly_listed":0,"unchecked":0,"unanswered":1}`,
+      `difference {"endpoint":"cart","field":"$","kind":"unanswered","count":1,"request":"2","example":{"at":"$","old_copies":"{…}"}}`,
+      `noise {"endpoint":"cart","field":"$.t","count":1}`,
+    ]
+  })
+}
+
+test "unchecked requests are grouped by endpoint and by whether the candidate answered" {
+  with_services(() => {
+    play(1, "read a 1", [`{}`, "[]", ""])
+    play(2, "read a 2", [`{}`, "[]"])
+    answer("candidate", 2, "x".repeat(protocol.max_line_size))
+    play(3, "read b 1", [`{}`, "[]", "x"])
+    play(4, "read b 2", [`{}`, "[]", "x"])
+    expect settled_report() == [
+      `comparisons {"compared":4,"differed":0,"partly_listed":0,"unchecked":4,"unanswered":1}`,
+      `unchecked {"endpoint":"b","answered":true,"count":2,"request":"1"}`,
+      `unchecked {"endpoint":"a","answered":false,"count":1,"request":"2"}`,
+      `unchecked {"endpoint":"a","answered":true,"count":1,"request":"1"}`,
+      `noise {"endpoint":"a","field":"$","count":2}`,
+      `noise {"endpoint":"b","field":"$","count":2}`,
+    ]
+  })
+}
+
+test "an abandoned request is neither unchecked nor unanswered" {
+  with_services(() => {
+    play(1, "read clock 0", ["at 1"])
+    expect settled_report()
+      == [`comparisons {"compared":0,"differed":0,"partly_listed":0,"unchecked":0,"unanswered":0}`]
+    expect read_report()[0].contains(`"abandoned":1,`)
   })
 }

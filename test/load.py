@@ -36,7 +36,8 @@ class Peer:
 
 
 def start_service(role, answer):
-    """Answers one request at a time, and reads nothing while it writes. Returns the marks it saw."""
+    """Answers one request at a time, and reads nothing while it writes. Returns the marks it saw.
+    It stays silent where `answer` returns None."""
     peer, marks = Peer(role), set()
 
     def serve():
@@ -44,7 +45,8 @@ def start_service(role, answer):
             for line in peer.input:
                 mark, number, _, body = line[:-1].split(b" ", 3)
                 marks.add(mark)
-                peer.socket.sendall(b"answer %s %s\n" % (number, answer(body)))
+                if (text := answer(body)) is not None:
+                    peer.socket.sendall(b"answer %s %s\n" % (number, text))
 
     threading.Thread(target=serve, daemon=True).start()
     return marks
@@ -266,6 +268,50 @@ def full_report():
     assert report["partly_listed"] == 2
 
 
+def counts(report):
+    return [report[name] for name in ["compared", "differed", "partly_listed", "unchecked", "unanswered"]]
+
+
+def unchecked_after_full_noise():
+    """Another endpoint has filled the noise rows before the unchecked requests come."""
+    answers = {}
+    for i, role in enumerate(ROLES[:3]):
+        start_service(role, lambda body, i=i: answers[body][i])
+    client = Peer()
+
+    def read(endpoint, number, *texts):
+        answers[b"%d" % number] = texts
+        assert client.ask(b"read %s %d" % (endpoint, number)) == b"ok " + texts[0]
+
+    for n in range(1, 5001):
+        read(b"feed", n, b'{"a%d":1}' % n, b'{"b%d":1}' % n, b"{}")
+    assert len(settled_report()["noise"]) == 10_000
+
+    for n in range(5):
+        read(b"clock", n, b"at 1", b"at 2", None)
+    read(b"user", 7, *[b'{"t":%d,"name":"Ren\xe9","cents":%d}' % each for each in [(1, 5), (2, 5), (3, 6)]])
+
+    report = settled_report()
+    assert counts(report) == [5006, 0, 0, 6, 5]
+    assert report["unchecked_rows"] == [
+        {"endpoint": "clock", "answered": False, "count": 5, "request": "0"},
+        {"endpoint": "user", "answered": True, "count": 1, "request": "7"}]
+    assert {row["endpoint"] for row in report["noise"]} == {"feed"}
+
+
+def too_many_unchecked():
+    """The endpoints and the bodies make each row as long as it can be."""
+    for role, text in zip(ROLES, [b"1", b"2", b"3"]):
+        start_service(role, lambda _, text=text: text)
+    client = Peer()
+    for i in range(10_001):
+        assert client.ask(b"read %s %s" % ((b"%d" % i).ljust(128, b'"'), b"\x01" * 81)) == b"ok 1"
+
+    report = settled_report()
+    assert counts(report) == [10_001, 0, 0, 10_001, 0]
+    assert len(report["unchecked_rows"]) == 10_000
+
+
 def little_memory():
     """A crowd of large requests, with answers too costly to compare, doesn't cost the primary."""
     answer = b"[" + b",".join([b'{"":[0]}'] * 116_000) + b"]"
@@ -292,11 +338,13 @@ for scene, memory in [(many_clients, "2G"), (largest_answers, "2G"), (slow_compa
                       (stuck_shadows, "2G"), (full_report, "2G"), (little_memory, "200M"),
                       (flood_of_short_lines, "2G"), (flood_of_long_lines, "2G"),
                       (flood_of_overlong_lines, "2G"), (endless_line, "2G"),
-                      (primary_hangs_up, "2G"), (reset_while_comparing, "2G")]:
+                      (primary_hangs_up, "2G"), (reset_while_comparing, "2G"),
+                      (unchecked_after_full_noise, "2G"), (too_many_unchecked, "2G")]:
+    timeout = "5s" if scene is unchecked_after_full_noise else "60s"  # Only it waits out a silence.
     tokens = ",".join(f"{role}:{token(role)}" for role in ROLES)
     relay = subprocess.Popen(
         [os.environ["PROGRAM"], "--listen", f"127.0.0.1:{PORT}", "--control", f"127.0.0.1:{PORT + 1}",
-         "--timeout", "60s"],
+         "--timeout", timeout],
         env={**os.environ, "TOKENS": tokens, "STET_MEMORY": memory}, stdout=subprocess.PIPE)
     try:
         for _ in range(2):
