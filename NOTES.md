@@ -1,27 +1,12 @@
 # Notes
 
 ## Open questions
-- **When do the old copies agree on a field that holds other fields?** The spec doesn't say. Here
-  they agree on an object if both have an object there, and on a list if both have a list. What's
-  inside is judged field by field. So a candidate that drops a whole object is reported, even if a
-  timestamp inside that object was noise.
-- **Do the old copies agree on a member that neither has?** Here they do. So where names are
-  generated, as in `{"a1":…}`, `{"b2":…}` and `{"c3":…}`, a faultless candidate gets a new `extra` row
-  for each request, and those can use up the endpoint's 1,000. The alternative is to ignore extra
-  members wherever the old copies' names differ, as for lists, which would hide some real ones.
-- **Should nearly valid JSON be compared by field?** Here it isn't (see Other rules). So one Latin-1
-  byte or `NaN` in an answer that has a timestamp hides every real difference in it, and the only sign
-  is a `noise` row for `$`. The alternative is to guess what such an answer means.
-- **Who keeps the shadows' data up to date?** Requests with side effects never reach them, so the
-  relay takes it that all three services read the same data. If they don't, what a write changed
-  shows up as noise. If they do, a slower candidate can see a write that came after the old copies
-  had answered, and is blamed for it. The alternative is to abandon each read that overlaps a write,
-  which could leave few to compare.
-- **Does a shadow's use of the core count as a client waiting for it?** Here it does only when the
-  shadow sends more lines than it was sent requests, and that is slowed. Its other lines are read at
-  once, even if it saves them up. One that left 20,000 requests unanswered and then sent 1 MB lines
-  took every client's request from 0.05 ms to 3 ms. The alternatives are a core for the shadows, or a
-  limit on their bytes that could make large answers late.
+- **Is an answer late if it comes just after the timeout?** The relay looks for overdue requests every
+  250 ms, and an answer that comes before it has looked is compared as usual, so it isn't `unanswered`.
+  The alternative is an exact deadline, which would change `differed` and `abandoned` too.
+- **Is a request unanswered if the candidate sends too long a line, and then a proper answer in time?**
+  Here it isn't, since the long line counts as no answer and the second is compared. The alternative is
+  to count it, which would add an `unanswered` difference wherever the old copies agree.
 
 ## Rules that must always hold
 1. A client gets exactly the primary's answer to its own request, or is told that there is none.
@@ -36,14 +21,21 @@
    in which nothing could be judged as `unchecked`, however full the report is. No other request is.
 
 ## Other rules
+- The old copies agree on two objects or two lists, and what's inside is judged by itself. So a
+  candidate that drops a whole object is reported, even if a timestamp inside it was noise.
+- A member that neither old copy has is `extra`, even where names are generated.
 - JSON is compared by value, so spacing, the order of members and `1` against `1.0` don't matter. A
   null isn't the same as a missing member.
-- JSON with a repeated name, half a surrogate pair, a byte that isn't UTF-8, a `NaN`, a byte-order mark
-  or over 100 levels is compared as a whole, byte for byte, so noise anywhere in it hides the rest.
+- Nearly valid JSON is compared as a whole, byte for byte. That's JSON with a repeated name, half a
+  surrogate pair, a byte that isn't UTF-8, a `NaN`, a byte-order mark or over 100 levels.
 - Lists are compared by position. If the old copies' lists differ in length, items that the candidate
   has beyond both are ignored.
 - If the old copies give a field different types, all that's inside it is noise.
 - A request that a candidate lost in a restart is unanswered, since that request may have crashed it.
+- The three services are taken to share their data, so a slower candidate that sees a later write can
+  be blamed.
+- Requests that time out together are compared in no set order, so a row's `request` may not be the
+  first that was sent.
 - An example shows 80 bytes of the request and of each value, starting near the first byte that
   differs. A list, an object or a longer number is shown as a string, so only the `kind` tells it from
   one. A field's name is cut at 200 bytes, and names that are the same up to there share a row.
@@ -65,6 +57,8 @@
 - A shadow may send one line for each request that it's been sent. Further lines, and the rest of one
   that's too long, are read slowly (at most 10,000 lines or 64 MB a second), so its answers behind
   them may come too late.
+- Reading an answer that a shadow owes may cost a client a few milliseconds. That doesn't count as
+  waiting for a shadow.
 - A service is disconnected if it sends a line that isn't an answer, stops for 60 s in the middle of
   a line, or leaves its socket full for 60 s. One that's only silent stays until another takes over,
   and the requests that it had are not sent again.

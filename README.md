@@ -77,6 +77,26 @@ answered. The commonest come first, and `request` is the first of them to be com
 
     unchecked {"endpoint":"clock","answered":false,"count":5,"request":"0"}
 
+## Before you trust a report with no differences
+`"differed":0` speaks only for what was judged, so read these counts too.
+- `pending` should be 0, and `compared` should be as large as you expect.
+- `unanswered` should be 0. If a request is unchecked, a candidate that hangs on it has no difference.
+- `unchecked` requests would have passed with any answer. Their lines say which endpoints to check in
+  another way.
+- `not_copied` and `abandoned` requests were never compared.
+
+The fields in the `noise` lines weren't judged either, even in requests that count as checked.
+
+## Limits
+- **Generated names.** A member that neither old copy has is `extra`. So with answers such as
+  `{"a1":…}`, `{"b2":…}` and `{"c3":…}`, a faultless candidate gets a new row for each request, and
+  those can use up the endpoint's 1,000.
+- **Nearly valid JSON** is compared as a whole. One Latin-1 byte or `NaN` in an answer that has a
+  timestamp hides every real difference in it, and the request is `unchecked`.
+- **A later write.** Writes reach only the primary, so the three services are taken to share their
+  data. A slower candidate can see a write that came after the old copies had answered, and is blamed
+  for it.
+
 ## What's proved
 Each proof is about one step, for the calls that return, and starts from lines that have been read.
 That the steps add up to a working relay, in which every line that arrives is read and each task gets
@@ -114,6 +134,12 @@ its turn, is only tested.
   boolean, or a number or string of up to 80 bytes is shown whole.
 - Recording a request adds one to each of its patterns' rows and to no other, or else counts it as
   `partly_listed`. A row keeps its first example.
+- A comparison is marked as unanswered just when no answer from the candidate was kept, and as unchecked
+  just when the old copies' parsed answers disagree as a whole. One that's checked and has no difference
+  had an answer from the candidate, which was like theirs as a whole.
+- Recording a request adds one to `unanswered` or `unchecked` just when it's so marked, however full
+  the report is. An unchecked one adds one to its own group's row and to no other, unless the group is
+  new and those rows are full. A row keeps its first request.
 - Every accepted request is counted as a write, copied or not copied, and every copied one as
   compared, abandoned or pending.
 
@@ -128,11 +154,12 @@ its turn, is only tested.
 - Reading JSON into fields, how a field's name is spelled, and how a long value or one that isn't JSON
   is shown. The comparison's claims use that code as it is (src/fields.tests, excerpt.tests).
 - Which fields are listed as noise, against a model on answers of any shape (src/compare.tests).
-- That every request of a batch is recorded, and the report's order, noise counts and lines
+- That every request of a batch is recorded once, and the report's order, noise counts and lines
   (src/comparer.tests, report.tests).
 - The relay as a whole, against a model in which services come, stall and go, and the report is
-  reset. Also that a connection doesn't wait for another, that a service's last answers count, which
-  first lines are refused, the replies to a wrong token, and timeouts and shutdown (src/main.tests).
+  reset. Also that a connection doesn't wait for another, that a service's last answers count, that a
+  shadow's line that's late or too long doesn't, which first lines are refused, the replies to a wrong
+  token, and timeouts and shutdown (src/main.tests).
 - Many clients, the largest lines, little memory, shadows that stop reading or flood the relay, and
   that the counts add up in every report that's read (test/load.py).
 

@@ -145,6 +145,8 @@ pub fn compare(answers: Answers) -> Findings {
 
   // Silence is noted whether or not it's a difference.
   claim result.is_unanswered == (answers.candidate is :leaf(:absent))
+
+  // Nothing can be judged if the old copies disagree on the answer as a whole.
   claim result.is_unchecked == not agree(answers.primary, answers.secondary)
 
   // A request looks like a pass only if the candidate's answer is like both old copies' as a whole.

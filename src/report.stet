@@ -66,6 +66,7 @@ pub type Report {
     }
   }
 
+  // An unchecked row says which group it counts.
   claim every key: (Text, Bool) {
     if @unchecked.get(key) is some(row) { row.endpoint == key.0 and row.answered == key.1 }
   }
