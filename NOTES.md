@@ -1,35 +1,42 @@
 # Notes
 
 ## Open questions
-- **Is an answer late if it comes just after the timeout?** The relay looks for overdue requests every
-  250 ms, and an answer that comes before it has looked is compared as usual, so it isn't `unanswered`.
-  The alternative is an exact deadline, which would change `differed` and `abandoned` too.
-- **Is a request unanswered if the candidate sends too long a line, and then a proper answer in time?**
-  Here it isn't, since the long line counts as no answer and the second is compared. The alternative is
-  to count it, which would add an `unanswered` difference wherever the old copies agree.
+None.
 
 ## Rules that must always hold
 1. A client gets exactly the primary's answer to its own request, or is told that there is none.
 2. A client never waits for a shadow, and is never refused because of one.
 3. A request that is marked as having side effects is never copied, and the primary gets it at most
    once.
-4. A field counts against the candidate only when both old copies agreed on it for that request.
+4. Under any rules, a field counts against the candidate only when both old copies agreed on it for
+   that request, and a candidate that answers just as either did is never blamed.
 5. No real difference is lost silently. It is in the report, or the report counts what was left out.
    Every copied request is counted as compared, abandoned or pending.
-6. Nobody can act as a service or read the report without that role's token.
+6. Nobody can act as a service, read the report or change a rule without that role's token.
 7. Every compared request that the candidate didn't answer is counted as `unanswered`, and every one
    in which nothing could be judged as `unchecked`, however full the report is. No other request is.
+8. An operator's rule never silently makes a request pass. Every compared request that would have
+   differed without rules counts as `differed` or `excused`, never both. No other is `excused`.
+9. A request is judged by the rules that were in force when the relay took it.
 
 ## Other rules
 - The old copies agree on two objects or two lists, and what's inside is judged by itself. So a
   candidate that drops a whole object is reported, even if a timestamp inside it was noise.
-- A member that neither old copy has is `extra`, even where names are generated.
+- A member that neither old copy has is `extra`, even where names are generated, unless its object
+  has a `map` rule.
 - JSON is compared by value, so spacing, the order of members and `1` against `1.0` don't matter. A
   null isn't the same as a missing member.
 - Nearly valid JSON is compared as a whole, byte for byte. That's JSON with a repeated name, half a
   surrogate pair, a byte that isn't UTF-8, a `NaN`, a byte-order mark or over 100 levels.
-- Lists are compared by position. If the old copies' lists differ in length, items that the candidate
-  has beyond both are ignored.
+- Lists with no `unordered` or `key` rule are compared by position. If the old copies' lists differ in
+  length, items that the candidate has beyond both are ignored.
+- A rule can also make a request differ, since it lets the old copies agree on what had been noise.
+- Under `key`, a null is a value like any other, and an item that isn't an object has no key.
+- A comparison doesn't reach what's inside a field that is ignored, skipped, noise or a difference, so a
+  rule in there isn't `used`. Nor does a request that came before a rule was last set add to its `used`.
+- One space parts the words of `rule` and `unrule`, and a space or a CR at the end is part of FIELD.
+  `rule` lines are sorted by their endpoints' and fields' bytes.
+- The relay looks for overdue requests every 250 ms, so an answer just after the timeout may count.
 - If the old copies give a field different types, all that's inside it is noise.
 - A request that a candidate lost in a restart is unanswered, since that request may have crashed it.
 - The three services are taken to share their data, so a slower candidate that sees a later write can
@@ -53,7 +60,7 @@
   with `/`, and its body is `HTTP/1.1` and a CR.
 - A client's requests are relayed one at a time, so it needs several connections to overlap them.
 - Only a service's first answer to a request counts, and one with an unknown id is ignored. A
-  shadow's answer that's too long counts as no answer.
+  shadow's answer that's too long counts as no answer, so a timely one after it counts.
 - A shadow may send one line for each request that it's been sent. Further lines, and the rest of one
   that's too long, are read slowly (at most 10,000 lines or 64 MB a second), so its answers behind
   them may come too late.
