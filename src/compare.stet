@@ -2,6 +2,7 @@
 import json
 import ./excerpt
 import ./fields { Step, Value }
+import ./rules { How, Rule, RuleId, RuleSet, no_rules }
 
 // One comparison lists at most this many patterns of difference, and as many noisy fields.
 pub const max_findings = 1000
@@ -32,6 +33,8 @@ pub data Findings {
   is_partial: Bool = false,     // whether a difference was left out for lack of room
   is_unchecked: Bool = false,   // whether the old copies disagreed on the answer as a whole
   is_unanswered: Bool = false,  // whether the candidate gave no answer
+  is_excused: Bool = false,     // whether it's only thanks to the rules that there's no difference
+  used: Set<RuleId> = Set(),    // the rules whose fields were reached
 }
 
 spec fn inside(value: Value, step: Step) -> Value {
@@ -46,6 +49,8 @@ spec fn field_at(answer: Value, path: [Step]) -> Value {
   inside(field_at(answer, path[..path.size - 1]), last)
 }
 
+spec fn how_at(rules: RuleSet, path: [Step]) -> How? { rule_at(rules, path)?.how }
+
 // What a list or an object holds are fields of their own.
 spec fn agree(a: Value, b: Value) -> Bool {
   (a is :list(_) and b is :list(_))
@@ -53,8 +58,9 @@ spec fn agree(a: Value, b: Value) -> Bool {
     or (a is :leaf(x) and b is :leaf(y) and x == y)
 }
 
-spec fn counts_against_candidate(answers: Answers, path: [Step]) -> Bool {
-  agree(field_at(answers.primary, path), field_at(answers.secondary, path))
+spec fn counts_against_candidate(answers: Answers, rules: RuleSet, path: [Step]) -> Bool {
+  how_at(rules, path) is not some(:ignore)
+    and agree(field_at(answers.primary, path), field_at(answers.secondary, path))
     and not agree(field_at(answers.primary, path), field_at(answers.candidate, path))
 }
 
@@ -81,9 +87,9 @@ spec fn shows(example: Example, answers: Answers, path: [Step]) -> Bool {
     and identical(example.candidate, excerpt.of_value(found, expected))
 }
 
-spec fn are_fair(findings: Findings, answers: Answers) -> Bool {
+spec fn are_fair(findings: Findings, answers: Answers, rules: RuleSet) -> Bool {
   every pattern, difference in findings.differences {
-    counts_against_candidate(answers, difference.path)
+    is_real_difference(answers, rules, difference.path)
       and difference.path.size <= Size.max_items()
       and pattern.field == fields.general_name(difference.path)
       and pattern.kind == kind_at(answers, difference.path)
@@ -92,8 +98,10 @@ spec fn are_fair(findings: Findings, answers: Answers) -> Bool {
 }
 
 // Whether the field that `step` leads to from `parent` is judged by itself. It isn't if the parent
-// is already noise or a difference, or if it's an item beyond two old lists of different lengths.
-spec fn leads_on(answers: Answers, parent: [Step], step: Step) -> Bool {
+// is ignored, noise or a difference, or if it's an item beyond two old lists of different lengths.
+spec fn leads_on(answers: Answers, rules: RuleSet, parent: [Step], step: Step) -> Bool {
+  how = how_at(rules, parent)
+  if how is some(:ignore) { return false }
   primary = field_at(answers.primary, parent)
   secondary = field_at(answers.secondary, parent)
   candidate = field_at(answers.candidate, parent)
@@ -106,9 +114,9 @@ spec fn leads_on(answers: Answers, parent: [Step], step: Step) -> Bool {
   }
 }
 
-spec fn is_real_difference(answers: Answers, path: [Step]) -> Bool {
-  counts_against_candidate(answers, path)
-    and every depth in 0..path.size { leads_on(answers, path[..depth], path[depth]) }
+spec fn is_real_difference(answers: Answers, rules: RuleSet, path: [Step]) -> Bool {
+  counts_against_candidate(answers, rules, path)
+    and every depth in 0..path.size { leads_on(answers, rules, path[..depth], path[depth]) }
 }
 
 spec fn accounts_for(findings: Findings, answers: Answers, path: [Step]) -> Bool {
@@ -125,10 +133,10 @@ spec fn keeps_all(before: Findings, after: Findings) -> Bool {
     and every pattern, _ in before.differences { after.differences.has(pattern) }
 }
 
-pub fn compare(answers: Answers) -> Findings {
+pub fn compare(answers: Answers, rules: RuleSet = no_rules) -> Findings {
   // A field counts against the candidate only when both old copies agreed on it. Its kind is
   // right, and its example is of that field.
-  claim are_fair(result, answers)
+  claim are_fair(result, answers, rules)
 
   // A candidate that answers just as either old copy did is never blamed.
   claim if identical(answers.candidate, answers.primary)
@@ -138,7 +146,7 @@ pub fn compare(answers: Answers) -> Findings {
 
   // No real difference is missed, unless there are too many to list and the findings say so.
   claim every field: List<Step> {
-    if is_real_difference(answers, field) { accounts_for(result, answers, field) }
+    if is_real_difference(answers, rules, field) { accounts_for(result, answers, field) }
   }
 
   claim if result.is_partial { result.differences.size >= 1000 }
@@ -154,9 +162,25 @@ pub fn compare(answers: Answers) -> Findings {
     agree(answers.candidate, answers.primary) and agree(answers.candidate, answers.secondary)
   }
 
+  // A rule never silently makes a request pass, and no other request is excused.
+  claim result.is_excused
+    == (result.differences.is_empty()
+      and any field: List<Step> { is_real_difference(answers, no_rules, field) })
+
+  var findings = visit_all(answers, rules)
+  findings.is_unchecked = not is_alike(answers.primary, answers.secondary)
+  findings.is_unanswered = answers.candidate is :leaf(:absent)
+  findings.is_excused = findings.differences.is_empty()
+    and not rules.all.is_empty()
+    and not visit_all(answers, no_rules).differences.is_empty()
+  findings
+}
+
+fn visit_all(answers: Answers, rules: RuleSet) -> Findings {
   var findings = Findings {}, path = List<Step>()
   visit(
     proof_only(answers),
+    rules,
     edit path,
     answers.primary,
     answers.secondary,
@@ -164,8 +188,6 @@ pub fn compare(answers: Answers) -> Findings {
     edit findings,
   )
 
-  findings.is_unchecked = not is_alike(answers.primary, answers.secondary)
-  findings.is_unanswered = answers.candidate is :leaf(:absent)
   findings
 }
 
@@ -173,6 +195,7 @@ pub fn compare(answers: Answers) -> Findings {
 // allow(may-not-terminate): each call goes one level into answers of at most 100.
 fn visit(
   answers: ProofOnly<Answers>,
+  rules: RuleSet,
   edit path: List<Step>,
   primary: Value,
   secondary: Value,
@@ -182,23 +205,27 @@ fn visit(
   proved require identical(primary, field_at(answers.primary, path))
   proved require identical(secondary, field_at(answers.secondary, path))
   proved require identical(candidate, field_at(answers.candidate, path))
-  proved require are_fair(findings, answers)
-  claim are_fair(findings, answers)
+  proved require are_fair(findings, answers, rules)
+  claim are_fair(findings, answers, rules)
   claim path == old path
   claim keeps_all(old findings, findings)
   claim every field: List<Step> {
-    if path.is_prefix_of(field) and is_real_difference(answers, field) {
+    if path.is_prefix_of(field) and is_real_difference(answers, rules, field) {
       accounts_for(findings, answers, field)
     }
   }
 
   // Nothing inside this field is judged unless all three answers agree on the field itself.
   prove every field: List<Step> {
-    if path.is_prefix_of(field) and is_real_difference(answers, field) and field != path {
-      leads_on(answers, path, field[path.size])
+    if path.is_prefix_of(field) and is_real_difference(answers, rules, field) and field != path {
+      leads_on(answers, rules, path, field[path.size])
     }
   }
 
+  rule = rule_at(rules, path)
+  if rule is some(found) { findings.used.add(found.id) }
+  how = rule?.how
+  if how is some(:ignore) { return }
   if not is_alike(primary, secondary) { return findings.add_noise(path) }
   if not is_alike(primary, candidate) { return findings.add_difference(path, primary, candidate) }
 
@@ -206,11 +233,11 @@ fn visit(
     // If the old copies disagree on the length, then so may the candidate.
     length = if a.size == b.size { max(a.size, c.size) } else { max(a.size, b.size) }
     for position in 0..length {
-      invariant path == old path and are_fair(findings, answers)
+      invariant path == old path and are_fair(findings, answers, rules)
       invariant keeps_all(old findings, findings)
       invariant every field: List<Step> {
         if path.is_prefix_of(field)
-            and is_real_difference(answers, field)
+            and is_real_difference(answers, rules, field)
             and field.get(path.size) is some(:item(done))
             and done < position {
           accounts_for(findings, answers, field)
@@ -220,6 +247,7 @@ fn visit(
       path.push(:item(position))
       visit(
         answers,
+        rules,
         edit path,
         a.get(position) else absent,
         b.get(position) else absent,
@@ -233,11 +261,11 @@ fn visit(
   if primary is :object(a) and secondary is :object(b) and candidate is :object(c) {
     names = all_names(a, b, c)
     for name in names {
-      invariant path == old path and are_fair(findings, answers)
+      invariant path == old path and are_fair(findings, answers, rules)
       invariant keeps_all(old findings, findings)
       invariant every field: List<Step> {
         if path.is_prefix_of(field)
-            and is_real_difference(answers, field)
+            and is_real_difference(answers, rules, field)
             and field.get(path.size) is some(:member(done))
             and not _rest.has(done) {
           accounts_for(findings, answers, field)
@@ -247,6 +275,7 @@ fn visit(
       path.push(:member(name))
       visit(
         answers,
+        rules,
         edit path,
         a.get(name) else absent,
         b.get(name) else absent,
@@ -256,6 +285,11 @@ fn visit(
       path.pop()
     }
   }
+}
+
+fn rule_at(rules: RuleSet, path: [Step]) -> read Rule? {
+  if rules.all.is_empty() { return none }  // It's slow to spell every field's name.
+  rules.get(fields.general_name(path))
 }
 
 fn all_names(a: Map<Text, Value>, b: Map<Text, Value>, c: Map<Text, Value>) -> Set<Text> {

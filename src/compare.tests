@@ -251,3 +251,47 @@ test "it agrees with a plain model on every three of some small answers" {
     }
   }
 }
+
+// Each rule's id is its position.
+fn rules_of(hows: [(Str, How)]) -> RuleSet {
+  var rules = no_rules
+  for id, (field, how) in hows { rules.put(Rule { id, field, how }) }
+  rules
+}
+
+fn findings_under(hows: [(Str, How)], primary: Str, secondary: Str, candidate: Str) -> Findings {
+  answers = Answers {
+    primary: parse(primary),
+    secondary: parse(secondary),
+    candidate: parse(candidate),
+  }
+
+  compare(answers, rules_of(hows))
+}
+
+fn judge_under(hows: [(Str, How)], primary: Str, secondary: Str, candidate: Str) -> Text {
+  findings = findings_under(hows, primary, secondary, candidate)
+  var lines = lines_of(findings)
+  if findings.is_excused { lines.push("excused") }
+  lines.join(", ")
+}
+
+test "an ignored field gives no difference or noise, whatever each answer has there" {
+  answers = [`{}`, `{"a":1}`, `{"a":2}`, `{"a":[1]}`, `{"a":[2]}`]
+  (a, b, c) = (each(answers), each(answers), each(answers))
+  would_differ = not findings_of(a, b, c).differences.is_empty()
+  expect judge_under([("$.a", :ignore)], a, b, c) == if would_differ { "excused" } else { "" }
+}
+
+expect judge_under([("$.a", :ignore)], `{"a":1,"ab":1}`, `{"a":1,"ab":1}`, `{}`) == "missing $.ab"
+
+test "a rule is used if its field is reached in any answer" {
+  hows: List<(Str, How)> = [
+    ("$.a", :ignore),
+    ("$.a.b", :ignore),
+    ("$.c", :ignore),
+    ("$.d.e", :ignore),
+  ]
+  findings = findings_under(hows, `{"a":{"b":1}}`, `{"a":{"b":1},"d":{"e":1}}`, `{"a":{},"c":1}`)
+  expect findings.used == Set.of([0, 2])
+}
