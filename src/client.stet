@@ -2,6 +2,7 @@
 import server/listener
 import ./protocol { CallId, Reply, Request }
 import ./relay { Relay }
+import ./rulebook { Rules }
 
 pub const options: listener.Options = listener.Options {
   shutdown_timeout: 10s,
@@ -15,7 +16,7 @@ unique type OpenCall { id: CallId } cleanup Relay.close(id)
 
 pub fn serve(edit connection: listener.Connection, timeout: Duration) {
   // Each line is relayed at most once, as the request that it spells.
-  claim before Relay.submit(request, _) {
+  claim before Relay.submit(request, _, _) {
     Relay.submit.calls.size < listener.Connection.read_until.calls.size
       and last listener.Connection.read_until returned line
       and protocol.parse_request(line) == request.value
@@ -64,7 +65,14 @@ fn ask_primary(take request: Request, timeout: Duration) -> Reply {
     Relay.close.calls.first()?.result is some(reply) and result == (reply else :timeout)
   }
 
-  id = Relay.submit(Frozen.of(request), Clock.monotonic() + timeout) else return :unavailable
+  // It's submitted with the rules that its own endpoint has just then.
+  claim before Rules.in_force(endpoint) { endpoint == (old request).endpoint }
+  claim before Relay.submit(_, submitted, _) {
+    last Rules.in_force returned in_force and submitted == in_force
+  }
+
+  rules = Rules.in_force(request.endpoint)
+  id = Relay.submit(Frozen.of(request), rules, Clock.monotonic() + timeout) else return :unavailable
   call = OpenCall { id }
   _ = relay.on_reply(call.id).wait_until(timeout, () => Relay.has_reply(call.id))
   Relay.close(call.id) else :timeout

@@ -6,6 +6,7 @@ import ./compare { Answers, Findings }
 import ./fields
 import ./relay { Relay }
 import ./report { Reports }
+import ./rulebook { Rules }
 import ./trials { Sample }
 
 const expiry_interval = 250ms
@@ -70,12 +71,15 @@ fn add_to_report(samples: [Sample], findings: [Findings]) {
   shared_state.change(Reports, (state, _) => {
     for i, sample in samples { state.record(sample.request.value, findings[i]) }
   })
+
+  for found in findings { Rules.count_uses(found.used) }
 }
 
 fn compare_sample(sample: Sample) -> Findings {
-  // Each answer is compared in the role that gave it.
-  claim before compare.compare(answers) {
-    identical(answers.primary, fields.parse(sample.primary.value))
+  // Each answer is compared in the role that gave it, and by the rules that its request came under.
+  claim before compare.compare(answers, rules) {
+    rules == sample.rules.value
+      and identical(answers.primary, fields.parse(sample.primary.value))
       and identical(answers.secondary, fields.parse(sample.secondary.value))
       and if sample.candidate is some(answer) {
         identical(answers.candidate, fields.parse(answer.value))
@@ -89,7 +93,7 @@ fn compare_sample(sample: Sample) -> Findings {
   // No answer is taken for silence, not even an empty one.
   claim result.is_unanswered == (sample.candidate is none)
 
-  compare.compare(Answers {
+  parsed = Answers {
     primary: fields.parse(sample.primary.value),
     secondary: fields.parse(sample.secondary.value),
     candidate: if sample.candidate is some(answer) {
@@ -97,5 +101,7 @@ fn compare_sample(sample: Sample) -> Findings {
     } else {
       :leaf(:absent)
     },
-  })
+  }
+
+  compare.compare(parsed, sample.rules.value)
 }

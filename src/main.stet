@@ -15,6 +15,7 @@ import ./login
 import ./operator
 import ./relay { Relay }
 import ./report { Reports }
+import ./rulebook { Rules }
 import ./service
 
 // The claims on these functions say who may call what. These rule out any way around them.
@@ -29,6 +30,10 @@ claim never uses Relay.submit except [client.ask_primary]
 claim never uses Relay.status except [operator.serve]
 claim never uses Relay.abandon_pending except [operator.serve]
 claim never uses Reports except [operator.serve, comparer.add_to_report]
+claim never uses Rules.set except [operator.serve]
+claim never uses Rules.remove except [operator.serve]
+claim never uses Rules.clear_uses except [operator.serve]
+claim never uses Rules.list except [operator.serve]
 
 type Timeout = Duration where it > 0s
 
@@ -43,7 +48,9 @@ fn main() {
   options = cli.read<Options>("shadow")
   tokens = login.read_tokens()
   memory = budget.for_this_process()
-  with Relay = relay.new(memory.trial_bytes), Reports = report.new(memory.report_rows) {
+  with Relay = relay.new(memory.trial_bytes),
+      Reports = report.new(memory.report_rows),
+      Rules = rulebook.new() {
     _ = tasks.all(
       () => serve_clients(options.listen, options.timeout),
       () => serve_control(options.control, tokens, memory),

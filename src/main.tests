@@ -262,15 +262,16 @@ test "the report tells a real difference from noise, until it's reset" {
 
     expect read_report() == [
       `relay {"connected":["primary","secondary","candidate"],"writes":0,"copied":2,"not_copied":0,"abandoned":0,"pending":0}`,
-      `comparisons {"compared":2,"differed":1,"partly_listed":0,"unchecked":0,"unanswered":0}`,
+      `comparisons {"compared":2,"differed":1,"partly_listed":0,"unchecked":0,"unanswered":0,"excused":0}`,
       `difference {"endpoint":"user","field":"$.name","kind":"wrong_value","count":1,"request":"7","example":{"at":"$.name","old_copies":"Ann","candidate":"ann"}}`,
       `noise {"endpoint":"user","field":"$.at","count":2}`,
       `noise {"endpoint":"user","field":"$.name","count":1}`,
     ]
 
     reset()
-    expect read_report()[1..]
-      == [`comparisons {"compared":0,"differed":0,"partly_listed":0,"unchecked":0,"unanswered":0}`]
+    expect read_report()[1..] == [
+      `comparisons {"compared":0,"differed":0,"partly_listed":0,"unchecked":0,"unanswered":0,"excused":0}`,
+    ]
   })
 }
 
@@ -294,7 +295,7 @@ test "every request is accounted for, and only the candidate's silence counts ag
     answer("candidate", 3, "1")
     expect read_report() == [
       `relay {"connected":["primary","secondary","candidate"],"writes":1,"copied":2,"not_copied":1,"abandoned":1,"pending":0}`,
-      `comparisons {"compared":1,"differed":1,"partly_listed":0,"unchecked":0,"unanswered":1}`,
+      `comparisons {"compared":1,"differed":1,"partly_listed":0,"unchecked":0,"unanswered":1,"excused":0}`,
       `difference {"endpoint":"hangs","field":"$","kind":"unanswered","count":1,"request":"","example":{"at":"$","old_copies":1}}`,
     ]
   })
@@ -345,7 +346,7 @@ test "clients and services that all act at once are never mixed up" {
 
     report = read_report()
     expect report[1]
-      == `comparisons {"compared":3,"differed":3,"partly_listed":0,"unchecked":0,"unanswered":0}`
+      == `comparisons {"compared":3,"differed":3,"partly_listed":0,"unchecked":0,"unanswered":0,"excused":0}`
     expect report.size == 4 and report[2].contains(`"at":"$[0]"`)
   })
 }
@@ -383,10 +384,10 @@ test "a shadow's flood is read slowly, and holds up no client and no other servi
 
     expect receive("a") == "ok same\n"
     expect compared()
-      == `comparisons {"compared":0,"differed":0,"partly_listed":0,"unchecked":0,"unanswered":0}`
+      == `comparisons {"compared":0,"differed":0,"partly_listed":0,"unchecked":0,"unanswered":0,"excused":0}`
     wait(5s)  // The simulated clock rounds each pause up to a millisecond.
     expect compared()
-      == `comparisons {"compared":1,"differed":0,"partly_listed":0,"unchecked":0,"unanswered":0}`
+      == `comparisons {"compared":1,"differed":0,"partly_listed":0,"unchecked":0,"unanswered":0,"excused":0}`
   })
 }
 
@@ -399,7 +400,7 @@ test "a shadow's answer that's too long counts as none, and its next one is read
     _ = send("candidate", "answer 1 {"x".repeat(protocol.max_line_size + 100_000)}\nanswer 2 2\n")
     expect receive("a") == "ok 1\n"
     expect compared()
-      == `comparisons {"compared":1,"differed":0,"partly_listed":0,"unchecked":0,"unanswered":0}`
+      == `comparisons {"compared":1,"differed":0,"partly_listed":0,"unchecked":0,"unanswered":0,"excused":0}`
     wait(30s)
     expect read_report()[2].contains(`"endpoint":"huge","field":"$","kind":"unanswered"`)
   })
@@ -442,7 +443,7 @@ test "a shadow that catches up isn't slowed, and each of its answers is reported
     _ = exchange("candidate", ids.map(id => "answer {id} -{id}\n").join(""))
     report = exchange("operator", "report\n")
     expect report.contains(
-      `comparisons {"compared":40,"differed":40,"partly_listed":0,"unchecked":0,"unanswered":0}`
+      `comparisons {"compared":40,"differed":40,"partly_listed":0,"unchecked":0,"unanswered":0,"excused":0}`
     )
     for id in ids {
       expect report.lines().any(
@@ -612,7 +613,7 @@ fn Model.expect_counts(self) {
     expect report.contains("\"{name}\":{@counts.get(name) else 0},")
   }
 
-  expect report.contains(`"unanswered":` + "{@counts.get("unanswered") else 0}}")
+  expect report.contains(`"unanswered":` + "{@counts.get("unanswered") else 0}" + `,"excused":0}`)
 }
 
 test "the relay agrees with a plain model, as services come and go" (actions: [Action; 14]) {
@@ -650,7 +651,7 @@ test "what a service sent before it hung up counts, whatever is being written to
     expect receive("a") == "ok same\n"
     wait(31s)
     expect compared()
-      == `comparisons {"compared":1,"differed":0,"partly_listed":0,"unchecked":0,"unanswered":0}`
+      == `comparisons {"compared":1,"differed":0,"partly_listed":0,"unchecked":0,"unanswered":0,"excused":0}`
   })
 }
 
@@ -713,8 +714,9 @@ test "a new candidate isn't blamed for what the old one left unanswered before a
     reset()
 
     wait(31s)
-    expect read_report()[1..]
-      == [`comparisons {"compared":0,"differed":0,"partly_listed":0,"unchecked":0,"unanswered":0}`]
+    expect read_report()[1..] == [
+      `comparisons {"compared":0,"differed":0,"partly_listed":0,"unchecked":0,"unanswered":0,"excused":0}`,
+    ]
   })
 }
 
@@ -785,14 +787,15 @@ test "a candidate that never answers is reported, though the old copies' answers
   with_services(() => {
     for i in 0..5 { play(i + 1, "read clock {i}", ["at 1", "at 2"]) }
     expect settled_report() == [
-      `comparisons {"compared":5,"differed":0,"partly_listed":0,"unchecked":5,"unanswered":5}`,
+      `comparisons {"compared":5,"differed":0,"partly_listed":0,"unchecked":5,"unanswered":5,"excused":0}`,
       `unchecked {"endpoint":"clock","answered":false,"count":5,"request":"0"}`,
       `noise {"endpoint":"clock","field":"$","count":5}`,
     ]
 
     reset()
-    expect settled_report()
-      == [`comparisons {"compared":0,"differed":0,"partly_listed":0,"unchecked":0,"unanswered":0}`]
+    expect settled_report() == [
+      `comparisons {"compared":0,"differed":0,"partly_listed":0,"unchecked":0,"unanswered":0,"excused":0}`,
+    ]
   })
 }
 
@@ -823,7 +826,7 @@ test "a request is unanswered just when the candidate gave no answer, whatever t
     has_answered = conduct is :answers | :answers_with_nothing
     counts = settled_report()[0]
     expect counts.starts_with(`comparisons {"compared":1,`)
-    expect counts.ends_with(`"unanswered":` + "{Int(not has_answered)}}")
+    expect counts.ends_with(`"unanswered":` + "{Int(not has_answered)}" + `,"excused":0}`)
   })
 }
 
@@ -841,7 +844,7 @@ test "a request whose answers are all noise is reported as unchecked" {
     ])
 
     expect settled_report() == [
-      `comparisons {"compared":1,"differed":0,"partly_listed":0,"unchecked":1,"unanswered":0}`,
+      `comparisons {"compared":1,"differed":0,"partly_listed":0,"unchecked":1,"unanswered":0,"excused":0}`,
       `unchecked {"endpoint":"user","answered":true,"count":1,"request":"7"}`,
       `noise {"endpoint":"user","field":"$","count":1}`,
     ]
@@ -853,7 +856,7 @@ test "two objects are checked, though all that they hold is noise" {
     play(1, "read cart 1", [`{"t":1}`, `{"t":2}`, `{"t":3}`])
     play(2, "read cart 2", [`{"t":1}`, `{"t":2}`])
     expect settled_report() == [
-      `comparisons {"compared":2,"differed":1,"partly_listed":0,"unchecked":0,"unanswered":1}`,
+      `comparisons {"compared":2,"differed":1,"partly_listed":0,"unchecked":0,"unanswered":1,"excused":0}`,
       `difference {"endpoint":"cart","field":"$","kind":"unanswered","count":1,"request":"2","example":{"at":"$","old_copies":"{…}"}}`,
       `noise {"endpoint":"cart","field":"$.t","count":1}`,
     ]
@@ -868,7 +871,7 @@ test "unchecked requests are grouped by endpoint and by whether the candidate an
     play(3, "read b 1", [`{}`, "[]", "x"])
     play(4, "read b 2", [`{}`, "[]", "x"])
     expect settled_report() == [
-      `comparisons {"compared":4,"differed":0,"partly_listed":0,"unchecked":4,"unanswered":1}`,
+      `comparisons {"compared":4,"differed":0,"partly_listed":0,"unchecked":4,"unanswered":1,"excused":0}`,
       `unchecked {"endpoint":"b","answered":true,"count":2,"request":"1"}`,
       `unchecked {"endpoint":"a","answered":false,"count":1,"request":"2"}`,
       `unchecked {"endpoint":"a","answered":true,"count":1,"request":"1"}`,
@@ -881,8 +884,160 @@ test "unchecked requests are grouped by endpoint and by whether the candidate an
 test "an abandoned request is neither unchecked nor unanswered" {
   with_services(() => {
     play(1, "read clock 0", ["at 1"])
-    expect settled_report()
-      == [`comparisons {"compared":0,"differed":0,"partly_listed":0,"unchecked":0,"unanswered":0}`]
+    expect settled_report() == [
+      `comparisons {"compared":0,"differed":0,"partly_listed":0,"unchecked":0,"unanswered":0,"excused":0}`,
+    ]
     expect read_report()[0].contains(`"abandoned":1,`)
+  })
+}
+
+fn operate(commands: [Str]) {
+  log_in("operator")
+  for command in commands { expect exchange("operator", "{command}\n") == "ok\n" }
+  close("operator")
+}
+
+// Plays `read e 1`, `read e 2` and so on. A line has its answers between slashes.
+fn play_all(lines: [Str]) {
+  for i, line in lines {
+    play(i + 1, "read e {i + 1}", line.split_text(" / ").map(text => copy text.bytes))
+  }
+}
+
+fn comparisons(counts: [Int; 6]) -> Text {
+  names = ["compared", "differed", "partly_listed", "unchecked", "unanswered", "excused"]
+  "comparisons \{{List.filled_by(6, i => "\"{names[i]}\":{counts[i]}").join(",")}}"
+}
+
+test "an ignored field excuses a request, and its rule outlasts a reset" {
+  with_services(() => {
+    operate(["rule e ignore $.host", "rule e ignore $.hots"])
+    play_all([
+      `{"host":"a","n":1} / {"host":"a","n":1} / {"host":"b","n":1}`,
+      `{"host":"a","n":1} / {"host":"b","n":1} / {"host":"c","n":1}`,
+      `{"host":"a","n":1} / {"host":"a","n":1} / {"n":2}`,
+      `{"host":"a","n":1} / {"host":"a","n":1}`,
+    ])
+
+    expect settled_report() == [
+      `comparisons {"compared":4,"differed":2,"partly_listed":0,"unchecked":0,"unanswered":1,"excused":1}`,
+      `difference {"endpoint":"e","field":"$","kind":"unanswered","count":1,"request":"4","example":{"at":"$","old_copies":"{…}"}}`,
+      `difference {"endpoint":"e","field":"$.n","kind":"wrong_value","count":1,"request":"3","example":{"at":"$.n","old_copies":1,"candidate":2}}`,
+      `rule {"endpoint":"e","field":"$.host","how":"ignore","used":3}`,
+      `rule {"endpoint":"e","field":"$.hots","how":"ignore","used":0}`,
+    ]
+
+    reset()
+    expect settled_report() == [
+      comparisons([0, 0, 0, 0, 0, 0]),
+      `rule {"endpoint":"e","field":"$.host","how":"ignore","used":0}`,
+      `rule {"endpoint":"e","field":"$.hots","how":"ignore","used":0}`,
+    ]
+
+    play(5, "read e 5", [`{"host":"a"}`, `{"host":"a"}`, `{}`])
+    expect settled_report()[0] == comparisons([1, 0, 0, 0, 0, 1])
+  })
+}
+
+test "a request is judged by the rules that its endpoint had when it came" {
+  with_server(() => {
+    log_in_services()
+    old_answers: List<List<u8>> = [`{"a":1}`, `{"a":1}`]
+    play(1, "read e 1", old_answers)
+    operate(["rule e ignore $.a"])
+    play(2, "read e 2", old_answers)
+    play(3, "read f 3", old_answers)
+    operate(["unrule e $.a"])
+    play(4, "read e 4", old_answers)
+    for id in 1..=4 { answer("candidate", id, `{"a":2}`) }
+
+    expect settled_report() == [
+      comparisons([4, 3, 0, 0, 0, 1]),
+      `difference {"endpoint":"e","field":"$.a","kind":"wrong_value","count":2,"request":"1","example":{"at":"$.a","old_copies":1,"candidate":2}}`,
+      `difference {"endpoint":"f","field":"$.a","kind":"wrong_value","count":1,"request":"3","example":{"at":"$.a","old_copies":1,"candidate":2}}`,
+    ]
+  })
+}
+
+test "a rule that's set again counts only the requests that come afterward, and rows stay" {
+  with_server(() => {
+    log_in_services()
+    answers: List<List<u8>> = [`{"a":1}`, `{"a":1}`, `{}`]
+    play(1, "read e 1", answers)
+    operate(["rule e ignore $.a", "rule d ignore $.b", "rule e ignore $.B"])
+    play(2, "read e 2", answers)
+    play(3, "read e 3", answers[..2])
+    operate(["rule e ignore $.a"])
+    answer("candidate", 3, `{}`)
+    play(4, "read e 4", answers)
+
+    expect settled_report() == [
+      comparisons([4, 1, 0, 0, 0, 3]),
+      `difference {"endpoint":"e","field":"$.a","kind":"missing","count":1,"request":"1","example":{"at":"$.a","old_copies":1}}`,
+      `rule {"endpoint":"d","field":"$.b","how":"ignore","used":0}`,
+      `rule {"endpoint":"e","field":"$.B","how":"ignore","used":0}`,
+      `rule {"endpoint":"e","field":"$.a","how":"ignore","used":1}`,
+    ]
+  })
+}
+
+test "a rule that's refused changes nothing, and leaves the connection open" {
+  with_services(() => {
+    log_in("operator")
+    for line in [
+      "rule",
+      "unrule e",
+      "rule e ignore $",
+      "rule e ignore host",
+      "rule e sorted $.a",
+      "rule e key $.a",
+      "rule e within -1 $.a",
+      "rule e within .5 $.a",
+      "rule e within 1e3 $.a",
+    ] {
+      expect exchange("operator", "{line}\n") == "error bad_rule\n"
+    }
+
+    expect exchange("operator", "unrule e $.a\n") == "error no_rule\n"
+    many = List.filled_by(1000, i => "rule e ignore $.f{i + 1}\n")
+    expect send("operator", many.join("")) == "ok\n".repeat(1000)
+    expect exchange("operator", "rule g ignore $.a\n") == "error too_many_rules\n"
+    expect exchange("operator", "rule e ignore $.f1\n") == "ok\n"
+    close("operator")
+    lines = settled_report()[1..]
+    expect lines.size == 1000 and lines.all(line => line.starts_with(`rule {"endpoint":"e",`))
+
+    operate(["unrule e $.f2", "rule g ignore $.a"])
+  })
+}
+
+test "only the operator can change a rule" {
+  command = each("rule e ignore $.a\n", "unrule e $.b\n")
+  with_services(() => {
+    operate(["rule e ignore $.b"])
+    use_control_port("stranger")
+    expect is_last_reply("client", command, "error bad_line\n")
+    expect is_last_reply("stranger", command, "error bad_line\n")
+    expect is_last_reply("candidate", command, "")
+    expect settled_report()[1..] == [`rule {"endpoint":"e","field":"$.b","how":"ignore","used":0}`]
+  })
+}
+
+test "of several operators who act at once, one gets the last place, and one removes a rule" {
+  with_server(() => {
+    log_in("operator")
+    many = List.filled_by(999, i => "rule e{i} ignore $.a\n")
+    expect send("operator", many.join("")) == "ok\n".repeat(999)
+    for i in 0..3 {
+      use_control_port("operator-{i}")
+      expect send("operator-{i}", "login {token_of("operator")}\n") == "ok operator\n"
+    }
+
+    simulate(only: [], () => {
+      set = tasks.map_index(3, i => send("operator-{i}", "rule e ignore $.f{i}\n"))
+      expect set.sorted() == ["error too_many_rules\n", "error too_many_rules\n", "ok\n"]
+      removed = tasks.map_index(3, i => send("operator-{i}", "unrule e0 $.a\n"))
+      expect removed.sorted() == ["error no_rule\n", "error no_rule\n", "ok\n"]
+    })
   })
 }

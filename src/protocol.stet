@@ -1,5 +1,6 @@
 // The lines that travel between the relay and those who connect to it. A line ends at LF alone, and
 // a CR is data like any other byte, so that bodies and answers pass through unchanged.
+import ./rules { Field, How }
 
 const max_endpoint_size = 128
 pub const max_line_size = 1 << 20
@@ -31,10 +32,60 @@ pub type Reply =
   | timeout          // The primary didn't answer in time.
   | answer_too_long  // The primary's line was over the limit.
 
-// What an operator may ask for.
-pub type Command = report | reset
+pub data NewRule { endpoint: Endpoint, field: Field, how: How, how_as_written: Text }
+  where rules.suits(how, field)
 
-pub fn parse_command(line: [u8]) -> Command? { Command.from_name(try line.utf8()) }
+// What an operator may ask for.
+pub type Command =
+  | report
+  | reset
+  | rule(NewRule)
+  | unrule(Endpoint, Field)
+  | bad_rule  // Either of those two, but malformed.
+
+pub fn parse_command(line: [u8]) -> Command? {
+  (word, rest) = line.cut(' ')
+  match try word.utf8() {
+    "report" if rest is none => :report
+    "reset" if rest is none => :reset
+    "rule" => parse_rule(rest else []) else :bad_rule
+    "unrule" => parse_unrule(rest else []) else :bad_rule
+    else => none
+  }
+}
+
+// Reads `ENDPOINT HOW FIELD`.
+fn parse_rule(arguments: [u8]) -> Command? {
+  (endpoint, rest) = try first_word(try arguments.utf8())
+  (how, field) = try parse_how(rest)
+  if not rules.suits(how, field) { return none }
+  :rule(NewRule {
+    endpoint: try Endpoint.of(endpoint),
+    field: try Field.of(field),
+    how,
+    how_as_written: rest.trim_suffix(" {field}"),
+  })
+}
+
+// Reads the HOW that `text` begins with, and returns it with what follows.
+fn parse_how(text: Str) -> (How, Str)? {
+  (word, rest) = try first_word(text)
+  match word {
+    "ignore" => (:ignore, rest)
+    else => none
+  }
+}
+
+// Reads `ENDPOINT FIELD`.
+fn parse_unrule(arguments: [u8]) -> Command? {
+  (endpoint, field) = try first_word(try arguments.utf8())
+  :unrule(try Endpoint.of(endpoint), try Field.of(field))
+}
+
+fn first_word(text: Str) -> (Str, Str)? {
+  (word, rest) = text.cut(' ')
+  (word, try rest)
+}
 
 // Returns the token of a `login TOKEN` line.
 pub fn parse_login(line: [u8]) -> Str? { (try line.strip_prefix("login ")).utf8() }

@@ -39,3 +39,27 @@ test "a service's line is at most 20 bytes over the limit, apart from its LF" {
   request = parse_request(line) else panic("it's a request")
   expect call_line(Int.max_value(), request).size - 1 == max_line_size + 20
 }
+
+test "a rule's field is the rest of the line" {
+  field: Text = each("$.a", `$["by id"] `, "$ ignore $\r", "$.{"é".repeat(99)}")
+  expect parse_command("rule e ignore {field}")
+    == :rule(NewRule { endpoint: "e", field, how: :ignore, how_as_written: "ignore" })
+  expect parse_command("unrule e {field}") == :unrule("e", field)
+}
+
+test "a rule needs an endpoint, and a field of up to 200 bytes of UTF-8 that begins with $" {
+  (command, how) = each(("rule", " ignore"), ("unrule", ""))
+  fields: List<List<u8>> = ["", "a", " $.a", concat(["$.a", "é".repeat(99)]), ['$', 0xe9]]
+  for field in fields {
+    expect parse_command(concat(["{command} e{how} ", field])) == :bad_rule
+  }
+
+  for endpoint in ["", "é", "e".repeat(129)] {
+    expect parse_command("{command} {endpoint}{how} $.a") == :bad_rule
+  }
+}
+
+test "any other line isn't a command" {
+  expect parse_command(each("", "report ", "reset e", "rules", " rule", "RULE e ignore $.a"))
+    is none
+}

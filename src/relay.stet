@@ -6,6 +6,7 @@ import json { Json }
 import tasks
 import ./calls { Calls }
 import ./protocol { Answer, CallId, Outbox, Reply, Request, Role }
+import ./rules { RuleSet }
 import ./trials { Copies, Outcome, Sample, Trials }
 
 const reply_arrived = tasks.Notify.new()
@@ -179,7 +180,12 @@ pub fn Switchboard.is_ousted(self, role: Role) -> Bool { @ousted.has(role) }
 
 // Queues a request for the primary, and for both shadows if it can be copied. Returns none if
 // there's no primary.
-pub fn Switchboard.submit(edit self, request: Frozen<Request>, deadline: MonotonicTime) -> CallId? {
+pub fn Switchboard.submit(
+  edit self,
+  request: Frozen<Request>,
+  rules: Frozen<RuleSet>,
+  deadline: MonotonicTime,
+) -> CallId? {
   // The state of the shadows is never a reason to refuse a request.
   claim (result is not none) == (old @connected).has(:primary)
   claim if result is some(id) { @calls.unsent.get(id) == request and not @has_reply(id) }
@@ -193,6 +199,7 @@ pub fn Switchboard.submit(edit self, request: Frozen<Request>, deadline: Monoton
   // A trial has the id and the request that the primary is sent, and the shadows are sent the same.
   claim if result is some(id) and @trials.started > old @trials.started {
     @trials.open.get(id)?.request == request
+      and @trials.open.get(id)?.rules == rules
       and @trials.for_secondary.get(id) == request
       and @trials.for_candidate.get(id) == request
   }
@@ -210,7 +217,7 @@ pub fn Switchboard.submit(edit self, request: Frozen<Request>, deadline: Monoton
   has_shadows = @connected.has(:secondary) and @connected.has(:candidate)
   if request.effect is :write {
     @writes += 1
-  } else if has_shadows and @trials.start(id, request, deadline) {
+  } else if has_shadows and @trials.start(id, request, rules, deadline) {
     prompt(:secondary, deadline, edit @answer_due)
     prompt(:candidate, deadline, edit @answer_due)
   } else {

@@ -2,7 +2,10 @@ test "a shadow may send a line for each request that it was sent, however late" 
   var relay = new(10_000)
   for role in Role.all { expect relay.join(role) }
   request = Frozen.of(Request { effect: :read, endpoint: "user", body: [] })
-  for _ in 0..2 { _ = relay.submit(request, Clock.monotonic()) }
+  for _ in 0..2 {
+    _ = relay.submit(request, Frozen.of(rules.no_rules), Clock.monotonic())
+  }
+
   expect not relay.count_line(:secondary)
 
   _ = relay.take_for_secondary()

@@ -18,6 +18,7 @@ pub data Totals is Json {
   partly_listed: Int = 0,  // These had a difference that there was no room to list.
   unchecked: Int = 0,      // The old copies disagreed on the whole answer, so nothing was judged.
   unanswered: Int = 0,     // The candidate gave no answer, whatever the old copies gave.
+  excused: Int = 0,        // These had no difference, but would have had one without any rules.
 }
 
 pub data DifferenceRow is Json {
@@ -95,6 +96,7 @@ pub fn Report.record(edit self, request: Request, findings: Findings) {
   // These are counted however full the report is.
   claim @totals.unchecked == old @totals.unchecked + Int(findings.is_unchecked)
   claim @totals.unanswered == old @totals.unanswered + Int(findings.is_unanswered)
+  claim @totals.excused == old @totals.excused + Int(findings.is_excused)
 
   // A listed pattern goes up by one if this request had it, and nothing else does.
   claim every key: (Text, Pattern) {
@@ -158,6 +160,7 @@ pub fn Report.record(edit self, request: Request, findings: Findings) {
   if is_partial { @totals.partly_listed += 1 }
   if findings.is_unchecked { @totals.unchecked += 1 }
   if findings.is_unanswered { @totals.unanswered += 1 }
+  if findings.is_excused { @totals.excused += 1 }
 }
 
 // Returns false if the pattern is new and there's no room for it.

@@ -19,7 +19,7 @@ test "differences are grouped, counted once a request, and shown by their first 
   report.add("read prices b", "[4]", "[4]", "[40]")
   report.add("read stock", "[4]", "[4]", "[40]")
   expect report.snapshot().lines() == [
-    `comparisons {"compared":5,"differed":4,"partly_listed":0,"unchecked":0,"unanswered":0}`,
+    `comparisons {"compared":5,"differed":4,"partly_listed":0,"unchecked":0,"unanswered":0,"excused":0}`,
     `difference {"endpoint":"prices","field":"$[*]","kind":"wrong_value","count":2,"request":"a","example":{"at":"$[1]","old_copies":2,"candidate":20}}`,
     `difference {"endpoint":"stock","field":"$[*]","kind":"wrong_value","count":1,"request":"","example":{"at":"$[0]","old_copies":4,"candidate":40}}`,
     `difference {"endpoint":"user","field":"$.debug","kind":"extra","count":1,"request":"1","example":{"at":"$.debug","candidate":true}}`,
@@ -120,7 +120,7 @@ test "what wasn't checked is counted however full the report is, and listed whil
   unchecked = calls.count(call => call.primary.whole != call.secondary.whole)
   unanswered = calls.count(call => call.candidate is none)
   lines = report.snapshot().lines()
-  expect lines[0].ends_with(",\"unchecked\":{unchecked},\"unanswered\":{unanswered}}")
+  expect lines[0].ends_with(",\"unchecked\":{unchecked},\"unanswered\":{unanswered},\"excused\":0}")
   expect lines[1..]
     == lines.filter(line => line.starts_with("difference "))
       + unchecked_lines(calls, room)

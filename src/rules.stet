@@ -45,6 +45,14 @@ pub fn RuleSet.put(edit self, take rule: Rule) {
   }
 }
 
+pub fn RuleSet.remove(edit self, field: Str) {
+  claim every rule: Frozen<Rule> {
+    @all.has(rule) == ((old @all).has(rule) and rule.field != field)
+  }
+
+  @all.retain(rule => rule.field != field)
+}
+
 fn RuleSet.place_of(self, field: Str) -> Size {
   claim result <= @all.size
   claim every i, rule in @all { (rule.field < field) == (i < result) }

@@ -1,12 +1,14 @@
 // A trial is a request that has been copied to the shadows, and the answers to it so far. Nothing
 // here holds a client up: when there's no room, it's the trial that's given up.
 import ./protocol { Answer, CallId, Outbox, Request, Role }
+import ./rules { RuleSet }
 
 const overhead = 512  // roughly what a trial takes in memory, apart from its request and answers
 
 // A trial that's ready to be compared. `candidate` is none if it didn't answer in time.
 pub data Sample {
   request: Frozen<Request>,
+  rules: Frozen<RuleSet>,
   primary: Answer,
   secondary: Answer,
   candidate: Answer?,
@@ -15,6 +17,7 @@ pub data Sample {
 
 pub data Trial {
   request: Frozen<Request>,
+  rules: Frozen<RuleSet>,  // those that were in force when the request came
   deadline: MonotonicTime,
   size: Size,
   primary: Answer? = none,
@@ -82,6 +85,7 @@ spec fn samples_of(ended: Trial?) -> [Sample] {
   [
     Sample {
       request: trial.request,
+      rules: trial.rules,
       primary,
       secondary,
       candidate: trial.candidate,
@@ -140,6 +144,7 @@ pub fn Trials.start(
   edit self,
   id: CallId,
   request: Frozen<Request>,
+  rules: Frozen<RuleSet>,
   deadline: MonotonicTime,
 ) -> Bool {
   claim if result {
@@ -149,7 +154,7 @@ pub fn Trials.start(
   // A trial begins with its own request and no answers, and leaves the others alone.
   claim if result {
     @open.get(id) is some(trial)
-      and (trial.request, trial.deadline) == (request, deadline)
+      and (trial.request, trial.rules, trial.deadline) == (request, rules, deadline)
       and (every role: Role { answer_from(trial, role) is none })
   }
 
@@ -166,7 +171,7 @@ pub fn Trials.start(
   if request.effect is not :read or size > @max_bytes - @bytes or @open.has(id) { return false }
   @started += 1
   @bytes += size
-  @open[id] = Trial { request, deadline, size }
+  @open[id] = Trial { request, rules, deadline, size }
   @for_secondary[id] = request
   @for_candidate[id] = request
   true
@@ -226,6 +231,7 @@ fn Trials.finish(edit self, id: CallId) {
   secondary = trial.secondary else return @abandon(id)
   sample = Sample {
     request: trial.request,
+    rules: trial.rules,
     primary,
     secondary,
     candidate: trial.candidate,

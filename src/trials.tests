@@ -2,6 +2,8 @@ fn request_of(line: Str) -> Frozen<Request> {
   Frozen.of(protocol.parse_request(line) else panic("a bad request"))
 }
 
+fn no_rules() -> Frozen<RuleSet> { Frozen.of(rules.no_rules) }
+
 fn answer_of(text: Str) -> Answer { Frozen.of(copy text.bytes) }
 
 test "answers are matched to their request and role, in any order" {
@@ -9,7 +11,7 @@ test "answers are matched to their request and role, in any order" {
   roles.swap(0, each(0..3))
   roles.swap(1, each(1..3))
   for id in 1..=2 {
-    expect trials.start(id, request_of("read user {id}"), Clock.monotonic() + 1s)
+    expect trials.start(id, request_of("read user {id}"), no_rules(), Clock.monotonic() + 1s)
   }
 
   for role in roles {
@@ -28,7 +30,7 @@ test "answers are matched to their request and role, in any order" {
 test "at its deadline a trial is compared only if both old copies answered" {
   var trials = Trials(10_000)
   (silent, deadline) = (each(Role.all), Clock.monotonic() + 1s)
-  expect trials.start(1, request_of("read user"), deadline)
+  expect trials.start(1, request_of("read user"), no_rules(), deadline)
   for role in Role.all {
     if role != silent { trials.record(role, 1, answer_of("yes")) }
   }
@@ -44,18 +46,18 @@ test "at its deadline a trial is compared only if both old copies answered" {
 test "a request or an answer that doesn't fit gives up its trial, and frees the room" {
   var trials = Trials(1000)
   deadline = Clock.monotonic() + 1s
-  expect trials.start(1, request_of("read user"), deadline)
-  expect not trials.start(2, request_of("read user"), deadline)
+  expect trials.start(1, request_of("read user"), no_rules(), deadline)
+  expect not trials.start(2, request_of("read user"), no_rules(), deadline)
   trials.record(:candidate, 1, answer_of("x".repeat(500)))
   expect trials.abandoned == 1
-  expect trials.start(3, request_of("read user"), deadline)
+  expect trials.start(3, request_of("read user"), no_rules(), deadline)
   expect trials.take_for_secondary().outbox.keys() == [3]
 }
 
 test "a sample that's been taken ends once, in the way that's said first" {
   var trials = Trials(10_000)
   outcome = each(Outcome.all)
-  expect trials.start(1, request_of("read user"), Clock.monotonic() + 1s)
+  expect trials.start(1, request_of("read user"), no_rules(), Clock.monotonic() + 1s)
   for role in Role.all { trials.record(role, 1, answer_of("yes")) }
   expect trials.take_ready() is not none
   expect (trials.taken, trials.compared, trials.abandoned) == (1, 0, 0)
