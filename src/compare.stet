@@ -3,6 +3,7 @@ import json
 import ./excerpt
 import ./fields { Step, Value }
 import ./rules { How, Rule, RuleId, RuleSet, no_rules }
+import ./tolerance
 
 // One comparison lists at most this many patterns of difference, and as many noisy fields.
 pub const max_findings = 1000
@@ -52,16 +53,25 @@ spec fn field_at(answer: Value, path: [Step]) -> Value {
 spec fn how_at(rules: RuleSet, path: [Step]) -> How? { rule_at(rules, path)?.how }
 
 // What a list or an object holds are fields of their own.
-spec fn agree(a: Value, b: Value) -> Bool {
+spec fn agree(how: How?, a: Value, b: Value) -> Bool {
   (a is :list(_) and b is :list(_))
     or (a is :object(_) and b is :object(_))
     or (a is :leaf(x) and b is :leaf(y) and x == y)
+    or (how is some(:within(amount))
+      and a is :leaf(:number(m))
+      and b is :leaf(:number(n))
+      and tolerance.is_within(m, n, amount))
 }
 
 spec fn counts_against_candidate(answers: Answers, rules: RuleSet, path: [Step]) -> Bool {
-  how_at(rules, path) is not some(:ignore)
-    and agree(field_at(answers.primary, path), field_at(answers.secondary, path))
-    and not agree(field_at(answers.primary, path), field_at(answers.candidate, path))
+  how = how_at(rules, path)
+  primary = field_at(answers.primary, path)
+  secondary = field_at(answers.secondary, path)
+  candidate = field_at(answers.candidate, path)
+  how is not some(:ignore)
+    and agree(how, primary, secondary)
+    and not agree(how, primary, candidate)
+    and not agree(how, secondary, candidate)
 }
 
 spec fn have_one_type(a: Value, b: Value) -> Bool {
@@ -155,11 +165,13 @@ pub fn compare(answers: Answers, rules: RuleSet = no_rules) -> Findings {
   claim result.is_unanswered == (answers.candidate is :leaf(:absent))
 
   // Nothing can be judged if the old copies disagree on the answer as a whole.
-  claim result.is_unchecked == not agree(answers.primary, answers.secondary)
+  claim result.is_unchecked == not agree(how_at(rules, []), answers.primary, answers.secondary)
 
-  // A request looks like a pass only if the candidate's answer is like both old copies' as a whole.
+  // A request looks like a pass only if the candidate's answer is like an old copy's as a whole.
+  // It's then like both, unless a `within` rule lets them differ.
   claim if result.differences.is_empty() and not result.is_unchecked {
-    agree(answers.candidate, answers.primary) and agree(answers.candidate, answers.secondary)
+    agree(how_at(rules, []), answers.primary, answers.candidate)
+      or agree(how_at(rules, []), answers.secondary, answers.candidate)
   }
 
   // A rule never silently makes a request pass, and no other request is excused.
@@ -168,7 +180,7 @@ pub fn compare(answers: Answers, rules: RuleSet = no_rules) -> Findings {
       and any field: List<Step> { is_real_difference(answers, no_rules, field) })
 
   var findings = visit_all(answers, rules)
-  findings.is_unchecked = not is_alike(answers.primary, answers.secondary)
+  findings.is_unchecked = not is_alike(rule_at(rules, [])?.how, answers.primary, answers.secondary)
   findings.is_unanswered = answers.candidate is :leaf(:absent)
   findings.is_excused = findings.differences.is_empty()
     and not rules.all.is_empty()
@@ -226,8 +238,10 @@ fn visit(
   if rule is some(found) { findings.used.add(found.id) }
   how = rule?.how
   if how is some(:ignore) { return }
-  if not is_alike(primary, secondary) { return findings.add_noise(path) }
-  if not is_alike(primary, candidate) { return findings.add_difference(path, primary, candidate) }
+  if not is_alike(how, primary, secondary) { return findings.add_noise(path) }
+  if not is_alike(how, primary, candidate) and not is_alike(how, secondary, candidate) {
+    return findings.add_difference(path, primary, candidate)
+  }
 
   if primary is :list(a) and secondary is :list(b) and candidate is :list(c) {
     // If the old copies disagree on the length, then so may the candidate.
@@ -303,7 +317,11 @@ fn all_names(a: Map<Text, Value>, b: Map<Text, Value>, c: Map<Text, Value>) -> S
   names
 }
 
-fn is_alike(a: Value, b: Value) -> Bool {
+fn is_alike(how: How?, a: Value, b: Value) -> Bool {
+  if how is some(:within(amount)) and a is :leaf(:number(x)) and b is :leaf(:number(y)) {
+    return tolerance.is_within(x, y, amount)
+  }
+
   match a {
     :leaf(leaf) => b is :leaf(other) and leaf == other
     :list(_) => b is :list(_)

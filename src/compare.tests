@@ -295,3 +295,14 @@ test "a rule is used if its field is reached in any answer" {
   findings = findings_under(hows, `{"a":{"b":1}}`, `{"a":{"b":1},"d":{"e":1}}`, `{"a":{},"c":1}`)
   expect findings.used == Set.of([0, 2])
 }
+
+// The candidate may be close to either old copy, and only numbers are ever close.
+expect judge_under([("$[*]", :within("1"))], "[2,2]", "[3,3]", "[1,4]") == ""
+expect judge_under([("$[*]", :within("1"))], "[2]", "[3]", "[]") == "missing $[*]"
+expect judge_under([("$", :within("1"))], `"1"`, `"1"`, `"2"`) == "wrong_value $"
+expect judge_under([("$", :within("1"))], "[1]", "[1]", "[2]") == "wrong_value $[*]"
+
+test "where the old copies are only close, an example shows the primary's number" {
+  differences = findings_under([("$", :within("1"))], "2", "3", "5").differences.values()
+  expect differences.filter_map(difference => difference.example.old_copies?.json()) == ["2"]
+}

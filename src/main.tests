@@ -1041,3 +1041,27 @@ test "of several operators who act at once, one gets the last place, and one rem
     })
   })
 }
+
+test "numbers agree within an amount, exactly" {
+  with_services(() => {
+    operate(["rule e within 0.10 $"])
+    play_all([
+      "1 / 1 / 1.1",
+      "1 / 1 / 1.10000000000000000001",
+      "1 / 1.1 / 1.2",
+      "1 / 1.1 / 1.3",
+      "1 / 1.2 / 9",
+      `1 / 1 / "1"`,
+      "1e999999999 / 1e999999999 / 1",
+    ])
+
+    expect settled_report() == [
+      comparisons([7, 4, 0, 1, 0, 1]),
+      `difference {"endpoint":"e","field":"$","kind":"wrong_value","count":3,"request":"2","example":{"at":"$","old_copies":1,"candidate":1.10000000000000000001}}`,
+      `difference {"endpoint":"e","field":"$","kind":"wrong_type","count":1,"request":"6","example":{"at":"$","old_copies":1,"candidate":"1"}}`,
+      `unchecked {"endpoint":"e","answered":true,"count":1,"request":"5"}`,
+      `noise {"endpoint":"e","field":"$","count":1}`,
+      `rule {"endpoint":"e","field":"$","how":"within 0.10","used":7}`,
+    ]
+  })
+}

@@ -1,6 +1,7 @@
 // The lines that travel between the relay and those who connect to it. A line ends at LF alone, and
 // a CR is data like any other byte, so that bodies and answers pass through unchanged.
 import ./rules { Field, How }
+import ./tolerance { Amount }
 
 const max_endpoint_size = 128
 pub const max_line_size = 1 << 20
@@ -72,6 +73,10 @@ fn parse_how(text: Str) -> (How, Str)? {
   (word, rest) = try first_word(text)
   match word {
     "ignore" => (:ignore, rest)
+    "within" => {
+      (amount, field) = try first_word(rest)
+      (:within(try Amount.of(amount)), field)
+    }
     else => none
   }
 }

@@ -1,8 +1,11 @@
 // An operator's rules, each of which says how one field is compared.
+import ./tolerance { Amount }
 
 pub type Field = Text where it.size <= 200 and it.starts_with("$")
 
-pub type How = | ignore
+pub type How =
+  | ignore
+  | within(Amount)  // Numbers agree if they're at most this far apart.
 
 // A rule gets a new one whenever it's set.
 pub type RuleId = Int
