@@ -40,7 +40,11 @@ pub data Findings {
 
 spec fn inside(value: Value, step: Step) -> Value {
   match step {
-    :member(name) => if value is :object(members) { members.get(name) else absent } else { absent }
+    :member(name) | :entry(name) => if value is :object(members) {
+      members.get(name) else absent
+    } else {
+      absent
+    }
     :item(position) => if value is :list(items) { items.get(position) else absent } else { absent }
   }
 }
@@ -109,6 +113,7 @@ spec fn are_fair(findings: Findings, answers: Answers, rules: RuleSet) -> Bool {
 
 // Whether the field that `step` leads to from `parent` is judged by itself. It isn't if the parent
 // is ignored, noise or a difference, or if it's an item beyond two old lists of different lengths.
+// Nor is what only the candidate has in a map, unless the old copies have the same names.
 spec fn leads_on(answers: Answers, rules: RuleSet, parent: [Step], step: Step) -> Bool {
   how = how_at(rules, parent)
   if how is some(:ignore) { return false }
@@ -116,7 +121,15 @@ spec fn leads_on(answers: Answers, rules: RuleSet, parent: [Step], step: Step) -
   secondary = field_at(answers.secondary, parent)
   candidate = field_at(answers.candidate, parent)
   match step {
-    :member(_) => primary is :object(_) and secondary is :object(_) and candidate is :object(_)
+    :member(_) => how is not some(:map)
+      and primary is :object(_)
+      and secondary is :object(_)
+      and candidate is :object(_)
+    :entry(name) => how is some(:map)
+      and primary is :object(a)
+      and secondary is :object(b)
+      and candidate is :object(_)
+      and (a.has(name) or b.has(name) or have_same_names(a, b))
     :item(position) => primary is :list(a)
       and secondary is :list(b)
       and candidate is :list(_)
@@ -273,20 +286,26 @@ fn visit(
   }
 
   if primary is :object(a) and secondary is :object(b) and candidate is :object(c) {
-    names = all_names(a, b, c)
+    is_map = how is some(:map)
+    names = if is_map and not have_same_names(a, b) {
+      all_names(a, b, Map())
+    } else {
+      all_names(a, b, c)
+    }
+
     for name in names {
       invariant path == old path and are_fair(findings, answers, rules)
       invariant keeps_all(old findings, findings)
       invariant every field: List<Step> {
         if path.is_prefix_of(field)
             and is_real_difference(answers, rules, field)
-            and field.get(path.size) is some(:member(done))
+            and field.get(path.size) is some(:member(done) | :entry(done))
             and not _rest.has(done) {
           accounts_for(findings, answers, field)
         }
       }
 
-      path.push(:member(name))
+      path.push(if is_map { :entry(name) } else { :member(name) })
       visit(
         answers,
         rules,
@@ -315,6 +334,10 @@ fn all_names(a: Map<Text, Value>, b: Map<Text, Value>, c: Map<Text, Value>) -> S
   names.extend(b.keys())
   names.extend(c.keys())
   names
+}
+
+fn have_same_names(a: Map<Text, Value>, b: Map<Text, Value>) -> Bool {
+  a.all((name, _) => b.has(name)) and b.all((name, _) => a.has(name))
 }
 
 fn is_alike(how: How?, a: Value, b: Value) -> Bool {

@@ -306,3 +306,9 @@ test "where the old copies are only close, an example shows the primary's number
   differences = findings_under([("$", :within("1"))], "2", "3", "5").differences.values()
   expect differences.filter_map(difference => difference.example.old_copies?.json()) == ["2"]
 }
+
+// A map's new name is extra only if the old copies have the same names.
+expect judge_under([("$", :map)], `{"a":1}`, `{"a":2}`, `{"c":1}`) == "extra $.*, noise $.*"
+expect judge_under([("$", :map)], `{}`, `{"b":1}`, `{"c":1}`) == "noise $.*, excused"
+expect judge_under([("$", :map)], `{"a":1,"b":1}`, `{"a":1}`, `{"c":1}`) == "missing $.*, noise $.*"
+expect judge_under([("$", :map)], "[1]", "[1]", "[2]") == "wrong_value $[*]"

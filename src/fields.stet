@@ -16,7 +16,10 @@ pub type Leaf =
 pub type Value = leaf(Leaf) | list(List<Value>) | object(Map<Text, Value>)
 
 // A path of these leads from a whole answer to one of its fields.
-pub type Step = member(Text) | item(Size)
+pub type Step =
+  | member(Text)
+  | entry(Text)  // a member of an object that has a `map` rule
+  | item(Size)
 
 // JSON that could be read in two ways, with a repeated name or half a surrogate pair, is opaque
 // too. So is JSON that's over 100 levels deep.
@@ -61,7 +64,8 @@ fn name(path: [Step], has_positions: Bool) -> Text {
   for step in path {
     match step {
       :item(position) => text.add(if has_positions { "[{position}]" } else { "[*]" })
-      :member(member) => {
+      :entry(_) if not has_positions => text.add(".*")
+      :member(member) | :entry(member) => {
         shown = member.first_bytes(max_name_size)
         is_plain = not shown.is_empty() and shown.bytes.all(byte => plain_name.has(byte))
         text.add(if is_plain { ".{shown}" } else { "[{json.quote(shown)}]" })

@@ -1001,8 +1001,8 @@ test "a rule that's refused changes nothing, and leaves the connection open" {
     expect exchange("operator", "unrule e $.a\n") == "error no_rule\n"
     many = List.filled_by(1000, i => "rule e ignore $.f{i + 1}\n")
     expect send("operator", many.join("")) == "ok\n".repeat(1000)
-    expect exchange("operator", "rule g ignore $.a\n") == "error too_many_rules\n"
-    expect exchange("operator", "rule e ignore $.f1\n") == "ok\n"
+    expect exchange("operator", "rule g map $\n") == "error too_many_rules\n"
+    expect exchange("operator", "rule e map $.f1\n") == "ok\n"
     close("operator")
     lines = settled_report()[1..]
     expect lines.size == 1000 and lines.all(line => line.starts_with(`rule {"endpoint":"e",`))

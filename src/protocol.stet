@@ -73,6 +73,7 @@ fn parse_how(text: Str) -> (How, Str)? {
   (word, rest) = try first_word(text)
   match word {
     "ignore" => (:ignore, rest)
+    "map" => (:map, rest)
     "within" => {
       (amount, field) = try first_word(rest)
       (:within(try Amount.of(amount)), field)

@@ -6,6 +6,7 @@ pub type Field = Text where it.size <= 200 and it.starts_with("$")
 pub type How =
   | ignore
   | within(Amount)  // Numbers agree if they're at most this far apart.
+  | map             // An object's members are all spelled `.*`.
 
 // A rule gets a new one whenever it's set.
 pub type RuleId = Int

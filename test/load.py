@@ -54,7 +54,7 @@ def start_service(role, answer):
 
 def read_report(cleared=(0,)):
     """`cleared` has the numbers of comparisons that a reset may have cleared."""
-    operator, report = Peer("operator"), {"difference": [], "unchecked_rows": [], "noise": []}
+    operator, report = Peer("operator"), {"difference": [], "unchecked_rows": [], "noise": [], "rule": []}
     for _ in range(int(operator.ask(b"report").split()[1])):
         kind, row = operator.input.readline().decode().split(" ", 1)
         if kind in ("relay", "comparisons"):
@@ -312,6 +312,31 @@ def too_many_unchecked():
     assert len(report["unchecked_rows"]) == 10_000
 
 
+def play_under(rules, requests):
+    """Each request is given as its three answers. Returns the report."""
+    for i, role in enumerate(ROLES[:3]):
+        start_service(role, lambda body, i=i: requests[int(body) - 1][i])
+    client, operator = Peer(), Peer("operator")
+    for rule in rules:
+        assert operator.ask(b"rule e " + rule) == b"ok"
+    for number, answers in enumerate(requests, 1):
+        assert client.ask(b"read e %d" % number) == b"ok " + answers[0]
+    return settled_report()
+
+
+def map_of_ids():
+    old, new = b'{"by id":{"u%d":{"cents":5,"t":1}}}', b'{"by id":{"u%d":{"cents":6,"t":2}}}'
+    report = play_under(
+        [b'map $["by id"]', b'ignore $["by id"].*.t'],
+        [(old % n, old % n, new % n) for n in range(1, 2001)]
+        + [[b'{"by id":{"%s":1}}' % name for name in [b"a", b"b", b"c"]]])
+    assert counts(report) + [report["excused"]] == [2001, 2000, 0, 0, 0, 1]
+    assert [(row["field"], row["kind"], row["count"], row["example"]["at"]) for row in report["difference"]] == [
+        ('$["by id"].*.cents', "wrong_value", 2000, '$["by id"].u1.cents')]
+    assert [(row["field"], row["count"]) for row in report["noise"]] == [('$["by id"].*', 1)]
+    assert [row["used"] for row in report["rule"]] == [2001, 2000]
+
+
 def little_memory():
     """A crowd of large requests, with answers too costly to compare, doesn't cost the primary."""
     answer = b"[" + b",".join([b'{"":[0]}'] * 116_000) + b"]"
@@ -339,7 +364,8 @@ for scene, memory in [(many_clients, "2G"), (largest_answers, "2G"), (slow_compa
                       (flood_of_short_lines, "2G"), (flood_of_long_lines, "2G"),
                       (flood_of_overlong_lines, "2G"), (endless_line, "2G"),
                       (primary_hangs_up, "2G"), (reset_while_comparing, "2G"),
-                      (unchecked_after_full_noise, "2G"), (too_many_unchecked, "2G")]:
+                      (unchecked_after_full_noise, "2G"), (too_many_unchecked, "2G"),
+                      (map_of_ids, "2G")]:
     timeout = "5s" if scene is unchecked_after_full_noise else "60s"  # Only it waits out a silence.
     tokens = ",".join(f"{role}:{token(role)}" for role in ROLES)
     relay = subprocess.Popen(
