@@ -2,6 +2,8 @@
 import json
 import ./excerpt
 import ./fields { Step, Value }
+import ./matching
+import ./protocol { Role }
 import ./rules { How, Rule, RuleId, RuleSet, no_rules }
 import ./tolerance
 
@@ -38,7 +40,7 @@ pub data Findings {
   used: Set<RuleId> = Set(),    // the rules whose fields were reached
 }
 
-spec fn inside(value: Value, step: Step) -> Value {
+spec fn inside(value: Value, role: Role, step: Step) -> Value {
   match step {
     :member(name) | :entry(name) => if value is :object(members) {
       members.get(name) else absent
@@ -46,12 +48,25 @@ spec fn inside(value: Value, step: Step) -> Value {
       absent
     }
     :item(position) => if value is :list(items) { items.get(position) else absent } else { absent }
+    :matched(item) => {
+      position = match role {
+        :primary => item.primary
+        :secondary => item.secondary
+        :candidate => item.candidate
+      }
+
+      if value is :list(items) and position is some(at) {
+        items.get(at) else absent
+      } else {
+        absent
+      }
+    }
   }
 }
 
-spec fn field_at(answer: Value, path: [Step]) -> Value {
+spec fn field_at(answer: Value, role: Role, path: [Step]) -> Value {
   last = path.last() else return answer
-  inside(field_at(answer, path[..path.size - 1]), last)
+  inside(field_at(answer, role, path[..path.size - 1]), role, last)
 }
 
 spec fn how_at(rules: RuleSet, path: [Step]) -> How? { rule_at(rules, path)?.how }
@@ -69,9 +84,9 @@ spec fn agree(how: How?, a: Value, b: Value) -> Bool {
 
 spec fn counts_against_candidate(answers: Answers, rules: RuleSet, path: [Step]) -> Bool {
   how = how_at(rules, path)
-  primary = field_at(answers.primary, path)
-  secondary = field_at(answers.secondary, path)
-  candidate = field_at(answers.candidate, path)
+  primary = field_at(answers.primary, :primary, path)
+  secondary = field_at(answers.secondary, :secondary, path)
+  candidate = field_at(answers.candidate, :candidate, path)
   how is not some(:ignore)
     and agree(how, primary, secondary)
     and not agree(how, primary, candidate)
@@ -86,7 +101,8 @@ spec fn have_one_type(a: Value, b: Value) -> Bool {
 }
 
 spec fn kind_at(answers: Answers, path: [Step]) -> Kind {
-  (expected, found) = (field_at(answers.primary, path), field_at(answers.candidate, path))
+  (expected, found) =
+    (field_at(answers.primary, :primary, path), field_at(answers.candidate, :candidate, path))
   if answers.candidate is :leaf(:absent) and path.size == 0 { return :unanswered }
   if found is :leaf(:absent) { return :missing }
   if expected is :leaf(:absent) { return :extra }
@@ -95,7 +111,8 @@ spec fn kind_at(answers: Answers, path: [Step]) -> Kind {
 
 // Whether `example` names the field at `path`, and shows the values that it had.
 spec fn shows(example: Example, answers: Answers, path: [Step]) -> Bool {
-  (expected, found) = (field_at(answers.primary, path), field_at(answers.candidate, path))
+  (expected, found) =
+    (field_at(answers.primary, :primary, path), field_at(answers.candidate, :candidate, path))
   example.at == fields.exact_name(path)
     and identical(example.old_copies, excerpt.of_value(expected, found))
     and identical(example.candidate, excerpt.of_value(found, expected))
@@ -117,9 +134,9 @@ spec fn are_fair(findings: Findings, answers: Answers, rules: RuleSet) -> Bool {
 spec fn leads_on(answers: Answers, rules: RuleSet, parent: [Step], step: Step) -> Bool {
   how = how_at(rules, parent)
   if how is some(:ignore) { return false }
-  primary = field_at(answers.primary, parent)
-  secondary = field_at(answers.secondary, parent)
-  candidate = field_at(answers.candidate, parent)
+  primary = field_at(answers.primary, :primary, parent)
+  secondary = field_at(answers.secondary, :secondary, parent)
+  candidate = field_at(answers.candidate, :candidate, parent)
   match step {
     :member(_) => how is not some(:map)
       and primary is :object(_)
@@ -130,7 +147,14 @@ spec fn leads_on(answers: Answers, rules: RuleSet, parent: [Step], step: Step) -
       and secondary is :object(b)
       and candidate is :object(_)
       and (a.has(name) or b.has(name) or have_same_names(a, b))
-    :item(position) => primary is :list(a)
+    :matched(item) => how is some(by_value)
+      and by_value is :unordered | :key(_)
+      and primary is :list(a)
+      and secondary is :list(b)
+      and candidate is :list(c)
+      and matching.match_items(by_value, a, b, c).has(item)
+    :item(position) => how is not some(:unordered | :key(_))
+      and primary is :list(a)
       and secondary is :list(b)
       and candidate is :list(_)
       and (a.size == b.size or position < max(a.size, b.size))
@@ -138,8 +162,11 @@ spec fn leads_on(answers: Answers, rules: RuleSet, parent: [Step], step: Step) -
 }
 
 spec fn is_real_difference(answers: Answers, rules: RuleSet, path: [Step]) -> Bool {
-  counts_against_candidate(answers, rules, path)
-    and every depth in 0..path.size { leads_on(answers, rules, path[..depth], path[depth]) }
+  counts_against_candidate(answers, rules, path) and is_reached(answers, rules, path)
+}
+
+spec fn is_reached(answers: Answers, rules: RuleSet, path: [Step]) -> Bool {
+  every depth in 0..path.size { leads_on(answers, rules, path[..depth], path[depth]) }
 }
 
 spec fn accounts_for(findings: Findings, answers: Answers, path: [Step]) -> Bool {
@@ -154,6 +181,29 @@ spec fn keeps_all(before: Findings, after: Findings) -> Bool {
     and (after.is_partial == before.is_partial
       or (after.is_partial and after.differences.size >= 1000))
     and every pattern, _ in before.differences { after.differences.has(pattern) }
+}
+
+// Answers that are the same have the same value in every field that's reached.
+proof fn same_throughout(answers: Answers, rules: RuleSet, path: [Step]) {
+  require is_reached(answers, rules, path)
+  claim if identical(answers.candidate, answers.primary) {
+    identical(
+      field_at(answers.candidate, :candidate, path),
+      field_at(answers.primary, :primary, path),
+    )
+  }
+
+  claim if identical(answers.candidate, answers.secondary) {
+    identical(
+      field_at(answers.candidate, :candidate, path),
+      field_at(answers.secondary, :secondary, path),
+    )
+  }
+
+  if path.size > 0 {
+    prove leads_on(answers, rules, path[..path.size - 1], path[path.size - 1])
+    same_throughout(answers, rules, path[..path.size - 1])
+  }
 }
 
 pub fn compare(answers: Answers, rules: RuleSet = no_rules) -> Findings {
@@ -193,6 +243,13 @@ pub fn compare(answers: Answers, rules: RuleSet = no_rules) -> Findings {
       and any field: List<Step> { is_real_difference(answers, no_rules, field) })
 
   var findings = visit_all(answers, rules)
+  prove every _, difference in findings.differences {
+    not identical(answers.candidate, answers.primary)
+      and not identical(answers.candidate, answers.secondary)
+  } by {
+    same_throughout(answers, rules, difference.path)
+  }
+
   findings.is_unchecked = not is_alike(rule_at(rules, [])?.how, answers.primary, answers.secondary)
   findings.is_unanswered = answers.candidate is :leaf(:absent)
   findings.is_excused = findings.differences.is_empty()
@@ -227,9 +284,10 @@ fn visit(
   candidate: Value,
   edit findings: Findings,
 ) {
-  proved require identical(primary, field_at(answers.primary, path))
-  proved require identical(secondary, field_at(answers.secondary, path))
-  proved require identical(candidate, field_at(answers.candidate, path))
+  proved require identical(primary, field_at(answers.primary, :primary, path))
+  proved require identical(secondary, field_at(answers.secondary, :secondary, path))
+  proved require identical(candidate, field_at(answers.candidate, :candidate, path))
+  proved require is_reached(answers, rules, path)
   proved require are_fair(findings, answers, rules)
   claim are_fair(findings, answers, rules)
   claim path == old path
@@ -257,6 +315,36 @@ fn visit(
   }
 
   if primary is :list(a) and secondary is :list(b) and candidate is :list(c) {
+    if how is some(by_value) and by_value is :unordered | :key(_) {
+      matches = matching.match_items(by_value, a, b, c)
+      for at, item in matches {
+        invariant path == old path and are_fair(findings, answers, rules)
+        invariant keeps_all(old findings, findings)
+        invariant every field: List<Step> {
+          if path.is_prefix_of(field)
+              and is_real_difference(answers, rules, field)
+              and field.get(path.size) is some(:matched(done))
+              and matches[..at].has(done) {
+            accounts_for(findings, answers, field)
+          }
+        }
+
+        path.push(:matched(item))
+        visit(
+          answers,
+          rules,
+          edit path,
+          item_at(a, item.primary),
+          item_at(b, item.secondary),
+          item_at(c, item.candidate),
+          edit findings,
+        )
+        path.pop()
+      }
+
+      return
+    }
+
     // If the old copies disagree on the length, then so may the candidate.
     length = if a.size == b.size { max(a.size, c.size) } else { max(a.size, b.size) }
     for position in 0..length {
@@ -323,6 +411,10 @@ fn visit(
 fn rule_at(rules: RuleSet, path: [Step]) -> read Rule? {
   if rules.all.is_empty() { return none }  // It's slow to spell every field's name.
   rules.get(fields.general_name(path))
+}
+
+fn item_at(items: [Value], position: Size?) -> read Value {
+  if position is some(at) { items[at] } else { absent }
 }
 
 fn all_names(a: Map<Text, Value>, b: Map<Text, Value>, c: Map<Text, Value>) -> Set<Text> {

@@ -312,3 +312,31 @@ expect judge_under([("$", :map)], `{"a":1}`, `{"a":2}`, `{"c":1}`) == "extra $.*
 expect judge_under([("$", :map)], `{}`, `{"b":1}`, `{"c":1}`) == "noise $.*, excused"
 expect judge_under([("$", :map)], `{"a":1,"b":1}`, `{"a":1}`, `{"c":1}`) == "missing $.*, noise $.*"
 expect judge_under([("$", :map)], "[1]", "[1]", "[2]") == "wrong_value $[*]"
+
+test "items match just when their values are equal" {
+  values = ["1", "1.0", `"1"`, "null", "[1,2]", "[12]", "[[1],2]", "[[1,2]]", "[]", `{}`, `{"a":1}`]
+  (a, b) = (each(values), each(values))
+  expect judge_under([("$", :unordered), ("$[*]", :within("99"))], "[{a}]", "[{a}]", "[{b}]")
+    == if parse(a) == parse(b) { "" } else { "missing $[*], extra $[*]" }
+}
+
+expect judge_under([("$", :key("k"))], `[{"k":null},{}]`, `[{"k":null},{}]`, `[{},{"k":null}]`)
+  == "excused"
+
+test "an unordered list is judged by how often each value is in it" (
+  a: [Cell; 4],
+  b: [Cell; 4],
+  c: [Cell; 4],
+  is_quiet: Bool,
+) {
+  lists = [a, if is_quiet { a } else { b }, c].map(cells => cells.filter_map(cell => cell.json()))
+  counts = ["0", "1", `"w"`].map(value => lists.map(list => list.count(item => item == value)))
+  is_noisy = counts.any(n => n[0] != n[1])
+  var expected = Set<Text>()
+  if is_noisy { expected.add("noise $[*]") }
+  if counts.any(n => n[2] < min(n[0], n[1])) { expected.add("missing $[*]") }
+  if not is_noisy and counts.any(n => n[2] > n[0]) { expected.add("extra $[*]") }
+  texts = lists.map(list => "[{list.join(",")}]")
+  expect Set.of(lines_of(findings_under([("$", :unordered)], texts[0], texts[1], texts[2])))
+    == expected
+}

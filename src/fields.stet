@@ -20,6 +20,13 @@ pub type Step =
   | member(Text)
   | entry(Text)  // a member of an object that has a `map` rule
   | item(Size)
+  | matched(Match)  // an item of a list that has an `unordered` or `key` rule
+
+// Where one item is in each answer's list, if it's there.
+pub data Match { primary: Size?, secondary: Size?, candidate: Size? }
+
+// The position that an example shows. What only the secondary has is noise, and has no example.
+pub fn Match.position(self) -> Size? { @primary else @candidate }
 
 // JSON that could be read in two ways, with a repeated name or half a surrogate pair, is opaque
 // too. So is JSON that's over 100 levels deep.
@@ -64,6 +71,8 @@ fn name(path: [Step], has_positions: Bool) -> Text {
   for step in path {
     match step {
       :item(position) => text.add(if has_positions { "[{position}]" } else { "[*]" })
+      :matched(item) =>
+        text.add(if has_positions and item.position() is some(at) { "[{at}]" } else { "[*]" })
       :entry(_) if not has_positions => text.add(".*")
       :member(member) | :entry(member) => {
         shown = member.first_bytes(max_name_size)

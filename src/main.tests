@@ -1065,3 +1065,41 @@ test "numbers agree within an amount, exactly" {
     ]
   })
 }
+
+test "an unordered list's items are matched by their whole value" {
+  with_services(() => {
+    operate(["rule e unordered $"])
+    play_all([
+      `["a",1,{"x":1,"y":2}] / ["a",1,{"x":1,"y":2}] / [{"y":2,"x":1},1.0,"a"]`,
+      `["a","b","a"] / ["b","a","a"] / ["b","a"]`,
+      `["a","b"] / ["b","a"] / ["c","b","a"]`,
+      `["a","b"] / ["a","c"] / ["a","d"]`,
+    ])
+
+    expect settled_report() == [
+      comparisons([4, 2, 0, 0, 0, 1]),
+      `difference {"endpoint":"e","field":"$[*]","kind":"missing","count":1,"request":"2","example":{"at":"$[2]","old_copies":"a"}}`,
+      `difference {"endpoint":"e","field":"$[*]","kind":"extra","count":1,"request":"3","example":{"at":"$[0]","candidate":"c"}}`,
+      `noise {"endpoint":"e","field":"$[*]","count":1}`,
+      `rule {"endpoint":"e","field":"$","how":"unordered","used":4}`,
+    ]
+  })
+}
+
+test "items are matched by a key, and then judged as usual" {
+  with_services(() => {
+    operate(["rule e key id $", "rule e within 1 $[*].p"])
+    usual = `[{"id":1,"p":10},{"id":2,"p":20},{"id":3,"p":30},"end"] / `.repeat(2)
+    first = usual + `["end",{"id":3,"p":31},{"id":1,"p":10},{"id":2,"p":20}]`
+    second = usual + `[{"id":2,"p":20},{"id":3,"p":32},"end"]`
+    play_all([first, second])
+
+    expect settled_report() == [
+      comparisons([2, 1, 0, 0, 0, 1]),
+      `difference {"endpoint":"e","field":"$[*]","kind":"missing","count":1,"request":"2","example":{"at":"$[0]","old_copies":"{…}"}}`,
+      `difference {"endpoint":"e","field":"$[*].p","kind":"wrong_value","count":1,"request":"2","example":{"at":"$[2].p","old_copies":30,"candidate":32}}`,
+      `rule {"endpoint":"e","field":"$","how":"key id","used":2}`,
+      `rule {"endpoint":"e","field":"$[*].p","how":"within 1","used":2}`,
+    ]
+  })
+}

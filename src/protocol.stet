@@ -74,6 +74,11 @@ fn parse_how(text: Str) -> (How, Str)? {
   match word {
     "ignore" => (:ignore, rest)
     "map" => (:map, rest)
+    "unordered" => (:unordered, rest)
+    "key" => {
+      (name, field) = try first_word(rest)
+      (:key(try Endpoint.of(name)), field)
+    }
     "within" => {
       (amount, field) = try first_word(rest)
       (:within(try Amount.of(amount)), field)

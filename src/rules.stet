@@ -6,6 +6,8 @@ pub type Field = Text where it.size <= 200 and it.starts_with("$")
 pub type How =
   | ignore
   | within(Amount)  // Numbers agree if they're at most this far apart.
+  | unordered       // A list's items are matched by their whole value.
+  | key(Text)       // A list's items are matched by the value of this member.
   | map             // An object's members are all spelled `.*`.
 
 // A rule gets a new one whenever it's set.

@@ -337,6 +337,28 @@ def map_of_ids():
     assert [row["used"] for row in report["rule"]] == [2001, 2000]
 
 
+def list_of(numbers):
+    return json.dumps(list(numbers), separators=(",", ":")).encode()
+
+
+def reversed_list():
+    old, started = list_of(range(1, 100_001)), time.monotonic()
+    report = play_under([b"unordered $"], [(old, old, list_of(range(100_000, 0, -1)))])
+    assert counts(report) + [report["excused"]] == [1, 0, 0, 0, 0, 1]
+    assert time.monotonic() - started < 10
+
+
+def largest_under_rules():
+    """The most repeats, the most keys, the longest number and the longest exponent."""
+    pairs = [(list_of([0] * 524_000), list_of([1] * 524_000)),
+             (list_of(range(160_000)), list_of(range(-140_000, 0))),
+             (b"1e1000000", b"9" * 1_000_000), (b"1e" + b"9" * 1_000_000, b"1")]
+    report = play_under(
+        [b"unordered $", b"within 1 $.n"],
+        [[text if text[:1] == b"[" else b'{"n":%s}' % text for text in (old, old, new)] for old, new in pairs])
+    assert counts(report) + [report["excused"]] == [4, 3, 0, 0, 0, 1], counts(report)
+
+
 def little_memory():
     """A crowd of large requests, with answers too costly to compare, doesn't cost the primary."""
     answer = b"[" + b",".join([b'{"":[0]}'] * 116_000) + b"]"
@@ -365,7 +387,7 @@ for scene, memory in [(many_clients, "2G"), (largest_answers, "2G"), (slow_compa
                       (flood_of_overlong_lines, "2G"), (endless_line, "2G"),
                       (primary_hangs_up, "2G"), (reset_while_comparing, "2G"),
                       (unchecked_after_full_noise, "2G"), (too_many_unchecked, "2G"),
-                      (map_of_ids, "2G")]:
+                      (map_of_ids, "2G"), (reversed_list, "2G"), (largest_under_rules, "2G")]:
     timeout = "5s" if scene is unchecked_after_full_noise else "60s"  # Only it waits out a silence.
     tokens = ",".join(f"{role}:{token(role)}" for role in ROLES)
     relay = subprocess.Popen(
