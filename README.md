@@ -17,7 +17,7 @@ groups the other differences by pattern, with a short example of each.
 The demo plays a client and the three services, and ends with the report:
 
     relay {"connected":["primary","secondary","candidate"],"writes":1,"copied":4,"not_copied":0,"abandoned":0,"pending":0}
-    comparisons {"compared":4,"differed":4,"partly_listed":0,"unchecked":0,"unanswered":0}
+    comparisons {"compared":4,"differed":4,"partly_listed":0,"unchecked":0,"unanswered":0,"excused":0}
     difference {"endpoint":"cart","field":"$.coupon","kind":"missing","count":4,"request":"1","example":{"at":"$.coupon","old_copies":null}}
     difference {"endpoint":"cart","field":"$.items[*].cents","kind":"wrong_value","count":2,"request":"3","example":{"at":"$.items[2].cents","old_copies":599,"candidate":600}}
     noise {"endpoint":"cart","field":"$.trace","count":4}
@@ -53,8 +53,8 @@ connection, in any order. A role has one service at a time, and a newcomer takes
 one has let a request time out and has answered nothing since it was asked.
 
 **Operators** log in the same way. `report` is answered by `ok N` and N lines like those above, with
-the commonest differences first. `reset` clears all but the `relay` line, and abandons the requests
-that are pending. Send it once a new candidate has logged in.
+the commonest differences first. `reset` clears all but the `relay` line and the rules, and abandons
+the requests that are pending. Send it once a new candidate has logged in.
 
 | In the report | Is |
 |-|-|
@@ -64,6 +64,8 @@ that are pending. Send it once a new candidate has logged in.
 | `partly_listed` | requests with a difference that the report had no room for |
 | `unchecked` | compared requests in which nothing could be judged, since the old copies disagreed on the answer as a whole. Two objects or two lists never do, whatever they hold |
 | `unanswered` | compared requests for which the candidate was silent, late or gone, or sent too long a line, whether or not the old copies agreed. An empty answer is an answer |
+| `excused` | requests with no difference that would have had one without any rules |
+| `used` | requests judged under a rule whose comparison reached its field, since it was set or the report was reset. A misspelled rule shows 0 |
 | `kind` | `missing`, `extra`, `wrong_type`, `wrong_value`, or `unanswered` if the candidate gave no answer where the old copies agreed |
 | `example` | the first request's values. An answer that isn't JSON is shown as `{"not_json":TEXT}`. There and in `request`, `\xe9` stands for one byte |
 | `count` | requests, however many of a list's items had the pattern |
@@ -77,12 +79,60 @@ answered. The commonest come first, and `request` is the first of them to be com
 
     unchecked {"endpoint":"clock","answered":false,"count":5,"request":"0"}
 
+## Rules
+An operator says how a field is compared with `rule ENDPOINT HOW FIELD`, which replaces any rule that
+the field has, and removes that with `unrule ENDPOINT FIELD`. FIELD is the rest of the line, up to 200
+bytes, spelled just as the report's `field` is. The reply is `ok`, `error bad_rule`, `error no_rule` or
+`error too_many_rules` (over 1,000 in all), and the connection stays open.
+
+| HOW | Means |
+|-|-|
+| `ignore` | The field and all inside it give no difference or noise, even if missing or extra. It can't be `$`. |
+| `within AMOUNT` | Numbers agree if they're at most this far apart, exactly, and the candidate has to agree with one old copy. AMOUNT is like `5` or `0.10`, in up to 40 characters. |
+| `unordered` | A list's items are matched by their whole value, whatever other rules say. Repeats are matched in order. |
+| `key NAME` | They're matched by the value of their member NAME, and those without it among themselves, in order. |
+| `map` | An object's members are all spelled `.*`, as in `$.users.*.cents`, in rows and in other rules. |
+
+With the last three, what neither old copy has is `extra` only if all their items or names match each
+other's, and is otherwise skipped. In `at`, a member keeps its name, and an item has its position in
+the primary's list, or else in the candidate's. A rule has no effect on values of other types.
+
+A request is judged by the rules in force when the relay took it, and existing rows stay. Rules outlast
+a `reset`, but not a restart.
+
+Here a host name, a timing and shuffled tags drown a wrong price (the examples are left out):
+
+    comparisons {"compared":100,"differed":90,"partly_listed":0,"unchecked":0,"unanswered":0,"excused":0}
+    difference {"endpoint":"cart","field":"$.tags[*]","kind":"wrong_value","count":48,…}
+    difference {"endpoint":"cart","field":"$.host","kind":"wrong_value","count":40,…}
+    difference {"endpoint":"cart","field":"$.ms","kind":"wrong_value","count":40,…}
+    difference {"endpoint":"cart","field":"$.prices.A17","kind":"wrong_value","count":1,…}
+    difference {"endpoint":"cart","field":"$.prices.B52","kind":"wrong_value","count":1,…}
+
+The operator sends:
+
+    rule cart unordered $.tags
+    rule cart ignore $.host
+    rule cart within 5 $.ms
+    rule cart map $.prices
+    reset
+
+The same requests then leave just the bug:
+
+    comparisons {"compared":100,"differed":2,"partly_listed":0,"unchecked":0,"unanswered":0,"excused":88}
+    difference {"endpoint":"cart","field":"$.prices.*","kind":"wrong_value","count":2,…}
+    rule {"endpoint":"cart","field":"$.host","how":"ignore","used":100}
+    rule {"endpoint":"cart","field":"$.ms","how":"within 5","used":100}
+    rule {"endpoint":"cart","field":"$.prices","how":"map","used":100}
+    rule {"endpoint":"cart","field":"$.tags","how":"unordered","used":100}
+
 ## Before you trust a report with no differences
 `"differed":0` speaks only for what was judged, so read these counts too.
 - `pending` should be 0, and `compared` should be as large as you expect.
 - `unanswered` should be 0. If a request is unchecked, a candidate that hangs on it has no difference.
 - `unchecked` requests would have passed with any answer. Their lines say which endpoints to check in
   another way.
+- `excused` requests passed only because of your rules.
 - `not_copied` and `abandoned` requests were never compared.
 
 The fields in the `noise` lines weren't judged either, even in requests that count as checked.
@@ -90,7 +140,7 @@ The fields in the `noise` lines weren't judged either, even in requests that cou
 ## Limits
 - **Generated names.** A member that neither old copy has is `extra`. So with answers such as
   `{"a1":…}`, `{"b2":…}` and `{"c3":…}`, a faultless candidate gets a new row for each request, and
-  those can use up the endpoint's 1,000.
+  those can use up the endpoint's 1,000. Give that object a `map` rule.
 - **Nearly valid JSON** is compared as a whole. One Latin-1 byte or `NaN` in an answer that has a
   timestamp hides every real difference in it, and the request is `unchecked`.
 - **A later write.** Writes reach only the primary, so the three services are taken to share their
@@ -128,15 +178,18 @@ its turn, is only tested.
 - Of three parsed answers, a field is listed against the candidate only if both old copies agreed on
   it and the candidate didn't. A candidate that answers just as either old copy did is never blamed.
 - Every such field's pattern is listed, unless 1,000 are listed for the request and it's marked as
-  partly listed. That leaves out what's inside a field that is itself noise or a difference, and
-  items beyond two old lists of different lengths.
+  partly listed. That leaves out what's inside a field that is itself noise or a difference,
+  items beyond two old lists of different lengths, and what a rule ignores or skips.
+- Those two hold under any rules. A comparison is marked as excused just when it has no difference and
+  would have had one without rules, and recording it then adds one to `excused`.
+- A request is compared by the rules that its endpoint had when it was submitted.
 - A difference has the right kind, and its example is made from that field's values. A null, a
   boolean, or a number or string of up to 80 bytes is shown whole.
 - Recording a request adds one to each of its patterns' rows and to no other, or else counts it as
   `partly_listed`. A row keeps its first example.
 - A comparison is marked as unanswered just when no answer from the candidate was kept, and as unchecked
   just when the old copies' parsed answers disagree as a whole. One that's checked and has no difference
-  had an answer from the candidate, which was like theirs as a whole.
+  had an answer from the candidate, which was like one of theirs as a whole.
 - Recording a request adds one to `unanswered` or `unchecked` just when it's so marked, however full
   the report is. An unchecked one adds one to its own group's row and to no other, unless the group is
   new and those rows are full. A row keeps its first request.
@@ -145,15 +198,20 @@ its turn, is only tested.
 
 **Tokens** (src/login.stet, service.stet, main.stet)
 - A connection is served as a service or as the operator only after the library's check of its token
-  has named that role, and a role has one service at a time. No other code can hand in an answer or
-  read the report. The check itself is the library's, and isn't proved here.
+  has named that role, and a role has one service at a time. No other code can hand in an answer,
+  read the report or change a rule. The check itself is the library's, and isn't proved here.
 - A newcomer can oust only the service in its own role, and only one that's marked as overdue. An
   answer clears the mark. When the mark is set is only tested.
 
 ## What's only tested
 - Reading JSON into fields, how a field's name is spelled, and how a long value or one that isn't JSON
   is shown. The comparison's claims use that code as it is (src/fields.tests, excerpt.tests).
-- Which fields are listed as noise, against a model on answers of any shape (src/compare.tests).
+- Whether two numbers are within an amount, and which items of two different lists match. The
+  comparison's claims use that code as it is too (src/tolerance.tests, compare.tests).
+- Reading `rule` and `unrule`, that changing one rule keeps its endpoint's others, the `used` counts,
+  and which item gives an example (src/protocol.tests, main.tests).
+- Which fields are listed as noise: under rules by examples and for unordered lists by a model, and
+  with no rules against a model on answers of any shape (src/compare.tests).
 - That every request of a batch is recorded once, and the report's order, noise counts and lines
   (src/comparer.tests, report.tests).
 - The relay as a whole, against a model in which services come, stall and go, and the report is
