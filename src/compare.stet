@@ -128,6 +128,10 @@ spec fn are_fair(findings: Findings, answers: Answers, rules: RuleSet) -> Bool {
   }
 }
 
+spec fn have_same_names(a: Map<Text, Value>, b: Map<Text, Value>) -> Bool {
+  (every name, _ in a { b.has(name) }) and every name, _ in b { a.has(name) }
+}
+
 // Whether the field that `step` leads to from `parent` is judged by itself. It isn't if the parent
 // is ignored, noise or a difference, or if it's an item beyond two old lists of different lengths.
 // Nor is what only the candidate has in a map, unless the old copies have the same names.
@@ -181,6 +185,34 @@ spec fn keeps_all(before: Findings, after: Findings) -> Bool {
     and (after.is_partial == before.is_partial
       or (after.is_partial and after.differences.size >= 1000))
     and every pattern, _ in before.differences { after.differences.has(pattern) }
+}
+
+// A difference inside a field is real only if the step into that field is judged.
+proof fn goes_on_inside(answers: Answers, rules: RuleSet, path: [Step]) {
+  claim every field: List<Step> {
+    if path.is_prefix_of(field) and is_real_difference(answers, rules, field) and field != path {
+      leads_on(answers, rules, path, field[path.size])
+    }
+  }
+}
+
+proof fn reaches_next(answers: Answers, rules: RuleSet, path: [Step], step: Step) {
+  require is_reached(answers, rules, path) and leads_on(answers, rules, path, step)
+  claim is_reached(answers, rules, path + [step])
+}
+
+// Each field on the way to a difference is in at least one answer.
+proof fn is_in_an_answer(answers: Answers, rules: RuleSet, field: [Step], depth: Int) {
+  claim if is_real_difference(answers, rules, field) and 0 <= depth < field.size {
+    inside(field_at(answers.primary, :primary, field[..depth]), :primary, field[depth])
+        is not :leaf(:absent)
+      or inside(field_at(answers.candidate, :candidate, field[..depth]), :candidate, field[depth])
+        is not :leaf(:absent)
+  }
+
+  if is_real_difference(answers, rules, field) and 0 <= depth < field.size - 1 {
+    prove leads_on(answers, rules, field[..depth + 1], field[depth + 1])
+  }
 }
 
 // Answers that are the same have the same value in every field that's reached.
@@ -298,113 +330,207 @@ fn visit(
     }
   }
 
-  // Nothing inside this field is judged unless all three answers agree on the field itself.
-  prove every field: List<Step> {
-    if path.is_prefix_of(field) and is_real_difference(answers, rules, field) and field != path {
-      leads_on(answers, rules, path, field[path.size])
-    }
-  }
-
+  proof goes_on_inside(answers, rules, path)
   rule = rule_at(rules, path)
   if rule is some(found) { findings.used.add(found.id) }
   how = rule?.how
   if how is some(:ignore) { return }
   if not is_alike(how, primary, secondary) { return findings.add_noise(path) }
   if not is_alike(how, primary, candidate) and not is_alike(how, secondary, candidate) {
-    return findings.add_difference(path, primary, candidate)
+    return findings.add_difference(answers, proof_only(rules), path, primary, candidate)
   }
 
   if primary is :list(a) and secondary is :list(b) and candidate is :list(c) {
     if how is some(by_value) and by_value is :unordered | :key(_) {
-      matches = matching.match_items(by_value, a, b, c)
-      for at, item in matches {
-        invariant path == old path and are_fair(findings, answers, rules)
-        invariant keeps_all(old findings, findings)
-        invariant every field: List<Step> {
-          if path.is_prefix_of(field)
-              and is_real_difference(answers, rules, field)
-              and field.get(path.size) is some(:matched(done))
-              and matches[..at].has(done) {
-            accounts_for(findings, answers, field)
-          }
-        }
-
-        path.push(:matched(item))
-        visit(
-          answers,
-          rules,
-          edit path,
-          item_at(a, item.primary),
-          item_at(b, item.secondary),
-          item_at(c, item.candidate),
-          edit findings,
-        )
-        path.pop()
-      }
-
-      return
+      visit_matches(answers, rules, edit path, by_value, a, b, c, edit findings)
+    } else {
+      visit_items(answers, rules, edit path, a, b, c, edit findings)
     }
+  } else if primary is :object(a) and secondary is :object(b) and candidate is :object(c) {
+    visit_members(answers, rules, edit path, how is some(:map), a, b, c, edit findings)
+  }
+}
 
-    // If the old copies disagree on the length, then so may the candidate.
-    length = if a.size == b.size { max(a.size, c.size) } else { max(a.size, b.size) }
-    for position in 0..length {
-      invariant path == old path and are_fair(findings, answers, rules)
-      invariant keeps_all(old findings, findings)
-      invariant every field: List<Step> {
-        if path.is_prefix_of(field)
-            and is_real_difference(answers, rules, field)
-            and field.get(path.size) is some(:item(done))
-            and done < position {
-          accounts_for(findings, answers, field)
-        }
-      }
-
-      path.push(:item(position))
-      visit(
-        answers,
-        rules,
-        edit path,
-        a.get(position) else absent,
-        b.get(position) else absent,
-        c.get(position) else absent,
-        edit findings,
-      )
-      path.pop()
+// allow(may-not-terminate): it's part of `visit`.
+fn visit_items(
+  answers: ProofOnly<Answers>,
+  rules: RuleSet,
+  edit path: List<Step>,
+  a: List<Value>,
+  b: List<Value>,
+  c: List<Value>,
+  edit findings: Findings,
+) {
+  proved require how_at(rules, path) is not some(:ignore | :unordered | :key(_))
+  proved require identical(field_at(answers.primary, :primary, path), Value.list(a))
+  proved require identical(field_at(answers.secondary, :secondary, path), Value.list(b))
+  proved require identical(field_at(answers.candidate, :candidate, path), Value.list(c))
+  proved require is_reached(answers, rules, path) and are_fair(findings, answers, rules)
+  claim path == old path and are_fair(findings, answers, rules)
+  claim keeps_all(old findings, findings)
+  claim every field: List<Step> {
+    if path.is_prefix_of(field) and is_real_difference(answers, rules, field) {
+      accounts_for(findings, answers, field)
     }
   }
 
-  if primary is :object(a) and secondary is :object(b) and candidate is :object(c) {
-    is_map = how is some(:map)
-    names = if is_map and not have_same_names(a, b) {
-      all_names(a, b, Map())
-    } else {
-      all_names(a, b, c)
-    }
+  proof goes_on_inside(answers, rules, path)
+  prove not is_real_difference(answers, rules, path)
 
-    for name in names {
-      invariant path == old path and are_fair(findings, answers, rules)
-      invariant keeps_all(old findings, findings)
-      invariant every field: List<Step> {
-        if path.is_prefix_of(field)
-            and is_real_difference(answers, rules, field)
-            and field.get(path.size) is some(:member(done) | :entry(done))
-            and not _rest.has(done) {
-          accounts_for(findings, answers, field)
-        }
+  // If the old copies disagree on the length, then so may the candidate.
+  length = if a.size == b.size { max(a.size, c.size) } else { max(a.size, b.size) }
+  prove every field: List<Step> {
+    if path.is_prefix_of(field) and is_real_difference(answers, rules, field) {
+      field.get(path.size) is some(:item(position)) and position < length
+    }
+  } by {
+    is_in_an_answer(answers, rules, field, path.size)
+  }
+
+  for position in 0..length {
+    invariant path == old path and are_fair(findings, answers, rules)
+    invariant keeps_all(old findings, findings)
+    invariant every field: List<Step> {
+      if path.is_prefix_of(field)
+          and is_real_difference(answers, rules, field)
+          and field.get(path.size) is some(:item(done))
+          and done < position {
+        accounts_for(findings, answers, field)
       }
-
-      path.push(if is_map { :entry(name) } else { :member(name) })
-      visit(
-        answers,
-        rules,
-        edit path,
-        a.get(name) else absent,
-        b.get(name) else absent,
-        c.get(name) else absent,
-        edit findings,
-      )
-      path.pop()
     }
+
+    step: Step = :item(position)
+    proof reaches_next(answers, rules, path, step)
+    path.push(step)
+    visit(
+      answers,
+      rules,
+      edit path,
+      a.get(position) else absent,
+      b.get(position) else absent,
+      c.get(position) else absent,
+      edit findings,
+    )
+    path.pop()
+  }
+}
+
+// allow(may-not-terminate): it's part of `visit`.
+fn visit_matches(
+  answers: ProofOnly<Answers>,
+  rules: RuleSet,
+  edit path: List<Step>,
+  how: How,
+  a: List<Value>,
+  b: List<Value>,
+  c: List<Value>,
+  edit findings: Findings,
+) {
+  proved require how_at(rules, path) == how and how is :unordered | :key(_)
+  proved require identical(field_at(answers.primary, :primary, path), Value.list(a))
+  proved require identical(field_at(answers.secondary, :secondary, path), Value.list(b))
+  proved require identical(field_at(answers.candidate, :candidate, path), Value.list(c))
+  proved require is_reached(answers, rules, path) and are_fair(findings, answers, rules)
+  claim path == old path and are_fair(findings, answers, rules)
+  claim keeps_all(old findings, findings)
+  claim every field: List<Step> {
+    if path.is_prefix_of(field) and is_real_difference(answers, rules, field) {
+      accounts_for(findings, answers, field)
+    }
+  }
+
+  proof goes_on_inside(answers, rules, path)
+  prove not is_real_difference(answers, rules, path)
+  matches = matching.match_items(how, a, b, c)
+  for at, item in matches {
+    invariant path == old path and are_fair(findings, answers, rules)
+    invariant keeps_all(old findings, findings)
+    invariant every field: List<Step> {
+      if path.is_prefix_of(field)
+          and is_real_difference(answers, rules, field)
+          and field.get(path.size) is some(:matched(done))
+          and matches[..at].has(done) {
+        accounts_for(findings, answers, field)
+      }
+    }
+
+    step: Step = :matched(item)
+    proof reaches_next(answers, rules, path, step)
+    path.push(step)
+    visit(
+      answers,
+      rules,
+      edit path,
+      item_at(a, item.primary),
+      item_at(b, item.secondary),
+      item_at(c, item.candidate),
+      edit findings,
+    )
+    path.pop()
+  }
+}
+
+// allow(may-not-terminate): it's part of `visit`.
+fn visit_members(
+  answers: ProofOnly<Answers>,
+  rules: RuleSet,
+  edit path: List<Step>,
+  is_map: Bool,
+  a: Map<Text, Value>,
+  b: Map<Text, Value>,
+  c: Map<Text, Value>,
+  edit findings: Findings,
+) {
+  proved require how_at(rules, path) is not some(:ignore)
+  proved require is_map == (how_at(rules, path) is some(:map))
+  proved require identical(field_at(answers.primary, :primary, path), Value.object(a))
+  proved require identical(field_at(answers.secondary, :secondary, path), Value.object(b))
+  proved require identical(field_at(answers.candidate, :candidate, path), Value.object(c))
+  proved require is_reached(answers, rules, path) and are_fair(findings, answers, rules)
+  claim path == old path and are_fair(findings, answers, rules)
+  claim keeps_all(old findings, findings)
+  claim every field: List<Step> {
+    if path.is_prefix_of(field) and is_real_difference(answers, rules, field) {
+      accounts_for(findings, answers, field)
+    }
+  }
+
+  proof goes_on_inside(answers, rules, path)
+  prove not is_real_difference(answers, rules, path)
+  names = names_to_judge(is_map, a, b, c)
+  prove every field: List<Step> {
+    if path.is_prefix_of(field) and is_real_difference(answers, rules, field) {
+      field.get(path.size) is some(:member(name) | :entry(name)) and names.has(name)
+    }
+  } by {
+    is_in_an_answer(answers, rules, field, path.size)
+  }
+
+  for name in names {
+    invariant path == old path and are_fair(findings, answers, rules)
+    invariant keeps_all(old findings, findings)
+    invariant every field: List<Step> {
+      if path.is_prefix_of(field)
+          and is_real_difference(answers, rules, field)
+          and field.get(path.size) is some(:member(done) | :entry(done))
+          and not _rest.has(done) {
+        accounts_for(findings, answers, field)
+      }
+    }
+
+    step: Step = if is_map { :entry(name) } else { :member(name) }
+    proof reaches_next(answers, rules, path, step)
+    path.push(step)
+    visit(
+      answers,
+      rules,
+      edit path,
+      a.get(name) else absent,
+      b.get(name) else absent,
+      c.get(name) else absent,
+      edit findings,
+    )
+    path.pop()
   }
 }
 
@@ -417,19 +543,24 @@ fn item_at(items: [Value], position: Size?) -> read Value {
   if position is some(at) { items[at] } else { absent }
 }
 
-fn all_names(a: Map<Text, Value>, b: Map<Text, Value>, c: Map<Text, Value>) -> Set<Text> {
+fn names_to_judge(
+  is_map: Bool,
+  a: Map<Text, Value>,
+  b: Map<Text, Value>,
+  c: Map<Text, Value>,
+) -> Set<Text> {
   claim every name: Text {
-    result.has(name) == (a.has(name) or b.has(name) or c.has(name))
+    result.has(name)
+      == (a.has(name) or b.has(name) or (c.has(name) and (not is_map or have_same_names(a, b))))
   }
 
   var names = Set.of(a.keys())
   names.extend(b.keys())
-  names.extend(c.keys())
-  names
-}
+  if not is_map or (a.all((name, _) => b.has(name)) and b.all((name, _) => a.has(name))) {
+    names.extend(c.keys())
+  }
 
-fn have_same_names(a: Map<Text, Value>, b: Map<Text, Value>) -> Bool {
-  a.all((name, _) => b.has(name)) and b.all((name, _) => a.has(name))
+  names
 }
 
 fn is_alike(how: How?, a: Value, b: Value) -> Bool {
@@ -448,7 +579,20 @@ fn Findings.add_noise(edit self, path: [Step]) {
   if @noise.size < max_findings { @noise.add(fields.general_name(path)) }
 }
 
-fn Findings.add_difference(edit self, path: [Step], primary: Value, candidate: Value) {
+fn Findings.add_difference(
+  edit self,
+  answers: ProofOnly<Answers>,
+  rules: ProofOnly<RuleSet>,
+  path: [Step],
+  primary: Value,
+  candidate: Value,
+) {
+  proved require identical(primary, field_at(answers.primary, :primary, path))
+  proved require identical(candidate, field_at(answers.candidate, :candidate, path))
+  proved require is_real_difference(answers, rules, path) and are_fair(self, answers, rules)
+  claim are_fair(self, answers, rules)
+  claim keeps_all(old self, self) and accounts_for(self, answers, path)
+
   pattern = Pattern { field: fields.general_name(path), kind: kind_of(path, primary, candidate) }
   if @differences.has(pattern) { return }
   if @differences.size >= max_findings {
