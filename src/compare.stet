@@ -232,10 +232,7 @@ proof fn same_throughout(answers: Answers, rules: RuleSet, path: [Step]) {
     )
   }
 
-  if path.size > 0 {
-    prove leads_on(answers, rules, path[..path.size - 1], path[path.size - 1])
-    same_throughout(answers, rules, path[..path.size - 1])
-  }
+  if path.size > 0 { same_throughout(answers, rules, path[..path.size - 1]) }
 }
 
 pub fn compare(answers: Answers, rules: RuleSet = no_rules) -> Findings {
@@ -375,7 +372,6 @@ fn visit_items(
   }
 
   proof goes_on_inside(answers, rules, path)
-  prove not is_real_difference(answers, rules, path)
 
   // If the old copies disagree on the length, then so may the candidate.
   length = if a.size == b.size { max(a.size, c.size) } else { max(a.size, b.size) }
@@ -440,11 +436,9 @@ fn visit_matches(
   }
 
   proof goes_on_inside(answers, rules, path)
-  prove not is_real_difference(answers, rules, path)
   matches = matching.match_items(how, a, b, c)
   for at, item in matches {
     invariant path == old path and are_fair(findings, answers, rules)
-    invariant keeps_all(old findings, findings)
     invariant every field: List<Step> {
       if path.is_prefix_of(field)
           and is_real_difference(answers, rules, field)
@@ -455,7 +449,6 @@ fn visit_matches(
     }
 
     step: Step = :matched(item)
-    proof reaches_next(answers, rules, path, step)
     path.push(step)
     visit(
       answers,

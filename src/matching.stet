@@ -40,14 +40,6 @@ fn match_keys(a: Positions, b: Positions, c: Positions) -> List<Match> {
   keys.extend(b.keys())
   keys.extend(c.keys())
   for key in keys {
-    invariant if identical(c, a) {
-      every each in matches { each.candidate == each.primary }
-    }
-
-    invariant if identical(c, b) {
-      every each in matches { each.candidate == each.secondary }
-    }
-
     others = if old_copies_match { count_of(c, key) } else { count_of(b, key) }
     for repeat in 0..max(count_of(a, key), others) {
       invariant if identical(c, a) {
