@@ -1,7 +1,9 @@
 # Notes
 
 ## Open questions
-None.
+- Should `--resend` also repeat a write that a primary was sent and didn't answer? Its ticket speaks of
+  all requests, but that write may have taken effect, and rule 3 forbids a second. So its client gets
+  `error lost` at once. Reads are carried over, and so are writes that were still queued in the relay.
 
 ## Rules that must always hold
 1. A client gets exactly the primary's answer to its own request, or is told that there is none.
@@ -18,6 +20,9 @@ None.
 8. An operator's rule never silently makes a request pass. Every compared request that would have
    differed without rules counts as `differed` or `excused`, never both. No other is `excused`.
 9. A request is judged by the rules that were in force when the relay took it.
+10. A client gets one reply to each request, in order, however often the primary changes.
+11. A request that's carried over is counted once. If it's compared, the primary's answer in that
+    comparison is the one that its client got.
 
 ## Other rules
 - The old copies agree on two objects or two lists, and what's inside is judged by itself. So a
@@ -67,10 +72,17 @@ None.
 - Reading an answer that a shadow owes may cost a client a few milliseconds. That doesn't count as
   waiting for a shadow.
 - A service is disconnected if it sends a line that isn't an answer, stops for 60 s in the middle of
-  a line, or leaves its socket full for 60 s. One that's only silent stays until another takes over,
-  and the requests that it had are not sent again.
+  a line, or leaves its socket full for 60 s. One that's only silent stays until another takes over.
+  The requests that it had are not sent again, except a primary's under `--resend`.
+- A write counts as sent once the relay begins to write the batch that it's in, however little of that
+  reaches the primary.
+- A request uses up its one carry-over even if the primary left before it was sent that request.
+- A carried request whose client gets an error is `abandoned` at once, so no later answer to it counts.
+- A primary that lets a carried request time out, and has answered nothing, can be taken over, however
+  little of the timeout was left for it.
 - Answers that reached the relay before a service hung up still count. They get 2 s to be read, which
   is too little only for a shadow that's being read slowly.
 - Wrong tokens are throttled only if they're short and come from a public address, so tokens have to
   be random.
-- At SIGTERM, requests that the primary already has get up to about 10 s to be answered.
+- At SIGTERM, requests that the primary already has get up to about 10 s to be answered. No primary can
+  log in then, so those that wait for one get `error lost` within 250 ms.
