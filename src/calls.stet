@@ -1,27 +1,49 @@
 // The requests that clients are waiting on. This module knows nothing of the shadows.
 import ./protocol { CallId, Outbox, Reply, Request }
 
+pub data Call {
+  // It's none without `--resend`, so that a request is freed once it's sent.
+  kept: Frozen<Request>?,
+  is_carried: Bool = false,  // whether a primary has already left it unanswered
+}
+
 // Each client has one call at a time, so the listener's limit on connections also limits these.
 pub type Calls {
+  pub readonly resends: Bool,
   pub readonly next_id: CallId = 1,
   pub readonly unsent: Outbox = Map(),
-  pub readonly waiting: Set<CallId> = Set(),
+  pub readonly waiting: Map<CallId, Call> = Map(),
   pub readonly replies: Map<CallId, Reply> = Map(),
   // `next_id` at the latest `take_unsent`
   pub readonly taken_below: ProofOnly<CallId> = proof_only(1),
 }
   // An id is never used twice, so a late answer can't reach a later client.
-  claim every id in @waiting { id < @next_id }
+  claim every id, _ in @waiting { id < @next_id }
   claim every id, _ in @replies { id < @next_id and not @waiting.has(id) }
 
   // A request doesn't stay in the outbox once its client has been told how it ended.
   claim every id, _ in @unsent { @waiting.has(id) }
 
-  // Nothing that has been taken for a primary is in the outbox again.
-  claim every id, _ in @unsent { id >= @taken_below }
+  // What's kept for a second primary is what the first is sent.
+  claim every _, call in @waiting { (call.kept is not none) == @resends }
+  claim every id, request in @unsent { not @resends or @kept(id) == request }
+  claim every _, call in @waiting { @resends or not call.is_carried }
+
+  // Nothing that has been taken for a primary is in the outbox again, but a read that's carried
+  // over.
+  claim every id, request in @unsent {
+    id >= @taken_below or (@is_carried(id) and request.effect is :read)
+  }
+
   claim @taken_below <= @next_id
 
-pub fn Calls.new() -> Calls { Calls {} }
+pub fn Calls.new(resends: Bool) -> Calls { Calls { resends } }
+
+pub fn Calls.kept(self, id: CallId) -> Frozen<Request>? { (try @waiting.get(id)).kept }
+
+pub fn Calls.is_carried(self, id: CallId) -> Bool {
+  @waiting.get(id) is some(call) and call.is_carried
+}
 
 pub fn Calls.open(edit self, request: Frozen<Request>) -> CallId {
   claim not (old @waiting).has(result) and not @replies.has(result) and @waiting.has(result)
@@ -30,9 +52,24 @@ pub fn Calls.open(edit self, request: Frozen<Request>) -> CallId {
 
   id = @next_id
   @next_id += 1
-  @waiting.add(id)
+  @waiting[id] = Call { kept: if @resends { request } else { none } }
   @unsent[id] = request
   id
+}
+
+// Queues a call for the next primary. Returns false if it can't be carried over.
+pub fn Calls.carry_over(edit self, id: CallId) -> Bool {
+  edit call = @waiting.get(id) else return false
+  request = call.kept else return false
+
+  // It may be what crashes the service.
+  if call.is_carried { return false }
+
+  // A write that has left the outbox may have taken effect.
+  if request.effect is :write and not @unsent.has(id) { return false }
+  call.is_carried = true
+  @unsent[id] = request
+  true
 }
 
 // Only the first reply to a call counts, and only while its client is waiting.

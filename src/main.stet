@@ -1,4 +1,4 @@
-// shadow --listen HOST:PORT --control HOST:PORT [--timeout DURATION]
+// shadow --listen HOST:PORT --control HOST:PORT [--timeout DURATION] [--resend]
 //
 // Relays requests to a primary service, and compares its answers with those of two shadows. TOKENS
 // holds comma-separated `role:token` pairs. README.md has the protocol.
@@ -41,6 +41,7 @@ data Options is cli.Cli {
   listen: net.Address,     // where clients connect
   control: net.Address,    // where services and operators connect
   timeout: Timeout = 30s,  // how long a service has to answer
+  resend: Bool,            // carry waiting reads and unsent writes over to the next primary, once
 }
 
 // The exit code is 2 for a bad option or setting, and 1 for any other failure.
@@ -48,7 +49,7 @@ fn main() {
   options = cli.read<Options>("shadow")
   tokens = login.read_tokens()
   memory = budget.for_this_process()
-  with Relay = relay.new(memory.trial_bytes),
+  with Relay = relay.new(memory.trial_bytes, options.resend),
       Reports = report.new(memory.report_rows),
       Rules = rulebook.new() {
     _ = tasks.all(

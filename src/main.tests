@@ -1103,3 +1103,174 @@ test "items are matched by a key, and then judged as usual" {
     ]
   })
 }
+
+// All three services are connected to a relay that carries requests over.
+fn with_resend(scenario: fn(), timeout: Str = "2s") {
+  with_server(flags: ["--resend", "--timeout", "{timeout}"], scenario: () => {
+    log_in_services()
+    scenario()
+  })
+}
+
+// Logs a primary in on the named connection, and returns the requests that it's sent at once.
+fn next_primary(connection: Str) -> Text {
+  use_control_port(connection)
+  (greeting, requests) = exchange(connection, "login {token_of("primary")}\n").cut('\n')
+  expect greeting == "ok primary"
+  requests else panic("the greeting has no LF")
+}
+
+// Both shadows have been sent just `requests`, and answer each with 1.
+fn shadows_answer(requests: Str) {
+  answers = requests.lines().map(line => "answer {line.words().list()[1]} 1\n").join("")
+  for shadow in ["secondary", "candidate"] { expect exchange(shadow, answers) == requests }
+}
+
+// Nothing is pending, and the report has these counts.
+fn expect_counts(counts: [(Str, Int)]) {
+  report = read_report()[..2].join("")
+  expect report.contains(`"pending":0}`)
+  for (name, count) in counts { expect report.contains("\"{name}\":{count},") }
+}
+
+test "a request is carried over to the next primary, and the shadows aren't asked again" {
+  with_resend(() => {
+    _ = exchange("a", "read e a\n")
+    shadows_answer("read 1 e a\n")
+    expect exchange("primary") == "read 1 e a\n"
+    if each(true, false) { close("primary") } else { expect is_last_reply("primary", "oops\n", "") }
+    wait(300ms)
+    expect exchange("a") == ""
+
+    expect next_primary("q") == "read 1 e a\n"
+    answer("q", 1, "1")
+    expect exchange("a") == "ok 1\n"
+    shadows_answer("")
+    expect_counts([
+      ("copied", 1),
+      ("compared", 1),
+      ("not_copied", 0),
+      ("abandoned", 0),
+      ("differed", 0),
+    ])
+  })
+}
+
+test "without --resend, a read is lost with its primary" {
+  with_services(() => {
+    _ = exchange("a", "read e a\n")
+    shadows_answer("read 1 e a\n")
+    expect exchange("primary") == "read 1 e a\n"
+    close("primary")
+    expect exchange("a") == "error lost\n"
+    expect next_primary("q") == ""
+    wait(2s)
+    expect_counts([("abandoned", 1)])
+  })
+}
+
+test "only unanswered requests are carried over, and none is taken while there's no primary" {
+  with_resend(timeout: "5s", scenario: () => {
+    for client in ["a", "b", "c"] { _ = exchange(client, "read e {client}\n") }
+    expect exchange("primary", "answer 2 1\n") == "read 1 e a\nread 2 e b\nread 3 e c\n"
+    shadows_answer("read 1 e a\nread 2 e b\nread 3 e c\n")
+    close("primary")
+    expect exchange("b") == "ok 1\n"
+    expect read_report()[0].starts_with(`relay {"connected":["secondary","candidate"],`)
+    expect exchange("b", "read e d\n") == "error unavailable\n"
+
+    expect next_primary("q") == "read 1 e a\nread 3 e c\n"
+    _ = exchange("b", "read e f\n")
+    shadows_answer("read 4 e f\n")
+    expect exchange("q", "answer 1 1\nanswer 3 1\nanswer 4 1\n") == "read 4 e f\n"
+    for client in ["a", "b", "c"] { expect exchange(client) == "ok 1\n" }
+    expect_counts([("copied", 4), ("compared", 4)])
+  })
+}
+
+test "a request is carried over only once" {
+  with_resend(() => {
+    _ = exchange("a", "read e a\n")
+    expect exchange("primary") == "read 1 e a\n"
+    close("primary")
+    expect next_primary("q") == "read 1 e a\n"
+    _ = exchange("b", "read e b\n")
+    shadows_answer("read 1 e a\nread 2 e b\n")
+    expect exchange("q") == "read 2 e b\n"
+    close("q")
+    expect exchange("a") == "error lost\n"
+
+    expect next_primary("r") == "read 2 e b\n"
+    answer("r", 2, "1")
+    expect exchange("b") == "ok 1\n"
+    wait(2s)
+    expect_counts([("copied", 2), ("compared", 1), ("abandoned", 1)])
+  })
+}
+
+test "a carried request's timeout runs from when it came, and then no primary is sent it" {
+  with_resend(() => {
+    deadline = Clock.monotonic() + 2s
+    _ = exchange("a", "read e a\n")
+    shadows_answer("read 1 e a\n")
+    expect exchange("primary") == "read 1 e a\n"
+    wait(deadline - 500ms - Clock.monotonic())
+    close("primary")
+    wait(deadline - 50ms - Clock.monotonic())
+    expect exchange("a") == ""
+    expect receive("a") == "error timeout\n"
+    expect next_primary("q") == ""
+    expect_counts([("copied", 1), ("abandoned", 1)])
+  })
+}
+
+test "a primary that takes over is sent the requests that are still waiting" {
+  with_resend(() => {
+    _ = exchange("a", "read e a\n")
+    shadows_answer("read 1 e a\n")
+    wait(2s)
+    expect exchange("a", "read e b\n") == "error timeout\n"
+    shadows_answer("read 2 e b\n")
+    expect exchange("primary") == "read 1 e a\nread 2 e b\n"
+
+    expect next_primary("q") == "read 2 e b\n"
+    answer("q", 2, "2")
+    expect exchange("a") == "ok 2\n"
+    expect_counts([("copied", 2), ("abandoned", 1), ("compared", 1), ("unchecked", 1)])
+  })
+}
+
+test "a request that wasn't copied when it came isn't copied when it's carried over" {
+  with_server(flags: ["--resend", "--timeout", "2s"], scenario: () => {
+    for role in ["primary", "secondary"] { log_in(role) }
+    _ = exchange("a", "read e a\n")
+    expect exchange("primary") == "read 1 e a\n"
+    close("primary")
+    log_in("candidate")
+
+    expect next_primary("q") == "read 1 e a\n"
+    answer("q", 1, "1")
+    expect exchange("a") == "ok 1\n"
+    shadows_answer("")
+    expect_counts([("not_copied", 1), ("copied", 0), ("compared", 0)])
+  })
+}
+
+test "a write is carried over only if no primary has been sent it" {
+  with_resend(() => {
+    _ = exchange("a", "write pay 1\n")
+    expect exchange("primary") == "write 1 pay 1\n"
+
+    // This fills the primary's socket, so the next stays in the relay.
+    _ = exchange("b", "write pay {"x".repeat(200_000)}\n")
+    _ = exchange("c", "write pay 3\n")
+    close("primary")
+    for client in ["a", "b"] { expect exchange(client) == "error lost\n" }
+
+    expect next_primary("q") == "write 3 pay 3\n"
+    answer("q", 3, "paid")
+    expect exchange("c") == "ok paid\n"
+    shadows_answer("")
+    expect_counts([("writes", 3), ("copied", 0)])
+  })
+}

@@ -58,7 +58,7 @@ pub data Status is Json {
 // claims below say that nothing a shadow does can touch either.
 pub type Switchboard {
   connected: Set<Role> = Set(),
-  calls: Calls = Calls(),
+  calls: Calls,
   trials: Trials,
   writes: Int = 0,
   not_copied: Int = 0,
@@ -79,8 +79,9 @@ pub type Switchboard {
   // Nothing winds the ids back, not even a new primary. `take_for_primary` relies on this.
   claim every method { @calls.taken_below >= old @calls.taken_below }
 
-  // A request that waits for the primary is never changed, and only `submit` adds one.
-  claim every method except [submit] {
+  // A request that waits for the primary is never changed. Only `submit` adds one, and only `leave`
+  // queues one again.
+  claim every method except [submit, leave] {
     every id, request in @calls.unsent { (old @calls.unsent).get(id) == request }
   }
 
@@ -93,10 +94,15 @@ pub type Switchboard {
     every role in @ousted { (old @ousted).has(role) }
   }
 
-  // No client is left waiting for a primary that has gone.
-  claim @connected.has(:primary) or @calls.waiting.is_empty()
+  // No client is left waiting for a primary that has gone, unless its request is queued for the
+  // next.
+  claim every id, call in @calls.waiting {
+    @connected.has(:primary) or (call.is_carried and @calls.unsent.has(id))
+  }
 
-pub fn new(max_trial_bytes: Size) -> Switchboard { Switchboard { trials: Trials(max_trial_bytes) } }
+pub fn new(max_trial_bytes: Size, resends: Bool = false) -> Switchboard {
+  Switchboard { calls: Calls(resends), trials: Trials(max_trial_bytes) }
+}
 
 spec fn looks_the_same_to_clients(a: Switchboard, b: Switchboard) -> Bool {
   identical(a.calls, b.calls)
@@ -118,6 +124,14 @@ pub fn Switchboard.join(edit self, role: Role) -> Bool {
   @connected.add(role)
 }
 
+// Whether a request should go on waiting if the primary leaves just now.
+spec fn outlasts_primary(state: Calls, id: CallId) -> Bool {
+  state.resends
+    and state.kept(id) is some(request)
+    and not state.is_carried(id)
+    and (request.effect is :read or state.unsent.has(id))
+}
+
 pub fn Switchboard.leave(edit self, role: Role) {
   claim role is :primary or looks_the_same_to_clients(self, old self)
   claim every other: Role {
@@ -126,30 +140,24 @@ pub fn Switchboard.leave(edit self, role: Role) {
 
   claim identical(@trials, old @trials)
 
-  // Each client that waited for the primary is told that its request was lost, and a reply that had
-  // already arrived is kept. The next primary is sent none of these requests.
+  // A request that's carried over is queued as it was. Each other client that waited is told that
+  // its request was lost, and the next primary isn't sent it. A reply that had already arrived is
+  // kept.
   claim if role is :primary {
-    @calls.unsent.is_empty() and every id: CallId {
-      @calls.replies.get(id)
-        == if (old @calls.waiting).has(id) { :lost } else { (old @calls.replies).get(id) }
+    every id: CallId {
+      if outlasts_primary(old @calls, id) {
+        @calls.is_carried(id) and @calls.unsent.get(id) == (old @calls).kept(id)
+      } else {
+        not @calls.waiting.has(id)
+          and @calls.replies.get(id)
+            == if (old @calls.waiting).has(id) { :lost } else { (old @calls.replies).get(id) }
+      }
     }
   }
 
-  // These may have taken effect, so they're never sent again.
   if role is :primary {
-    ids = @calls.waiting.keys()
-    for at, id in ids {
-      invariant identical(@connected, old @connected) and identical(@trials, old @trials)
-      invariant every other: CallId {
-        if ids[..at].has(other) {
-          not @calls.waiting.has(other) and @calls.replies.get(other) == :lost
-        } else {
-          @calls.waiting.has(other) == (old @calls.waiting).has(other)
-            and @calls.replies.get(other) == (old @calls.replies).get(other)
-        }
-      }
-
-      @reply(id, :lost)
+    for id in @calls.waiting.keys() {
+      if not @calls.carry_over(id) { @reply(id, :lost) }
     }
   }
 
@@ -192,7 +200,7 @@ pub fn Switchboard.submit(
 
   // Nor is it a reason to drop another client's.
   claim identical(@calls.replies, old @calls.replies)
-  claim every id in old @calls.waiting {
+  claim every id, _ in old @calls.waiting {
     @calls.waiting.has(id) and @calls.unsent.get(id) == (old @calls.unsent).get(id)
   }
 
@@ -245,8 +253,11 @@ pub fn Switchboard.take_for_primary(edit self) -> Outbox {
   claim identical(result, old @calls.unsent)
 
   // No request is handed out twice, to this primary or to a later one, since each batch's ids are
-  // above all those of the batches before it.
-  claim every id, _ in result { old @calls.taken_below <= id < @calls.taken_below }
+  // above all those of the batches before it. The one exception is a read that's carried over.
+  claim every id, request in result {
+    id < @calls.taken_below
+      and (old @calls.taken_below <= id or (@calls.is_carried(id) and request.effect is :read))
+  }
 
   @calls.take_unsent()
 }
