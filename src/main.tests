@@ -1274,3 +1274,21 @@ test "a write is carried over only if no primary has been sent it" {
     expect_counts([("writes", 3), ("copied", 0)])
   })
 }
+
+test "the next primary gets the oldest request first, whichever others have ended" {
+  (answered, timed_out) = (each(1..=6), each(0..=2))
+  with_resend(timeout: "10s", scenario: () => {
+    first_deadline = Clock.monotonic() + 10s
+    for id in 1..=6 {
+      _ = exchange("client-{id}", "read e {id}\n")
+      wait(1s)
+    }
+
+    answer("primary", answered, "1")
+    close("primary")
+    wait(first_deadline - 500ms + 1s * timed_out - Clock.monotonic())
+
+    left = List.filled_by(6, i => i + 1).filter(id => id > timed_out and id != answered)
+    expect next_primary("q") == left.map(id => "read {id} e {id}\n").join("")
+  })
+}

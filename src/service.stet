@@ -159,8 +159,12 @@ fn write_calls(socket: net.ConnId, role: Role) {
   var connection = listener.wrap_outgoing(socket, stall_timeout)
   while relay.on_unsent(role).wait_until(forever, () => Relay.has_unsent(role)) {
     var batch = List<u8>()
-    for id, request in take_unsent(role) {
-      batch.append(protocol.call_line(id, request.value))
+    requests = take_unsent(role)
+
+    // The oldest goes first. An outbox isn't in order once a request has ended or been carried
+    // over.
+    for id in requests.keys().sorted() {
+      batch.append(protocol.call_line(id, requests[id].value))
       if batch.size >= batch_size { connection.send(replace(edit batch, [])) }
     }
 
