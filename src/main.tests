@@ -1203,7 +1203,6 @@ test "a request is carried over only once" {
     expect next_primary("r") == "read 2 e b\n"
     answer("r", 2, "1")
     expect exchange("b") == "ok 1\n"
-    wait(2s)
     expect_counts([("copied", 2), ("compared", 1), ("abandoned", 1)])
   })
 }
@@ -1290,5 +1289,30 @@ test "the next primary gets the oldest request first, whichever others have ende
 
     left = List.filled_by(6, i => i + 1).filter(id => id > timed_out and id != answered)
     expect next_primary("q") == left.map(id => "read {id} e {id}\n").join("")
+  })
+}
+
+test "a carried request isn't compared by an answer that its client didn't get" {
+  error = each("timeout", "lost", "answer_too_long")
+  with_resend(() => {
+    // The relay looks for overdue trials every 250 ms, and the late answer may come before it does.
+    wait(50ms * each(0..5))
+    deadline = Clock.monotonic() + 2s
+    _ = exchange("a", "read e a\n")
+    shadows_answer("read 1 e a\n")
+    close("primary")
+    expect next_primary("q") == "read 1 e a\n"
+    match error {
+      "timeout" => wait(deadline + 10ms - Clock.monotonic())
+      "lost" => {
+        close("q")
+        expect next_primary("q") == ""
+      }
+      else => answer("q", 1, "x".repeat(protocol.max_line_size))
+    }
+
+    answer("q", 1, "1")
+    expect exchange("a") == "error {error}\n"
+    expect_counts([("copied", 1), ("compared", 0), ("abandoned", 1)])
   })
 }

@@ -157,7 +157,7 @@ pub fn Switchboard.leave(edit self, role: Role) {
 
   if role is :primary {
     for id in @calls.waiting.keys() {
-      if not @calls.carry_over(id) { @reply(id, :lost) }
+      if not @calls.carry_over(id) { @give_up(id, :lost) }
     }
   }
 
@@ -326,7 +326,7 @@ pub fn Switchboard.refuse_long_answer(edit self, id: CallId) {
   }
 
   @answer_due.swap_remove(:primary)
-  @reply(id, :answer_too_long)
+  @give_up(id, :answer_too_long)
 }
 
 pub fn Switchboard.has_waiting_clients(self) -> Bool { not @calls.waiting.is_empty() }
@@ -334,6 +334,17 @@ pub fn Switchboard.has_waiting_clients(self) -> Bool { not @calls.waiting.is_emp
 fn Switchboard.reply(edit self, id: CallId, take reply: Reply) {
   @calls.settle(id, reply)
   on_reply(id).wake_all()
+}
+
+fn Switchboard.give_up(edit self, id: CallId, take error: Reply) {
+  @abandon_if_carried(id)
+  @reply(id, error)
+}
+
+// Call this when a client's wait is about to end with no answer. Its trial could otherwise take a
+// late one, which the client never got.
+fn Switchboard.abandon_if_carried(edit self, id: CallId) {
+  if @calls.is_carried(id) { @trials.abandon(id) }
 }
 
 pub fn Switchboard.has_reply(self, id: CallId) -> Bool { @calls.replies.has(id) }
@@ -349,6 +360,7 @@ pub fn Switchboard.close(edit self, id: CallId) -> Reply? {
         and @calls.unsent.get(other) == (old @calls.unsent).get(other))
   }
 
+  @abandon_if_carried(id)
   @calls.close(id)
 }
 

@@ -244,7 +244,7 @@ fn Trials.finish(edit self, id: CallId) {
   @ready.push_back(sample)
 }
 
-fn Trials.abandon(edit self, id: CallId) {
+pub fn Trials.abandon(edit self, id: CallId) {
   trial = @open.swap_remove(id) else return
   @for_secondary.swap_remove(id)
   @for_candidate.swap_remove(id)
