@@ -4,6 +4,7 @@ import ./protocol { CallId, Outbox, Reply, Request }
 pub data Call {
   // It's none without `--resend`, so that a request is freed once it's sent.
   kept: Frozen<Request>?,
+  deadline: MonotonicTime,
   is_carried: Bool = false,  // whether a primary has already left it unanswered
 }
 
@@ -45,14 +46,18 @@ pub fn Calls.is_carried(self, id: CallId) -> Bool {
   @waiting.get(id) is some(call) and call.is_carried
 }
 
-pub fn Calls.open(edit self, request: Frozen<Request>) -> CallId {
+pub fn Calls.first_deadline(self) -> MonotonicTime? {
+  @waiting.map((_, call) => call.deadline).min()
+}
+
+pub fn Calls.open(edit self, request: Frozen<Request>, deadline: MonotonicTime) -> CallId {
   claim not (old @waiting).has(result) and not @replies.has(result) and @waiting.has(result)
   claim @unsent.get(result) == request
   claim identical(@replies, old @replies)
 
   id = @next_id
   @next_id += 1
-  @waiting[id] = Call { kept: if @resends { request } else { none } }
+  @waiting[id] = Call { kept: if @resends { request } else { none }, deadline }
   @unsent[id] = request
   id
 }

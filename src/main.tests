@@ -1316,3 +1316,24 @@ test "a carried request isn't compared by an answer that its client didn't get" 
     expect_counts([("copied", 1), ("compared", 0), ("abandoned", 1)])
   })
 }
+
+test "a primary can be taken over once a carried request that it was sent has timed out" {
+  with_resend(timeout: "10s", scenario: () => {
+    for client in ["a", "b", "c"] {
+      _ = exchange(client, "read e {client}\n")
+      wait(3s)
+    }
+
+    // The first times out before the new primary comes, so it isn't held against that one.
+    close("primary")
+    wait(2s)
+    expect next_primary("q") == "read 2 e b\nread 3 e c\n"
+    use_control_port("early")
+    expect is_last_reply("early", "login {token_of("primary")}\n", "error taken\n")
+
+    wait(2s)
+    expect next_primary("r") == ""
+    for client in ["a", "b"] { expect exchange(client) == "error timeout\n" }
+    expect exchange("c") == "error lost\n"
+  })
+}

@@ -121,7 +121,14 @@ pub fn Switchboard.join(edit self, role: Role) -> Bool {
 
   claim identical(@calls, old @calls) and identical(@trials, old @trials)
 
-  @connected.add(role)
+  if not @connected.add(role) { return false }
+
+  // A new primary owes answers to the requests that were carried over.
+  if role is :primary and @calls.first_deadline() is some(deadline) {
+    prompt(role, deadline, edit @answer_due)
+  }
+
+  true
 }
 
 // Whether a request should go on waiting if the primary leaves just now.
@@ -219,7 +226,7 @@ pub fn Switchboard.submit(
       and (old @trials).has_room_for(request.value))
 
   if not @connected.has(:primary) { return none }
-  id = @calls.open(request)
+  id = @calls.open(request, deadline)
   prompt(:primary, deadline, edit @answer_due)
 
   has_shadows = @connected.has(:secondary) and @connected.has(:candidate)
