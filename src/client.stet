@@ -1,8 +1,11 @@
 // The connection of a client. Its requests are relayed one at a time, so replies keep their order.
+import tasks
 import server/listener
 import ./protocol { CallId, Reply, Request }
 import ./relay { Relay }
 import ./rulebook { Rules }
+
+const drain_check_interval = 250ms
 
 pub const options: listener.Options = listener.Options {
   shutdown_timeout: 10s,
@@ -42,6 +45,15 @@ pub fn serve(edit connection: listener.Connection, timeout: Duration) {
 
     connection.flush()  // An earlier reply mustn't wait for this one.
     connection.send(protocol.reply_line(ask_primary(request, timeout)))
+  }
+}
+
+// No primary can log in during a shutdown, so a client that waited for one would only hold it up.
+pub fn release_at_shutdown() {
+  claim before Relay.give_up_if_no_primary() { last listener.is_draining returned true }
+
+  while tasks.sleep(drain_check_interval) is :woke {
+    if listener.is_draining() { Relay.give_up_if_no_primary() }
   }
 }
 

@@ -27,6 +27,7 @@ claim never uses Relay.receive except [service.read_answers]
 claim never uses Relay.refuse_long_answer except [service.read_answers]
 claim never uses Relay.take_for_primary except [service.write_calls]
 claim never uses Relay.submit except [client.ask_primary]
+claim never uses Relay.give_up_if_no_primary except [client.release_at_shutdown]
 claim never uses Relay.status except [operator.serve]
 claim never uses Relay.abandon_pending except [operator.serve]
 claim never uses Reports except [operator.serve, comparer.add_to_report]
@@ -67,6 +68,7 @@ fn serve_clients(address: net.Address, timeout: Duration) {
     port => Console.line("listening for clients on {address.line_with_port(port)}"),
     connection => client.serve(edit connection, timeout),
     send_goodbye,
+    background: client.release_at_shutdown,
   )
   if not has_listened { tasks.quit(1) }
 }

@@ -1337,3 +1337,34 @@ test "a primary can be taken over once a carried request that it was sent has ti
     expect exchange("c") == "error lost\n"
   })
 }
+
+test "a shutdown doesn't keep a client waiting for a primary that can't come" {
+  leaves_first = each(true, false)
+  with_resend(timeout: "30s", scenario: () => {
+    _ = exchange("a", "read e a\n")
+    if leaves_first { close("primary") }
+    since = checkpoint()
+    _ = tasks.all(send_sigterm, () => {
+      wait(1s)
+      if not leaves_first { close("primary") }
+    })
+
+    expect receive("a") == "error lost\n"
+    expect since.exit_codes() == [0]
+    expect checkpoint().at - since.at < 3000
+  })
+}
+
+test "a shutdown waits for the answer to a carried request that a primary has" {
+  with_resend(timeout: "30s", scenario: () => {
+    _ = exchange("a", "read e a\n")
+    close("primary")
+    expect next_primary("q") == "read 1 e a\n"
+    _ = tasks.all(send_sigterm, () => {
+      wait(2s)
+      answer("q", 1, "1")
+    })
+
+    expect receive("a") == "ok 1\n"
+  })
+}

@@ -23,6 +23,7 @@ pub fn on_seat(role: Role) -> tasks.Notify { seat_changed.derive(Int(role)) }
 pub shared port Relay = Switchboard {
   join,
   leave,
+  give_up_if_no_primary,
   oust_if_stalled,
   is_ousted,
   submit,
@@ -139,6 +140,13 @@ spec fn outlasts_primary(state: Calls, id: CallId) -> Bool {
     and (request.effect is :read or state.unsent.has(id))
 }
 
+// Whether a client that was waiting has been told that its request was lost. A reply that had
+// already arrived is kept.
+spec fn is_lost(before: Calls, after: Calls, id: CallId) -> Bool {
+  not after.waiting.has(id)
+    and after.replies.get(id) == if before.waiting.has(id) { :lost } else { before.replies.get(id) }
+}
+
 pub fn Switchboard.leave(edit self, role: Role) {
   claim role is :primary or looks_the_same_to_clients(self, old self)
   claim every other: Role {
@@ -147,17 +155,13 @@ pub fn Switchboard.leave(edit self, role: Role) {
 
   claim identical(@trials, old @trials)
 
-  // A request that's carried over is queued as it was. Each other client that waited is told that
-  // its request was lost, and the next primary isn't sent it. A reply that had already arrived is
-  // kept.
+  // A request that's carried over is queued as it was. The next primary is sent none of the others.
   claim if role is :primary {
     every id: CallId {
       if outlasts_primary(old @calls, id) {
         @calls.is_carried(id) and @calls.unsent.get(id) == (old @calls).kept(id)
       } else {
-        not @calls.waiting.has(id)
-          and @calls.replies.get(id)
-            == if (old @calls.waiting).has(id) { :lost } else { (old @calls.replies).get(id) }
+        is_lost(old @calls, @calls, id)
       }
     }
   }
@@ -173,6 +177,18 @@ pub fn Switchboard.leave(edit self, role: Role) {
   @answer_due.swap_remove(role)
   @ousted.swap_remove(role)
   on_seat(role).wake_all()
+}
+
+// Call this when no further primary can log in.
+pub fn Switchboard.give_up_if_no_primary(edit self) {
+  claim if @connected.has(:primary) {
+    identical(self, old self)
+  } else {
+    every id: CallId { is_lost(old @calls, @calls, id) }
+  }
+
+  if @connected.has(:primary) { return }
+  for id in @calls.waiting.keys() { @give_up(id, :lost) }
 }
 
 // Tells a service to leave if it has let a request time out, and has answered nothing since it was
