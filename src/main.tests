@@ -464,13 +464,21 @@ type Action =
   | all_answer(Age, Bool)  // The Bool says whether the candidate's answer is like the others.
   | leave(Role)
   | rejoin
+  | restart_primary
   | rival(Role)  // Another service logs in with this role's token.
   | time_out
   | reset
 
-data ModelCall { is_waiting: Bool, is_pending: Bool, answers: Map<Role, Text> = Map() }
+data ModelCall {
+  effect: Effect,
+  is_waiting: Bool,
+  is_pending: Bool,
+  is_carried: Bool = false,
+  answers: Map<Role, Text> = Map(),
+}
 
 data Model {
+  resends: Bool,
   connected: Set<Role> = Set.of(Role.all),
   calls: List<ModelCall> = [],
   counts: Map<Text, Int> = Map(),
@@ -519,7 +527,7 @@ fn Model.request(edit self, effect: Effect) {
   @counts.increment(
     if is_copied { "copied" } else if effect is :read { "not_copied" } else { "writes" }
   )
-  @calls.push(ModelCall { is_waiting: true, is_pending: is_copied })
+  @calls.push(ModelCall { effect, is_waiting: true, is_pending: is_copied })
   for role in Role.all {
     if role is :primary or is_copied {
       @due[role.name] = "{effect.name} {id} user body {id}\n"
@@ -545,9 +553,40 @@ fn Model.leave(edit self, role: Role) {
   @asked.swap_remove(role)
   @stalled.swap_remove(role)
   close(role.name)
-  if role is :primary {
-    for id in 1..=@calls.size { @tell(id, "error lost") }
+  if role is :primary { @lose_primary() }
+}
+
+// Each write here has reached the primary, so none is carried over.
+fn Model.lose_primary(edit self) {
+  for id in 1..=@calls.size {
+    call = @calls[id - 1]
+    if not call.is_waiting { continue }
+    if call.is_carried {
+      @tell(id, "error lost")
+      @end_trial(id)
+    } else if @resends and call.effect is :read {
+      @calls[id - 1].is_carried = true
+    } else {
+      @tell(id, "error lost")
+    }
   }
+}
+
+// All that a service is sent when it gets its role.
+fn Model.welcome(self, role: Role) -> Text {
+  var lines = "ok {role.name}\n"
+  for i, call in @calls {
+    if role is :primary and call.is_waiting { lines.add("read {i + 1} user body {i + 1}\n") }
+  }
+
+  lines
+}
+
+fn Model.join(edit self, role: Role) {
+  if not @connected.add(role) { return }
+  use_control_port(role.name)
+  expect send(role.name, "login {token_of(role.name)}\n") == @welcome(role)
+  if role is :primary and @calls.any(call => call.is_waiting) { @asked.add(role) }
 }
 
 // A rival gets a role just when its service has stalled. This one leaves again at once.
@@ -555,10 +594,11 @@ fn Model.rival(edit self, role: Role) {
   use_control_port("rival")
   reply = send("rival", "login {token_of(role.name)}\n")
   close("rival")
-  expect reply == if @stalled.has(role) { "ok {role.name}\n" } else { "error taken\n" }
+  expect reply == if @stalled.has(role) { @welcome(role) } else { "error taken\n" }
   if @stalled.has(role) {
     expect is_last_reply(role.name, "", "")
     @leave(role)
+    if role is :primary { @lose_primary() }  // The rival has left too.
   }
 }
 
@@ -571,8 +611,10 @@ fn Model.act(edit self, action: Action) {
     }
     :leave(role) => if @connected.has(role) { @leave(role) }
     :rival(role) => if @connected.has(role) { @rival(role) }
-    :rejoin => for role in Role.all {
-      if @connected.add(role) { log_in(role.name) }
+    :rejoin => for role in Role.all { @join(role) }
+    :restart_primary => {
+      if @connected.has(:primary) { @leave(:primary) }
+      @join(:primary)
     }
     :time_out => {
       wait(31s)
@@ -616,10 +658,10 @@ fn Model.expect_counts(self) {
   expect report.contains(`"unanswered":` + "{@counts.get("unanswered") else 0}" + `,"excused":0}`)
 }
 
-test "the relay agrees with a plain model, as services come and go" (actions: [Action; 14]) {
-  with_server(() => {
+fn check_against_model(actions: [Action], resends: Bool) {
+  with_server(flags: if resends { ["--resend"] } else { [] }, scenario: () => {
     log_in_services()
-    var model = Model {}
+    var model = Model { resends }
     opening: List<Action> = [:request(:read), :request(:write), :request(:read)]
     for action in opening + copy actions[..] {
       model.act(action)
@@ -631,6 +673,14 @@ test "the relay agrees with a plain model, as services come and go" (actions: [A
     model.expect_lines()
     model.expect_counts()
   })
+}
+
+test "the relay agrees with a plain model, as services come and go" (actions: [Action; 14]) {
+  check_against_model(actions, resends: false)
+}
+
+test "the relay agrees with that model when it carries requests over" (actions: [Action; 14]) {
+  check_against_model(actions, resends: true)
 }
 
 test "what a service sent before it hung up counts, whatever is being written to it" {
@@ -1366,5 +1416,36 @@ test "a shutdown waits for the answer to a carried request that a primary has" {
     })
 
     expect receive("a") == "ok 1\n"
+  })
+}
+
+test "clients that act while the primary changes each get one reply to each request, in order" {
+  with_resend(timeout: "30s", scenario: () => {
+    simulate(only: [], () => {
+      _ = tasks.map_index(3, i => exchange("client-{i}", "read e {i}\nread e 1{i}\n"))
+      close("primary")
+      use_control_port("primary")
+      (early, _) = tasks.all(
+        () => exchange("late", "read e 9\n"),
+        () => {
+          lines = send("primary", "login {token_of("primary")}\n").lines().map(line => "{line}")
+          for i, line in lines[1..] {
+            body = line.strip_prefix("read {i + 1} e ") else panic("out of order")
+            answer("primary", i + 1, body)
+          }
+        },
+      )
+
+      // It may have come before or after the login.
+      expect "{early}{receive("late")}" is "error unavailable\n" | "ok 9\n"
+    })
+
+    close("primary")
+    for line in next_primary("r").lines() {
+      [_, id, _, body] = line.words().list() else panic("not a request")
+      expect exchange("r", "answer {id} {body}\n") == ""
+    }
+
+    for i in 0..3 { expect receive("client-{i}") == "ok {i}\nok 1{i}\n" }
   })
 }

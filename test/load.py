@@ -10,6 +10,7 @@ import subprocess
 import termios
 import threading
 import time
+from collections import Counter
 from concurrent.futures import ThreadPoolExecutor
 
 PORT = int(os.environ["PORT"])
@@ -33,6 +34,10 @@ class Peer:
     def ask(self, line):
         self.socket.sendall(line + b"\n")
         return self.input.readline()[:-1]
+
+    def hang_up(self):
+        self.input.close()
+        self.socket.close()
 
 
 def start_service(role, answer):
@@ -196,8 +201,7 @@ def primary_hangs_up():
         primary.socket.sendall(b"".join(b"answer %s %s\n" % (n, answer) for n in numbers))
         while any(fcntl.ioctl(primary.socket, termios.TIOCOUTQ, bytes(4))):
             pass  # Not all of it has reached the relay's socket yet.
-        primary.input.close()
-        primary.socket.close()
+        primary.hang_up()
         for client in late[1:]:
             client.socket.sendall(b"write pay late\n")
 
@@ -381,18 +385,92 @@ def little_memory():
     assert report["connected"] == ROLES[:3] and report["abandoned"] > 0
 
 
-for scene, memory in [(many_clients, "2G"), (largest_answers, "2G"), (slow_comparison, "2G"),
+def replace_primary(primary):
+    primary.hang_up()
+    deadline = time.monotonic() + 60
+    while "primary" in read_report()["connected"]:
+        assert time.monotonic() < deadline, "the primary never left"
+        time.sleep(0.005)
+    return Peer("primary")
+
+
+def largest_carried_over():
+    """Every client that there's room for waits on the largest line while the primary is replaced."""
+    crowd = [Peer() for _ in range(100)]
+    clients = [peer for peer in crowd if peer.ask(b"read early ") == b"error unavailable"]
+    bodies = [(b"%d" % i).ljust(MAX_LINE - len(b"read echo "), b"x") for i in range(len(clients))]
+    for role in ROLES[1:3]:
+        start_service(role, lambda _: b"1")
+
+    primary, lines = Peer("primary"), []
+    for client, body in zip(clients, bodies):
+        client.socket.sendall(b"read echo %s\n" % body)
+        lines.append(primary.input.readline())
+
+    primary = replace_primary(primary)
+    assert [primary.input.readline() for _ in clients] == lines
+    for line in lines:
+        _, number, _, rest = line.split(b" ", 3)
+        primary.socket.sendall(b"answer %s %s" % (number, rest))
+    for client, body in zip(clients, bodies):
+        assert client.input.readline() == b"ok %s\n" % body
+    report = settled_report()
+    assert report["copied"] + report["not_copied"] == len(clients)
+
+
+def primary_keeps_restarting():
+    """Each primary reads up to 100 requests, answers most of them and hangs up, while the clients go on."""
+    for role in ROLES[1:3]:
+        start_service(role, lambda body: body)
+    times_sent, replies, done = Counter(), {}, threading.Event()
+
+    def primaries():
+        primary = Peer("primary")
+        while not done.is_set():
+            primary.socket.settimeout(0.02)  # The clients that are left may all be waiting.
+            with contextlib.suppress(TimeoutError):
+                for i, line in zip(range(100), primary.input):
+                    mark, number, _, body = line.split()
+                    times_sent[mark, body] += 1
+                    if i % 10:
+                        primary.socket.sendall(b"answer %s %s\n" % (number, body))
+            primary = replace_primary(primary)
+
+    def client(peer, number):
+        for i in range(100):
+            body, mark = b"%d" % (number * 100 + i), b"write" if i % 3 == 0 else b"read"
+            while (reply := peer.ask(b"%s echo %s" % (mark, body))) == b"error unavailable":
+                assert thread.is_alive()
+                time.sleep(0.005)
+            assert reply in (b"ok " + body, b"error lost")
+            replies[mark, body] = reply
+
+    thread = threading.Thread(target=primaries, daemon=True)
+    thread.start()
+    run_clients(20, client)
+    done.set()
+    thread.join()
+    assert max(times for (mark, _), times in times_sent.items() if mark == b"write") == 1
+    assert max(times for (mark, _), times in times_sent.items() if mark == b"read") == 2
+    reads = [reply for (mark, _), reply in replies.items() if mark == b"read"]
+    report = settled_report()
+    assert (report["writes"], report["copied"]) == (2000 - len(reads), len(reads))
+    assert counts(report) == [len(reads) - reads.count(b"error lost"), 0, 0, 0, 0]
+
+
+for scene, memory, *flags in [(many_clients, "2G"), (largest_answers, "2G"), (slow_comparison, "2G"),
                       (stuck_shadows, "2G"), (full_report, "2G"), (little_memory, "200M"),
                       (flood_of_short_lines, "2G"), (flood_of_long_lines, "2G"),
                       (flood_of_overlong_lines, "2G"), (endless_line, "2G"),
                       (primary_hangs_up, "2G"), (reset_while_comparing, "2G"),
                       (unchecked_after_full_noise, "2G"), (too_many_unchecked, "2G"),
-                      (map_of_ids, "2G"), (reversed_list, "2G"), (largest_under_rules, "2G")]:
+                      (map_of_ids, "2G"), (reversed_list, "2G"), (largest_under_rules, "2G"),
+                      (largest_carried_over, "200M", "--resend"), (primary_keeps_restarting, "2G", "--resend")]:
     timeout = "5s" if scene is unchecked_after_full_noise else "60s"  # Only it waits out a silence.
     tokens = ",".join(f"{role}:{token(role)}" for role in ROLES)
     relay = subprocess.Popen(
         [os.environ["PROGRAM"], "--listen", f"127.0.0.1:{PORT}", "--control", f"127.0.0.1:{PORT + 1}",
-         "--timeout", timeout],
+         "--timeout", timeout, *flags],
         env={**os.environ, "TOKENS": tokens, "STET_MEMORY": memory}, stdout=subprocess.PIPE)
     try:
         for _ in range(2):
