@@ -82,7 +82,7 @@ pub type Switchboard {
 
   // A request that waits for the primary is never changed. Only `submit` adds one, and only `leave`
   // queues one again.
-  claim every method except [submit, leave] {
+  claim every method except [submit, leave, carry_or_lose] {
     every id, request in @calls.unsent { (old @calls.unsent).get(id) == request }
   }
 
@@ -95,10 +95,24 @@ pub type Switchboard {
     every role in @ousted { (old @ousted).has(role) }
   }
 
-  // No client is left waiting for a primary that has gone, unless its request is queued for the
-  // next.
-  claim every id, call in @calls.waiting {
-    @connected.has(:primary) or (call.is_carried and @calls.unsent.has(id))
+  // No client is left waiting for a primary that has gone, unless its request is carried over.
+  claim every _, call in @calls.waiting { @connected.has(:primary) or call.is_carried }
+
+  // A request that has been carried over stays marked while it waits, so it can't be carried again.
+  claim every method {
+    every id, call in old @calls.waiting {
+      not @calls.waiting.has(id)
+        or (@calls.kept(id) == call.kept and (@calls.is_carried(id) or not call.is_carried))
+    }
+  }
+
+  // A trial has no answer from a primary while its client still waits for one. And once a carried
+  // request's wait is over, its trial stays open only if it has the answer that the client got.
+  claim every id, trial in @trials.open { trial.primary is none or not @calls.waiting.has(id) }
+  claim every method {
+    every id: CallId {
+      if (old @calls).is_carried(id) { has_the_clients_answer(@trials, @calls, id) }
+    }
   }
 
 pub fn new(max_trial_bytes: Size, resends: Bool = false) -> Switchboard {
@@ -110,6 +124,12 @@ spec fn looks_the_same_to_clients(a: Switchboard, b: Switchboard) -> Bool {
     and a.connected.has(:primary) == b.connected.has(:primary)
     and a.answer_due.get(:primary) == b.answer_due.get(:primary)
     and a.ousted.has(:primary) == b.ousted.has(:primary)
+}
+
+spec fn has_the_clients_answer(copies: Trials, state: Calls, id: CallId) -> Bool {
+  trial = copies.open.get(id) else return true
+  state.waiting.has(id)
+    or (trial.primary is some(answer) and state.replies.get(id) == :answer(answer))
 }
 
 // Returns false if another service already has this role.
@@ -147,28 +167,84 @@ spec fn is_lost(before: Calls, after: Calls, id: CallId) -> Bool {
     and after.replies.get(id) == if before.waiting.has(id) { :lost } else { before.replies.get(id) }
 }
 
+spec fn is_carried_or_lost(before: Calls, after: Calls, id: CallId) -> Bool {
+  if not outlasts_primary(before, id) { return is_lost(before, after, id) }
+  after.is_carried(id) and after.unsent.get(id) == before.kept(id)
+}
+
+spec fn is_call_untouched(before: Calls, after: Calls, id: CallId) -> Bool {
+  after.waiting.get(id) == before.waiting.get(id)
+    and after.unsent.get(id) == before.unsent.get(id)
+    and after.replies.get(id) == before.replies.get(id)
+}
+
+spec fn is_trial_untouched(before: Trials, after: Trials, id: CallId) -> Bool {
+  after.open.get(id) == before.open.get(id)
+    and after.for_secondary.get(id) == before.for_secondary.get(id)
+    and after.for_candidate.get(id) == before.for_candidate.get(id)
+}
+
+// Whether just this request has changed. Its trial has ended if it had already been carried over.
+spec fn has_changed_only(id: CallId, before: Switchboard, after: Switchboard) -> Bool {
+  (if before.calls.is_carried(id) {
+    not after.trials.open.has(id)
+  } else {
+    identical(after.trials, before.trials)
+  })
+    and (every other: CallId {
+      other == id or is_call_untouched(before.calls, after.calls, other)
+    })
+    and (every other: CallId {
+      other == id or is_trial_untouched(before.trials, after.trials, other)
+    })
+}
+
 pub fn Switchboard.leave(edit self, role: Role) {
   claim role is :primary or looks_the_same_to_clients(self, old self)
   claim every other: Role {
     @connected.has(other) == (other != role and (old @connected).has(other))
   }
 
-  claim identical(@trials, old @trials)
-
-  // A request that's carried over is queued as it was. The next primary is sent none of the others.
-  claim if role is :primary {
-    every id: CallId {
-      if outlasts_primary(old @calls, id) {
-        @calls.is_carried(id) and @calls.unsent.get(id) == (old @calls).kept(id)
-      } else {
-        is_lost(old @calls, @calls, id)
-      }
+  // No trial is touched, unless its request has now lost two primaries.
+  claim (role is :primary and @calls.resends) or identical(@trials, old @trials)
+  claim @trials.started == old @trials.started and identical(@trials.ready, old @trials.ready)
+  claim every id: CallId {
+    if role is :primary and (old @calls).is_carried(id) {
+      not @trials.open.has(id)
+    } else {
+      is_trial_untouched(old @trials, @trials, id)
     }
   }
 
+  // A request that's carried over is queued as it was. The next primary is sent none of the others.
+  claim if role is :primary {
+    every id: CallId { is_carried_or_lost(old @calls, @calls, id) }
+  }
+
   if role is :primary {
-    for id in @calls.waiting.keys() {
-      if not @calls.carry_over(id) { @give_up(id, :lost) }
+    ids = @calls.waiting.keys()
+    for at, id in ids {
+      invariant identical(@connected, old @connected)
+      invariant @calls.resends == old @calls.resends
+      invariant @calls.resends or identical(@trials, old @trials)
+      invariant every other: CallId {
+        if ids[..at].has(other) {
+          is_carried_or_lost(old @calls, @calls, other)
+        } else {
+          is_call_untouched(old @calls, @calls, other)
+        }
+      }
+
+      invariant every other: CallId {
+        if ids[..at].has(other) and (old @calls).is_carried(other) {
+          not @trials.open.has(other)
+        } else {
+          is_trial_untouched(old @trials, @trials, other)
+        }
+      }
+
+      prove not ids[..at].has(id)
+      @carry_or_lose(id)
     }
   }
 
@@ -177,6 +253,13 @@ pub fn Switchboard.leave(edit self, role: Role) {
   @answer_due.swap_remove(role)
   @ousted.swap_remove(role)
   on_seat(role).wake_all()
+}
+
+fn Switchboard.carry_or_lose(edit self, id: CallId) {
+  claim is_carried_or_lost(old @calls, @calls, id)
+  claim has_changed_only(id, old self, self)
+
+  if not @calls.carry_over(id) { @give_up(id, :lost) }
 }
 
 // Call this when no further primary can log in.
@@ -188,7 +271,18 @@ pub fn Switchboard.give_up_if_no_primary(edit self) {
   }
 
   if @connected.has(:primary) { return }
-  for id in @calls.waiting.keys() { @give_up(id, :lost) }
+  ids = @calls.waiting.keys()
+  for at, id in ids {
+    invariant every other: CallId {
+      if ids[..at].has(other) {
+        is_lost(old @calls, @calls, other) and not @trials.open.has(other)
+      } else {
+        is_call_untouched(old @calls, @calls, other)
+      }
+    }
+
+    @give_up(id, :lost)
+  }
 }
 
 // Tells a service to leave if it has let a request time out, and has answered nothing since it was
@@ -321,7 +415,11 @@ pub fn Switchboard.receive(edit self, role: Role, id: CallId, answer: Answer) {
   // A service that answers isn't stalled, however late it is.
   claim not @answer_due.has(role)
 
-  if role is :primary { @reply(id, :answer(answer)) }
+  if role is :primary {
+    @calls.settle(id, :answer(answer))
+    on_reply(id).wake_all()
+  }
+
   @answer_due.swap_remove(role)
   @trials.record(role, id, answer)
   if not @trials.ready.is_empty() { sample_ready.wake_all() }
@@ -354,14 +452,15 @@ pub fn Switchboard.refuse_long_answer(edit self, id: CallId) {
 
 pub fn Switchboard.has_waiting_clients(self) -> Bool { not @calls.waiting.is_empty() }
 
-fn Switchboard.reply(edit self, id: CallId, take reply: Reply) {
-  @calls.settle(id, reply)
-  on_reply(id).wake_all()
-}
-
 fn Switchboard.give_up(edit self, id: CallId, take error: Reply) {
+  claim not @calls.waiting.has(id)
+  claim @calls.replies.get(id)
+    == if (old @calls.waiting).has(id) { old error } else { (old @calls.replies).get(id) }
+  claim has_changed_only(id, old self, self)
+
   @abandon_if_carried(id)
-  @reply(id, error)
+  @calls.settle(id, error)
+  on_reply(id).wake_all()
 }
 
 // Call this when a client's wait is about to end with no answer. Its trial could otherwise take a
