@@ -22,8 +22,9 @@ The demo plays a client and the three services, and ends with the report:
     difference {"endpoint":"cart","field":"$.items[*].cents","kind":"wrong_value","count":2,"request":"3","example":{"at":"$.items[2].cents","old_copies":599,"candidate":600}}
     noise {"endpoint":"cart","field":"$.trace","count":4}
 
-`--timeout 5s` changes how long a service has to answer, which is 30 s by default. There's no TLS
-and clients don't log in, so run it on a network that you trust.
+`--timeout 5s` changes how long a service has to answer, which is 30 s by default, and `--resend`
+lets waiting requests outlast a restart of the primary (see below). There's no TLS and clients don't
+log in, so run it on a network that you trust.
 
 ## The protocol
 A message is one line of at most 1 MiB, ending in LF. A service has to accept 20 bytes more, for the
@@ -78,6 +79,21 @@ are also listed, between the differences and the noise, by endpoint and by wheth
 answered. The commonest come first, and `request` is the first of them to be compared:
 
     unchecked {"endpoint":"clock","answered":false,"count":5,"request":"0"}
+
+## Restarting the primary
+When the primary hangs up, is disconnected or is taken over, the clients that were waiting for it get
+`error lost`. With `--resend`, their requests keep waiting instead. The next primary to log in is sent
+them as they were, oldest first and ahead of any new one, and the clients get its answers.
+
+- **A write that the relay had begun to send isn't carried over,** since it may have taken effect. Its
+  client gets `error lost` at once. A write that was still queued in the relay is carried over.
+- A request is carried over only once, since it may be what crashes the service. If its second primary
+  also leaves without answering, its client gets `error lost` at once.
+- The timeout still runs from when the relay took the request. After `error timeout`, no later primary
+  is sent it.
+- A request that comes while no primary is connected still gets `error unavailable` at once.
+- The shadows aren't sent a request again, or late, and their answers are kept. A carried request is
+  counted once, and is compared only by the answer that its client got.
 
 ## Rules
 An operator says how a field is compared with `rule ENDPOINT HOW FIELD`, which replaces any rule that
@@ -158,21 +174,26 @@ its turn, is only tested.
 - An answer is passed on under the id in its line, and the role of its connection. The primary's
   becomes that request's reply at once, and changes no other's. What the client is sent holds the
   reply that was kept under its request's id, byte for byte.
-- When the primary leaves, each waiting request's reply becomes `error lost`, and answers that had
-  been read are kept.
+- When the primary leaves, answers that had been read are kept. With `--resend`, a waiting read or a
+  write that's still queued is queued for the next primary, unchanged and under its own id, unless it
+  has been carried over before. Each other waiting request's reply becomes `error lost`.
 - In the shared state, a shadow that joins, answers, stays silent or leaves changes nothing that a
   client can see. That says nothing of time or memory, which are only tested.
 
 **Writes** (the same files, and trials.stet)
 - Only a line that begins with `read` is taken as free of side effects, and only such requests are
   queued for a shadow or put in a line for one.
-- A client's line is queued at most once, and is taken from the queue at most once, even if the
-  primary leaves and another dials in. Writing what was taken to the socket once is only tested.
+- A client's line is submitted at most once, and is taken from the queue at most once, even if the
+  primary leaves and another dials in. The one exception is a read that `--resend` carries over.
+  Writing what was taken to the socket once is only tested.
 
 **Comparisons** (src/trials.stet, comparer.stet, compare.stet, report.stet)
 - A read is copied whenever all three services are connected and it fits the budget. A service's
   first answer is kept under its own request and role, unless there's no room and the request is
   abandoned. It's compared in that role, and what's found is recorded with that request.
+- Carrying a request over copies nothing, and keeps the shadows' answers. When its client's wait ends,
+  it goes on waiting for the shadows only if the primary's answer that's kept is the client's reply.
+  If that reply is an error, it isn't kept for a comparison.
 - A request becomes ready to compare just when all three have answered, or when it's expired with
   both old copies' answers. The sizes counted for those that wait stay within the budget.
 - Of three parsed answers, a field is listed against the candidate only if both old copies agreed on
@@ -218,6 +239,9 @@ its turn, is only tested.
   reset. Also that a connection doesn't wait for another, that a service's last answers count, that a
   shadow's line that's late or too long doesn't, which first lines are refused, the replies to a wrong
   token, and timeouts and shutdown (src/main.tests).
+- Under `--resend`: that model again, the order in which the next primary is sent requests, their
+  timeouts, and that a client gets one reply to each, in order, while the primary keeps changing
+  (src/main.tests, test/load.py).
 - Many clients, the largest lines, little memory, shadows that stop reading or flood the relay, and
   that the counts add up in every report that's read (test/load.py).
 
