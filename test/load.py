@@ -398,13 +398,13 @@ def largest_carried_over():
     """Every client that there's room for waits on the largest line while the primary is replaced."""
     crowd = [Peer() for _ in range(100)]
     clients = [peer for peer in crowd if peer.ask(b"read early ") == b"error unavailable"]
-    bodies = [(b"%d" % i).ljust(MAX_LINE - len(b"read echo "), b"x") for i in range(len(clients))]
+    bodies = [(b"%d" % i).ljust(MAX_LINE - len(b"read mirror "), b"x") for i in range(len(clients))]
     for role in ROLES[1:3]:
         start_service(role, lambda _: b"1")
 
     primary, lines = Peer("primary"), []
     for client, body in zip(clients, bodies):
-        client.socket.sendall(b"read echo %s\n" % body)
+        client.socket.sendall(b"read mirror %s\n" % body)
         lines.append(primary.input.readline())
 
     primary = replace_primary(primary)
