@@ -594,11 +594,13 @@ fn Model.rival(edit self, role: Role) {
   use_control_port("rival")
   reply = send("rival", "login {token_of(role.name)}\n")
   close("rival")
-  expect reply == if @stalled.has(role) { @welcome(role) } else { "error taken\n" }
   if @stalled.has(role) {
     expect is_last_reply(role.name, "", "")
     @leave(role)
+    expect reply == @welcome(role)
     if role is :primary { @lose_primary() }  // The rival has left too.
+  } else {
+    expect reply == "error taken\n"
   }
 }
 
