@@ -175,8 +175,9 @@ its turn, is only tested.
   becomes that request's reply at once, and changes no other's. What the client is sent holds the
   reply that was kept under its request's id, byte for byte.
 - When the primary leaves, answers that had been read are kept. With `--resend`, a waiting read or a
-  write that's still queued is queued for the next primary, unchanged and under its own id, unless it
-  has been carried over before. Each other waiting request's reply becomes `error lost`.
+  write that's still queued is kept for the next primary, unchanged and under its own id, unless it's
+  marked as already carried over. Each other waiting request's reply becomes `error lost`. Carrying a
+  request over sets that mark. That nothing else sets it is only tested.
 - In the shared state, a shadow that joins, answers, stays silent or leaves changes nothing that a
   client can see. That says nothing of time or memory, which are only tested.
 
@@ -191,9 +192,9 @@ its turn, is only tested.
 - A read is copied whenever all three services are connected and it fits the budget. A service's
   first answer is kept under its own request and role, unless there's no room and the request is
   abandoned. It's compared in that role, and what's found is recorded with that request.
-- Carrying a request over copies nothing, and keeps the shadows' answers. When its client's wait ends,
-  it goes on waiting for the shadows only if the primary's answer that's kept is the client's reply.
-  If that reply is an error, it isn't kept for a comparison.
+- Carrying a request over copies nothing, and keeps the shadows' answers. The primary's answer that's
+  kept for its comparison is the one in its client's reply. If the client gets an error instead, no
+  later answer is kept.
 - A request becomes ready to compare just when all three have answered, or when it's expired with
   both old copies' answers. The sizes counted for those that wait stay within the budget.
 - Of three parsed answers, a field is listed against the candidate only if both old copies agreed on
@@ -209,13 +210,15 @@ its turn, is only tested.
 - Recording a request adds one to each of its patterns' rows and to no other, or else counts it as
   `partly_listed`. A row keeps its first example.
 - A comparison is marked as unanswered just when no answer from the candidate was kept, and as unchecked
-  just when the old copies' parsed answers disagree as a whole. One that's checked and has no difference
-  had an answer from the candidate, which was like one of theirs as a whole.
+  just when the old copies' parsed answers disagree as a whole. If it's checked and has no difference,
+  the candidate did answer, and agreed with an old copy. For objects or lists, that means only that it
+  gave an object or a list too, since what's inside may all be noise.
 - Recording a request adds one to `unanswered` or `unchecked` just when it's so marked, however full
   the report is. An unchecked one adds one to its own group's row and to no other, unless the group is
   new and those rows are full. A row keeps its first request.
-- Every accepted request is counted as a write, copied or not copied, and every copied one as
-  compared, abandoned or pending.
+- The counts add up: every accepted request is counted as a write, copied or not copied, and every
+  copied one as compared, abandoned or pending. The split between `writes` and `not_copied` is only
+  tested, and so is that the report's `compared` keeps in step with these.
 
 **Tokens** (src/login.stet, service.stet, main.stet)
 - A connection is served as a service or as the operator only after the library's check of its token
