@@ -3,87 +3,15 @@
 import contextlib
 import fcntl
 import json
-import os
 import socket
 import statistics
-import subprocess
 import termios
 import threading
 import time
 from collections import Counter
 from concurrent.futures import ThreadPoolExecutor
 
-PORT = int(os.environ["PORT"])
-ROLES = ["primary", "secondary", "candidate", "operator"]
-MAX_LINE = 1 << 20
-
-
-def token(role):
-    return f"{role}-0123456789abcdef"
-
-
-class Peer:
-    def __init__(self, role=None):
-        port = PORT + 1 if role else PORT
-        self.socket = socket.create_connection(("127.0.0.1", port), timeout=60)
-        self.socket.setsockopt(socket.IPPROTO_TCP, socket.TCP_NODELAY, 1)
-        self.input = self.socket.makefile("rb")
-        if role:
-            assert self.ask(f"login {token(role)}".encode()) == f"ok {role}".encode()
-
-    def ask(self, line):
-        self.socket.sendall(line + b"\n")
-        return self.input.readline()[:-1]
-
-    def hang_up(self):
-        self.input.close()
-        self.socket.close()
-
-
-def start_service(role, answer):
-    """Answers one request at a time, and reads nothing while it writes. Returns the marks it saw.
-    It stays silent where `answer` returns None."""
-    peer, marks = Peer(role), set()
-
-    def serve():
-        with contextlib.suppress(OSError):
-            for line in peer.input:
-                mark, number, _, body = line[:-1].split(b" ", 3)
-                marks.add(mark)
-                if (text := answer(body)) is not None:
-                    peer.socket.sendall(b"answer %s %s\n" % (number, text))
-
-    threading.Thread(target=serve, daemon=True).start()
-    return marks
-
-
-def read_report(cleared=(0,)):
-    """`cleared` has the numbers of comparisons that a reset may have cleared."""
-    operator, report = Peer("operator"), {"difference": [], "unchecked_rows": [], "noise": [], "rule": []}
-    for _ in range(int(operator.ask(b"report").split()[1])):
-        kind, row = operator.input.readline().decode().split(" ", 1)
-        if kind in ("relay", "comparisons"):
-            report.update(json.loads(row))
-        else:  # A count is named `unchecked` too.
-            report["unchecked_rows" if kind == "unchecked" else kind].append(json.loads(row))
-    assert report["copied"] - report["compared"] - report["abandoned"] - report["pending"] in cleared
-    return report
-
-
-def settled_report():
-    """Waits as an operator would, until nothing is pending."""
-    deadline = time.monotonic() + 60
-    while True:
-        report = read_report()
-        if report["pending"] == 0:
-            return report
-        assert time.monotonic() < deadline, "the comparisons never finished"
-        time.sleep(0.1)
-
-
-def run_clients(count, client):
-    with ThreadPoolExecutor(count) as pool:
-        list(pool.map(lambda number: client(Peer(), number), range(count)))
+from harness import MAX_LINE, ROLES, Peer, read_report, run, run_clients, settled_report, start_service
 
 
 def many_clients():
@@ -458,27 +386,12 @@ def primary_keeps_restarting():
     assert counts(report) == [len(reads) - reads.count(b"error lost"), 0, 0, 0, 0]
 
 
-for scene, memory, *flags in [(many_clients, "2G"), (largest_answers, "2G"), (slow_comparison, "2G"),
-                      (stuck_shadows, "2G"), (full_report, "2G"), (little_memory, "200M"),
-                      (flood_of_short_lines, "2G"), (flood_of_long_lines, "2G"),
-                      (flood_of_overlong_lines, "2G"), (endless_line, "2G"),
-                      (primary_hangs_up, "2G"), (reset_while_comparing, "2G"),
-                      (unchecked_after_full_noise, "2G"), (too_many_unchecked, "2G"),
-                      (map_of_ids, "2G"), (reversed_list, "2G"), (largest_under_rules, "2G"),
-                      (largest_carried_over, "200M", "--resend"), (primary_keeps_restarting, "2G", "--resend")]:
-    timeout = "5s" if scene is unchecked_after_full_noise else "60s"  # Only it waits out a silence.
-    tokens = ",".join(f"{role}:{token(role)}" for role in ROLES)
-    relay = subprocess.Popen(
-        [os.environ["PROGRAM"], "--listen", f"127.0.0.1:{PORT}", "--control", f"127.0.0.1:{PORT + 1}",
-         "--timeout", timeout, *flags],
-        env={**os.environ, "TOKENS": tokens, "STET_MEMORY": memory}, stdout=subprocess.PIPE)
-    try:
-        for _ in range(2):
-            assert relay.stdout.readline().startswith(b"listening"), "the relay didn't start"
-        started = time.monotonic()
-        scene()
-        print(f"{scene.__name__}: {time.monotonic() - started:.1f} s", flush=True)
-        relay.terminate()
-        assert relay.wait(7) == 0, "the relay didn't stop cleanly"
-    finally:
-        relay.kill()
+for scene in [many_clients, largest_answers, slow_comparison, stuck_shadows, full_report,
+              flood_of_short_lines, flood_of_long_lines, flood_of_overlong_lines, endless_line,
+              primary_hangs_up, reset_while_comparing, too_many_unchecked, map_of_ids, reversed_list,
+              largest_under_rules]:
+    run(scene)
+run(little_memory, memory="200M")
+run(unchecked_after_full_noise, timeout="5s")  # Only it waits out a silence.
+run(largest_carried_over, "--resend", memory="200M")
+run(primary_keeps_restarting, "--resend")
