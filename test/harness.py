@@ -18,9 +18,12 @@ def token(role):
 
 
 class Peer:
-    def __init__(self, role=None):
-        port = PORT + 1 if role else PORT
-        self.socket = socket.create_connection(("127.0.0.1", port), timeout=60)
+    def __init__(self, role=None, is_narrow=False):
+        self.socket = socket.socket()
+        if is_narrow:
+            self.socket.setsockopt(socket.SOL_SOCKET, socket.SO_RCVBUF, 64 << 10)
+        self.socket.settimeout(60)
+        self.socket.connect(("127.0.0.1", PORT + 1 if role else PORT))
         self.socket.setsockopt(socket.IPPROTO_TCP, socket.TCP_NODELAY, 1)
         self.input = self.socket.makefile("rb")
         if role:
@@ -65,11 +68,11 @@ def read_report(cleared=(0,)):
     return report
 
 
-def settled_report():
+def settled_report(cleared=(0,)):
     """Waits as an operator would, until nothing is pending."""
     deadline = time.monotonic() + 60
     while True:
-        report = read_report()
+        report = read_report(cleared)
         if report["pending"] == 0:
             return report
         assert time.monotonic() < deadline, "the comparisons never finished"
@@ -81,7 +84,7 @@ def run_clients(count, client):
         list(pool.map(lambda number: client(Peer(), number), range(count)))
 
 
-def run(scene, *flags, memory="2G", timeout="60s"):
+def run(scene, *flags, args=(), memory="2G", timeout="60s"):
     """Plays a scene against a fresh relay."""
     tokens = ",".join(f"{role}:{token(role)}" for role in ROLES)
     relay = subprocess.Popen(
@@ -92,9 +95,10 @@ def run(scene, *flags, memory="2G", timeout="60s"):
         for _ in range(2):
             assert relay.stdout.readline().startswith(b"listening"), "the relay didn't start"
         started = time.monotonic()
-        scene()
-        print(f"{scene.__name__}: {time.monotonic() - started:.1f} s", flush=True)
+        scene(*args)
+        print(scene.__name__, *args, f"took {time.monotonic() - started:.1f} s", flush=True)
         relay.terminate()
         assert relay.wait(7) == 0, "the relay didn't stop cleanly"
     finally:
         relay.kill()
+        relay.wait()

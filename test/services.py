@@ -1,0 +1,99 @@
+#!/usr/bin/env python3
+"""Runs the built relay on real sockets, with services that fall behind or hang up."""
+import select
+import time
+
+from harness import ROLES, Peer, read_report, run, settled_report, start_service
+
+BIG_READ = b"read e " + b"x" * 1_000_000
+
+
+def read_lines(service, count):
+    return [service.input.readline() for _ in range(count)]
+
+
+def has_input(service):
+    """Waits up to a second. A read that timed out would leave `input` unusable."""
+    service.socket.setblocking(False)
+    buffered = service.input.peek(1)
+    service.socket.settimeout(60)
+    return buffered or select.select([service.socket], [], [], 1)[0]
+
+
+def read_the_rest(service):
+    """Returns all the lines that come before a second of silence."""
+    lines = []
+    while has_input(service) and (line := service.input.readline()):
+        lines.append(line)
+    return lines
+
+
+def answer(service, line):
+    service.socket.sendall(b"answer %s 1\n" % line.split(b" ", 2)[1])
+
+
+def burst_for_a_slow_shadow(role, ending):
+    """The shadow gets what its sockets held of a burst that has ended, and then the next read."""
+    for other in ROLES[:3]:
+        if other != role:
+            start_service(other, lambda _: b"1")
+    shadow, client, operator = Peer(role, is_narrow=True), Peer(), Peer("operator")
+    for _ in range(40):
+        assert client.ask(BIG_READ) == b"ok 1"
+    read_lines(shadow, 10)
+    if ending == "timeout":
+        settled_report()
+    else:
+        assert read_report()["pending"] == 40
+    assert operator.ask(b"reset") == b"ok"
+    stale = len(read_the_rest(shadow))
+    assert stale <= 6, f"the {role} was sent {stale} requests that had ended"
+
+    assert client.ask(b"read e y") == b"ok 1"
+    line = shadow.input.readline()
+    assert line == b"read 41 e y\n"
+    answer(shadow, line)
+    report = settled_report(cleared=range(41))
+    assert (report["compared"], report["differed"]) == (1, 0)
+
+
+def queue_a_write_behind_reads():
+    """Returns the primary, which has read ten lines, and the clients. The write's is last."""
+    primary, clients = Peer("primary", is_narrow=True), [Peer() for _ in range(41)]
+    for client in clients[:40]:
+        client.socket.sendall(BIG_READ + b"\n")
+    time.sleep(0.3)
+    while read_report()["not_copied"] < 40:  # A busy machine may need longer.
+        time.sleep(0.05)
+    clients[40].socket.sendall(b"write pay 100\n")
+    time.sleep(0.1)
+    read_lines(primary, 10)
+    return primary, clients
+
+
+def queued_write_times_out():
+    primary, clients = queue_a_write_behind_reads()
+    assert clients[40].input.readline() == b"error timeout\n"
+    time.sleep(1)
+    marks = [line.split(b" ", 1)[0] for line in read_the_rest(primary)]
+    assert len(marks) <= 6 and b"write" not in marks, marks
+
+
+def queued_write_is_carried_over():
+    primary, clients = queue_a_write_behind_reads()
+    primary.hang_up()
+    time.sleep(0.3)
+    primary = Peer("primary")
+    lines = read_the_rest(primary)
+    assert [line.split(b" ", 2)[:2] for line in lines] == (
+        [[b"read", b"%d" % number] for number in range(1, 41)] + [[b"write", b"41"]])
+    for line in lines:
+        answer(primary, line)
+    assert [client.input.readline() for client in clients] == [b"ok 1\n"] * 41
+
+
+for shadow in ["candidate", "secondary"]:
+    run(burst_for_a_slow_shadow, args=(shadow, "timeout"), timeout="2s")
+    run(burst_for_a_slow_shadow, args=(shadow, "reset"), timeout="30s")
+run(queued_write_times_out, timeout="2s")
+run(queued_write_is_carried_over, "--resend", timeout="10s")
