@@ -1,5 +1,6 @@
 // These tests run the real main on a simulated network and clock, and play the clients and the
 // services. A service's connection is named after its role.
+import net
 import tasks
 import server/scenarios { checkpoint, close, connect_to, send_sigterm, start, wait, write_bytes }
 import ./protocol { Effect, Role }
@@ -1450,4 +1451,88 @@ test "clients that act while the primary changes each get one reply to each requ
 
     for i in 0..3 { expect receive("client-{i}") == "ok {i}\nok 1{i}\n" }
   })
+}
+
+// A service that reads only as much as it's told to. A named connection reads all that comes.
+type SlowService { socket: net.Conn, received: List<u8> = [] }
+
+fn SlowService.new(role: Role) -> SlowService {
+  :ok(socket) = Net.connect("127.0.0.1", 7001) else panic("the relay isn't listening")
+  expect Net.write(socket, "login {token_of(role.name)}\n") is :sent
+  var service = SlowService { socket }
+  service.read(100)
+  expect replace(edit service.received, []) == "ok {role.name}\n".bytes
+  service
+}
+
+// Reads `size` more bytes, or all that come if that's fewer.
+fn SlowService.read(edit self, size: Int) {
+  end = @received.size + size
+  while @received.size < end {
+    wanted = end - @received.size
+    outcome = tasks.limit_waits(5ms, () => Net.read(@socket, edit @received, wanted))
+    if outcome is not :ok(_) { return }
+  }
+}
+
+// What ends the requests that a slow service has yet to be sent.
+type Ending = timeout | reset | answered
+
+type Kilobytes = Int where 0 <= it <= 100
+
+fn check_slow_service(role: Role, ending: Ending, sizes: [Kilobytes], head_start: Int) {
+  with_server(() => {
+    for other in Role.all {
+      if other != role { log_in(other.name) }
+    }
+
+    var service = SlowService(role)
+    lines = List.filled_by(sizes.size, i => {
+      effect = if role is :primary and i % 2 == 1 { "write" } else { "read" }
+      (effect, "e {"x".repeat(sizes[i] * 1000)}\n")
+    })
+
+    for i, (effect, rest) in lines { _ = exchange("client-{i}", "{effect} {rest}") }
+    last_deadline = Clock.monotonic() + 30s
+    service.read(head_start)
+    wait(10ms)
+    match ending {
+      :timeout => wait(last_deadline - Clock.monotonic())
+      :reset => reset()
+      :answered => {
+        answers = List.filled_by(sizes.size, i => "answer {i + 1} 1\n").join("")
+        expect Net.write(service.socket, answers) is :sent
+        for other in Role.all {
+          if other != role { _ = exchange(other.name, answers) }
+        }
+      }
+    }
+
+    read_in_time = service.received.size
+    _ = exchange("newest", "read e y\n")
+    service.read(10 << 20)
+
+    // It gets the oldest requests, whole and in order, and then the newest.
+    received = service.received.utf8_lossy()
+    older = received.strip_suffix("read {sizes.size + 1} e y\n") else panic("the newest is missing")
+    count = older.count("\n")
+    expect older == List.filled_by(count, i => "{lines[i].0} {i + 1} {lines[i].1}").join("")
+    if role is :primary and ending is :reset {
+      expect count == sizes.size  // Its clients are still waiting.
+    } else {
+      // The last had been begun: it starts within the socket's 64 KB and the relay's.
+      last_start = older.trim_suffix("\n").find_last('\n') else 0
+      expect last_start <= read_in_time + (128 << 10)
+    }
+  })
+}
+
+test "a slow service is sent no request that ended before the relay began to write it" (
+  role: Role,
+  ending: Ending,
+  sizes: [Kilobytes; 8],
+  head_start: Kilobytes,
+) {
+  // The first fills the socket, so that the others queue up.
+  check_slow_service(role, ending, [100] + copy sizes[..] + [100, 0], head_start * 3000)
 }

@@ -156,6 +156,11 @@ fn write_calls(socket: net.ConnId, role: Role) {
     last take_unsent returned outbox and outbox.get(id) is some(taken) and taken.value == request
   }
 
+  // A request may end while a write waits, so none that was taken before a write is sent after it.
+  claim before protocol.call_line(_, _) {
+    after listener.Connection.send(_, _) returned _ { take_unsent called }
+  }
+
   var connection = listener.wrap_outgoing(socket, stall_timeout)
   while relay.on_unsent(role).wait_until(forever, () => Relay.has_unsent(role)) {
     var batch = List<u8>()
