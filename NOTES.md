@@ -1,10 +1,5 @@
 # Notes
 
-## Open questions
-- Should `--resend` also repeat a write that a primary was sent and didn't answer? Its ticket speaks of
-  all requests, but that write may have taken effect, and rule 3 forbids a second. So its client gets
-  `error lost` at once. Reads are carried over, and so are writes that were still queued in the relay.
-
 ## Rules that must always hold
 1. A client gets exactly the primary's answer to its own request, or is told that there is none.
 2. A client never waits for a shadow, and is never refused because of one.
@@ -23,6 +18,7 @@
 10. A client gets one reply to each request, in order, however often the primary changes.
 11. A request that's carried over is counted once. If it's compared, the primary's answer in that
     comparison is the one that its client got.
+12. The relay begins to send no service a request that has ended.
 
 ## Other rules
 - The old copies agree on two objects or two lists, and what's inside is judged by itself. So a
@@ -74,8 +70,11 @@
 - A service is disconnected if it sends a line that isn't an answer, stops for 60 s in the middle of
   a line, or leaves its socket full for 60 s. One that's only silent stays until another takes over.
   The requests that it had are not sent again, except a primary's under `--resend`.
-- A write counts as sent once the relay begins to write the batch that it's in, however little of that
-  reaches the primary.
+- A write that the relay had begun to send is never resent, since it may have taken effect and rule 3
+  forbids a second. That's from when the relay begins to write the batch that it's in, of about 64 KB
+  and one line more, however little of that reaches the primary.
+- A shadow that logs in is sent the pending requests that the relay hadn't begun to send to the last
+  one in its role.
 - A request uses up its one carry-over even if the primary left before it was sent that request.
 - A carried request whose client gets an error is `abandoned` at once, so no later answer to it counts.
 - A primary that lets a carried request time out, and has answered nothing, can be taken over, however

@@ -44,7 +44,7 @@ ENDPOINT is up to 128 printable ASCII characters with no space, and the report i
 |-|-|
 | `ok ANSWER` | This is the primary's answer. |
 | `error unavailable` | No primary is connected, so the request went nowhere. |
-| `error lost`, `error timeout`, `error answer_too_long` | The primary left, was too slow, or sent too long a line. A write may have taken effect. |
+| `error lost`, `error timeout`, `error answer_too_long` | The primary left, was too slow, or sent too long a line. A write may have taken effect, or may yet (see below). |
 | `error bad_line`, `error too_long`, `error full` | The relay didn't take the line or has no room, and closes the connection. |
 
 **Services** connect to `--control` and send `login TOKEN`. The token decides the role, and the reply
@@ -52,6 +52,11 @@ is `ok ROLE`, or else `error denied`, `error try_later` or `error taken`. A serv
 `read ID ENDPOINT BODY` or `write ID ENDPOINT BODY`. It sends back `answer ID ANSWER` on the same
 connection, in any order. A role has one service at a time, and a newcomer takes it over only if that
 one has let a request time out and has answered nothing since it was asked.
+
+A service that falls behind isn't sent requests that have ended. For the primary, those are the ones
+whose clients have their replies. For a shadow, they've timed out, been compared or been abandoned.
+Only what the relay had begun to write may still arrive: what the sockets hold, and about 64 KB and one
+line more. **A write within that may yet take effect after its client got `error timeout`.**
 
 **Operators** log in the same way. `report` is answered by `ok N` and N lines like those above, with
 the commonest differences first. `reset` clears all but the `relay` line and the rules, and abandons
@@ -188,6 +193,12 @@ its turn, is only tested.
   primary leaves and another dials in. The one exception is a read that `--resend` carries over.
   Writing what was taken to the socket once is only tested.
 
+**Requests that have ended** (src/relay.stet, service.stet)
+- A request is taken from the primary's queue only while its client is waiting, and from a shadow's
+  only while it's waiting for answers and hasn't timed out. Taking one leaves the others queued.
+- A line is made only for a request that was taken since the last write to that socket. That the lines
+  are then written at once, and about 64 KB at a time, is only tested.
+
 **Comparisons** (src/trials.stet, comparer.stet, compare.stet, report.stet)
 - A read is copied whenever all three services are connected and it fits the budget. A service's
   first answer is kept under its own request and role, unless there's no room and the request is
@@ -245,6 +256,7 @@ its turn, is only tested.
 - Under `--resend`: that model again, the order in which the next primary is sent requests, their
   timeouts, and that a client gets one reply to each, in order, while the primary keeps changing
   (src/main.tests, test/load.py).
+- How much a slow service is still sent of requests that have ended (src/main.tests, test/services.py).
 - Many clients, the largest lines, little memory, shadows that stop reading or flood the relay, and
   that the counts add up in every report that's read (test/load.py).
 

@@ -15,8 +15,7 @@ pub type Calls {
   pub readonly unsent: Outbox = Map(),
   pub readonly waiting: Map<CallId, Call> = Map(),
   pub readonly replies: Map<CallId, Reply> = Map(),
-  // `next_id` at the latest `take_unsent`
-  pub readonly taken_below: ProofOnly<CallId> = proof_only(1),
+  pub readonly taken: ProofOnly<List<CallId>> = proof_only([]),  // for any primary, ever
 }
   // An id is never used twice, so a late answer can't reach a later client.
   claim every id, _ in @waiting { id < @next_id }
@@ -33,10 +32,10 @@ pub type Calls {
   // Nothing that has been taken for a primary is in the outbox again, but a read that's carried
   // over.
   claim every id, request in @unsent {
-    id >= @taken_below or (@is_carried(id) and request.effect is :read)
+    not @taken.has(id) or (@is_carried(id) and request.effect is :read)
   }
 
-  claim @taken_below <= @next_id
+  claim every id in @taken { id < @next_id }
 
 pub fn Calls.new(resends: Bool) -> Calls { Calls { resends } }
 
@@ -102,9 +101,8 @@ pub fn Calls.close(edit self, id: CallId) -> Reply? {
   @replies.swap_remove(id)
 }
 
-pub fn Calls.take_unsent(edit self) -> Outbox {
-  claim identical(result, old @unsent) and @unsent.is_empty()
-
-  @taken_below = proof_only(@next_id)
-  replace(edit @unsent, Map())
+pub fn Calls.take_unsent(edit self, id: CallId) -> Frozen<Request>? {
+  request = try @unsent.swap_remove(id)
+  @taken = proof_only(@taken + [id])
+  request
 }

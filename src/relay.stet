@@ -7,7 +7,7 @@ import tasks
 import ./calls { Calls }
 import ./protocol { Answer, CallId, Outbox, Reply, Request, Role }
 import ./rules { RuleSet }
-import ./trials { Copies, Outcome, Sample, Trials }
+import ./trials { CopiedRequest, Outcome, Sample, Trials }
 
 const reply_arrived = tasks.Notify.new()
 const outbox_filled = tasks.Notify.new()
@@ -28,6 +28,7 @@ pub shared port Relay = Switchboard {
   is_ousted,
   submit,
   has_unsent,
+  unsent_ids,
   take_for_primary,
   take_for_secondary,
   take_for_candidate,
@@ -77,8 +78,8 @@ pub type Switchboard {
   // No trial is left over from an earlier request with the same id.
   claim every id, _ in @trials.open { id < @calls.next_id }
 
-  // Nothing winds the ids back, not even a new primary. `take_for_primary` relies on this.
-  claim every method { @calls.taken_below >= old @calls.taken_below }
+  // Nothing forgets what was taken, not even a new primary. `take_for_primary` relies on this.
+  claim every method { (old @calls.taken).is_prefix_of(@calls.taken) }
 
   // A request that waits for the primary is never changed. Only `submit` adds one, and only `leave`
   // queues one again.
@@ -358,41 +359,73 @@ fn prompt(role: Role, deadline: MonotonicTime, edit answer_due: Map<Role, Monoto
   on_unsent(role).wake_all()
 }
 
-pub fn Switchboard.has_unsent(self, role: Role) -> Bool {
+fn Switchboard.outbox(self, role: Role) -> read Outbox {
   match role {
-    :primary => not @calls.unsent.is_empty()
-    :secondary => not @trials.for_secondary.is_empty()
-    :candidate => not @trials.for_candidate.is_empty()
+    :primary => @calls.unsent
+    :secondary => @trials.for_secondary
+    :candidate => @trials.for_candidate
   }
 }
 
-pub fn Switchboard.take_for_primary(edit self) -> Outbox {
-  claim identical(result, old @calls.unsent)
+pub fn Switchboard.has_unsent(self, role: Role) -> Bool { not @outbox(role).is_empty() }
 
-  // No request is handed out twice, to this primary or to a later one, since each batch's ids are
-  // above all those of the batches before it. The one exception is a read that's carried over.
-  claim every id, request in result {
-    id < @calls.taken_below
-      and (old @calls.taken_below <= id or (@calls.is_carried(id) and request.effect is :read))
+// They're in no set order.
+pub fn Switchboard.unsent_ids(self, role: Role) -> List<CallId> { @outbox(role).keys() }
+
+// Takes a request that's about to be written. Returns none if it has ended.
+pub fn Switchboard.take_for_primary(edit self, id: CallId) -> Frozen<Request>? {
+  claim result == (old @calls.unsent).get(id)
+  claim every other: CallId { other == id or is_call_untouched(old @calls, @calls, other) }
+
+  // No primary is sent a request whose client has its reply.
+  claim result is none or (@calls.waiting.has(id) and not @has_reply(id))
+
+  // No request is handed out twice, to this primary or to a later one. The one exception is a read
+  // that's carried over.
+  claim if result is some(request) {
+    @calls.taken.has(id)
+      and (not (old @calls.taken).has(id) or (@calls.is_carried(id) and request.effect is :read))
   }
 
-  @calls.take_unsent()
+  @calls.take_unsent(id)
 }
 
-pub fn Switchboard.take_for_secondary(edit self) -> Copies {
-  claim looks_the_same_to_clients(self, old self)
-  claim identical(result.outbox, old @trials.for_secondary) and @trials.for_secondary.is_empty()
-
-  @lines_owed[Int(Role.secondary)] += @trials.for_secondary.size
-  @trials.take_for_secondary()
+// What a shadow should be sent under `id`: nothing if it has had it, or if the trial has timed out,
+// been compared or been abandoned.
+spec fn copy_to_send(
+  state: Trials,
+  queued: Outbox,
+  id: CallId,
+  now: MonotonicTime,
+) -> Frozen<Request>? {
+  trial = try state.open.get(id)
+  if queued.has(id) and now < trial.deadline { trial.request } else { none }
 }
 
-pub fn Switchboard.take_for_candidate(edit self) -> Copies {
+pub fn Switchboard.take_for_secondary(edit self, id: CallId, now: MonotonicTime) -> CopiedRequest? {
   claim looks_the_same_to_clients(self, old self)
-  claim identical(result.outbox, old @trials.for_candidate) and @trials.for_candidate.is_empty()
+  claim result?.request == copy_to_send(old @trials, old @trials.for_secondary, id, now)
+  claim not @trials.for_secondary.has(id)
+  claim every other: CallId {
+    other == id or is_trial_untouched(old @trials, @trials, other)
+  }
 
-  @lines_owed[Int(Role.candidate)] += @trials.for_candidate.size
-  @trials.take_for_candidate()
+  copied = try @trials.take_for_secondary(id, now)
+  @lines_owed[Int(Role.secondary)] += 1
+  copied
+}
+
+pub fn Switchboard.take_for_candidate(edit self, id: CallId, now: MonotonicTime) -> CopiedRequest? {
+  claim looks_the_same_to_clients(self, old self)
+  claim result?.request == copy_to_send(old @trials, old @trials.for_candidate, id, now)
+  claim not @trials.for_candidate.has(id)
+  claim every other: CallId {
+    other == id or is_trial_untouched(old @trials, @trials, other)
+  }
+
+  copied = try @trials.take_for_candidate(id, now)
+  @lines_owed[Int(Role.candidate)] += 1
+  copied
 }
 
 pub fn Switchboard.receive(edit self, role: Role, id: CallId, answer: Answer) {

@@ -3,14 +3,17 @@ test "a shadow may send a line for each request that it was sent, however late" 
   for role in Role.all { expect relay.join(role) }
   request = Frozen.of(Request { effect: :read, endpoint: "user", body: [] })
   for _ in 0..2 {
-    _ = relay.submit(request, Frozen.of(rules.no_rules), Clock.monotonic())
+    _ = relay.submit(request, Frozen.of(rules.no_rules), Clock.monotonic() + 1s)
   }
 
   expect not relay.count_line(:secondary)
 
-  _ = relay.take_for_secondary()
-  _ = relay.take_for_candidate()
-  relay.expire(Clock.monotonic())
+  for id in 1..=2 {
+    _ = relay.take_for_secondary(id, Clock.monotonic())
+    _ = relay.take_for_candidate(id, Clock.monotonic())
+  }
+
+  relay.expire(Clock.monotonic() + 1s)
   expect relay.count_line(:secondary) and relay.count_line(:secondary)
   expect not relay.count_line(:secondary)
 

@@ -2,7 +2,7 @@
 import net
 import tasks
 import server/listener
-import ./protocol { Outbox, Role }
+import ./protocol { CallId, Request, Role }
 import ./relay { Relay }
 
 const stall_timeout = 60s  // How long a service may read nothing, or pause in the middle of a line.
@@ -151,9 +151,9 @@ fn write_calls(socket: net.ConnId, role: Role) {
 
   // A line is made only for a request that was just taken from this role's outbox, under its own
   // id.
-  claim before take_unsent(taker) { taker == role }
+  claim before take_unsent(taker, _) { taker == role }
   claim before protocol.call_line(id, request) {
-    last take_unsent returned outbox and outbox.get(id) is some(taken) and taken.value == request
+    last take_unsent(_, taken_id) returned some(taken) and taken_id == id and taken.value == request
   }
 
   // A request may end while a write waits, so none that was taken before a write is sent after it.
@@ -164,12 +164,12 @@ fn write_calls(socket: net.ConnId, role: Role) {
   var connection = listener.wrap_outgoing(socket, stall_timeout)
   while relay.on_unsent(role).wait_until(forever, () => Relay.has_unsent(role)) {
     var batch = List<u8>()
-    requests = take_unsent(role)
 
     // The oldest goes first. An outbox isn't in order once a request has ended or been carried
     // over.
-    for id in requests.keys().sorted() {
-      batch.append(protocol.call_line(id, requests[id].value))
+    for id in Relay.unsent_ids(role).sorted() {
+      request = take_unsent(role, id) else continue
+      batch.append(protocol.call_line(id, request.value))
       if batch.size >= batch_size { connection.send(replace(edit batch, [])) }
     }
 
@@ -177,14 +177,15 @@ fn write_calls(socket: net.ConnId, role: Role) {
   }
 }
 
-fn take_unsent(role: Role) -> Outbox {
-  claim before Relay.take_for_primary() { role is :primary }
-  claim before Relay.take_for_secondary() { role is :secondary }
-  claim before Relay.take_for_candidate() { role is :candidate }
+// Returns none if the request has ended.
+fn take_unsent(role: Role, id: CallId) -> Frozen<Request>? {
+  claim before Relay.take_for_primary(taken) { role is :primary and taken == id }
+  claim before Relay.take_for_secondary(taken, _) { role is :secondary and taken == id }
+  claim before Relay.take_for_candidate(taken, _) { role is :candidate and taken == id }
 
   match role {
-    :primary => Relay.take_for_primary()
-    :secondary => Relay.take_for_secondary().outbox
-    :candidate => Relay.take_for_candidate().outbox
+    :primary => Relay.take_for_primary(id)
+    :secondary => Relay.take_for_secondary(id, Clock.monotonic())?.request
+    :candidate => Relay.take_for_candidate(id, Clock.monotonic())?.request
   }
 }

@@ -28,9 +28,9 @@ pub data Trial {
 // How a trial ends. It's `compared` once its findings are in the report.
 pub type Outcome = compared | abandoned
 
-// Requests on their way to a shadow. The type carries the rule to the task that writes them.
-pub type Copies { pub readonly outbox: Outbox }
-  claim every _, request in @outbox { request.effect is :read }
+// A request on its way to a shadow. The type carries the rule to the task that writes it.
+pub type CopiedRequest { pub readonly request: Frozen<Request> }
+  claim @request.effect is :read
 
 pub type Trials {
   pub readonly max_bytes: Size,
@@ -252,12 +252,19 @@ pub fn Trials.abandon(edit self, id: CallId) {
   @abandoned += 1
 }
 
-pub fn Trials.take_for_secondary(edit self) -> Copies {
-  Copies { outbox: replace(edit @for_secondary, Map()) }
+pub fn Trials.take_for_secondary(edit self, id: CallId, now: MonotonicTime) -> CopiedRequest? {
+  request = try @for_secondary.swap_remove(id)
+  if @is_in_time(id, now) { CopiedRequest { request } } else { none }
 }
 
-pub fn Trials.take_for_candidate(edit self) -> Copies {
-  Copies { outbox: replace(edit @for_candidate, Map()) }
+pub fn Trials.take_for_candidate(edit self, id: CallId, now: MonotonicTime) -> CopiedRequest? {
+  request = try @for_candidate.swap_remove(id)
+  if @is_in_time(id, now) { CopiedRequest { request } } else { none }
+}
+
+// A trial that has timed out stays open until the next `expire`.
+fn Trials.is_in_time(self, id: CallId, now: MonotonicTime) -> Bool {
+  @open.get(id) is some(trial) and now < trial.deadline
 }
 
 pub fn Trials.take_ready(edit self) -> Sample? {
