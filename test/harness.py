@@ -18,7 +18,7 @@ def token(role):
 
 
 class Peer:
-    def __init__(self, role=None, is_narrow=False):
+    def __init__(self, role=None, is_narrow=False, logs_in=True):
         self.socket = socket.socket()
         if is_narrow:
             self.socket.setsockopt(socket.SOL_SOCKET, socket.SO_RCVBUF, 64 << 10)
@@ -26,8 +26,9 @@ class Peer:
         self.socket.connect(("127.0.0.1", PORT + 1 if role else PORT))
         self.socket.setsockopt(socket.IPPROTO_TCP, socket.TCP_NODELAY, 1)
         self.input = self.socket.makefile("rb")
-        if role:
-            assert self.ask(f"login {token(role)}".encode()) == f"ok {role}".encode()
+        if role and logs_in:
+            reply = self.ask(f"login {token(role)}".encode())
+            assert reply == f"ok {role}".encode(), reply
 
     def ask(self, line):
         self.socket.sendall(line + b"\n")

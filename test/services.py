@@ -3,21 +3,22 @@
 import select
 import time
 
-from harness import ROLES, Peer, read_report, run, settled_report, start_service
+from harness import ROLES, Peer, read_report, run, settled_report, start_service, token
 
 BIG_READ = b"read e " + b"x" * 1_000_000
+LONG_ANSWER = b"x" * 1000
 
 
 def read_lines(service, count):
     return [service.input.readline() for _ in range(count)]
 
 
-def has_input(service):
-    """Waits up to a second. A read that timed out would leave `input` unusable."""
+def has_input(service, seconds=1):
+    """This doesn't just read, since a read that timed out would leave `input` unusable."""
     service.socket.setblocking(False)
     buffered = service.input.peek(1)
     service.socket.settimeout(60)
-    return buffered or select.select([service.socket], [], [], 1)[0]
+    return buffered or select.select([service.socket], [], [], seconds)[0]
 
 
 def read_the_rest(service):
@@ -92,8 +93,42 @@ def queued_write_is_carried_over():
     assert [client.input.readline() for client in clients] == [b"ok 1\n"] * 41
 
 
+def answer_all_but(count):
+    """200 clients wait for a primary, which answers all but the last `count` in one write."""
+    primary, clients, answers = Peer("primary"), [Peer() for _ in range(200)], []
+    for client in clients:
+        client.socket.sendall(b"read e a\n")
+        answers.append(b"answer %s %s\n" % (primary.input.readline().split()[1], LONG_ANSWER))
+    primary.socket.sendall(b"".join(answers[:200 - count]))
+    return primary, clients
+
+
+def replaced_just_after_a_hang_up():
+    primary, clients = answer_all_but(1)
+    primary.hang_up()
+    primary = Peer("primary")
+    line = primary.input.readline()
+    assert line == b"read 200 e a\n"
+    answer(primary, line)
+    assert [client.input.readline() for client in clients] == [b"ok %s\n" % LONG_ANSWER] * 199 + [b"ok 1\n"]
+    assert not has_input(primary, seconds=0.05)
+
+
+def rival_of_a_primary_that_stays():
+    primary, clients = answer_all_but(0)
+    started = time.monotonic()
+    assert Peer("primary", logs_in=False).ask(b"login " + token("primary").encode()) == b"error taken"
+    assert time.monotonic() - started < 3
+    assert [client.input.readline() for client in clients] == [b"ok %s\n" % LONG_ANSWER] * 200
+    clients[0].socket.sendall(b"read e b\n")
+    assert primary.input.readline() == b"read 201 e b\n"
+
+
 for shadow in ["candidate", "secondary"]:
     run(burst_for_a_slow_shadow, args=(shadow, "timeout"), timeout="2s")
     run(burst_for_a_slow_shadow, args=(shadow, "reset"), timeout="30s")
 run(queued_write_times_out, timeout="2s")
 run(queued_write_is_carried_over, "--resend", timeout="10s")
+for _ in range(10):
+    run(replaced_just_after_a_hang_up, "--resend", timeout="10s")
+run(rival_of_a_primary_that_stays, "--resend", timeout="10s")
