@@ -1536,3 +1536,58 @@ test "a slow service is sent no request that ended before the relay began to wri
   // The first fills the socket, so that the others queue up.
   check_slow_service(role, ending, [100] + copy sizes[..] + [100, 0], head_start * 3000)
 }
+
+type Count = Int where 0 <= it <= 4
+
+// How things stand with a service when it hangs up.
+data Farewell {
+  role: Role,
+  answers: Count,  // that it sends just before
+  size: Kilobytes,
+  had_stalled: Bool,
+  has_full_socket: Bool,
+  stops_mid_line: Bool,
+}
+
+fn check_handover(farewell: Farewell) {
+  Farewell { role, answers, size, .. } = farewell
+  with_server(() => {
+    for other in Role.all {
+      if other != role { log_in(other.name) }
+    }
+
+    var holder = SlowService(role)
+    _ = exchange("early", "read e early\n")
+    if farewell.had_stalled { wait(31s) }
+    text = "x".repeat(size * 1000)
+    last_lines = List.filled_by(answers, i => "answer {i + 2} {text}\n").join("")
+    for i in 0..answers { _ = exchange("client-{i}", "read e {i}\n") }
+    for other in Role.all {
+      if other != role { _ = exchange(other.name, last_lines) }
+    }
+
+    holder.read(1000)
+    if farewell.has_full_socket { _ = exchange("late", "read e {"x".repeat(200_000)}\n") }
+    use_control_port("newcomer")
+    expect exchange("newcomer", "login ") == ""
+    reply = simulate(only: [], () => {
+      expect Net.write(holder.socket, last_lines) is :sent
+      if farewell.stops_mid_line {
+        expect Net.write(holder.socket, "answer 1 half a li") is :sent
+      }
+
+      Net.close(holder.socket)
+      write_bytes("newcomer", "{token_of(role.name)}\n", 3s)
+    })
+
+    expect reply.bytes() == "ok {role.name}\n".bytes
+    for i in 0..answers { expect exchange("client-{i}") == "ok {text}\n" }
+    expect compared() == comparisons([answers, 0, 0, 0, 0, 0])
+  })
+}
+
+test "a newcomer gets a role whose holder has hung up, and the holder's last answers count" (
+  farewell: Farewell,
+) {
+  check_handover(farewell)
+}
