@@ -81,6 +81,9 @@
   little of the timeout was left for it.
 - Answers that reached the relay before a service hung up still count. They get 2 s to be read, which
   is too little only for a shadow that's being read slowly.
+- A newcomer waits 2.5 s for its role, and gets it if the holder leaves meanwhile. Of several, any one
+  may get it. One that closes its sending side while it waits gets `error taken`.
+- A stalled service is taken over at once, or up to 2 s later if it has sent something that's unread.
 - Wrong tokens are throttled only if they're short and come from a public address, so tokens have to
   be random.
 - At SIGTERM, requests that the primary already has get up to about 10 s to be answered. No primary can

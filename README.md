@@ -50,8 +50,13 @@ ENDPOINT is up to 128 printable ASCII characters with no space, and the report i
 **Services** connect to `--control` and send `login TOKEN`. The token decides the role, and the reply
 is `ok ROLE`, or else `error denied`, `error try_later` or `error taken`. A service is then sent
 `read ID ENDPOINT BODY` or `write ID ENDPOINT BODY`. It sends back `answer ID ANSWER` on the same
-connection, in any order. A role has one service at a time, and a newcomer takes it over only if that
-one has let a request time out and has answered nothing since it was asked.
+connection, in any order.
+
+A role has one service at a time. A newcomer gets it if the holder has hung up, whose last answers
+still count, or if the holder has let a request time out and has answered nothing since it was asked.
+Otherwise it gets `error taken`, which may take up to 3 s. A shadow that's being read slowly, for
+sending more lines than it was sent requests or one that's too long, may keep its role after a hang-up
+until it's been read. **So a service that gets `error taken` should try again.**
 
 A service that falls behind isn't sent requests that have ended. For the primary, those are the ones
 whose clients have their replies. For a shadow, they've timed out, been compared or been abandoned.
@@ -256,7 +261,8 @@ its turn, is only tested.
 - Under `--resend`: that model again, the order in which the next primary is sent requests, their
   timeouts, and that a client gets one reply to each, in order, while the primary keeps changing
   (src/main.tests, test/load.py).
-- How much a slow service is still sent of requests that have ended (src/main.tests, test/services.py).
+- How much a slow service is still sent of requests that have ended, and that a newcomer gets a role
+  whose holder has hung up (src/main.tests, test/services.py).
 - Many clients, the largest lines, little memory, shadows that stop reading or flood the relay, and
   that the counts add up in every report that's read (test/load.py).
 

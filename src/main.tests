@@ -60,6 +60,18 @@ fn is_last_reply(connection: Str, text: Str, expected: Str) -> Bool {
   reply.bytes() == expected.bytes and reply.is_closed()
 }
 
+// Returns what a service that logs in on the named connection is sent within 3 s.
+fn ask_for_role(connection: Str, role: Str) -> Text {
+  use_control_port(connection)
+  write_bytes(connection, "login {token_of(role)}\n", 3s).bytes().utf8_lossy()
+}
+
+fn is_turned_away(connection: Str, role: Str) -> Bool {
+  use_control_port(connection)
+  reply = write_bytes(connection, "login {token_of(role)}\n", 3s)
+  reply.bytes() == "error taken\n".bytes and reply.is_closed()
+}
+
 test "a token decides the role, and a wrong one gets nothing" {
   with_server(() => {
     log_in_services()
@@ -97,8 +109,7 @@ test "a role has one service at a time, however long it's quiet" {
   with_server(() => {
     log_in("primary")
     wait(5m)
-    use_control_port("rival")
-    expect is_last_reply("rival", "login {token_of("primary")}\n", "error taken\n")
+    expect is_turned_away("rival", "primary")
     close("primary")
     log_in("primary")
   })
@@ -106,9 +117,8 @@ test "a role has one service at a time, however long it's quiet" {
 
 test "of several services that log in at once, one gets the role" {
   with_server(() => {
-    for i in 0..3 { use_control_port("service-{i}") }
     replies = simulate(only: [], () => {
-      tasks.map_index(3, i => send("service-{i}", "login {token_of("candidate")}\n"))
+      tasks.map_index(3, i => ask_for_role("service-{i}", "candidate"))
     })
 
     expect replies.sorted() == ["error taken\n", "error taken\n", "ok candidate\n"]
@@ -592,8 +602,7 @@ fn Model.join(edit self, role: Role) {
 
 // A rival gets a role just when its service has stalled. This one leaves again at once.
 fn Model.rival(edit self, role: Role) {
-  use_control_port("rival")
-  reply = send("rival", "login {token_of(role.name)}\n")
+  reply = ask_for_role("rival", role.name)
   close("rival")
   if @stalled.has(role) {
     expect is_last_reply(role.name, "", "")
@@ -620,7 +629,7 @@ fn Model.act(edit self, action: Action) {
       @join(:primary)
     }
     :time_out => {
-      wait(31s)
+      wait(51s)
       @stalled = @asked
       for id in 1..=@calls.size {
         @tell(id, "error timeout")
@@ -662,7 +671,9 @@ fn Model.expect_counts(self) {
 }
 
 fn check_against_model(actions: [Action], resends: Bool) {
-  with_server(flags: if resends { ["--resend"] } else { [] }, scenario: () => {
+  // Each rival that's turned away may take 3 s, and that mustn't add up to a timeout.
+  flags: List<Text> = if resends { ["--timeout", "50s", "--resend"] } else { ["--timeout", "50s"] }
+  with_server(flags: flags, scenario: () => {
     log_in_services()
     var model = Model { resends }
     opening: List<Action> = [:request(:read), :request(:write), :request(:read)]
@@ -732,9 +743,8 @@ test "of several services that come to replace a stalled one, one gets the role"
     _ = send("a", "read big {"x".repeat(each(1, 200_000))}\n")
     if each(true, false) { _ = write_bytes(role.name, "answer 1 half a li", 0s) }
     wait(31s)
-    for i in 0..3 { use_control_port("service-{i}") }
     replies = simulate(only: [], () => {
-      tasks.map_index(3, i => send("service-{i}", "login {token_of(role.name)}\n"))
+      tasks.map_index(3, i => ask_for_role("service-{i}", role.name))
     })
 
     expect replies.sorted() == ["error taken\n", "error taken\n", "ok {role.name}\n"]
@@ -746,14 +756,12 @@ test "a service keeps its role while it has time to answer, or if it answers oth
     log_in("primary")
     _ = send("a", "read slow\n")
     wait(29s)
-    use_control_port("early")
-    expect is_last_reply("early", "login {token_of("primary")}\n", "error taken\n")
+    expect is_turned_away("early", "primary")
 
     _ = send("b", "read other\n")
     answer("primary", 2, each("fine", "x".repeat(protocol.max_line_size)))
     wait(40s)
-    use_control_port("late")
-    expect is_last_reply("late", "login {token_of("primary")}\n", "error taken\n")
+    expect is_turned_away("late", "primary")
   })
 }
 
@@ -1381,10 +1389,9 @@ test "a primary can be taken over once a carried request that it was sent has ti
     close("primary")
     wait(2s)
     expect next_primary("q") == "read 2 e b\nread 3 e c\n"
-    use_control_port("early")
-    expect is_last_reply("early", "login {token_of("primary")}\n", "error taken\n")
+    expect is_turned_away("early", "primary")
 
-    wait(2s)
+    // That took long enough for the second to time out.
     expect next_primary("r") == ""
     for client in ["a", "b"] { expect exchange(client) == "error timeout\n" }
     expect exchange("c") == "error lost\n"
@@ -1425,7 +1432,7 @@ test "a shutdown waits for the answer to a carried request that a primary has" {
 test "clients that act while the primary changes each get one reply to each request, in order" {
   with_resend(timeout: "30s", scenario: () => {
     simulate(only: [], () => {
-      _ = tasks.map_index(3, i => exchange("client-{i}", "read e {i}\nread e 1{i}\n"))
+      _ = tasks.map_index(3, i => send("client-{i}", "read e {i}\nread e 1{i}\n"))
       close("primary")
       use_control_port("primary")
       (early, _) = tasks.all(
@@ -1576,6 +1583,8 @@ fn check_handover(farewell: Farewell) {
         expect Net.write(holder.socket, "answer 1 half a li") is :sent
       }
 
+      // Closing a full socket resets it, and the simulated network then drops what's still unread.
+      if farewell.has_full_socket { wait(100ms) }
       Net.close(holder.socket)
       write_bytes("newcomer", "{token_of(role.name)}\n", 3s)
     })
@@ -1590,4 +1599,39 @@ test "a newcomer gets a role whose holder has hung up, and the holder's last ans
   farewell: Farewell,
 ) {
   check_handover(farewell)
+}
+
+test "a newcomer that gives up waiting doesn't use up a request's carry-over" {
+  with_resend(timeout: "10s", scenario: () => {
+    _ = exchange("a", "read e a\n")
+    expect exchange("primary") == "read 1 e a\n"
+    use_control_port("impatient")
+    expect send("impatient", "login {token_of("primary")}\n") == ""
+    close("impatient")
+    wait(100ms)
+    close("primary")
+    wait(100ms)
+
+    expect next_primary("q") == "read 1 e a\n"
+    answer("q", 1, "1")
+    expect exchange("a") == "ok 1\n"
+  })
+}
+
+test "of several services that wait for a role, one gets it when its holder hangs up" {
+  role = each(Role.all).name
+  with_server(() => {
+    log_in(role)
+    (replies, _) = simulate(only: [], () => {
+      tasks.all(
+        () => tasks.map_index(3, i => ask_for_role("service-{i}", role)),
+        () => {
+          wait(1s)
+          close(role)
+        },
+      )
+    })
+
+    expect replies.sorted() == ["error taken\n", "error taken\n", "ok {role}\n"]
+  })
 }

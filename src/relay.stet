@@ -26,6 +26,7 @@ pub shared port Relay = Switchboard {
   give_up_if_no_primary,
   oust_if_stalled,
   is_ousted,
+  is_free,
   submit,
   has_unsent,
   unsent_ids,
@@ -303,6 +304,8 @@ pub fn Switchboard.oust_if_stalled(edit self, role: Role, now: MonotonicTime) {
 }
 
 pub fn Switchboard.is_ousted(self, role: Role) -> Bool { @ousted.has(role) }
+
+pub fn Switchboard.is_free(self, role: Role) -> Bool { not @connected.has(role) }
 
 // Queues a request for the primary, and for both shadows if it can be copied. Returns none if
 // there's no primary.

@@ -6,8 +6,8 @@ import ./protocol { CallId, Request, Role }
 import ./relay { Relay }
 
 const stall_timeout = 60s  // How long a service may read nothing, or pause in the middle of a line.
-const last_answers_timeout = 2s  // How long a service is still read once it can't be written to.
-const handover_timeout = 5s  // How long a newcomer waits for an ousted service to leave.
+const last_answers_timeout = 2s  // How long a service that has to leave is still read.
+const handover_timeout = last_answers_timeout + 500ms  // How long a newcomer waits for its role.
 const batch_size = 64 << 10  // Small requests are joined into writes of about this size.
 const drain_check_interval = 250ms
 const never_woken = tasks.Notify.new()
@@ -35,8 +35,10 @@ pub fn serve(edit connection: listener.Connection, role: Role) {
   claim if succeeds or fails { (Relay.leave called) == (Relay.join returned true) }
 
   Relay.oust_if_stalled(role, Clock.monotonic())
-  _ = relay.on_seat(role).wait_until(handover_timeout, () => not Relay.is_ousted(role))
-  if not Relay.join(role) { return connection.send("error taken\n") }
+  if not wait_for_seat(edit connection, role) or not Relay.join(role) {
+    return connection.send("error taken\n")
+  }
+
   seat = Seat { role }
   Log.line("the {role.name} joined")
 
@@ -49,9 +51,18 @@ pub fn serve(edit connection: listener.Connection, role: Role) {
     () => read_answers(edit connection, role),
     () => tasks.cancel_when(
       () => write_while_possible(socket, role),
-      () => wait_until_ousted(role),
+      () => wait_until_ousted(socket, role),
     ),
   )
+}
+
+// A holder that has hung up looks like one that's still there until all that it sent has been read,
+// so a newcomer waits for either. Returns false if the role stays taken. It also does if the
+// newcomer hangs up first, since that one would only use up the requests' one carry-over.
+fn wait_for_seat(edit connection: listener.Connection, role: Role) -> Bool {
+  Relay.is_free(role)
+    or connection.wait_for(relay.on_seat(role), handover_timeout, () => Relay.is_free(role))
+      is :condition_met
 }
 
 fn write_while_possible(socket: net.ConnId, role: Role) {
@@ -63,10 +74,12 @@ fn write_while_possible(socket: net.ConnId, role: Role) {
   }
 }
 
-fn wait_until_ousted(role: Role) {
-  if relay.on_seat(role).wait_until(forever, () => Relay.is_ousted(role)) {
-    Log.line("the {role.name} has stopped answering, and another wants its role")
-  }
+fn wait_until_ousted(socket: net.ConnId, role: Role) {
+  if not relay.on_seat(role).wait_until(forever, () => Relay.is_ousted(role)) { return }
+  Log.line("the {role.name} has stopped answering, and another wants its role")
+
+  // It may have answered and hung up just now. The reader then ends by itself, after those answers.
+  if Net.peek(socket) is not :quiet { _ = tasks.sleep(last_answers_timeout) }
 }
 
 fn read_answers(edit connection: listener.Connection, role: Role) {
