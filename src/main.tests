@@ -1635,3 +1635,27 @@ test "of several services that wait for a role, one gets it when its holder hang
     expect replies.sorted() == ["error taken\n", "error taken\n", "ok {role}\n"]
   })
 }
+
+test "a name that's cut isn't taken for one that wasn't, and can't have a rule" {
+  a = "a".repeat(197)
+  usual = "\{\"{a}\":1,\"{a}😀x\":1}"
+  with_services(() => {
+    play(1, "read e 1", [usual, usual, "\{\"{a}\":1,\"{a}😀x\":2}"].map(text => copy text.bytes))
+    row = `difference {"endpoint":"e","field":"$.A…","kind":"wrong_value","count":1,"request":"1","example":{"at":"$.A…","old_copies":1,"candidate":2}}`.replace(
+      "A",
+      a,
+    )
+    expect settled_report()[1..] == [row]
+
+    log_in("operator")
+    for line in ["rule e ignore $.{a}…", "rule e ignore $.a…", "unrule e $.a…"] {
+      expect exchange("operator", "{line}\n") == "error bad_rule\n"
+    }
+
+    expect exchange("operator", "rule e ignore $.{a}\n") == "ok\n"
+    close("operator")
+    play(2, "read e 2", [usual, usual, "\{\"{a}\":2,\"{a}😀x\":2}"].map(text => copy text.bytes))
+    expect settled_report().filter(line => line.starts_with("difference "))
+      == [row.replace(`"count":1`, `"count":2`)]
+  })
+}
