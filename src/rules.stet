@@ -32,6 +32,9 @@ pub fn RuleSet.get(self, field: Str) -> read Rule? {
   claim if result is some(rule) { rule.field == field and @all.any(each => each.value == rule) }
   claim result is not none or every rule in @all { rule.field != field }
 
+  // A name that was cut may stand for many fields, so it never has a rule.
+  claim if field.ends_with("…") { result is none }
+
   rule = try @all.get(@place_of(field))
   if rule.field == field { rule.value } else { none }
 }
