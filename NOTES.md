@@ -19,6 +19,7 @@
 11. A request that's carried over is counted once. If it's compared, the primary's answer in that
     comparison is the one that its client got.
 12. The relay begins to send no service a request that has ended.
+13. A name that was cut is never shown as, or given the rule of, one that wasn't.
 
 ## Other rules
 - The old copies agree on two objects or two lists, and what's inside is judged by itself. So a
@@ -46,7 +47,7 @@
   first that was sent.
 - An example shows 80 bytes of the request and of each value, starting near the first byte that
   differs. A list, an object or a longer number is shown as a string, so only the `kind` tells it from
-  one. A field's name is cut at 200 bytes, and names that are the same up to there share a row.
+  one. Names that are cut, and are the same up to there, share a row.
 - The report lists 10,000 differences, at most 1,000 of them for one endpoint, 10,000 groups of
   unchecked requests and 10,000 noisy fields. Further unchecked requests are still counted. Further
   noise is ignored as usual, but isn't listed.

@@ -111,6 +111,10 @@ the field has, and removes that with `unrule ENDPOINT FIELD`. FIELD is the rest 
 bytes, spelled just as the report's `field` is. The reply is `ok`, `error bad_rule`, `error no_rule` or
 `error too_many_rules` (over 1,000 in all), and the connection stays open.
 
+The report cuts a name of over 200 bytes, which then ends in `…`, in `field` and in `at`. **A cut name
+can't have a rule,** so a FIELD that ends in `…` gets `error bad_rule`. A rule on a field further
+out, such as `ignore` or `map`, still applies.
+
 | HOW | Means |
 |-|-|
 | `ignore` | The field and all inside it give no difference or noise, even if missing or extra. It can't be `$`. |
@@ -221,6 +225,7 @@ its turn, is only tested.
 - Those two hold under any rules. A comparison is marked as excused just when it has no difference and
   would have had one without rules, and recording it then adds one to `excused`.
 - A request is compared by the rules that its endpoint had when it was submitted.
+- No rule is ever found for a name that ends in `…`. That every cut name does is only tested.
 - A difference has the right kind, and its example is made from that field's values. A null, a
   boolean, or a number or string of up to 80 bytes is shown whole.
 - Recording a request adds one to each of its patterns' rows and to no other, or else counts it as

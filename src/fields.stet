@@ -66,6 +66,7 @@ pub fn exact_name(path: [Step]) -> Text { name(path, has_positions: true) }
 // Names a field together with its likes in a list's other items, as in `$.items[*].price`.
 pub fn general_name(path: [Step]) -> Text { name(path, has_positions: false) }
 
+// A name that's cut ends in `…`, and no other does.
 fn name(path: [Step], has_positions: Bool) -> Text {
   var text = "$"
   for step in path {
@@ -78,11 +79,16 @@ fn name(path: [Step], has_positions: Bool) -> Text {
         shown = member.first_bytes(max_name_size)
         is_plain = not shown.is_empty() and shown.bytes.all(byte => plain_name.has(byte))
         text.add(if is_plain { ".{shown}" } else { "[{json.quote(shown)}]" })
+
+        // A member is cut between characters, so what's left of it may fit.
+        if shown.size < member.size { return cut(text) }
       }
     }
 
-    if text.size > max_name_size { return "{text.first_bytes(max_name_size)}…" }
+    if text.size > max_name_size { return cut(text) }
   }
 
   text
 }
+
+fn cut(text: Str) -> Text { "{text.first_bytes(max_name_size)}…" }
