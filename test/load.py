@@ -200,6 +200,23 @@ def full_report():
     assert report["partly_listed"] == 2
 
 
+def much_noise():
+    """A noisy field that comes after thousands of others is still listed, or counted in its row."""
+    def answer(value):
+        return lambda body: json.dumps(
+            {"seen": {f"u{i}": value for i in range(int(body))}, "total": value}).encode()
+
+    for value, role in enumerate(ROLES[:3], 1):
+        start_service(role, answer(value))
+    client = Peer()
+    for members, rows, count in [(1000, 1001, 1), (20_000, 10_000, 2)]:
+        assert client.ask(b"read e %d" % members).startswith(b"ok ")
+        report = settled_report()
+        noise = {row["field"]: row["count"] for row in report["noise"]}
+        found = (len(noise), noise.get("$.total"), report["differed"])
+        assert found == (rows, count, 0), found
+
+
 def counts(report):
     return [report[name] for name in ["compared", "differed", "partly_listed", "unchecked", "unanswered"]]
 
@@ -389,7 +406,7 @@ def primary_keeps_restarting():
 for scene in [many_clients, largest_answers, slow_comparison, stuck_shadows, full_report,
               flood_of_short_lines, flood_of_long_lines, flood_of_overlong_lines, endless_line,
               primary_hangs_up, reset_while_comparing, too_many_unchecked, map_of_ids, reversed_list,
-              largest_under_rules]:
+              largest_under_rules, much_noise]:
     run(scene)
 run(little_memory, memory="200M")
 run(unchecked_after_full_noise, timeout="5s")  # Only it waits out a silence.
