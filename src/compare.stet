@@ -169,6 +169,15 @@ spec fn is_real_difference(answers: Answers, rules: RuleSet, path: [Step]) -> Bo
   counts_against_candidate(answers, rules, path) and is_reached(answers, rules, path)
 }
 
+spec fn is_noise(answers: Answers, rules: RuleSet, path: [Step]) -> Bool {
+  how = how_at(rules, path)
+  primary = field_at(answers.primary, :primary, path)
+  secondary = field_at(answers.secondary, :secondary, path)
+  how is not some(:ignore)
+    and not agree(how, primary, secondary)
+    and is_reached(answers, rules, path)
+}
+
 spec fn is_reached(answers: Answers, rules: RuleSet, path: [Step]) -> Bool {
   every depth in 0..path.size { leads_on(answers, rules, path[..depth], path[depth]) }
 }
@@ -252,6 +261,11 @@ pub fn compare(answers: Answers, rules: RuleSet = no_rules) -> Findings {
   }
 
   claim if result.is_partial { result.differences.size >= 1000 }
+
+  // No noisy field is missed, however many there are.
+  claim every field: List<Step> {
+    if is_noise(answers, rules, field) { result.noise.has(fields.general_name(field)) }
+  }
 
   // Silence is noted whether or not it's a difference.
   claim result.is_unanswered == (answers.candidate is :leaf(:absent))

@@ -126,3 +126,25 @@ test "what wasn't checked is counted however full the report is, and listed whil
       + unchecked_lines(calls, room)
       + lines.filter(line => line.starts_with("noise "))
 }
+
+// How many noisy members an answer has before its noisy `total`, and how many rows there's room
+// for.
+const widths = [0, 3, 999, 1000, 1001, 2500]
+type Width = Int where 0 <= it < 6
+
+test "noise is listed while there's room, and counted exactly however much a request has" (
+  calls: [(Place, Width); 4],
+  room: Width,
+) {
+  var report = Report(Limits { rows: widths[room] + 1 }), expected = Map<(Text, Text), Int>()
+  for (place, width) in calls {
+    names = List.filled_by(widths[width], i => "u{i}") + ["total"]
+    answers = ["1", "2"].map(value => "\{{names.map(name => "\"{name}\":{value}").join(",")}}")
+    report.add("read {place.name}", answers[0], answers[1], answers[1])
+    for name in names { expected.increment((place.name, "$.{name}")) }
+  }
+
+  rows = report.snapshot().noise
+  expect rows.size == min(expected.size, widths[room] + 1)
+  for row in rows { expect row.count == expected[(row.endpoint, row.field)] }
+}
