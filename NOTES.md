@@ -20,6 +20,7 @@
     comparison is the one that its client got.
 12. The relay begins to send no service a request that has ended.
 13. A name that was cut is never shown as, or given the rule of, one that wasn't.
+14. A noise row's `count` is exact, however much other noise its requests had.
 
 ## Other rules
 - The old copies agree on two objects or two lists, and what's inside is judged by itself. So a
@@ -49,8 +50,8 @@
   differs. A list, an object or a longer number is shown as a string, so only the `kind` tells it from
   one. Names that are cut, and are the same up to there, share a row.
 - The report lists 10,000 differences, at most 1,000 of them for one endpoint, 10,000 groups of
-  unchecked requests and 10,000 noisy fields. Further unchecked requests are still counted. Further
-  noise is ignored as usual, but isn't listed.
+  unchecked requests and 10,000 noisy fields. Further unchecked requests are still counted. A noisy
+  field is left out only when those rows are full, and is still ignored as usual.
 - `unchecked` lines with the same count are in order of endpoint, and then `false` before `true`.
 - The report is kept only in memory. After a `reset` it tells only of requests that came later.
 - Requests that wait to be compared may hold 64 MiB. With a memory limit under 2 GB, that and the

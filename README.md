@@ -165,7 +165,8 @@ The same requests then leave just the bug:
 - `excused` requests passed only because of your rules.
 - `not_copied` and `abandoned` requests were never compared.
 
-The fields in the `noise` lines weren't judged either, even in requests that count as checked.
+The fields in the `noise` lines weren't judged either, even in requests that count as checked. Every
+noisy field has a line until those are full, at 10,000, or fewer with a memory limit under 2 GB.
 
 ## Limits
 - **Generated names.** A member that neither old copy has is `extra`. So with answers such as
@@ -230,6 +231,9 @@ its turn, is only tested.
   boolean, or a number or string of up to 80 bytes is shown whole.
 - Recording a request adds one to each of its patterns' rows and to no other, or else counts it as
   `partly_listed`. A row keeps its first example.
+- Every field on which the old copies disagree is found as noise, however many there are, apart from
+  those that the list of differences also leaves out. Recording the request adds one to each such
+  field's row and to no other, unless the field is new and the noise rows are full.
 - A comparison is marked as unanswered just when no answer from the candidate was kept, and as unchecked
   just when the old copies' parsed answers disagree as a whole. If it's checked and has no difference,
   the candidate did answer, and agreed with an old copy. For objects or lists, that means only that it
@@ -255,9 +259,9 @@ its turn, is only tested.
   comparison's claims use that code as it is too (src/tolerance.tests, compare.tests).
 - Reading `rule` and `unrule`, that changing one rule keeps its endpoint's others, the `used` counts,
   and which item gives an example (src/protocol.tests, main.tests).
-- Which fields are listed as noise: under rules by examples and for unordered lists by a model, and
+- That no other field is listed as noise: under rules by examples and for unordered lists by a model, and
   with no rules against a model on answers of any shape (src/compare.tests).
-- That every request of a batch is recorded once, and the report's order, noise counts and lines
+- That every request of a batch is recorded once, and the report's order and lines
   (src/comparer.tests, report.tests).
 - The relay as a whole, against a model in which services come, stall and go, and the report is
   reset. Also that a connection doesn't wait for another, that a service's last answers count, that a

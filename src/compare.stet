@@ -7,8 +7,8 @@ import ./protocol { Role }
 import ./rules { How, Rule, RuleId, RuleSet, no_rules }
 import ./tolerance
 
-// One comparison lists at most this many patterns of difference, and as many noisy fields.
-pub const max_findings = 1000
+// One comparison lists at most this many patterns of difference.
+pub const max_differences = 1000
 
 const absent: Value = :leaf(:absent)
 
@@ -178,6 +178,10 @@ spec fn is_noise(answers: Answers, rules: RuleSet, path: [Step]) -> Bool {
     and is_reached(answers, rules, path)
 }
 
+spec fn is_finding(answers: Answers, rules: RuleSet, path: [Step]) -> Bool {
+  is_real_difference(answers, rules, path) or is_noise(answers, rules, path)
+}
+
 spec fn is_reached(answers: Answers, rules: RuleSet, path: [Step]) -> Bool {
   every depth in 0..path.size { leads_on(answers, rules, path[..depth], path[depth]) }
 }
@@ -188,18 +192,24 @@ spec fn accounts_for(findings: Findings, answers: Answers, path: [Step]) -> Bool
   }
 }
 
+spec fn has_noted(findings: Findings, answers: Answers, rules: RuleSet, path: [Step]) -> Bool {
+  if is_real_difference(answers, rules, path) { return accounts_for(findings, answers, path) }
+  findings.noise.has(fields.general_name(path))
+}
+
 // Findings only grow, and they become partial only when they're full.
 spec fn keeps_all(before: Findings, after: Findings) -> Bool {
   after.differences.size >= before.differences.size
     and (after.is_partial == before.is_partial
       or (after.is_partial and after.differences.size >= 1000))
+    and (every field in before.noise { after.noise.has(field) })
     and every pattern, _ in before.differences { after.differences.has(pattern) }
 }
 
-// A difference inside a field is real only if the step into that field is judged.
+// There's something to find inside a field only if the step into that field is judged.
 proof fn goes_on_inside(answers: Answers, rules: RuleSet, path: [Step]) {
   claim every field: List<Step> {
-    if path.is_prefix_of(field) and is_real_difference(answers, rules, field) and field != path {
+    if path.is_prefix_of(field) and is_finding(answers, rules, field) and field != path {
       leads_on(answers, rules, path, field[path.size])
     }
   }
@@ -210,16 +220,18 @@ proof fn reaches_next(answers: Answers, rules: RuleSet, path: [Step], step: Step
   claim is_reached(answers, rules, path + [step])
 }
 
-// Each field on the way to a difference is in at least one answer.
+// Each field on the way to a finding is in at least one answer.
 proof fn is_in_an_answer(answers: Answers, rules: RuleSet, field: [Step], depth: Int) {
-  claim if is_real_difference(answers, rules, field) and 0 <= depth < field.size {
+  claim if is_finding(answers, rules, field) and 0 <= depth < field.size {
     inside(field_at(answers.primary, :primary, field[..depth]), :primary, field[depth])
+        is not :leaf(:absent)
+      or inside(field_at(answers.secondary, :secondary, field[..depth]), :secondary, field[depth])
         is not :leaf(:absent)
       or inside(field_at(answers.candidate, :candidate, field[..depth]), :candidate, field[depth])
         is not :leaf(:absent)
   }
 
-  if is_real_difference(answers, rules, field) and 0 <= depth < field.size - 1 {
+  if is_finding(answers, rules, field) and 0 <= depth < field.size - 1 {
     prove leads_on(answers, rules, field[..depth + 1], field[depth + 1])
   }
 }
@@ -295,10 +307,15 @@ pub fn compare(answers: Answers, rules: RuleSet = no_rules) -> Findings {
 
   findings.is_unchecked = not is_alike(rule_at(rules, [])?.how, answers.primary, answers.secondary)
   findings.is_unanswered = answers.candidate is :leaf(:absent)
-  findings.is_excused = findings.differences.is_empty()
-    and not rules.all.is_empty()
-    and not visit_all(answers, no_rules).differences.is_empty()
+  findings.is_excused =
+    findings.differences.is_empty() and not rules.all.is_empty() and differs_without_rules(answers)
   findings
+}
+
+fn differs_without_rules(answers: Answers) -> Bool {
+  claim result == any field: List<Step> { is_real_difference(answers, no_rules, field) }
+
+  not visit_all(answers, no_rules).differences.is_empty()
 }
 
 fn visit_all(answers: Answers, rules: RuleSet) -> Findings {
@@ -336,8 +353,8 @@ fn visit(
   claim path == old path
   claim keeps_all(old findings, findings)
   claim every field: List<Step> {
-    if path.is_prefix_of(field) and is_real_difference(answers, rules, field) {
-      accounts_for(findings, answers, field)
+    if path.is_prefix_of(field) and is_finding(answers, rules, field) {
+      has_noted(findings, answers, rules, field)
     }
   }
 
@@ -380,8 +397,8 @@ fn visit_items(
   claim path == old path and are_fair(findings, answers, rules)
   claim keeps_all(old findings, findings)
   claim every field: List<Step> {
-    if path.is_prefix_of(field) and is_real_difference(answers, rules, field) {
-      accounts_for(findings, answers, field)
+    if path.is_prefix_of(field) and is_finding(answers, rules, field) {
+      has_noted(findings, answers, rules, field)
     }
   }
 
@@ -390,7 +407,7 @@ fn visit_items(
   // If the old copies disagree on the length, then so may the candidate.
   length = if a.size == b.size { max(a.size, c.size) } else { max(a.size, b.size) }
   prove every field: List<Step> {
-    if path.is_prefix_of(field) and is_real_difference(answers, rules, field) {
+    if path.is_prefix_of(field) and is_finding(answers, rules, field) {
       field.get(path.size) is some(:item(position)) and position < length
     }
   } by {
@@ -402,10 +419,10 @@ fn visit_items(
     invariant keeps_all(old findings, findings)
     invariant every field: List<Step> {
       if path.is_prefix_of(field)
-          and is_real_difference(answers, rules, field)
+          and is_finding(answers, rules, field)
           and field.get(path.size) is some(:item(done))
           and done < position {
-        accounts_for(findings, answers, field)
+        has_noted(findings, answers, rules, field)
       }
     }
 
@@ -444,8 +461,8 @@ fn visit_matches(
   claim path == old path and are_fair(findings, answers, rules)
   claim keeps_all(old findings, findings)
   claim every field: List<Step> {
-    if path.is_prefix_of(field) and is_real_difference(answers, rules, field) {
-      accounts_for(findings, answers, field)
+    if path.is_prefix_of(field) and is_finding(answers, rules, field) {
+      has_noted(findings, answers, rules, field)
     }
   }
 
@@ -455,10 +472,10 @@ fn visit_matches(
     invariant path == old path and are_fair(findings, answers, rules)
     invariant every field: List<Step> {
       if path.is_prefix_of(field)
-          and is_real_difference(answers, rules, field)
+          and is_finding(answers, rules, field)
           and field.get(path.size) is some(:matched(done))
           and matches[..at].has(done) {
-        accounts_for(findings, answers, field)
+        has_noted(findings, answers, rules, field)
       }
     }
 
@@ -497,16 +514,16 @@ fn visit_members(
   claim path == old path and are_fair(findings, answers, rules)
   claim keeps_all(old findings, findings)
   claim every field: List<Step> {
-    if path.is_prefix_of(field) and is_real_difference(answers, rules, field) {
-      accounts_for(findings, answers, field)
+    if path.is_prefix_of(field) and is_finding(answers, rules, field) {
+      has_noted(findings, answers, rules, field)
     }
   }
 
   proof goes_on_inside(answers, rules, path)
-  prove not is_real_difference(answers, rules, path)
+  prove not is_finding(answers, rules, path)
   names = names_to_judge(is_map, a, b, c)
   prove every field: List<Step> {
-    if path.is_prefix_of(field) and is_real_difference(answers, rules, field) {
+    if path.is_prefix_of(field) and is_finding(answers, rules, field) {
       field.get(path.size) is some(:member(name) | :entry(name)) and names.has(name)
     }
   } by {
@@ -518,10 +535,10 @@ fn visit_members(
     invariant keeps_all(old findings, findings)
     invariant every field: List<Step> {
       if path.is_prefix_of(field)
-          and is_real_difference(answers, rules, field)
+          and is_finding(answers, rules, field)
           and field.get(path.size) is some(:member(done) | :entry(done))
           and not _rest.has(done) {
-        accounts_for(findings, answers, field)
+        has_noted(findings, answers, rules, field)
       }
     }
 
@@ -582,9 +599,7 @@ fn is_alike(how: How?, a: Value, b: Value) -> Bool {
   }
 }
 
-fn Findings.add_noise(edit self, path: [Step]) {
-  if @noise.size < max_findings { @noise.add(fields.general_name(path)) }
-}
+fn Findings.add_noise(edit self, path: [Step]) { @noise.add(fields.general_name(path)) }
 
 fn Findings.add_difference(
   edit self,
@@ -602,7 +617,7 @@ fn Findings.add_difference(
 
   pattern = Pattern { field: fields.general_name(path), kind: kind_of(path, primary, candidate) }
   if @differences.has(pattern) { return }
-  if @differences.size >= max_findings {
+  if @differences.size >= max_differences {
     @is_partial = true
     return
   }

@@ -56,11 +56,11 @@ test "a candidate that gave no answer is reported" {
 }
 
 test "findings say when there were too many to list" {
-  count = each(max_findings, max_findings + 1)
+  count = each(max_differences, max_differences + 1)
   wide = "\{" + List.filled_by(count, i => `"k` + "{i}" + `":0`).join(",") + "}"
   findings = findings_of(wide, wide, "\{}")
-  expect findings.differences.size == max_findings
-  expect findings.is_partial == (count > max_findings)
+  expect findings.differences.size == max_differences
+  expect findings.is_partial == (count > max_differences)
 }
 
 // The model builds small answers from cells, and knows what's in each without reading any JSON.

@@ -39,6 +39,8 @@ pub data UncheckedRow is Json {
 
 pub data NoiseRow is Json { endpoint: Text, field: Text, count: Int }
 
+type NoiseRows = Table<(Text, Text), NoiseRow>
+
 pub data Snapshot {
   totals: Totals,
   differences: List<DifferenceRow>,
@@ -52,7 +54,7 @@ pub type Report {
   differences: Table<(Text, Pattern), DifferenceRow> = Table(),
   patterns_per_endpoint: Table<Text, Int> = Table(),
   unchecked: Table<(Text, Bool), UncheckedRow> = Table(),
-  noise: Table<(Text, Text), NoiseRow> = Table(),
+  noise: NoiseRows = Table(),
 }
   claim @differences.size() <= @limits.rows and @noise.size() <= @limits.rows
   claim @unchecked.size() <= @limits.rows
@@ -88,6 +90,29 @@ pub fn new(rows: Size) -> SharedState<Report> {
 pub fn Report.reset(edit self) { self = Report(@limits) }
 
 spec fn count_of(row: DifferenceRow?) -> Int { row?.count else 0 }
+
+// Whether a noisy field has added one to its row. It may have none only if the rows are full.
+spec fn is_counted(before: NoiseRows, after: NoiseRows, key: (Text, Text), room: Size) -> Bool {
+  row = after.get(key) else return not before.has(key) and after.size() >= room
+  row.count == (before.get(key)?.count else 0) + 1
+}
+
+// Whether each of a request's noisy fields is counted, and no other row has changed.
+spec fn has_counted(
+  before: NoiseRows,
+  after: NoiseRows,
+  endpoint: Str,
+  fields: Set<Text>,
+  room: Size,
+) -> Bool {
+  every key: (Text, Text) {
+    if key.0 == endpoint and fields.has(key.1) {
+      is_counted(before, after, key, room)
+    } else {
+      after.get(key) == before.get(key)
+    }
+  }
+}
 
 pub fn Report.record(edit self, request: Request, findings: Findings) {
   claim @totals.compared == old @totals.compared + 1
@@ -130,6 +155,8 @@ pub fn Report.record(edit self, request: Request, findings: Findings) {
     }
   }
 
+  claim has_counted(old @noise, @noise, request.endpoint, findings.noise, @limits.rows)
+
   var is_partial = findings.is_partial
   for pattern, difference in findings.differences {
     invariant every key: (Text, Pattern) {
@@ -153,7 +180,7 @@ pub fn Report.record(edit self, request: Request, findings: Findings) {
     @count_unchecked(request, answered: not findings.is_unanswered)
   }
 
-  for field in findings.noise { @count_noise(request.endpoint, field) }
+  @count_noise(request.endpoint, findings.noise)
 
   @totals.compared += 1
   if not findings.differences.is_empty() { @totals.differed += 1 }
@@ -222,12 +249,26 @@ fn Report.count_unchecked(edit self, request: Request, answered: Bool) {
   }
 }
 
-fn Report.count_noise(edit self, endpoint: Str, field: Str) {
-  key: (Text, Text) = (endpoint, field)
-  if edit @noise.get_to_edit(key) is some(row) {
-    row.count += 1
-  } else if @noise.size() < @limits.rows {
-    @noise.put(key, NoiseRow { endpoint, field, count: 1 })
+fn Report.count_noise(edit self, endpoint: Str, fields: Set<Text>) {
+  claim has_counted(old @noise, @noise, endpoint, fields, @limits.rows)
+  claim identical(self, Report { ..old self, noise: @noise })
+
+  for field in fields {
+    invariant identical(self, Report { ..old self, noise: @noise })
+    invariant every other: (Text, Text) {
+      if other.0 == endpoint and fields.has(other.1) and not _rest.has(other.1) {
+        is_counted(old @noise, @noise, other, @limits.rows)
+      } else {
+        @noise.get(other) == (old @noise).get(other)
+      }
+    }
+
+    key: (Text, Text) = (endpoint, field)
+    if edit @noise.get_to_edit(key) is some(row) {
+      row.count += 1
+    } else if @noise.size() < @limits.rows {
+      @noise.put(key, NoiseRow { endpoint, field, count: 1 })
+    }
   }
 }
 

@@ -217,6 +217,22 @@ def much_noise():
         assert found == (rows, count, 0), found
 
 
+def most_noise():
+    """The old copies fill their lines with members that the other lacks, all with names of 200 bytes or
+    so. The one real difference is still found."""
+    letters = [chr(code) for code in range(32, 127) if chr(code) not in '"\\']
+    names = [a + b for a in letters for b in letters][:3670]
+
+    def answer(members, n):
+        text = json.dumps({"p" * 183: {name: dict.fromkeys(members, 0) for name in names}, "n": n},
+                          separators=(",", ":"))
+        return text.encode()
+
+    report = play_under([], [(answer(letters[:46], 1), answer(letters[46:92], 1), answer([], 2))])
+    assert [row["field"] for row in report["difference"]] == ["$.n"]
+    assert [row["count"] for row in report["noise"]] == [1] * 10_000
+
+
 def counts(report):
     return [report[name] for name in ["compared", "differed", "partly_listed", "unchecked", "unanswered"]]
 
@@ -406,7 +422,7 @@ def primary_keeps_restarting():
 for scene in [many_clients, largest_answers, slow_comparison, stuck_shadows, full_report,
               flood_of_short_lines, flood_of_long_lines, flood_of_overlong_lines, endless_line,
               primary_hangs_up, reset_while_comparing, too_many_unchecked, map_of_ids, reversed_list,
-              largest_under_rules, much_noise]:
+              largest_under_rules, much_noise, most_noise]:
     run(scene)
 run(little_memory, memory="200M")
 run(unchecked_after_full_noise, timeout="5s")  # Only it waits out a silence.
