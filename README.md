@@ -231,9 +231,12 @@ its turn, is only tested.
   boolean, or a number or string of up to 80 bytes is shown whole.
 - Recording a request adds one to each of its patterns' rows and to no other, or else counts it as
   `partly_listed`. A row keeps its first example.
-- Every field on which the old copies disagree is found as noise, however many there are, apart from
-  those that the list of differences also leaves out. Recording the request adds one to each such
-  field's row and to no other, unless the field is new and the noise rows are full.
+- A comparison finds each field on which the old copies disagree until it has as many as it's given
+  room for, and after that each one that it's asked for by name. That leaves out what's inside a field
+  that is itself noise or a difference, and what a rule ignores or skips.
+- Recording a request adds one to the row of each noisy field that was found and to no other, unless the
+  field is new and the noise rows are full. That a comparison is given room to fill those rows, and is
+  asked for every field that has one, is only tested.
 - A comparison is marked as unanswered just when no answer from the candidate was kept, and as unchecked
   just when the old copies' parsed answers disagree as a whole. If it's checked and has no difference,
   the candidate did answer, and agreed with an old copy. For objects or lists, that means only that it
@@ -259,10 +262,10 @@ its turn, is only tested.
   comparison's claims use that code as it is too (src/tolerance.tests, compare.tests).
 - Reading `rule` and `unrule`, that changing one rule keeps its endpoint's others, the `used` counts,
   and which item gives an example (src/protocol.tests, main.tests).
-- That no other field is listed as noise: under rules by examples and for unordered lists by a model, and
+- That only noise is listed as noise: under rules by examples and for unordered lists by a model, and
   with no rules against a model on answers of any shape (src/compare.tests).
-- That every request of a batch is recorded once, and the report's order and lines
-  (src/comparer.tests, report.tests).
+- That every request of a batch is recorded once, that the noise counts are exact when a request has
+  more noise than there are rows, and the report's order and lines (src/comparer.tests, report.tests).
 - The relay as a whole, against a model in which services come, stall and go, and the report is
   reset. Also that a connection doesn't wait for another, that a service's last answers count, that a
   shadow's line that's late or too long doesn't, which first lines are refused, the replies to a wrong
@@ -277,7 +280,8 @@ its turn, is only tested.
 
 Shadows share the relay's core. A shadow may send one line for each request, and the rest are read
 slowly, so they hardly delay clients. But each line within that allowance is read at once, and while a
-shadow sends lines of 1 MB, a client's request can take about 3 ms longer.
+shadow sends lines of 1 MB, a client's request can take about 3 ms longer. Recording a request
+that has 10,000 noisy fields or more can delay clients by 10 to 25 ms.
 
 ## What's checked at run time
 An endpoint's form and the timeout are checked as they're read. Indexes, counters and the depth of

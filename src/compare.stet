@@ -30,6 +30,11 @@ pub data Example { at: Text, old_copies: json.Tree?, candidate: json.Tree? }
 
 pub data Difference { path: ProofOnly<List<Step>>, example: Example }
 
+// Which noisy fields a comparison keeps: the first `size` that it finds, and any that are `wanted`.
+pub data NoiseRoom { size: Size, wanted: Set<Text> = Set() }
+
+const room_for_all = NoiseRoom { size: Size.max_items() }
+
 pub data Findings {
   differences: Map<Pattern, Difference> = Map(),  // the first of each pattern
   noise: Set<Text> = Set(),
@@ -192,9 +197,20 @@ spec fn accounts_for(findings: Findings, answers: Answers, path: [Step]) -> Bool
   }
 }
 
-spec fn has_noted(findings: Findings, answers: Answers, rules: RuleSet, path: [Step]) -> Bool {
+spec fn accounts_for_noise(findings: Findings, room: NoiseRoom, path: [Step]) -> Bool {
+  name = fields.general_name(path)
+  findings.noise.has(name) or (findings.noise.size >= room.size and not room.wanted.has(name))
+}
+
+spec fn has_noted(
+  findings: Findings,
+  answers: Answers,
+  rules: RuleSet,
+  room: NoiseRoom,
+  path: [Step],
+) -> Bool {
   if is_real_difference(answers, rules, path) { return accounts_for(findings, answers, path) }
-  findings.noise.has(fields.general_name(path))
+  accounts_for_noise(findings, room, path)
 }
 
 // Findings only grow, and they become partial only when they're full.
@@ -202,6 +218,7 @@ spec fn keeps_all(before: Findings, after: Findings) -> Bool {
   after.differences.size >= before.differences.size
     and (after.is_partial == before.is_partial
       or (after.is_partial and after.differences.size >= 1000))
+    and after.noise.size >= before.noise.size
     and (every field in before.noise { after.noise.has(field) })
     and every pattern, _ in before.differences { after.differences.has(pattern) }
 }
@@ -256,7 +273,11 @@ proof fn same_throughout(answers: Answers, rules: RuleSet, path: [Step]) {
   if path.size > 0 { same_throughout(answers, rules, path[..path.size - 1]) }
 }
 
-pub fn compare(answers: Answers, rules: RuleSet = no_rules) -> Findings {
+pub fn compare(
+  answers: Answers,
+  rules: RuleSet = no_rules,
+  room: NoiseRoom = room_for_all,
+) -> Findings {
   // A field counts against the candidate only when both old copies agreed on it. Its kind is
   // right, and its example is of that field.
   claim are_fair(result, answers, rules)
@@ -274,9 +295,9 @@ pub fn compare(answers: Answers, rules: RuleSet = no_rules) -> Findings {
 
   claim if result.is_partial { result.differences.size >= 1000 }
 
-  // No noisy field is missed, however many there are.
+  // No noisy field is missed, unless there was no room for it and it isn't wanted.
   claim every field: List<Step> {
-    if is_noise(answers, rules, field) { result.noise.has(fields.general_name(field)) }
+    if is_noise(answers, rules, field) { accounts_for_noise(result, room, field) }
   }
 
   // Silence is noted whether or not it's a difference.
@@ -297,7 +318,7 @@ pub fn compare(answers: Answers, rules: RuleSet = no_rules) -> Findings {
     == (result.differences.is_empty()
       and any field: List<Step> { is_real_difference(answers, no_rules, field) })
 
-  var findings = visit_all(answers, rules)
+  var findings = visit_all(answers, rules, room)
   prove every _, difference in findings.differences {
     not identical(answers.candidate, answers.primary)
       and not identical(answers.candidate, answers.secondary)
@@ -315,14 +336,15 @@ pub fn compare(answers: Answers, rules: RuleSet = no_rules) -> Findings {
 fn differs_without_rules(answers: Answers) -> Bool {
   claim result == any field: List<Step> { is_real_difference(answers, no_rules, field) }
 
-  not visit_all(answers, no_rules).differences.is_empty()
+  not visit_all(answers, no_rules, NoiseRoom { size: 0 }).differences.is_empty()
 }
 
-fn visit_all(answers: Answers, rules: RuleSet) -> Findings {
+fn visit_all(answers: Answers, rules: RuleSet, room: NoiseRoom) -> Findings {
   var findings = Findings {}, path = List<Step>()
   visit(
     proof_only(answers),
     rules,
+    room,
     edit path,
     answers.primary,
     answers.secondary,
@@ -338,6 +360,7 @@ fn visit_all(answers: Answers, rules: RuleSet) -> Findings {
 fn visit(
   answers: ProofOnly<Answers>,
   rules: RuleSet,
+  room: NoiseRoom,
   edit path: List<Step>,
   primary: Value,
   secondary: Value,
@@ -354,7 +377,7 @@ fn visit(
   claim keeps_all(old findings, findings)
   claim every field: List<Step> {
     if path.is_prefix_of(field) and is_finding(answers, rules, field) {
-      has_noted(findings, answers, rules, field)
+      has_noted(findings, answers, rules, room, field)
     }
   }
 
@@ -363,19 +386,19 @@ fn visit(
   if rule is some(found) { findings.used.add(found.id) }
   how = rule?.how
   if how is some(:ignore) { return }
-  if not is_alike(how, primary, secondary) { return findings.add_noise(path) }
+  if not is_alike(how, primary, secondary) { return findings.add_noise(room, path) }
   if not is_alike(how, primary, candidate) and not is_alike(how, secondary, candidate) {
     return findings.add_difference(answers, proof_only(rules), path, primary, candidate)
   }
 
   if primary is :list(a) and secondary is :list(b) and candidate is :list(c) {
     if how is some(by_value) and by_value is :unordered | :key(_) {
-      visit_matches(answers, rules, edit path, by_value, a, b, c, edit findings)
+      visit_matches(answers, rules, room, edit path, by_value, a, b, c, edit findings)
     } else {
-      visit_items(answers, rules, edit path, a, b, c, edit findings)
+      visit_items(answers, rules, room, edit path, a, b, c, edit findings)
     }
   } else if primary is :object(a) and secondary is :object(b) and candidate is :object(c) {
-    visit_members(answers, rules, edit path, how is some(:map), a, b, c, edit findings)
+    visit_members(answers, rules, room, edit path, how is some(:map), a, b, c, edit findings)
   }
 }
 
@@ -383,6 +406,7 @@ fn visit(
 fn visit_items(
   answers: ProofOnly<Answers>,
   rules: RuleSet,
+  room: NoiseRoom,
   edit path: List<Step>,
   a: List<Value>,
   b: List<Value>,
@@ -398,7 +422,7 @@ fn visit_items(
   claim keeps_all(old findings, findings)
   claim every field: List<Step> {
     if path.is_prefix_of(field) and is_finding(answers, rules, field) {
-      has_noted(findings, answers, rules, field)
+      has_noted(findings, answers, rules, room, field)
     }
   }
 
@@ -422,7 +446,7 @@ fn visit_items(
           and is_finding(answers, rules, field)
           and field.get(path.size) is some(:item(done))
           and done < position {
-        has_noted(findings, answers, rules, field)
+        has_noted(findings, answers, rules, room, field)
       }
     }
 
@@ -432,6 +456,7 @@ fn visit_items(
     visit(
       answers,
       rules,
+      room,
       edit path,
       a.get(position) else absent,
       b.get(position) else absent,
@@ -446,6 +471,7 @@ fn visit_items(
 fn visit_matches(
   answers: ProofOnly<Answers>,
   rules: RuleSet,
+  room: NoiseRoom,
   edit path: List<Step>,
   how: How,
   a: List<Value>,
@@ -462,7 +488,7 @@ fn visit_matches(
   claim keeps_all(old findings, findings)
   claim every field: List<Step> {
     if path.is_prefix_of(field) and is_finding(answers, rules, field) {
-      has_noted(findings, answers, rules, field)
+      has_noted(findings, answers, rules, room, field)
     }
   }
 
@@ -475,7 +501,7 @@ fn visit_matches(
           and is_finding(answers, rules, field)
           and field.get(path.size) is some(:matched(done))
           and matches[..at].has(done) {
-        has_noted(findings, answers, rules, field)
+        has_noted(findings, answers, rules, room, field)
       }
     }
 
@@ -484,6 +510,7 @@ fn visit_matches(
     visit(
       answers,
       rules,
+      room,
       edit path,
       item_at(a, item.primary),
       item_at(b, item.secondary),
@@ -498,6 +525,7 @@ fn visit_matches(
 fn visit_members(
   answers: ProofOnly<Answers>,
   rules: RuleSet,
+  room: NoiseRoom,
   edit path: List<Step>,
   is_map: Bool,
   a: Map<Text, Value>,
@@ -515,7 +543,7 @@ fn visit_members(
   claim keeps_all(old findings, findings)
   claim every field: List<Step> {
     if path.is_prefix_of(field) and is_finding(answers, rules, field) {
-      has_noted(findings, answers, rules, field)
+      has_noted(findings, answers, rules, room, field)
     }
   }
 
@@ -538,7 +566,7 @@ fn visit_members(
           and is_finding(answers, rules, field)
           and field.get(path.size) is some(:member(done) | :entry(done))
           and not _rest.has(done) {
-        has_noted(findings, answers, rules, field)
+        has_noted(findings, answers, rules, room, field)
       }
     }
 
@@ -548,6 +576,7 @@ fn visit_members(
     visit(
       answers,
       rules,
+      room,
       edit path,
       a.get(name) else absent,
       b.get(name) else absent,
@@ -599,7 +628,12 @@ fn is_alike(how: How?, a: Value, b: Value) -> Bool {
   }
 }
 
-fn Findings.add_noise(edit self, path: [Step]) { @noise.add(fields.general_name(path)) }
+fn Findings.add_noise(edit self, room: NoiseRoom, path: [Step]) {
+  has_room = @noise.size < room.size
+  if not has_room and room.wanted.is_empty() { return }  // It's slow to spell every field's name.
+  name = fields.general_name(path)
+  if has_room or room.wanted.has(name) { @noise.add(name) }
+}
 
 fn Findings.add_difference(
   edit self,

@@ -2,7 +2,7 @@
 import cores
 import shared_state
 import tasks
-import ./compare { Answers, Findings }
+import ./compare { Answers, Findings, NoiseRoom }
 import ./fields
 import ./relay { Relay }
 import ./report { Reports }
@@ -46,20 +46,37 @@ fn compare_or_abandon(samples: [Sample], max_bytes: Size) {
 
 fn compare_all(samples: [Sample]) {
   // Samples that a reset has abandoned meanwhile stay out of the new report.
-  claim before add_to_report(_, _) { last Relay.has_taken_samples returned true }
+  claim before add_to_report(_, _, _) { last Relay.has_taken_samples returned true }
 
-  // This runs on another thread, so that clients don't wait for it. It's canceled at shutdown.
-  findings = cores.compute(() => samples.map(sample => compare_sample(sample))) else return
+  // Clients wait while noise is recorded, so a request keeps only as much as would fill the rows.
+  var room = NoiseRoom { size: max_noise_rows() }
+  var findings = compare_each(samples, room) else return
+
+  // The rest of it still counts for the fields that have a row, or that get one from this batch.
+  if findings.any(found => found.noise.size >= room.size) {
+    room.wanted = noisy_fields()
+    for found in findings { room.wanted.add_all(found.noise) }
+    findings = compare_each(samples, room) else return
+  }
 
   // There's no wait between these, so an operator can't act partway through.
   if not Relay.has_taken_samples() { return }
-  add_to_report(samples, findings)
+  add_to_report(samples, proof_only(room), findings)
   Relay.end_samples(:compared)
 }
 
-fn add_to_report(samples: [Sample], findings: [Findings]) {
+// This runs on another thread, so that clients don't wait for it. It's canceled at shutdown.
+fn compare_each(samples: [Sample], room: NoiseRoom) -> List<Findings>? {
+  cores.compute(() => samples.map(sample => compare_sample(sample, room)))
+}
+
+fn max_noise_rows() -> Size { shared_state.read(Reports, state => state.max_noise_rows()) }
+
+fn noisy_fields() -> Set<Text> { shared_state.read(Reports, state => state.noisy_fields()) }
+
+fn add_to_report(samples: [Sample], room: ProofOnly<NoiseRoom>, findings: [Findings]) {
   proved require findings.size == samples.size
-  proved require every i, sample in samples { identical(findings[i], compare_sample(sample)) }
+  proved require every i, sample in samples { identical(findings[i], compare_sample(sample, room)) }
 
   // What was found is reported under the request that it was found for.
   claim before report.Report.record(_, request, found) {
@@ -75,10 +92,11 @@ fn add_to_report(samples: [Sample], findings: [Findings]) {
   for found in findings { Rules.count_uses(found.used) }
 }
 
-fn compare_sample(sample: Sample) -> Findings {
+fn compare_sample(sample: Sample, room: NoiseRoom) -> Findings {
   // Each answer is compared in the role that gave it, and by the rules that its request came under.
-  claim before compare.compare(answers, rules) {
+  claim before compare.compare(answers, rules, given_room) {
     rules == sample.rules.value
+      and identical(given_room, room)
       and identical(answers.primary, fields.parse(sample.primary.value))
       and identical(answers.secondary, fields.parse(sample.secondary.value))
       and if sample.candidate is some(answer) {
@@ -103,5 +121,5 @@ fn compare_sample(sample: Sample) -> Findings {
     },
   }
 
-  compare.compare(parsed, sample.rules.value)
+  compare.compare(parsed, sample.rules.value, room)
 }

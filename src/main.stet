@@ -30,7 +30,14 @@ claim never uses Relay.submit except [client.ask_primary]
 claim never uses Relay.give_up_if_no_primary except [client.release_at_shutdown]
 claim never uses Relay.status except [operator.serve]
 claim never uses Relay.abandon_pending except [operator.serve]
-claim never uses Reports except [operator.serve, comparer.add_to_report]
+
+claim never uses Reports except [
+  operator.serve,
+  comparer.add_to_report,
+  comparer.max_noise_rows,
+  comparer.noisy_fields,
+]
+
 claim never uses Rules.set except [operator.serve]
 claim never uses Rules.remove except [operator.serve]
 claim never uses Rules.clear_uses except [operator.serve]

@@ -272,6 +272,15 @@ fn Report.count_noise(edit self, endpoint: Str, fields: Set<Text>) {
   }
 }
 
+pub fn Report.max_noise_rows(self) -> Size { @limits.rows }
+
+// The fields that have a noise row, for any endpoint.
+pub fn Report.noisy_fields(self) -> Set<Text> {
+  var fields = Set<Text>()
+  @noise.each((_, row) => { fields.add(row.field) })
+  fields
+}
+
 pub fn Report.snapshot(self) -> Snapshot {
   var snapshot = Snapshot { totals: @totals, differences: [], unchecked: [], noise: [] }
   @differences.each((_, row) => snapshot.differences.push(row))
