@@ -204,8 +204,9 @@ its turn, is only tested.
   Writing what was taken to the socket once is only tested.
 
 **Requests that have ended** (src/relay.stet, service.stet)
-- A request is taken from the primary's queue only while its client is waiting, and from a shadow's
-  only while it's waiting for answers and hasn't timed out. Taking one leaves the others queued.
+- A queued request is handed to the primary's writer just when its client is still waiting, and to a
+  shadow's just when it still waits for answers and hasn't timed out. Taking one leaves the others
+  queued.
 - A line is made only for a request that was taken since the last write to that socket. That the lines
   are then written at once, and about 64 KB at a time, is only tested.
 
@@ -250,8 +251,9 @@ its turn, is only tested.
 
 **Tokens** (src/login.stet, service.stet, main.stet)
 - A connection is served as a service or as the operator only after the library's check of its token
-  has named that role, and a role has one service at a time. No other code can hand in an answer,
-  read the report or change a rule. The check itself is the library's, and isn't proved here.
+  has named that role, and a role has one service at a time. No other code can hand in an answer
+  or change a rule, or read the report, apart from the comparer that fills it. The check itself is the
+  library's, and isn't proved here.
 - A newcomer can oust only the service in its own role, and only one that's marked as overdue. An
   answer clears the mark. When the mark is set is only tested.
 

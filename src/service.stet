@@ -193,8 +193,13 @@ fn write_calls(socket: net.ConnId, role: Role) {
 // Returns none if the request has ended.
 fn take_unsent(role: Role, id: CallId) -> Frozen<Request>? {
   claim before Relay.take_for_primary(taken) { role is :primary and taken == id }
-  claim before Relay.take_for_secondary(taken, _) { role is :secondary and taken == id }
-  claim before Relay.take_for_candidate(taken, _) { role is :candidate and taken == id }
+  claim before Relay.take_for_secondary(taken, now) {
+    role is :secondary and taken == id and last Clock.monotonic returned now
+  }
+
+  claim before Relay.take_for_candidate(taken, now) {
+    role is :candidate and taken == id and last Clock.monotonic returned now
+  }
 
   match role {
     :primary => Relay.take_for_primary(id)
