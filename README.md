@@ -23,13 +23,12 @@ The demo plays a client and the three services, and ends with the report:
     noise {"endpoint":"cart","field":"$.trace","count":4}
 
 `--timeout 5s` changes how long a service has to answer, which is 30 s by default, and `--resend`
-lets waiting requests outlast a restart of the primary (see below). There's no TLS and clients don't
-log in, so run it on a network that you trust.
+lets waiting requests outlast a restart of the primary (see below).
 
 ## The protocol
-A message is one line of at most 1 MiB, ending in LF. A service has to accept 20 bytes more, for the
-id that the relay adds, and to ignore a last line that has no LF. A body or an answer is any bytes but
-LF, and passes through unchanged. Answers in JSON are compared by field, and any others as a whole.
+A message is one line, ending in LF, and a service has to ignore a last line that has no LF. A body or
+an answer is any bytes but LF, and passes through unchanged. Answers in JSON are compared by field, and
+any others as a whole. [Limits](#limits) has the sizes.
 
 **Clients** connect to `--listen`, and get one reply to each request, in order.
 
@@ -38,7 +37,7 @@ LF, and passes through unchanged. Answers in JSON are compared by field, and any
 | `read ENDPOINT BODY` | all three services |
 | `write ENDPOINT BODY` | only the primary, since this marks it as having side effects |
 
-ENDPOINT is up to 128 printable ASCII characters with no space, and the report is grouped by it.
+ENDPOINT is one word that says what's being called, and the report is grouped by it.
 
 | The reply | Means |
 |-|-|
@@ -96,7 +95,8 @@ When the primary hangs up, is disconnected or is taken over, the clients that we
 them as they were, oldest first and ahead of any new one, and the clients get its answers.
 
 - **A write that the relay had begun to send isn't carried over,** since it may have taken effect. Its
-  client gets `error lost` at once. A write that was still queued in the relay is carried over.
+  client gets `error lost` at once. That's from when the relay begins to write the batch of about 64 KB
+  that it's in, however little of that arrives. A write that was still queued is carried over.
 - A request is carried over only once, since it may be what crashes the service. If its second primary
   also leaves without answering, its client gets `error lost` at once.
 - The timeout still runs from when the relay took the request. After `error timeout`, no later primary
@@ -107,18 +107,14 @@ them as they were, oldest first and ahead of any new one, and the clients get it
 
 ## Rules
 An operator says how a field is compared with `rule ENDPOINT HOW FIELD`, which replaces any rule that
-the field has, and removes that with `unrule ENDPOINT FIELD`. FIELD is the rest of the line, up to 200
-bytes, spelled just as the report's `field` is. The reply is `ok`, `error bad_rule`, `error no_rule` or
-`error too_many_rules` (over 1,000 in all), and the connection stays open.
-
-The report cuts a name of over 200 bytes, which then ends in `…`, in `field` and in `at`. **A cut name
-can't have a rule,** so a FIELD that ends in `…` gets `error bad_rule`. A rule on a field further
-out, such as `ignore` or `map`, still applies.
+the field has, and removes that with `unrule ENDPOINT FIELD`. FIELD is the rest of the line, spelled
+just as the report's `field` is. The reply is `ok`, `error bad_rule`, `error no_rule` or
+`error too_many_rules`, and the connection stays open.
 
 | HOW | Means |
 |-|-|
 | `ignore` | The field and all inside it give no difference or noise, even if missing or extra. It can't be `$`. |
-| `within AMOUNT` | Numbers agree if they're at most this far apart, exactly, and the candidate has to agree with one old copy. AMOUNT is like `5` or `0.10`, in up to 40 characters. |
+| `within AMOUNT` | Numbers agree if they're at most this far apart, exactly, and the candidate has to agree with one old copy. AMOUNT is like `5` or `0.10`. |
 | `unordered` | A list's items are matched by their whole value, whatever other rules say. Repeats are matched in order. |
 | `key NAME` | They're matched by the value of their member NAME, and those without it among themselves, in order. |
 | `map` | An object's members are all spelled `.*`, as in `$.users.*.cents`, in rows and in other rules. |
@@ -128,7 +124,7 @@ other's, and is otherwise skipped. In `at`, a member keeps its name, and an item
 the primary's list, or else in the candidate's. A rule has no effect on values of other types.
 
 A request is judged by the rules in force when the relay took it, and existing rows stay. Rules outlast
-a `reset`, but not a restart.
+a `reset`.
 
 Here a host name, a timing and shuffled tags drown a wrong price (the examples are left out):
 
@@ -166,17 +162,58 @@ The same requests then leave just the bug:
 - `not_copied` and `abandoned` requests were never compared.
 
 The fields in the `noise` lines weren't judged either, even in requests that count as checked. Every
-noisy field has a line until those are full, at 10,000, or fewer with a memory limit under 2 GB.
+noisy field has a line until those are full.
 
 ## Limits
-- **Generated names.** A member that neither old copy has is `extra`. So with answers such as
-  `{"a1":…}`, `{"b2":…}` and `{"c3":…}`, a faultless candidate gets a new row for each request, and
+
+### Sizes
+| What | Limit |
+|-|-|
+| A line | It has at most 1 MiB. A service has to accept 20 bytes more, for the id that the relay adds. |
+| An ENDPOINT | It has 1 to 128 printable ASCII characters, and no space. A key's NAME has the same form. |
+| A field's name | It has at most 200 bytes. The report cuts a longer one, which then ends in `…`, in `field` and in `at`. |
+| Rules | There can be 1,000 in all. An AMOUNT has at most 40 characters. |
+| Differences | The report lists 10,000, and at most 1,000 for one endpoint. Requests with others are `partly_listed`. |
+| Other rows | It lists 10,000 groups of unchecked requests, and 10,000 noisy fields. Further unchecked requests are still counted, and further noise is still not judged. |
+| Copies | Requests that wait to be compared may hold 64 MiB. |
+| Clients | There's room for 25 with a memory limit of 200 MB, 32 with 256 MB, 192 with 1 GB and 448 with 2 GB. |
+
+The memory limit is set as in `STET_MEMORY=2G`, and is otherwise the container's or the machine's. Under
+2 GB, the room for copies and for the report's rows shrinks (src/budget.stet), and a very large
+comparison may be abandoned, along with the small ones in its batch.
+
+### Differences that can be missed
+- **A candidate may drop a field that's noise.** `{"t":1}`, `{"t":2}` and `{}` give only a noise row.
+- **`unordered` matches whole values.** So a timestamp in each item hides a wrong price or an empty
+  list, even with an `ignore` rule for the timestamp. Use `key` there.
+- **Nearly valid JSON is compared as a whole,** byte for byte. That's JSON with a repeated name, half a
+  surrogate pair, a byte that isn't UTF-8, a `NaN`, a byte-order mark or over 100 levels. If such an
+  answer has a timestamp, every real difference in it is hidden, and the request is `unchecked`.
+- **Plain text that's a JSON number is compared by value,** so the versions `1.10` and `1.1` agree.
+
+### Differences that aren't the candidate's fault
+- **Generated names look extra.** A member that neither old copy has is `extra`. So with answers such
+  as `{"a1":…}`, `{"b2":…}` and `{"c3":…}`, a faultless candidate gets a new row for each request, and
   those can use up the endpoint's 1,000. Give that object a `map` rule.
-- **Nearly valid JSON** is compared as a whole. One Latin-1 byte or `NaN` in an answer that has a
-  timestamp hides every real difference in it, and the request is `unchecked`.
-- **A later write.** Writes reach only the primary, so the three services are taken to share their
-  data. A slower candidate can see a write that came after the old copies had answered, and is blamed
-  for it.
+- **The three services are taken to share their data,** since writes reach only the primary. A slower
+  candidate can see a write that came after the old copies had answered, and is blamed for it.
+- **A cut name can't have a rule,** so a FIELD that ends in `…` gets `error bad_rule`. A rule on a field
+  further out, such as `ignore` or `map`, still applies.
+
+### Connections and restarts
+- There's no TLS and clients don't log in, so run the relay on a network that you trust.
+- A client's requests are relayed one at a time, so it needs several connections to overlap them.
+- A client that sends about 4 MB before it reads any reply stalls.
+- A client that hangs up keeps its slot while its request waits.
+- A client or an operator that is idle for 60 s is disconnected.
+- Shadows share the relay's core. While one answers with lines of 1 MB, a client's request can take
+  about 3 ms longer. Recording a request that has 10,000 noisy fields or more can delay clients by 10
+  to 25 ms, and so can recording hundreds of requests a second that each have 1,000 differences.
+- Under `--resend`, a request that crashes two primaries loses the unanswered ones that were carried
+  over with it.
+- The report and the rules are kept only in memory, so they're lost when the relay restarts.
+- Ids begin at 1 when the relay restarts. So if a service sends an old answer on a new connection, it
+  can reach another client.
 
 ## What's proved
 Each proof is about one step, for the calls that return, and starts from lines that have been read.
@@ -279,11 +316,6 @@ its turn, is only tested.
   whose holder has hung up (src/main.tests, test/services.py).
 - Many clients, the largest lines, little memory, shadows that stop reading or flood the relay, and
   that the counts add up in every report that's read (test/load.py).
-
-Shadows share the relay's core. A shadow may send one line for each request, and the rest are read
-slowly, so they hardly delay clients. But each line within that allowance is read at once, and while a
-shadow sends lines of 1 MB, a client's request can take about 3 ms longer. Recording a request
-that has 10,000 noisy fields or more can delay clients by 10 to 25 ms.
 
 ## What's checked at run time
 An endpoint's form and the timeout are checked as they're read. Indexes, counters and the depth of
