@@ -11,15 +11,22 @@ fn use_control_port(connection: Str) { connect_to(connection, 7001) }
 
 fn token_of(role: Str) -> Text { "{role}-0123456789abcdef" }
 
-fn with_server(scenario: fn(), flags: List<Text> = []) {
+// Runs the relay with no service connected. Without a `timeout`, it has its default of 30 s.
+fn with_server(scenario: fn(), timeout: Str? = none, resends: Bool = false) {
   roles = ["primary", "secondary", "candidate", "operator"]
   tokens = roles.map(role => "{role}:{token_of(role)}").join(",")
-  scenarios.run(
-    main,
-    settings: flags
-      + ["--listen", "127.0.0.1:8090", "--control", "127.0.0.1:7001", "TOKENS={tokens}"],
-    scenario,
-  )
+  var settings: List<Text> = ["--listen", "127.0.0.1:8090", "--control", "127.0.0.1:7001"]
+  if timeout is some(duration) { settings += ["--timeout", "{duration}"] }
+  if resends { settings.push("--resend") }
+  scenarios.run(main, settings: settings + ["TOKENS={tokens}"], scenario)
+}
+
+// Runs the relay with all three services logged in.
+fn with_services(scenario: fn(), timeout: Str? = none, resends: Bool = false) {
+  with_server(timeout: timeout, resends: resends, scenario: () => {
+    log_in_services()
+    scenario()
+  })
 }
 
 // Sends text on the named connection, which stays open, and returns what arrives within 200 ms.
@@ -29,10 +36,12 @@ fn send(connection: Str, text: Str) -> Text {
 
 fn receive(connection: Str) -> Text { send(connection, "") }
 
-fn log_in(role: Str) {
-  use_control_port(role)
-  expect send(role, "login {token_of(role)}\n") == "ok {role}\n"
+fn log_in_on(connection: Str, role: Str) {
+  use_control_port(connection)
+  expect send(connection, "login {token_of(role)}\n") == "ok {role}\n"
 }
+
+fn log_in(role: Str) { log_in_on(role, role) }
 
 fn log_in_services() {
   for role in ["primary", "secondary", "candidate"] { log_in(role) }
@@ -47,12 +56,6 @@ fn read_report() -> List<Text> {
   copy lines[1..]
 }
 
-fn reset() {
-  log_in("operator")
-  expect send("operator", "reset\n") == "ok\n"
-  close("operator")
-}
-
 fn answer(role: Str, id: Int, text: Str) { _ = send(role, "answer {id} {text}\n") }
 
 fn is_last_reply(connection: Str, text: Str, expected: Str) -> Bool {
@@ -60,21 +63,17 @@ fn is_last_reply(connection: Str, text: Str, expected: Str) -> Bool {
   reply.bytes() == expected.bytes and reply.is_closed()
 }
 
-// Returns what a service that logs in on the named connection is sent within 3 s.
+// Returns what a service that logs in on the named connection is sent within 3 s. The relay has to
+// hang up on one that it turns away.
 fn ask_for_role(connection: Str, role: Str) -> Text {
   use_control_port(connection)
-  write_bytes(connection, "login {token_of(role)}\n", 3s).bytes().utf8_lossy()
-}
-
-fn is_turned_away(connection: Str, role: Str) -> Bool {
-  use_control_port(connection)
   reply = write_bytes(connection, "login {token_of(role)}\n", 3s)
-  reply.bytes() == "error taken\n".bytes and reply.is_closed()
+  if reply.bytes() == "error taken\n".bytes { expect reply.is_closed() }
+  reply.bytes().utf8_lossy()
 }
 
 test "a token decides the role, and a wrong one gets nothing" {
-  with_server(() => {
-    log_in_services()
+  with_services(() => {
     for connection in ["a", "b", "c", "d"] { use_control_port(connection) }
     expect is_last_reply("a", "login primary\n", "error denied\n")
     expect is_last_reply("b", "login \n", "error denied\n")
@@ -109,7 +108,7 @@ test "a role has one service at a time, however long it's quiet" {
   with_server(() => {
     log_in("primary")
     wait(5m)
-    expect is_turned_away("rival", "primary")
+    expect ask_for_role("rival", "primary") == "error taken\n"
     close("primary")
     log_in("primary")
   })
@@ -218,8 +217,7 @@ test "a shutdown waits for the primary's last answer, and for nobody who is idle
 }
 
 test "a read goes to all three services, and a write only to the primary" {
-  with_server(() => {
-    log_in_services()
+  with_services(() => {
     _ = send("a", "write pay 5\n")
     _ = send("b", "read user 7\n")
     expect receive("primary") == "write 1 pay 5\nread 2 user 7\n"
@@ -229,8 +227,7 @@ test "a read goes to all three services, and a write only to the primary" {
 }
 
 test "a client gets no shadow's answer, and waits for none" {
-  with_server(() => {
-    log_in_services()
+  with_services(() => {
     _ = send("a", "read user 7\n")
     _ = send("candidate", "answer 1 new\n")
     _ = send("secondary", "answer 1 second\n")
@@ -246,8 +243,7 @@ test "a client gets no shadow's answer, and waits for none" {
 }
 
 test "shadows that have stopped reading hold nobody up" {
-  with_server(() => {
-    log_in_services()
+  with_services(() => {
     body = "x".repeat(40_000)
     for id in 1..=8 {
       _ = send("a", "read big {body}\n")
@@ -258,8 +254,7 @@ test "shadows that have stopped reading hold nobody up" {
 }
 
 test "the report tells a real difference from noise, until it's reset" {
-  with_server(() => {
-    log_in_services()
+  with_services(() => {
     _ = send("a", "read user 7\n")
     answer("candidate", 1, `{"name":"ann","at":3}`)
     answer("primary", 1, `{"name":"Ann","at":1}`)
@@ -273,16 +268,14 @@ test "the report tells a real difference from noise, until it's reset" {
 
     expect read_report() == [
       `relay {"connected":["primary","secondary","candidate"],"writes":0,"copied":2,"not_copied":0,"abandoned":0,"pending":0}`,
-      `comparisons {"compared":2,"differed":1,"partly_listed":0,"unchecked":0,"unanswered":0,"excused":0}`,
+      comparisons(compared: 2, differed: 1),
       `difference {"endpoint":"user","field":"$.name","kind":"wrong_value","count":1,"request":"7","example":{"at":"$.name","old_copies":"Ann","candidate":"ann"}}`,
       `noise {"endpoint":"user","field":"$.at","count":2}`,
       `noise {"endpoint":"user","field":"$.name","count":1}`,
     ]
 
-    reset()
-    expect read_report()[1..] == [
-      `comparisons {"compared":0,"differed":0,"partly_listed":0,"unchecked":0,"unanswered":0,"excused":0}`,
-    ]
+    operate(["reset"])
+    expect read_report()[1..] == [comparisons(compared: 0)]
   })
 }
 
@@ -306,15 +299,14 @@ test "every request is accounted for, and only the candidate's silence counts ag
     answer("candidate", 3, "1")
     expect read_report() == [
       `relay {"connected":["primary","secondary","candidate"],"writes":1,"copied":2,"not_copied":1,"abandoned":1,"pending":0}`,
-      `comparisons {"compared":1,"differed":1,"partly_listed":0,"unchecked":0,"unanswered":1,"excused":0}`,
+      comparisons(compared: 1, differed: 1, unanswered: 1),
       `difference {"endpoint":"hangs","field":"$","kind":"unanswered","count":1,"request":"","example":{"at":"$","old_copies":1}}`,
     ]
   })
 }
 
 test "only the operator can read or reset the report, and it can't answer" {
-  with_server(() => {
-    log_in_services()
+  with_services(() => {
     log_in("operator")
     command = each("report\n", "reset\n")
     expect is_last_reply("a", command, "error bad_line\n")
@@ -339,8 +331,7 @@ fn echo(role: Str) -> List<Text> {
 }
 
 test "clients and services that all act at once are never mixed up" {
-  with_server(() => {
-    log_in_services()
+  with_services(() => {
     simulate(only: [], () => {
       _ = tasks.map_index(
         4,
@@ -356,15 +347,13 @@ test "clients and services that all act at once are never mixed up" {
     }
 
     report = read_report()
-    expect report[1]
-      == `comparisons {"compared":3,"differed":3,"partly_listed":0,"unchecked":0,"unanswered":0,"excused":0}`
+    expect report[1] == comparisons(compared: 3, differed: 3)
     expect report.size == 4 and report[2].contains(`"at":"$[0]"`)
   })
 }
 
 test "a service that stalls loses its role, so that another can take over" {
-  with_server(() => {
-    log_in_services()
+  with_services(() => {
     _ = send("a", "read big {"x".repeat(200_000)}\n")
     _ = send("primary", "answer 1 half a li")
     _ = receive("secondary")
@@ -381,12 +370,11 @@ test "a service that sends an endless line of nonsense is dropped without a word
   })
 }
 
-fn compared() -> Text { read_report()[1] }
+fn read_comparisons() -> Text { read_report()[1] }
 
 test "a shadow's flood is read slowly, and holds up no client and no other service" {
   shadow = each("secondary", "candidate")
-  with_server(() => {
-    log_in_services()
+  with_services(() => {
     _ = send("a", "read user 7\n")
     _ = send(shadow, "answer 9 x\n".repeat(5000) + "answer 1 same\n")
     for role in ["primary", "secondary", "candidate"] {
@@ -394,33 +382,27 @@ test "a shadow's flood is read slowly, and holds up no client and no other servi
     }
 
     expect receive("a") == "ok same\n"
-    expect compared()
-      == `comparisons {"compared":0,"differed":0,"partly_listed":0,"unchecked":0,"unanswered":0,"excused":0}`
+    expect read_comparisons() == comparisons(compared: 0)
     wait(5s)  // The simulated clock rounds each pause up to a millisecond.
-    expect compared()
-      == `comparisons {"compared":1,"differed":0,"partly_listed":0,"unchecked":0,"unanswered":0,"excused":0}`
+    expect read_comparisons() == comparisons(compared: 1)
   })
 }
 
 test "a shadow's answer that's too long counts as none, and its next one is read" {
-  with_server(() => {
-    log_in_services()
+  with_services(() => {
     _ = send("a", "read huge\n")
     _ = send("b", "read small\n")
     for role in ["primary", "secondary"] { _ = send(role, "answer 1 1\nanswer 2 2\n") }
     _ = send("candidate", "answer 1 {"x".repeat(protocol.max_line_size + 100_000)}\nanswer 2 2\n")
     expect receive("a") == "ok 1\n"
-    expect compared()
-      == `comparisons {"compared":1,"differed":0,"partly_listed":0,"unchecked":0,"unanswered":0,"excused":0}`
+    expect read_comparisons() == comparisons(compared: 1)
     wait(30s)
     expect read_report()[2].contains(`"endpoint":"huge","field":"$","kind":"unanswered"`)
   })
 }
 
 test "a burst of writes reaches the primary once each, and none reaches the next primary" {
-  with_server(() => {
-    log_in_services()
-
+  with_services(() => {
     // The first fills the primary's socket, so the others queue up and go out in several batches.
     bodies = List.filled_by(6, i => "{i}".repeat(if i == 0 { 100_000 } else { 30_000 }))
     for i, body in bodies { _ = send("client-{i}", "write pay {body}\n") }
@@ -438,8 +420,7 @@ test "a burst of writes reaches the primary once each, and none reaches the next
 }
 
 test "a shadow that catches up isn't slowed, and each of its answers is reported with its request" {
-  with_server(() => {
-    log_in_services()
+  with_services(() => {
     log_in("operator")
     ids = List.filled_by(40, i => i + 1)
     for id in ids {
@@ -453,9 +434,7 @@ test "a shadow that catches up isn't slowed, and each of its answers is reported
     _ = receive("candidate")
     _ = exchange("candidate", ids.map(id => "answer {id} -{id}\n").join(""))
     report = exchange("operator", "report\n")
-    expect report.contains(
-      `comparisons {"compared":40,"differed":40,"partly_listed":0,"unchecked":0,"unanswered":0,"excused":0}`
-    )
+    expect report.contains(comparisons(compared: 40, differed: 40))
     for id in ids {
       expect report.lines().any(
         line => line.contains("\"endpoint-{id}\"")
@@ -638,7 +617,7 @@ fn Model.act(edit self, action: Action) {
     }
     :reset => {
       // From here on, the report tells only of requests that are yet to come.
-      reset()
+      operate(["reset"])
       for name in ["compared", "differed", "unchecked", "unanswered"] { @counts[name] = 0 }
       for id in 1..=@calls.size {
         if replace(edit @calls[id - 1].is_pending, false) { @counts.increment("abandoned") }
@@ -672,9 +651,7 @@ fn Model.expect_counts(self) {
 
 fn check_against_model(actions: [Action], resends: Bool) {
   // Each rival that's turned away may take 3 s, and that mustn't add up to a timeout.
-  flags: List<Text> = if resends { ["--timeout", "50s", "--resend"] } else { ["--timeout", "50s"] }
-  with_server(flags: flags, scenario: () => {
-    log_in_services()
+  with_services(timeout: "50s", resends: resends, scenario: () => {
     var model = Model { resends }
     opening: List<Action> = [:request(:read), :request(:write), :request(:read)]
     for action in opening + copy actions[..] {
@@ -699,8 +676,7 @@ test "the relay agrees with that model when it carries requests over" (actions: 
 
 test "what a service sent before it hung up counts, whatever is being written to it" {
   (role, backlog, late_requests) = (each(Role.all), each(0, 50), each(0..3))
-  with_server(() => {
-    log_in_services()
+  with_services(() => {
     _ = send("a", "read user 7\n")
     for other in Role.all {
       if other != role { answer(other.name, 1, "same") }
@@ -714,8 +690,7 @@ test "what a service sent before it hung up counts, whatever is being written to
 
     expect receive("a") == "ok same\n"
     wait(31s)
-    expect compared()
-      == `comparisons {"compared":1,"differed":0,"partly_listed":0,"unchecked":0,"unanswered":0,"excused":0}`
+    expect read_comparisons() == comparisons(compared: 1)
   })
 }
 
@@ -726,8 +701,7 @@ test "a primary that has frozen doesn't keep its replacement out" {
     wait(40s)
     expect receive("a") == "error timeout\n"
 
-    use_control_port("replacement")
-    expect send("replacement", "login {token_of("primary")}\n") == "ok primary\n"
+    log_in_on("replacement", "primary")
     _ = send("a", "read user 8\n")
     expect send("replacement", "answer 2 back\n") == "read 2 user 8\n"
     expect receive("a") == "ok back\n"
@@ -736,9 +710,7 @@ test "a primary that has frozen doesn't keep its replacement out" {
 
 test "of several services that come to replace a stalled one, one gets the role" {
   role = each(Role.all)
-  with_server(() => {
-    log_in_services()
-
+  with_services(() => {
     // It may be stuck anywhere: with its socket full, or in the middle of a line.
     _ = send("a", "read big {"x".repeat(each(1, 200_000))}\n")
     if each(true, false) { _ = write_bytes(role.name, "answer 1 half a li", 0s) }
@@ -756,28 +728,25 @@ test "a service keeps its role while it has time to answer, or if it answers oth
     log_in("primary")
     _ = send("a", "read slow\n")
     wait(29s)
-    expect is_turned_away("early", "primary")
+    expect ask_for_role("early", "primary") == "error taken\n"
 
     _ = send("b", "read other\n")
     answer("primary", 2, each("fine", "x".repeat(protocol.max_line_size)))
     wait(40s)
-    expect is_turned_away("late", "primary")
+    expect ask_for_role("late", "primary") == "error taken\n"
   })
 }
 
 test "a new candidate isn't blamed for what the old one left unanswered before a reset" {
-  with_server(() => {
-    log_in_services()
+  with_services(() => {
     _ = send("a", "read user 7\n")
     for role in ["primary", "secondary"] { answer(role, 1, "1") }
     close("candidate")
     log_in("candidate")
-    reset()
+    operate(["reset"])
 
     wait(31s)
-    expect read_report()[1..] == [
-      `comparisons {"compared":0,"differed":0,"partly_listed":0,"unchecked":0,"unanswered":0,"excused":0}`,
-    ]
+    expect read_report()[1..] == [comparisons(compared: 0)]
   })
 }
 
@@ -817,14 +786,6 @@ test "a web page can't slip a request in behind a browser's own lines" {
   })
 }
 
-// All three services are connected, and have 1 s to answer.
-fn with_services(scenario: fn()) {
-  with_server(flags: ["--timeout", "1s"], scenario: () => {
-    log_in_services()
-    scenario()
-  })
-}
-
 // Sends the relay's `id`th request, and the services' answers in the order of their roles. Those
 // that `answers` doesn't reach stay silent.
 fn play(id: Int, request: Str, answers: [List<u8>]) {
@@ -836,7 +797,7 @@ fn play(id: Int, request: Str, answers: [List<u8>]) {
   expect write_bytes("client", "", 5ms).bytes() == concat(["ok ", answers[0], "\n"])
 }
 
-// Lets the requests of `with_services` time out, and returns the lines after the `relay` line.
+// Lets requests with a timeout of 1 s run out, and returns the lines after the `relay` line.
 fn settled_report() -> List<Text> {
   wait(2s)
   report = read_report()
@@ -845,18 +806,16 @@ fn settled_report() -> List<Text> {
 }
 
 test "a candidate that never answers is reported, though the old copies' answers are noise" {
-  with_services(() => {
+  with_services(timeout: "1s", scenario: () => {
     for i in 0..5 { play(i + 1, "read clock {i}", ["at 1", "at 2"]) }
     expect settled_report() == [
-      `comparisons {"compared":5,"differed":0,"partly_listed":0,"unchecked":5,"unanswered":5,"excused":0}`,
+      comparisons(compared: 5, unchecked: 5, unanswered: 5),
       `unchecked {"endpoint":"clock","answered":false,"count":5,"request":"0"}`,
       `noise {"endpoint":"clock","field":"$","count":5}`,
     ]
 
-    reset()
-    expect settled_report() == [
-      `comparisons {"compared":0,"differed":0,"partly_listed":0,"unchecked":0,"unanswered":0,"excused":0}`,
-    ]
+    operate(["reset"])
+    expect settled_report() == [comparisons(compared: 0)]
   })
 }
 
@@ -866,7 +825,7 @@ type Conduct = answers | answers_with_nothing | hangs | is_late | leaves | resta
 test "a request is unanswered just when the candidate gave no answer, whatever the old copies gave" {
   conduct = each(Conduct.all)
   (primary, secondary) = each(("1", "1"), ("1", "2"), ("[1]", "[2]"), ("[]", `{}`), ("", ""))
-  with_services(() => {
+  with_services(timeout: "1s", scenario: () => {
     play(1, "read user 7", [copy primary.bytes, copy secondary.bytes])
     match conduct {
       :answers => answer("candidate", 1, "null")
@@ -897,7 +856,7 @@ fn latin_1(text: Str) -> List<u8> {
 }
 
 test "a request whose answers are all noise is reported as unchecked" {
-  with_services(() => {
+  with_services(timeout: "1s", scenario: () => {
     play(1, "read user 7", [
       latin_1(`{"t":1,"name":"Ren?","cents":5}`),
       latin_1(`{"t":2,"name":"Ren?","cents":5}`),
@@ -905,7 +864,7 @@ test "a request whose answers are all noise is reported as unchecked" {
     ])
 
     expect settled_report() == [
-      `comparisons {"compared":1,"differed":0,"partly_listed":0,"unchecked":1,"unanswered":0,"excused":0}`,
+      comparisons(compared: 1, unchecked: 1),
       `unchecked {"endpoint":"user","answered":true,"count":1,"request":"7"}`,
       `noise {"endpoint":"user","field":"$","count":1}`,
     ]
@@ -913,11 +872,11 @@ test "a request whose answers are all noise is reported as unchecked" {
 }
 
 test "two objects are checked, though all that they hold is noise" {
-  with_services(() => {
+  with_services(timeout: "1s", scenario: () => {
     play(1, "read cart 1", [`{"t":1}`, `{"t":2}`, `{"t":3}`])
     play(2, "read cart 2", [`{"t":1}`, `{"t":2}`])
     expect settled_report() == [
-      `comparisons {"compared":2,"differed":1,"partly_listed":0,"unchecked":0,"unanswered":1,"excused":0}`,
+      comparisons(compared: 2, differed: 1, unanswered: 1),
       `difference {"endpoint":"cart","field":"$","kind":"unanswered","count":1,"request":"2","example":{"at":"$","old_copies":"{…}"}}`,
       `noise {"endpoint":"cart","field":"$.t","count":1}`,
     ]
@@ -925,14 +884,14 @@ test "two objects are checked, though all that they hold is noise" {
 }
 
 test "unchecked requests are grouped by endpoint and by whether the candidate answered" {
-  with_services(() => {
+  with_services(timeout: "1s", scenario: () => {
     play(1, "read a 1", [`{}`, "[]", ""])
     play(2, "read a 2", [`{}`, "[]"])
     answer("candidate", 2, "x".repeat(protocol.max_line_size))
     play(3, "read b 1", [`{}`, "[]", "x"])
     play(4, "read b 2", [`{}`, "[]", "x"])
     expect settled_report() == [
-      `comparisons {"compared":4,"differed":0,"partly_listed":0,"unchecked":4,"unanswered":1,"excused":0}`,
+      comparisons(compared: 4, unchecked: 4, unanswered: 1),
       `unchecked {"endpoint":"b","answered":true,"count":2,"request":"1"}`,
       `unchecked {"endpoint":"a","answered":false,"count":1,"request":"2"}`,
       `unchecked {"endpoint":"a","answered":true,"count":1,"request":"1"}`,
@@ -943,11 +902,9 @@ test "unchecked requests are grouped by endpoint and by whether the candidate an
 }
 
 test "an abandoned request is neither unchecked nor unanswered" {
-  with_services(() => {
+  with_services(timeout: "1s", scenario: () => {
     play(1, "read clock 0", ["at 1"])
-    expect settled_report() == [
-      `comparisons {"compared":0,"differed":0,"partly_listed":0,"unchecked":0,"unanswered":0,"excused":0}`,
-    ]
+    expect settled_report() == [comparisons(compared: 0)]
     expect read_report()[0].contains(`"abandoned":1,`)
   })
 }
@@ -965,13 +922,20 @@ fn play_all(lines: [Str]) {
   }
 }
 
-fn comparisons(counts: [Int; 6]) -> Text {
-  names = ["compared", "differed", "partly_listed", "unchecked", "unanswered", "excused"]
-  "comparisons \{{List.filled_by(6, i => "\"{names[i]}\":{counts[i]}").join(",")}}"
+// The report's `comparisons` line, with these counts.
+fn comparisons(
+  compared: Int,
+  differed: Int = 0,
+  unchecked: Int = 0,
+  unanswered: Int = 0,
+  excused: Int = 0,
+) -> Text {
+  "comparisons \{\"compared\":{compared},\"differed\":{differed},\"partly_listed\":0,"
+    + "\"unchecked\":{unchecked},\"unanswered\":{unanswered},\"excused\":{excused}}"
 }
 
 test "an ignored field excuses a request, and its rule outlasts a reset" {
-  with_services(() => {
+  with_services(timeout: "1s", scenario: () => {
     operate(["rule e ignore $.host", "rule e ignore $.hots"])
     play_all([
       `{"host":"a","n":1} / {"host":"a","n":1} / {"host":"b","n":1}`,
@@ -981,28 +945,27 @@ test "an ignored field excuses a request, and its rule outlasts a reset" {
     ])
 
     expect settled_report() == [
-      `comparisons {"compared":4,"differed":2,"partly_listed":0,"unchecked":0,"unanswered":1,"excused":1}`,
+      comparisons(compared: 4, differed: 2, unanswered: 1, excused: 1),
       `difference {"endpoint":"e","field":"$","kind":"unanswered","count":1,"request":"4","example":{"at":"$","old_copies":"{…}"}}`,
       `difference {"endpoint":"e","field":"$.n","kind":"wrong_value","count":1,"request":"3","example":{"at":"$.n","old_copies":1,"candidate":2}}`,
       `rule {"endpoint":"e","field":"$.host","how":"ignore","used":3}`,
       `rule {"endpoint":"e","field":"$.hots","how":"ignore","used":0}`,
     ]
 
-    reset()
+    operate(["reset"])
     expect settled_report() == [
-      comparisons([0, 0, 0, 0, 0, 0]),
+      comparisons(compared: 0),
       `rule {"endpoint":"e","field":"$.host","how":"ignore","used":0}`,
       `rule {"endpoint":"e","field":"$.hots","how":"ignore","used":0}`,
     ]
 
     play(5, "read e 5", [`{"host":"a"}`, `{"host":"a"}`, `{}`])
-    expect settled_report()[0] == comparisons([1, 0, 0, 0, 0, 1])
+    expect settled_report()[0] == comparisons(compared: 1, excused: 1)
   })
 }
 
 test "a request is judged by the rules that its endpoint had when it came" {
-  with_server(() => {
-    log_in_services()
+  with_services(() => {
     old_answers: List<List<u8>> = [`{"a":1}`, `{"a":1}`]
     play(1, "read e 1", old_answers)
     operate(["rule e ignore $.a"])
@@ -1013,7 +976,7 @@ test "a request is judged by the rules that its endpoint had when it came" {
     for id in 1..=4 { answer("candidate", id, `{"a":2}`) }
 
     expect settled_report() == [
-      comparisons([4, 3, 0, 0, 0, 1]),
+      comparisons(compared: 4, differed: 3, excused: 1),
       `difference {"endpoint":"e","field":"$.a","kind":"wrong_value","count":2,"request":"1","example":{"at":"$.a","old_copies":1,"candidate":2}}`,
       `difference {"endpoint":"f","field":"$.a","kind":"wrong_value","count":1,"request":"3","example":{"at":"$.a","old_copies":1,"candidate":2}}`,
     ]
@@ -1021,8 +984,7 @@ test "a request is judged by the rules that its endpoint had when it came" {
 }
 
 test "a rule that's set again counts only the requests that come afterward, and rows stay" {
-  with_server(() => {
-    log_in_services()
+  with_services(() => {
     answers: List<List<u8>> = [`{"a":1}`, `{"a":1}`, `{}`]
     play(1, "read e 1", answers)
     operate(["rule e ignore $.a", "rule d ignore $.b", "rule e ignore $.B"])
@@ -1033,7 +995,7 @@ test "a rule that's set again counts only the requests that come afterward, and 
     play(4, "read e 4", answers)
 
     expect settled_report() == [
-      comparisons([4, 1, 0, 0, 0, 3]),
+      comparisons(compared: 4, differed: 1, excused: 3),
       `difference {"endpoint":"e","field":"$.a","kind":"missing","count":1,"request":"1","example":{"at":"$.a","old_copies":1}}`,
       `rule {"endpoint":"d","field":"$.b","how":"ignore","used":0}`,
       `rule {"endpoint":"e","field":"$.B","how":"ignore","used":0}`,
@@ -1043,7 +1005,7 @@ test "a rule that's set again counts only the requests that come afterward, and 
 }
 
 test "a rule that's refused changes nothing, and leaves the connection open" {
-  with_services(() => {
+  with_services(timeout: "1s", scenario: () => {
     log_in("operator")
     for line in [
       "rule",
@@ -1074,7 +1036,7 @@ test "a rule that's refused changes nothing, and leaves the connection open" {
 
 test "only the operator can change a rule" {
   command = each("rule e ignore $.a\n", "unrule e $.b\n")
-  with_services(() => {
+  with_services(timeout: "1s", scenario: () => {
     operate(["rule e ignore $.b"])
     use_control_port("stranger")
     expect is_last_reply("client", command, "error bad_line\n")
@@ -1089,10 +1051,7 @@ test "of several operators who act at once, one gets the last place, and one rem
     log_in("operator")
     many = List.filled_by(999, i => "rule e{i} ignore $.a\n")
     expect send("operator", many.join("")) == "ok\n".repeat(999)
-    for i in 0..3 {
-      use_control_port("operator-{i}")
-      expect send("operator-{i}", "login {token_of("operator")}\n") == "ok operator\n"
-    }
+    for i in 0..3 { log_in_on("operator-{i}", "operator") }
 
     simulate(only: [], () => {
       set = tasks.map_index(3, i => send("operator-{i}", "rule e ignore $.f{i}\n"))
@@ -1104,7 +1063,7 @@ test "of several operators who act at once, one gets the last place, and one rem
 }
 
 test "numbers agree within an amount, exactly" {
-  with_services(() => {
+  with_services(timeout: "1s", scenario: () => {
     operate(["rule e within 0.10 $"])
     play_all([
       "1 / 1 / 1.1",
@@ -1117,7 +1076,7 @@ test "numbers agree within an amount, exactly" {
     ])
 
     expect settled_report() == [
-      comparisons([7, 4, 0, 1, 0, 1]),
+      comparisons(compared: 7, differed: 4, unchecked: 1, excused: 1),
       `difference {"endpoint":"e","field":"$","kind":"wrong_value","count":3,"request":"2","example":{"at":"$","old_copies":1,"candidate":1.10000000000000000001}}`,
       `difference {"endpoint":"e","field":"$","kind":"wrong_type","count":1,"request":"6","example":{"at":"$","old_copies":1,"candidate":"1"}}`,
       `unchecked {"endpoint":"e","answered":true,"count":1,"request":"5"}`,
@@ -1128,7 +1087,7 @@ test "numbers agree within an amount, exactly" {
 }
 
 test "an unordered list's items are matched by their whole value" {
-  with_services(() => {
+  with_services(timeout: "1s", scenario: () => {
     operate(["rule e unordered $"])
     play_all([
       `["a",1,{"x":1,"y":2}] / ["a",1,{"x":1,"y":2}] / [{"y":2,"x":1},1.0,"a"]`,
@@ -1138,7 +1097,7 @@ test "an unordered list's items are matched by their whole value" {
     ])
 
     expect settled_report() == [
-      comparisons([4, 2, 0, 0, 0, 1]),
+      comparisons(compared: 4, differed: 2, excused: 1),
       `difference {"endpoint":"e","field":"$[*]","kind":"missing","count":1,"request":"2","example":{"at":"$[2]","old_copies":"a"}}`,
       `difference {"endpoint":"e","field":"$[*]","kind":"extra","count":1,"request":"3","example":{"at":"$[0]","candidate":"c"}}`,
       `noise {"endpoint":"e","field":"$[*]","count":1}`,
@@ -1148,7 +1107,7 @@ test "an unordered list's items are matched by their whole value" {
 }
 
 test "items are matched by a key, and then judged as usual" {
-  with_services(() => {
+  with_services(timeout: "1s", scenario: () => {
     operate(["rule e key id $", "rule e within 1 $[*].p"])
     usual = `[{"id":1,"p":10},{"id":2,"p":20},{"id":3,"p":30},"end"] / `.repeat(2)
     first = usual + `["end",{"id":3,"p":31},{"id":1,"p":10},{"id":2,"p":20}]`
@@ -1156,20 +1115,12 @@ test "items are matched by a key, and then judged as usual" {
     play_all([first, second])
 
     expect settled_report() == [
-      comparisons([2, 1, 0, 0, 0, 1]),
+      comparisons(compared: 2, differed: 1, excused: 1),
       `difference {"endpoint":"e","field":"$[*]","kind":"missing","count":1,"request":"2","example":{"at":"$[0]","old_copies":"{…}"}}`,
       `difference {"endpoint":"e","field":"$[*].p","kind":"wrong_value","count":1,"request":"2","example":{"at":"$[2].p","old_copies":30,"candidate":32}}`,
       `rule {"endpoint":"e","field":"$","how":"key id","used":2}`,
       `rule {"endpoint":"e","field":"$[*].p","how":"within 1","used":2}`,
     ]
-  })
-}
-
-// All three services are connected to a relay that carries requests over.
-fn with_resend(scenario: fn(), timeout: Str = "2s") {
-  with_server(flags: ["--resend", "--timeout", "{timeout}"], scenario: () => {
-    log_in_services()
-    scenario()
   })
 }
 
@@ -1195,7 +1146,7 @@ fn expect_counts(counts: [(Str, Int)]) {
 }
 
 test "a request is carried over to the next primary, and the shadows aren't asked again" {
-  with_resend(() => {
+  with_services(timeout: "2s", resends: true, scenario: () => {
     _ = exchange("a", "read e a\n")
     shadows_answer("read 1 e a\n")
     expect exchange("primary") == "read 1 e a\n"
@@ -1218,7 +1169,7 @@ test "a request is carried over to the next primary, and the shadows aren't aske
 }
 
 test "without --resend, a read is lost with its primary" {
-  with_services(() => {
+  with_services(timeout: "1s", scenario: () => {
     _ = exchange("a", "read e a\n")
     shadows_answer("read 1 e a\n")
     expect exchange("primary") == "read 1 e a\n"
@@ -1231,7 +1182,7 @@ test "without --resend, a read is lost with its primary" {
 }
 
 test "only unanswered requests are carried over, and none is taken while there's no primary" {
-  with_resend(timeout: "5s", scenario: () => {
+  with_services(timeout: "5s", resends: true, scenario: () => {
     for client in ["a", "b", "c"] { _ = exchange(client, "read e {client}\n") }
     expect exchange("primary", "answer 2 1\n") == "read 1 e a\nread 2 e b\nread 3 e c\n"
     shadows_answer("read 1 e a\nread 2 e b\nread 3 e c\n")
@@ -1250,7 +1201,7 @@ test "only unanswered requests are carried over, and none is taken while there's
 }
 
 test "a request is carried over only once" {
-  with_resend(() => {
+  with_services(timeout: "2s", resends: true, scenario: () => {
     _ = exchange("a", "read e a\n")
     expect exchange("primary") == "read 1 e a\n"
     close("primary")
@@ -1269,7 +1220,7 @@ test "a request is carried over only once" {
 }
 
 test "a carried request's timeout runs from when it came, and then no primary is sent it" {
-  with_resend(() => {
+  with_services(timeout: "2s", resends: true, scenario: () => {
     deadline = Clock.monotonic() + 2s
     _ = exchange("a", "read e a\n")
     shadows_answer("read 1 e a\n")
@@ -1285,7 +1236,7 @@ test "a carried request's timeout runs from when it came, and then no primary is
 }
 
 test "a primary that takes over is sent the requests that are still waiting" {
-  with_resend(() => {
+  with_services(timeout: "2s", resends: true, scenario: () => {
     _ = exchange("a", "read e a\n")
     shadows_answer("read 1 e a\n")
     wait(2s)
@@ -1301,7 +1252,7 @@ test "a primary that takes over is sent the requests that are still waiting" {
 }
 
 test "a request that wasn't copied when it came isn't copied when it's carried over" {
-  with_server(flags: ["--resend", "--timeout", "2s"], scenario: () => {
+  with_server(timeout: "2s", resends: true, scenario: () => {
     for role in ["primary", "secondary"] { log_in(role) }
     _ = exchange("a", "read e a\n")
     expect exchange("primary") == "read 1 e a\n"
@@ -1317,7 +1268,7 @@ test "a request that wasn't copied when it came isn't copied when it's carried o
 }
 
 test "a write is carried over only if no primary has been sent it" {
-  with_resend(() => {
+  with_services(timeout: "2s", resends: true, scenario: () => {
     _ = exchange("a", "write pay 1\n")
     expect exchange("primary") == "write 1 pay 1\n"
 
@@ -1337,7 +1288,7 @@ test "a write is carried over only if no primary has been sent it" {
 
 test "the next primary gets the oldest request first, whichever others have ended" {
   (answered, timed_out) = (each(1..=6), each(0..=2))
-  with_resend(timeout: "10s", scenario: () => {
+  with_services(timeout: "10s", resends: true, scenario: () => {
     first_deadline = Clock.monotonic() + 10s
     for id in 1..=6 {
       _ = exchange("client-{id}", "read e {id}\n")
@@ -1355,7 +1306,7 @@ test "the next primary gets the oldest request first, whichever others have ende
 
 test "a carried request isn't compared by an answer that its client didn't get" {
   error = each("timeout", "lost", "answer_too_long")
-  with_resend(() => {
+  with_services(timeout: "2s", resends: true, scenario: () => {
     // The relay looks for overdue trials every 250 ms, and the late answer may come before it does.
     wait(50ms * each(0..5))
     deadline = Clock.monotonic() + 2s
@@ -1379,7 +1330,7 @@ test "a carried request isn't compared by an answer that its client didn't get" 
 }
 
 test "a primary can be taken over once a carried request that it was sent has timed out" {
-  with_resend(timeout: "10s", scenario: () => {
+  with_services(timeout: "10s", resends: true, scenario: () => {
     for client in ["a", "b", "c"] {
       _ = exchange(client, "read e {client}\n")
       wait(3s)
@@ -1389,7 +1340,7 @@ test "a primary can be taken over once a carried request that it was sent has ti
     close("primary")
     wait(2s)
     expect next_primary("q") == "read 2 e b\nread 3 e c\n"
-    expect is_turned_away("early", "primary")
+    expect ask_for_role("early", "primary") == "error taken\n"
 
     // That took long enough for the second to time out.
     expect next_primary("r") == ""
@@ -1400,7 +1351,7 @@ test "a primary can be taken over once a carried request that it was sent has ti
 
 test "a shutdown doesn't keep a client waiting for a primary that can't come" {
   leaves_first = each(true, false)
-  with_resend(timeout: "30s", scenario: () => {
+  with_services(timeout: "30s", resends: true, scenario: () => {
     _ = exchange("a", "read e a\n")
     if leaves_first { close("primary") }
     since = checkpoint()
@@ -1416,7 +1367,7 @@ test "a shutdown doesn't keep a client waiting for a primary that can't come" {
 }
 
 test "a shutdown waits for the answer to a carried request that a primary has" {
-  with_resend(timeout: "30s", scenario: () => {
+  with_services(timeout: "30s", resends: true, scenario: () => {
     _ = exchange("a", "read e a\n")
     close("primary")
     expect next_primary("q") == "read 1 e a\n"
@@ -1430,7 +1381,7 @@ test "a shutdown waits for the answer to a carried request that a primary has" {
 }
 
 test "clients that act while the primary changes each get one reply to each request, in order" {
-  with_resend(timeout: "30s", scenario: () => {
+  with_services(timeout: "30s", resends: true, scenario: () => {
     simulate(only: [], () => {
       _ = tasks.map_index(3, i => send("client-{i}", "read e {i}\nread e 1{i}\n"))
       close("primary")
@@ -1505,7 +1456,7 @@ fn check_slow_service(role: Role, ending: Ending, sizes: [Kilobytes], head_start
     wait(10ms)
     match ending {
       :timeout => wait(last_deadline - Clock.monotonic())
-      :reset => reset()
+      :reset => operate(["reset"])
       :answered => {
         answers = List.filled_by(sizes.size, i => "answer {i + 1} 1\n").join("")
         expect Net.write(service.socket, answers) is :sent
@@ -1591,7 +1542,7 @@ fn check_handover(farewell: Farewell) {
 
     expect reply.bytes() == "ok {role.name}\n".bytes
     for i in 0..answers { expect exchange("client-{i}") == "ok {text}\n" }
-    expect compared() == comparisons([answers, 0, 0, 0, 0, 0])
+    expect read_comparisons() == comparisons(compared: answers)
   })
 }
 
@@ -1602,7 +1553,7 @@ test "a newcomer gets a role whose holder has hung up, and the holder's last ans
 }
 
 test "a newcomer that gives up waiting doesn't use up a request's carry-over" {
-  with_resend(timeout: "10s", scenario: () => {
+  with_services(timeout: "10s", resends: true, scenario: () => {
     _ = exchange("a", "read e a\n")
     expect exchange("primary") == "read 1 e a\n"
     use_control_port("impatient")
@@ -1639,7 +1590,7 @@ test "of several services that wait for a role, one gets it when its holder hang
 test "a name that's cut isn't taken for one that wasn't, and can't have a rule" {
   a = "a".repeat(197)
   usual = "\{\"{a}\":1,\"{a}😀x\":1}"
-  with_services(() => {
+  with_services(timeout: "1s", scenario: () => {
     play(1, "read e 1", [usual, usual, "\{\"{a}\":1,\"{a}😀x\":2}"].map(text => copy text.bytes))
     row = `difference {"endpoint":"e","field":"$.A…","kind":"wrong_value","count":1,"request":"1","example":{"at":"$.A…","old_copies":1,"candidate":2}}`.replace(
       "A",
