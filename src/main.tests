@@ -30,15 +30,22 @@ fn with_services(scenario: fn(), timeout: Str? = none, resends: Bool = false) {
 }
 
 // Sends text on the named connection, which stays open, and returns what arrives within 200 ms.
-fn send(connection: Str, text: Str) -> Text {
+fn send_and_wait(connection: Str, text: Str) -> Text {
   write_bytes(connection, text, 200ms).bytes().utf8_lossy()
 }
 
-fn receive(connection: Str) -> Text { send(connection, "") }
+// Returns only what arrives within 5 ms, so that many of these don't add up to a timeout.
+fn send_and_poll(connection: Str, text: Str) -> Text {
+  write_bytes(connection, text, 5ms).bytes().utf8_lossy()
+}
+
+fn wait_for_text(connection: Str) -> Text { send_and_wait(connection, "") }
+
+fn poll(connection: Str) -> Text { send_and_poll(connection, "") }
 
 fn log_in_on(connection: Str, role: Str) {
   use_control_port(connection)
-  expect send(connection, "login {token_of(role)}\n") == "ok {role}\n"
+  expect send_and_wait(connection, "login {token_of(role)}\n") == "ok {role}\n"
 }
 
 fn log_in(role: Str) { log_in_on(role, role) }
@@ -50,13 +57,13 @@ fn log_in_services() {
 // Returns the lines of the report, after the one that counts them.
 fn read_report() -> List<Text> {
   log_in("operator")
-  lines = send("operator", "report\n").lines().map(line => "{line}")
+  lines = send_and_wait("operator", "report\n").lines().map(line => "{line}")
   close("operator")
   expect lines[0] == "ok {lines.size - 1}"
   copy lines[1..]
 }
 
-fn answer(role: Str, id: Int, text: Str) { _ = send(role, "answer {id} {text}\n") }
+fn answer(role: Str, id: Int, text: Str) { _ = send_and_wait(role, "answer {id} {text}\n") }
 
 fn is_last_reply(connection: Str, text: Str, expected: Str) -> Bool {
   reply = write_bytes(connection, text, 200ms)
@@ -136,65 +143,65 @@ test "it doesn't start with a misspelled role, or with no token for the primary"
 test "each client gets the answer to its own request, byte for byte" {
   with_server(() => {
     log_in("primary")
-    expect send("a", "read user 7\n") == ""
-    expect send("b", "write pay  two spaces\r\n") == ""
-    expect receive("primary") == "read 1 user 7\nwrite 2 pay  two spaces\r\n"
+    expect send_and_wait("a", "read user 7\n") == ""
+    expect send_and_wait("b", "write pay  two spaces\r\n") == ""
+    expect wait_for_text("primary") == "read 1 user 7\nwrite 2 pay  two spaces\r\n"
 
-    _ = send("primary", "answer 2  paid \r\nanswer 2 again\nanswer 9 unasked\nanswer 1 \n")
-    expect receive("a") == "ok \n"
-    expect receive("b") == "ok  paid \r\n"
+    _ = send_and_wait("primary", "answer 2  paid \r\nanswer 2 again\nanswer 9 unasked\nanswer 1 \n")
+    expect wait_for_text("a") == "ok \n"
+    expect wait_for_text("b") == "ok  paid \r\n"
   })
 }
 
 test "a reply doesn't wait for the client's next request to be answered" {
   with_server(() => {
     log_in("primary")
-    _ = send("a", "read one\nread two\n")
-    expect send("primary", "") == "read 1 one \n"
-    expect send("primary", "answer 1 first\n") == "read 2 two \n"
-    expect receive("a") == "ok first\n"
+    _ = send_and_wait("a", "read one\nread two\n")
+    expect wait_for_text("primary") == "read 1 one \n"
+    expect send_and_wait("primary", "answer 1 first\n") == "read 2 two \n"
+    expect wait_for_text("a") == "ok first\n"
   })
 }
 
 test "a client is told when the primary is absent or leaves, and nothing is sent again" {
   with_server(() => {
-    expect send("a", "write pay 1\n") == "error unavailable\n"
+    expect send_and_wait("a", "write pay 1\n") == "error unavailable\n"
     log_in("primary")
-    _ = send("a", "write pay 2\n")
+    _ = send_and_wait("a", "write pay 2\n")
     expect is_last_reply("primary", "nonsense\n", "write 1 pay 2\n")
-    expect receive("a") == "error lost\n"
+    expect wait_for_text("a") == "error lost\n"
 
     close("primary")
     log_in("primary")
-    expect receive("primary") == ""
+    expect wait_for_text("primary") == ""
   })
 }
 
 test "an answer that's too late isn't taken for the next one" {
   with_server(() => {
     log_in("primary")
-    _ = send("a", "read slow\n")
+    _ = send_and_wait("a", "read slow\n")
     wait(29s)
-    expect receive("a") == ""
+    expect wait_for_text("a") == ""
     wait(1s)
-    expect send("a", "read quick\n") == "error timeout\n"
-    _ = send("primary", "answer 1 late\nanswer 2 prompt\n")
-    expect receive("a") == "ok prompt\n"
+    expect send_and_wait("a", "read quick\n") == "error timeout\n"
+    _ = send_and_wait("primary", "answer 1 late\nanswer 2 prompt\n")
+    expect wait_for_text("a") == "ok prompt\n"
   })
 }
 
 test "a line that's too long fails only its own request" {
   with_server(() => {
     log_in("primary")
-    _ = send("a", "read huge\n")
-    _ = send("b", "read small\n")
+    _ = send_and_wait("a", "read huge\n")
+    _ = send_and_wait("b", "read small\n")
     filler = "x".repeat(protocol.max_line_size)
-    _ = send("primary", "answer 1 {filler}\nanswer 2 fine\n")
-    expect receive("a") == "error answer_too_long\n"
-    expect receive("b") == "ok fine\n"
+    _ = send_and_wait("primary", "answer 1 {filler}\nanswer 2 fine\n")
+    expect wait_for_text("a") == "error answer_too_long\n"
+    expect wait_for_text("b") == "ok fine\n"
 
-    expect send("a", "read huge {filler}\n") == "error too_long\n"
-    expect receive("primary") == ""
+    expect send_and_wait("a", "read huge {filler}\n") == "error too_long\n"
+    expect wait_for_text("primary") == ""
   })
 }
 
@@ -202,15 +209,15 @@ test "a shutdown waits for the primary's last answer, and for nobody who is idle
   with_server(() => {
     log_in("primary")
     log_in("candidate")
-    _ = send("idle", "")
-    _ = send("a", "write pay 1\n")
+    _ = wait_for_text("idle")
+    _ = send_and_wait("a", "write pay 1\n")
     since = checkpoint()
     _ = tasks.all(send_sigterm, () => {
       wait(2s)
-      _ = send("primary", "answer 1 paid\n")
+      _ = send_and_wait("primary", "answer 1 paid\n")
     })
 
-    expect receive("a") == "ok paid\n"
+    expect wait_for_text("a") == "ok paid\n"
     expect since.exit_codes() == [0]
     expect checkpoint().at - since.at < 3000
   })
@@ -218,27 +225,27 @@ test "a shutdown waits for the primary's last answer, and for nobody who is idle
 
 test "a read goes to all three services, and a write only to the primary" {
   with_services(() => {
-    _ = send("a", "write pay 5\n")
-    _ = send("b", "read user 7\n")
-    expect receive("primary") == "write 1 pay 5\nread 2 user 7\n"
-    expect receive("secondary") == "read 2 user 7\n"
-    expect receive("candidate") == "read 2 user 7\n"
+    _ = send_and_wait("a", "write pay 5\n")
+    _ = send_and_wait("b", "read user 7\n")
+    expect wait_for_text("primary") == "write 1 pay 5\nread 2 user 7\n"
+    expect wait_for_text("secondary") == "read 2 user 7\n"
+    expect wait_for_text("candidate") == "read 2 user 7\n"
   })
 }
 
 test "a client gets no shadow's answer, and waits for none" {
   with_services(() => {
-    _ = send("a", "read user 7\n")
-    _ = send("candidate", "answer 1 new\n")
-    _ = send("secondary", "answer 1 second\n")
-    expect receive("a") == ""
-    _ = send("primary", "answer 1 first\n")
-    expect receive("a") == "ok first\n"
+    _ = send_and_wait("a", "read user 7\n")
+    _ = send_and_wait("candidate", "answer 1 new\n")
+    _ = send_and_wait("secondary", "answer 1 second\n")
+    expect wait_for_text("a") == ""
+    _ = send_and_wait("primary", "answer 1 first\n")
+    expect wait_for_text("a") == "ok first\n"
 
-    _ = send("a", "read user 8\n")
+    _ = send_and_wait("a", "read user 8\n")
     close("candidate")
-    _ = send("primary", "answer 2 alone\n")
-    expect receive("a") == "ok alone\n"
+    _ = send_and_wait("primary", "answer 2 alone\n")
+    expect wait_for_text("a") == "ok alone\n"
   })
 }
 
@@ -246,22 +253,22 @@ test "shadows that have stopped reading hold nobody up" {
   with_services(() => {
     body = "x".repeat(40_000)
     for id in 1..=8 {
-      _ = send("a", "read big {body}\n")
-      expect send("primary", "answer {id} done\n") == "read {id} big {body}\n"
-      expect receive("a") == "ok done\n"
+      _ = send_and_wait("a", "read big {body}\n")
+      expect send_and_wait("primary", "answer {id} done\n") == "read {id} big {body}\n"
+      expect wait_for_text("a") == "ok done\n"
     }
   })
 }
 
 test "the report tells a real difference from noise, until it's reset" {
   with_services(() => {
-    _ = send("a", "read user 7\n")
+    _ = send_and_wait("a", "read user 7\n")
     answer("candidate", 1, `{"name":"ann","at":3}`)
     answer("primary", 1, `{"name":"Ann","at":1}`)
     answer("secondary", 1, `{"name":"Ann","at":2}`)
 
     // This time the old copies disagree on the name, so it doesn't count.
-    _ = send("a", "read user 8\n")
+    _ = send_and_wait("a", "read user 8\n")
     answer("primary", 2, `{"name":"Bo","at":4}`)
     answer("secondary", 2, `{"name":"Bob","at":5}`)
     answer("candidate", 2, `{"name":"bo","at":6}`)
@@ -283,12 +290,12 @@ test "every request is accounted for, and only the candidate's silence counts ag
   with_server(() => {
     log_in("primary")
     log_in("candidate")
-    _ = send("a", "read early\n")
-    expect receive("candidate") == ""
+    _ = send_and_wait("a", "read early\n")
+    expect wait_for_text("candidate") == ""
     log_in("secondary")
-    _ = send("b", "write pay\n")
-    _ = send("c", "read hangs\n")
-    _ = send("d", "read flaky\n")
+    _ = send_and_wait("b", "write pay\n")
+    _ = send_and_wait("c", "read hangs\n")
+    _ = send_and_wait("d", "read flaky\n")
     for role in ["primary", "secondary", "candidate"] { answer(role, 2, "to a write, from {role}") }
     for role in ["primary", "secondary"] { answer(role, 3, "1") }
     answer("primary", 4, "1")
@@ -312,19 +319,19 @@ test "only the operator can read or reset the report, and it can't answer" {
     expect is_last_reply("a", command, "error bad_line\n")
     expect is_last_reply("candidate", command, "")
 
-    _ = send("b", "read user\n")
+    _ = send_and_wait("b", "read user\n")
     expect is_last_reply("operator", "answer 1 forged\n", "error bad_line\n")
-    expect receive("b") == ""
+    expect wait_for_text("b") == ""
   })
 }
 
 // Answers the requests that have arrived, last first, with the role's name and the request's body.
 fn echo(role: Str) -> List<Text> {
-  calls = receive(role).lines().map(line => "{line}")
+  calls = wait_for_text(role).lines().map(line => "{line}")
   for call in calls.reversed() {
     [_, id, _, body] = call.words().list() else panic("not a request")
     source = if role == "candidate" { "new" } else { "old" }
-    _ = send(role, "answer {id} [\"{source}\",\"{role}\",{body}]\n")
+    _ = send_and_wait(role, "answer {id} [\"{source}\",\"{role}\",{body}]\n")
   }
 
   calls
@@ -335,7 +342,7 @@ test "clients and services that all act at once are never mixed up" {
     simulate(only: [], () => {
       _ = tasks.map_index(
         4,
-        i => send("client-{i}", "{if i == 0 { "write" } else { "read" }} echo {i}\n"),
+        i => send_and_wait("client-{i}", "{if i == 0 { "write" } else { "read" }} echo {i}\n"),
       )
       seen = tasks.map(["primary", "secondary", "candidate"], role => echo(role))
       expect seen.map(calls => calls.size) == [4, 3, 3]
@@ -343,7 +350,7 @@ test "clients and services that all act at once are never mixed up" {
     })
 
     for i in 0..4 {
-      expect receive("client-{i}") == "ok [\"old\",\"primary\",{i}]\n"
+      expect wait_for_text("client-{i}") == "ok [\"old\",\"primary\",{i}]\n"
     }
 
     report = read_report()
@@ -354,11 +361,11 @@ test "clients and services that all act at once are never mixed up" {
 
 test "a service that stalls loses its role, so that another can take over" {
   with_services(() => {
-    _ = send("a", "read big {"x".repeat(200_000)}\n")
-    _ = send("primary", "answer 1 half a li")
-    _ = receive("secondary")
+    _ = send_and_wait("a", "read big {"x".repeat(200_000)}\n")
+    _ = send_and_wait("primary", "answer 1 half a li")
+    _ = wait_for_text("secondary")
     wait(65s)
-    expect receive("a") == "error timeout\n"
+    expect wait_for_text("a") == "error timeout\n"
     expect read_report()[0].starts_with(`relay {"connected":["secondary"],`)
   })
 }
@@ -375,13 +382,13 @@ fn read_comparisons() -> Text { read_report()[1] }
 test "a shadow's flood is read slowly, and holds up no client and no other service" {
   shadow = each("secondary", "candidate")
   with_services(() => {
-    _ = send("a", "read user 7\n")
-    _ = send(shadow, "answer 9 x\n".repeat(5000) + "answer 1 same\n")
+    _ = send_and_wait("a", "read user 7\n")
+    _ = send_and_wait(shadow, "answer 9 x\n".repeat(5000) + "answer 1 same\n")
     for role in ["primary", "secondary", "candidate"] {
       if role != shadow { answer(role, 1, "same") }
     }
 
-    expect receive("a") == "ok same\n"
+    expect wait_for_text("a") == "ok same\n"
     expect read_comparisons() == comparisons(compared: 0)
     wait(5s)  // The simulated clock rounds each pause up to a millisecond.
     expect read_comparisons() == comparisons(compared: 1)
@@ -390,11 +397,14 @@ test "a shadow's flood is read slowly, and holds up no client and no other servi
 
 test "a shadow's answer that's too long counts as none, and its next one is read" {
   with_services(() => {
-    _ = send("a", "read huge\n")
-    _ = send("b", "read small\n")
-    for role in ["primary", "secondary"] { _ = send(role, "answer 1 1\nanswer 2 2\n") }
-    _ = send("candidate", "answer 1 {"x".repeat(protocol.max_line_size + 100_000)}\nanswer 2 2\n")
-    expect receive("a") == "ok 1\n"
+    _ = send_and_wait("a", "read huge\n")
+    _ = send_and_wait("b", "read small\n")
+    for role in ["primary", "secondary"] { _ = send_and_wait(role, "answer 1 1\nanswer 2 2\n") }
+    _ = send_and_wait(
+      "candidate",
+      "answer 1 {"x".repeat(protocol.max_line_size + 100_000)}\nanswer 2 2\n",
+    )
+    expect wait_for_text("a") == "ok 1\n"
     expect read_comparisons() == comparisons(compared: 1)
     wait(30s)
     expect read_report()[2].contains(`"endpoint":"huge","field":"$","kind":"unanswered"`)
@@ -405,17 +415,17 @@ test "a burst of writes reaches the primary once each, and none reaches the next
   with_services(() => {
     // The first fills the primary's socket, so the others queue up and go out in several batches.
     bodies = List.filled_by(6, i => "{i}".repeat(if i == 0 { 100_000 } else { 30_000 }))
-    for i, body in bodies { _ = send("client-{i}", "write pay {body}\n") }
+    for i, body in bodies { _ = send_and_wait("client-{i}", "write pay {body}\n") }
     has_read = each(true, false)
     if has_read {
       expected = List.filled_by(6, i => "write {i + 1} pay {bodies[i]}")
-      expect receive("primary").lines().map(line => "{line}").sorted() == expected
+      expect wait_for_text("primary").lines().map(line => "{line}").sorted() == expected
     }
 
     close("primary")
     log_in("primary")
-    for i in 0..6 { expect receive("client-{i}") == "error lost\n" }
-    for role in Role.all { expect receive(role.name) == "" }
+    for i in 0..6 { expect wait_for_text("client-{i}") == "error lost\n" }
+    for role in Role.all { expect wait_for_text(role.name) == "" }
   })
 }
 
@@ -424,16 +434,16 @@ test "a shadow that catches up isn't slowed, and each of its answers is reported
     log_in("operator")
     ids = List.filled_by(40, i => i + 1)
     for id in ids {
-      _ = exchange("client-{id}", "read endpoint-{id} body {id}\n")
+      _ = send_and_poll("client-{id}", "read endpoint-{id} body {id}\n")
     }
 
     for role in ["primary", "secondary"] {
-      _ = send(role, ids.map(id => "answer {id} {id}\n").join(""))
+      _ = send_and_wait(role, ids.map(id => "answer {id} {id}\n").join(""))
     }
 
-    _ = receive("candidate")
-    _ = exchange("candidate", ids.map(id => "answer {id} -{id}\n").join(""))
-    report = exchange("operator", "report\n")
+    _ = wait_for_text("candidate")
+    _ = send_and_poll("candidate", ids.map(id => "answer {id} -{id}\n").join(""))
+    report = send_and_poll("operator", "report\n")
     expect report.contains(comparisons(compared: 40, differed: 40))
     for id in ids {
       expect report.lines().any(
@@ -477,11 +487,6 @@ data Model {
   stalled: Set<Role> = Set(),    // those of them that have let its time run out
 }
 
-// It's quicker than `receive`, so that no request times out unless an action says so.
-fn exchange(connection: Str, text: Str = "") -> Text {
-  write_bytes(connection, text, 5ms).bytes().utf8_lossy()
-}
-
 fn Model.tell(edit self, id: Int, reply: Str) {
   if @calls[id - 1].is_waiting { @due["client-{id}"] = "{reply}\n" }
   @calls[id - 1].is_waiting = false
@@ -506,7 +511,7 @@ fn Model.end_trial(edit self, id: Int) {
 
 fn Model.request(edit self, effect: Effect) {
   id = @calls.size + 1
-  reply = exchange("client-{id}", "{effect.name} user body {id}\n")
+  reply = send_and_poll("client-{id}", "{effect.name} user body {id}\n")
   if not @connected.has(:primary) {
     expect reply == "error unavailable\n"
     return close("client-{id}")
@@ -530,7 +535,7 @@ fn Model.answer(edit self, role: Role, age: Age, is_usual: Bool) {
   id = @calls.size - age
   if id < 1 or not @connected.has(role) { return }
   text = if is_usual { "usual {id}" } else { "{role.name} {id}" }
-  expect exchange(role.name, "answer {id} {text}\n") == ""
+  expect send_and_poll(role.name, "answer {id} {text}\n") == ""
   @asked.swap_remove(role)
   @stalled.swap_remove(role)
   if role is :primary { @tell(id, "ok {text}") }
@@ -575,7 +580,7 @@ fn Model.welcome(self, role: Role) -> Text {
 fn Model.join(edit self, role: Role) {
   if not @connected.add(role) { return }
   use_control_port(role.name)
-  expect send(role.name, "login {token_of(role.name)}\n") == @welcome(role)
+  expect send_and_wait(role.name, "login {token_of(role.name)}\n") == @welcome(role)
   if role is :primary and @calls.any(call => call.is_waiting) { @asked.add(role) }
 }
 
@@ -629,14 +634,14 @@ fn Model.act(edit self, action: Action) {
 // Every service and every client that's still there has been sent just what's due.
 fn Model.expect_lines(edit self) {
   for role in @connected {
-    expect exchange(role.name) == (@due.swap_remove(role.name) else "")
+    expect poll(role.name) == (@due.swap_remove(role.name) else "")
   }
 
   for i, call in @calls {
-    if call.is_waiting { expect exchange("client-{i + 1}") == "" }
+    if call.is_waiting { expect poll("client-{i + 1}") == "" }
   }
 
-  for client, reply in replace(edit @due, Map()) { expect exchange(client) == reply }
+  for client, reply in replace(edit @due, Map()) { expect poll(client) == reply }
 }
 
 fn Model.expect_counts(self) {
@@ -677,18 +682,18 @@ test "the relay agrees with that model when it carries requests over" (actions: 
 test "what a service sent before it hung up counts, whatever is being written to it" {
   (role, backlog, late_requests) = (each(Role.all), each(0, 50), each(0..3))
   with_services(() => {
-    _ = send("a", "read user 7\n")
+    _ = send_and_wait("a", "read user 7\n")
     for other in Role.all {
       if other != role { answer(other.name, 1, "same") }
     }
 
     // The answer may be behind lines that take a while to read.
-    _ = receive(role.name)
-    _ = exchange(role.name, "answer 0 x\n".repeat(backlog) + "answer 1 same\n")
+    _ = wait_for_text(role.name)
+    _ = send_and_poll(role.name, "answer 0 x\n".repeat(backlog) + "answer 1 same\n")
     close(role.name)
-    for i in 0..late_requests { _ = exchange("late-{i}", "read user 8\n") }
+    for i in 0..late_requests { _ = send_and_poll("late-{i}", "read user 8\n") }
 
-    expect receive("a") == "ok same\n"
+    expect wait_for_text("a") == "ok same\n"
     wait(31s)
     expect read_comparisons() == comparisons(compared: 1)
   })
@@ -697,14 +702,14 @@ test "what a service sent before it hung up counts, whatever is being written to
 test "a primary that has frozen doesn't keep its replacement out" {
   with_server(() => {
     log_in("primary")
-    _ = send("a", "read user 7\n")
+    _ = send_and_wait("a", "read user 7\n")
     wait(40s)
-    expect receive("a") == "error timeout\n"
+    expect wait_for_text("a") == "error timeout\n"
 
     log_in_on("replacement", "primary")
-    _ = send("a", "read user 8\n")
-    expect send("replacement", "answer 2 back\n") == "read 2 user 8\n"
-    expect receive("a") == "ok back\n"
+    _ = send_and_wait("a", "read user 8\n")
+    expect send_and_wait("replacement", "answer 2 back\n") == "read 2 user 8\n"
+    expect wait_for_text("a") == "ok back\n"
   })
 }
 
@@ -712,7 +717,7 @@ test "of several services that come to replace a stalled one, one gets the role"
   role = each(Role.all)
   with_services(() => {
     // It may be stuck anywhere: with its socket full, or in the middle of a line.
-    _ = send("a", "read big {"x".repeat(each(1, 200_000))}\n")
+    _ = send_and_wait("a", "read big {"x".repeat(each(1, 200_000))}\n")
     if each(true, false) { _ = write_bytes(role.name, "answer 1 half a li", 0s) }
     wait(31s)
     replies = simulate(only: [], () => {
@@ -726,11 +731,11 @@ test "of several services that come to replace a stalled one, one gets the role"
 test "a service keeps its role while it has time to answer, or if it answers other requests" {
   with_server(() => {
     log_in("primary")
-    _ = send("a", "read slow\n")
+    _ = send_and_wait("a", "read slow\n")
     wait(29s)
     expect ask_for_role("early", "primary") == "error taken\n"
 
-    _ = send("b", "read other\n")
+    _ = send_and_wait("b", "read other\n")
     answer("primary", 2, each("fine", "x".repeat(protocol.max_line_size)))
     wait(40s)
     expect ask_for_role("late", "primary") == "error taken\n"
@@ -739,7 +744,7 @@ test "a service keeps its role while it has time to answer, or if it answers oth
 
 test "a new candidate isn't blamed for what the old one left unanswered before a reset" {
   with_services(() => {
-    _ = send("a", "read user 7\n")
+    _ = send_and_wait("a", "read user 7\n")
     for role in ["primary", "secondary"] { answer(role, 1, "1") }
     close("candidate")
     log_in("candidate")
@@ -754,8 +759,8 @@ test "a first request whose body is the name of a version of HTTP is relayed" {
   with_server(() => {
     log_in("primary")
     expect not write_bytes("a", "read search HTTP/2\n", 200ms).is_closed()
-    expect send("primary", "answer 1 found\n") == "read 1 search HTTP/2\n"
-    expect receive("a") == "ok found\n"
+    expect send_and_wait("primary", "answer 1 found\n") == "read 1 search HTTP/2\n"
+    expect wait_for_text("a") == "ok found\n"
   })
 }
 
@@ -768,11 +773,11 @@ test "a first request is relayed whatever protocol it resembles, unless a browse
     log_in("primary")
     if endpoint.starts_with("/") and body == "HTTP/1.1\r" {
       expect is_last_reply("a", line + "write pay 1\n", "error bad_line\n")
-      expect receive("primary") == ""
+      expect wait_for_text("primary") == ""
     } else {
       expect not write_bytes("a", line, 200ms).is_closed()
-      expect send("primary", "answer 1 done\n") == "{effect.name} 1 {endpoint} {body}\n"
-      expect receive("a") == "ok done\n"
+      expect send_and_wait("primary", "answer 1 done\n") == "{effect.name} 1 {endpoint} {body}\n"
+      expect wait_for_text("a") == "ok done\n"
     }
   })
 }
@@ -782,14 +787,14 @@ test "a web page can't slip a request in behind a browser's own lines" {
   with_server(() => {
     log_in("primary")
     expect write_bytes("a", opening + "write pay 1\n", 200ms).is_closed()
-    expect receive("primary") == ""
+    expect wait_for_text("primary") == ""
   })
 }
 
 // Sends the relay's `id`th request, and the services' answers in the order of their roles. Those
 // that `answers` doesn't reach stay silent.
 fn play(id: Int, request: Str, answers: [List<u8>]) {
-  _ = exchange("client", "{request}\n")
+  _ = send_and_poll("client", "{request}\n")
   for i, text in answers {
     _ = write_bytes(Role.all[i].name, concat(["answer {id} ", text, "\n"]), 5ms)
   }
@@ -911,7 +916,7 @@ test "an abandoned request is neither unchecked nor unanswered" {
 
 fn operate(commands: [Str]) {
   log_in("operator")
-  for command in commands { expect exchange("operator", "{command}\n") == "ok\n" }
+  for command in commands { expect send_and_poll("operator", "{command}\n") == "ok\n" }
   close("operator")
 }
 
@@ -1018,14 +1023,14 @@ test "a rule that's refused changes nothing, and leaves the connection open" {
       "rule e within .5 $.a",
       "rule e within 1e3 $.a",
     ] {
-      expect exchange("operator", "{line}\n") == "error bad_rule\n"
+      expect send_and_poll("operator", "{line}\n") == "error bad_rule\n"
     }
 
-    expect exchange("operator", "unrule e $.a\n") == "error no_rule\n"
+    expect send_and_poll("operator", "unrule e $.a\n") == "error no_rule\n"
     many = List.filled_by(1000, i => "rule e ignore $.f{i + 1}\n")
-    expect send("operator", many.join("")) == "ok\n".repeat(1000)
-    expect exchange("operator", "rule g map $\n") == "error too_many_rules\n"
-    expect exchange("operator", "rule e map $.f1\n") == "ok\n"
+    expect send_and_wait("operator", many.join("")) == "ok\n".repeat(1000)
+    expect send_and_poll("operator", "rule g map $\n") == "error too_many_rules\n"
+    expect send_and_poll("operator", "rule e map $.f1\n") == "ok\n"
     close("operator")
     lines = settled_report()[1..]
     expect lines.size == 1000 and lines.all(line => line.starts_with(`rule {"endpoint":"e",`))
@@ -1050,13 +1055,13 @@ test "of several operators who act at once, one gets the last place, and one rem
   with_server(() => {
     log_in("operator")
     many = List.filled_by(999, i => "rule e{i} ignore $.a\n")
-    expect send("operator", many.join("")) == "ok\n".repeat(999)
+    expect send_and_wait("operator", many.join("")) == "ok\n".repeat(999)
     for i in 0..3 { log_in_on("operator-{i}", "operator") }
 
     simulate(only: [], () => {
-      set = tasks.map_index(3, i => send("operator-{i}", "rule e ignore $.f{i}\n"))
+      set = tasks.map_index(3, i => send_and_wait("operator-{i}", "rule e ignore $.f{i}\n"))
       expect set.sorted() == ["error too_many_rules\n", "error too_many_rules\n", "ok\n"]
-      removed = tasks.map_index(3, i => send("operator-{i}", "unrule e0 $.a\n"))
+      removed = tasks.map_index(3, i => send_and_wait("operator-{i}", "unrule e0 $.a\n"))
       expect removed.sorted() == ["error no_rule\n", "error no_rule\n", "ok\n"]
     })
   })
@@ -1127,7 +1132,7 @@ test "items are matched by a key, and then judged as usual" {
 // Logs a primary in on the named connection, and returns the requests that it's sent at once.
 fn next_primary(connection: Str) -> Text {
   use_control_port(connection)
-  (greeting, requests) = exchange(connection, "login {token_of("primary")}\n").cut('\n')
+  (greeting, requests) = send_and_poll(connection, "login {token_of("primary")}\n").cut('\n')
   expect greeting == "ok primary"
   requests else panic("the greeting has no LF")
 }
@@ -1135,7 +1140,7 @@ fn next_primary(connection: Str) -> Text {
 // Both shadows have been sent just `requests`, and answer each with 1.
 fn shadows_answer(requests: Str) {
   answers = requests.lines().map(line => "answer {line.words().list()[1]} 1\n").join("")
-  for shadow in ["secondary", "candidate"] { expect exchange(shadow, answers) == requests }
+  for shadow in ["secondary", "candidate"] { expect send_and_poll(shadow, answers) == requests }
 }
 
 // Nothing is pending, and the report has these counts.
@@ -1147,16 +1152,16 @@ fn expect_counts(counts: [(Str, Int)]) {
 
 test "a request is carried over to the next primary, and the shadows aren't asked again" {
   with_services(timeout: "2s", resends: true, scenario: () => {
-    _ = exchange("a", "read e a\n")
+    _ = send_and_poll("a", "read e a\n")
     shadows_answer("read 1 e a\n")
-    expect exchange("primary") == "read 1 e a\n"
+    expect poll("primary") == "read 1 e a\n"
     if each(true, false) { close("primary") } else { expect is_last_reply("primary", "oops\n", "") }
     wait(300ms)
-    expect exchange("a") == ""
+    expect poll("a") == ""
 
     expect next_primary("q") == "read 1 e a\n"
     answer("q", 1, "1")
-    expect exchange("a") == "ok 1\n"
+    expect poll("a") == "ok 1\n"
     shadows_answer("")
     expect_counts([
       ("copied", 1),
@@ -1170,11 +1175,11 @@ test "a request is carried over to the next primary, and the shadows aren't aske
 
 test "without --resend, a read is lost with its primary" {
   with_services(timeout: "1s", scenario: () => {
-    _ = exchange("a", "read e a\n")
+    _ = send_and_poll("a", "read e a\n")
     shadows_answer("read 1 e a\n")
-    expect exchange("primary") == "read 1 e a\n"
+    expect poll("primary") == "read 1 e a\n"
     close("primary")
-    expect exchange("a") == "error lost\n"
+    expect poll("a") == "error lost\n"
     expect next_primary("q") == ""
     wait(2s)
     expect_counts([("abandoned", 1)])
@@ -1183,38 +1188,38 @@ test "without --resend, a read is lost with its primary" {
 
 test "only unanswered requests are carried over, and none is taken while there's no primary" {
   with_services(timeout: "5s", resends: true, scenario: () => {
-    for client in ["a", "b", "c"] { _ = exchange(client, "read e {client}\n") }
-    expect exchange("primary", "answer 2 1\n") == "read 1 e a\nread 2 e b\nread 3 e c\n"
+    for client in ["a", "b", "c"] { _ = send_and_poll(client, "read e {client}\n") }
+    expect send_and_poll("primary", "answer 2 1\n") == "read 1 e a\nread 2 e b\nread 3 e c\n"
     shadows_answer("read 1 e a\nread 2 e b\nread 3 e c\n")
     close("primary")
-    expect exchange("b") == "ok 1\n"
+    expect poll("b") == "ok 1\n"
     expect read_report()[0].starts_with(`relay {"connected":["secondary","candidate"],`)
-    expect exchange("b", "read e d\n") == "error unavailable\n"
+    expect send_and_poll("b", "read e d\n") == "error unavailable\n"
 
     expect next_primary("q") == "read 1 e a\nread 3 e c\n"
-    _ = exchange("b", "read e f\n")
+    _ = send_and_poll("b", "read e f\n")
     shadows_answer("read 4 e f\n")
-    expect exchange("q", "answer 1 1\nanswer 3 1\nanswer 4 1\n") == "read 4 e f\n"
-    for client in ["a", "b", "c"] { expect exchange(client) == "ok 1\n" }
+    expect send_and_poll("q", "answer 1 1\nanswer 3 1\nanswer 4 1\n") == "read 4 e f\n"
+    for client in ["a", "b", "c"] { expect poll(client) == "ok 1\n" }
     expect_counts([("copied", 4), ("compared", 4)])
   })
 }
 
 test "a request is carried over only once" {
   with_services(timeout: "2s", resends: true, scenario: () => {
-    _ = exchange("a", "read e a\n")
-    expect exchange("primary") == "read 1 e a\n"
+    _ = send_and_poll("a", "read e a\n")
+    expect poll("primary") == "read 1 e a\n"
     close("primary")
     expect next_primary("q") == "read 1 e a\n"
-    _ = exchange("b", "read e b\n")
+    _ = send_and_poll("b", "read e b\n")
     shadows_answer("read 1 e a\nread 2 e b\n")
-    expect exchange("q") == "read 2 e b\n"
+    expect poll("q") == "read 2 e b\n"
     close("q")
-    expect exchange("a") == "error lost\n"
+    expect poll("a") == "error lost\n"
 
     expect next_primary("r") == "read 2 e b\n"
     answer("r", 2, "1")
-    expect exchange("b") == "ok 1\n"
+    expect poll("b") == "ok 1\n"
     expect_counts([("copied", 2), ("compared", 1), ("abandoned", 1)])
   })
 }
@@ -1222,14 +1227,14 @@ test "a request is carried over only once" {
 test "a carried request's timeout runs from when it came, and then no primary is sent it" {
   with_services(timeout: "2s", resends: true, scenario: () => {
     deadline = Clock.monotonic() + 2s
-    _ = exchange("a", "read e a\n")
+    _ = send_and_poll("a", "read e a\n")
     shadows_answer("read 1 e a\n")
-    expect exchange("primary") == "read 1 e a\n"
+    expect poll("primary") == "read 1 e a\n"
     wait(deadline - 500ms - Clock.monotonic())
     close("primary")
     wait(deadline - 50ms - Clock.monotonic())
-    expect exchange("a") == ""
-    expect receive("a") == "error timeout\n"
+    expect poll("a") == ""
+    expect wait_for_text("a") == "error timeout\n"
     expect next_primary("q") == ""
     expect_counts([("copied", 1), ("abandoned", 1)])
   })
@@ -1237,16 +1242,16 @@ test "a carried request's timeout runs from when it came, and then no primary is
 
 test "a primary that takes over is sent the requests that are still waiting" {
   with_services(timeout: "2s", resends: true, scenario: () => {
-    _ = exchange("a", "read e a\n")
+    _ = send_and_poll("a", "read e a\n")
     shadows_answer("read 1 e a\n")
     wait(2s)
-    expect exchange("a", "read e b\n") == "error timeout\n"
+    expect send_and_poll("a", "read e b\n") == "error timeout\n"
     shadows_answer("read 2 e b\n")
-    expect exchange("primary") == "read 1 e a\nread 2 e b\n"
+    expect poll("primary") == "read 1 e a\nread 2 e b\n"
 
     expect next_primary("q") == "read 2 e b\n"
     answer("q", 2, "2")
-    expect exchange("a") == "ok 2\n"
+    expect poll("a") == "ok 2\n"
     expect_counts([("copied", 2), ("abandoned", 1), ("compared", 1), ("unchecked", 1)])
   })
 }
@@ -1254,14 +1259,14 @@ test "a primary that takes over is sent the requests that are still waiting" {
 test "a request that wasn't copied when it came isn't copied when it's carried over" {
   with_server(timeout: "2s", resends: true, scenario: () => {
     for role in ["primary", "secondary"] { log_in(role) }
-    _ = exchange("a", "read e a\n")
-    expect exchange("primary") == "read 1 e a\n"
+    _ = send_and_poll("a", "read e a\n")
+    expect poll("primary") == "read 1 e a\n"
     close("primary")
     log_in("candidate")
 
     expect next_primary("q") == "read 1 e a\n"
     answer("q", 1, "1")
-    expect exchange("a") == "ok 1\n"
+    expect poll("a") == "ok 1\n"
     shadows_answer("")
     expect_counts([("not_copied", 1), ("copied", 0), ("compared", 0)])
   })
@@ -1269,18 +1274,18 @@ test "a request that wasn't copied when it came isn't copied when it's carried o
 
 test "a write is carried over only if no primary has been sent it" {
   with_services(timeout: "2s", resends: true, scenario: () => {
-    _ = exchange("a", "write pay 1\n")
-    expect exchange("primary") == "write 1 pay 1\n"
+    _ = send_and_poll("a", "write pay 1\n")
+    expect poll("primary") == "write 1 pay 1\n"
 
     // This fills the primary's socket, so the next stays in the relay.
-    _ = exchange("b", "write pay {"x".repeat(200_000)}\n")
-    _ = exchange("c", "write pay 3\n")
+    _ = send_and_poll("b", "write pay {"x".repeat(200_000)}\n")
+    _ = send_and_poll("c", "write pay 3\n")
     close("primary")
-    for client in ["a", "b"] { expect exchange(client) == "error lost\n" }
+    for client in ["a", "b"] { expect poll(client) == "error lost\n" }
 
     expect next_primary("q") == "write 3 pay 3\n"
     answer("q", 3, "paid")
-    expect exchange("c") == "ok paid\n"
+    expect poll("c") == "ok paid\n"
     shadows_answer("")
     expect_counts([("writes", 3), ("copied", 0)])
   })
@@ -1291,7 +1296,7 @@ test "the next primary gets the oldest request first, whichever others have ende
   with_services(timeout: "10s", resends: true, scenario: () => {
     first_deadline = Clock.monotonic() + 10s
     for id in 1..=6 {
-      _ = exchange("client-{id}", "read e {id}\n")
+      _ = send_and_poll("client-{id}", "read e {id}\n")
       wait(1s)
     }
 
@@ -1310,7 +1315,7 @@ test "a carried request isn't compared by an answer that its client didn't get" 
     // The relay looks for overdue trials every 250 ms, and the late answer may come before it does.
     wait(50ms * each(0..5))
     deadline = Clock.monotonic() + 2s
-    _ = exchange("a", "read e a\n")
+    _ = send_and_poll("a", "read e a\n")
     shadows_answer("read 1 e a\n")
     close("primary")
     expect next_primary("q") == "read 1 e a\n"
@@ -1324,7 +1329,7 @@ test "a carried request isn't compared by an answer that its client didn't get" 
     }
 
     answer("q", 1, "1")
-    expect exchange("a") == "error {error}\n"
+    expect poll("a") == "error {error}\n"
     expect_counts([("copied", 1), ("compared", 0), ("abandoned", 1)])
   })
 }
@@ -1332,7 +1337,7 @@ test "a carried request isn't compared by an answer that its client didn't get" 
 test "a primary can be taken over once a carried request that it was sent has timed out" {
   with_services(timeout: "10s", resends: true, scenario: () => {
     for client in ["a", "b", "c"] {
-      _ = exchange(client, "read e {client}\n")
+      _ = send_and_poll(client, "read e {client}\n")
       wait(3s)
     }
 
@@ -1344,15 +1349,15 @@ test "a primary can be taken over once a carried request that it was sent has ti
 
     // That took long enough for the second to time out.
     expect next_primary("r") == ""
-    for client in ["a", "b"] { expect exchange(client) == "error timeout\n" }
-    expect exchange("c") == "error lost\n"
+    for client in ["a", "b"] { expect poll(client) == "error timeout\n" }
+    expect poll("c") == "error lost\n"
   })
 }
 
 test "a shutdown doesn't keep a client waiting for a primary that can't come" {
   leaves_first = each(true, false)
   with_services(timeout: "30s", resends: true, scenario: () => {
-    _ = exchange("a", "read e a\n")
+    _ = send_and_poll("a", "read e a\n")
     if leaves_first { close("primary") }
     since = checkpoint()
     _ = tasks.all(send_sigterm, () => {
@@ -1360,7 +1365,7 @@ test "a shutdown doesn't keep a client waiting for a primary that can't come" {
       if not leaves_first { close("primary") }
     })
 
-    expect receive("a") == "error lost\n"
+    expect wait_for_text("a") == "error lost\n"
     expect since.exit_codes() == [0]
     expect checkpoint().at - since.at < 3000
   })
@@ -1368,7 +1373,7 @@ test "a shutdown doesn't keep a client waiting for a primary that can't come" {
 
 test "a shutdown waits for the answer to a carried request that a primary has" {
   with_services(timeout: "30s", resends: true, scenario: () => {
-    _ = exchange("a", "read e a\n")
+    _ = send_and_poll("a", "read e a\n")
     close("primary")
     expect next_primary("q") == "read 1 e a\n"
     _ = tasks.all(send_sigterm, () => {
@@ -1376,20 +1381,21 @@ test "a shutdown waits for the answer to a carried request that a primary has" {
       answer("q", 1, "1")
     })
 
-    expect receive("a") == "ok 1\n"
+    expect wait_for_text("a") == "ok 1\n"
   })
 }
 
 test "clients that act while the primary changes each get one reply to each request, in order" {
   with_services(timeout: "30s", resends: true, scenario: () => {
     simulate(only: [], () => {
-      _ = tasks.map_index(3, i => send("client-{i}", "read e {i}\nread e 1{i}\n"))
+      _ = tasks.map_index(3, i => send_and_wait("client-{i}", "read e {i}\nread e 1{i}\n"))
       close("primary")
       use_control_port("primary")
       (early, _) = tasks.all(
-        () => exchange("late", "read e 9\n"),
+        () => send_and_poll("late", "read e 9\n"),
         () => {
-          lines = send("primary", "login {token_of("primary")}\n").lines().map(line => "{line}")
+          lines =
+            send_and_wait("primary", "login {token_of("primary")}\n").lines().map(line => "{line}")
           for i, line in lines[1..] {
             body = line.strip_prefix("read {i + 1} e ") else panic("out of order")
             answer("primary", i + 1, body)
@@ -1398,16 +1404,16 @@ test "clients that act while the primary changes each get one reply to each requ
       )
 
       // It may have come before or after the login.
-      expect "{early}{receive("late")}" is "error unavailable\n" | "ok 9\n"
+      expect "{early}{wait_for_text("late")}" is "error unavailable\n" | "ok 9\n"
     })
 
     close("primary")
     for line in next_primary("r").lines() {
       [_, id, _, body] = line.words().list() else panic("not a request")
-      expect exchange("r", "answer {id} {body}\n") == ""
+      expect send_and_poll("r", "answer {id} {body}\n") == ""
     }
 
-    for i in 0..3 { expect receive("client-{i}") == "ok {i}\nok 1{i}\n" }
+    for i in 0..3 { expect wait_for_text("client-{i}") == "ok {i}\nok 1{i}\n" }
   })
 }
 
@@ -1450,7 +1456,7 @@ fn check_slow_service(role: Role, ending: Ending, sizes: [Kilobytes], head_start
       (effect, "e {"x".repeat(sizes[i] * 1000)}\n")
     })
 
-    for i, (effect, rest) in lines { _ = exchange("client-{i}", "{effect} {rest}") }
+    for i, (effect, rest) in lines { _ = send_and_poll("client-{i}", "{effect} {rest}") }
     last_deadline = Clock.monotonic() + 30s
     service.read(head_start)
     wait(10ms)
@@ -1461,13 +1467,13 @@ fn check_slow_service(role: Role, ending: Ending, sizes: [Kilobytes], head_start
         answers = List.filled_by(sizes.size, i => "answer {i + 1} 1\n").join("")
         expect Net.write(service.socket, answers) is :sent
         for other in Role.all {
-          if other != role { _ = exchange(other.name, answers) }
+          if other != role { _ = send_and_poll(other.name, answers) }
         }
       }
     }
 
     read_in_time = service.received.size
-    _ = exchange("newest", "read e y\n")
+    _ = send_and_poll("newest", "read e y\n")
     service.read(10 << 20)
 
     // It gets the oldest requests, whole and in order, and then the newest.
@@ -1515,19 +1521,19 @@ fn check_handover(farewell: Farewell) {
     }
 
     var holder = SlowService(role)
-    _ = exchange("early", "read e early\n")
+    _ = send_and_poll("early", "read e early\n")
     if farewell.had_stalled { wait(31s) }
     text = "x".repeat(size * 1000)
     last_lines = List.filled_by(answers, i => "answer {i + 2} {text}\n").join("")
-    for i in 0..answers { _ = exchange("client-{i}", "read e {i}\n") }
+    for i in 0..answers { _ = send_and_poll("client-{i}", "read e {i}\n") }
     for other in Role.all {
-      if other != role { _ = exchange(other.name, last_lines) }
+      if other != role { _ = send_and_poll(other.name, last_lines) }
     }
 
     holder.read(1000)
-    if farewell.has_full_socket { _ = exchange("late", "read e {"x".repeat(200_000)}\n") }
+    if farewell.has_full_socket { _ = send_and_poll("late", "read e {"x".repeat(200_000)}\n") }
     use_control_port("newcomer")
-    expect exchange("newcomer", "login ") == ""
+    expect send_and_poll("newcomer", "login ") == ""
     reply = simulate(only: [], () => {
       expect Net.write(holder.socket, last_lines) is :sent
       if farewell.stops_mid_line {
@@ -1541,7 +1547,7 @@ fn check_handover(farewell: Farewell) {
     })
 
     expect reply.bytes() == "ok {role.name}\n".bytes
-    for i in 0..answers { expect exchange("client-{i}") == "ok {text}\n" }
+    for i in 0..answers { expect poll("client-{i}") == "ok {text}\n" }
     expect read_comparisons() == comparisons(compared: answers)
   })
 }
@@ -1554,10 +1560,10 @@ test "a newcomer gets a role whose holder has hung up, and the holder's last ans
 
 test "a newcomer that gives up waiting doesn't use up a request's carry-over" {
   with_services(timeout: "10s", resends: true, scenario: () => {
-    _ = exchange("a", "read e a\n")
-    expect exchange("primary") == "read 1 e a\n"
+    _ = send_and_poll("a", "read e a\n")
+    expect poll("primary") == "read 1 e a\n"
     use_control_port("impatient")
-    expect send("impatient", "login {token_of("primary")}\n") == ""
+    expect send_and_wait("impatient", "login {token_of("primary")}\n") == ""
     close("impatient")
     wait(100ms)
     close("primary")
@@ -1565,7 +1571,7 @@ test "a newcomer that gives up waiting doesn't use up a request's carry-over" {
 
     expect next_primary("q") == "read 1 e a\n"
     answer("q", 1, "1")
-    expect exchange("a") == "ok 1\n"
+    expect poll("a") == "ok 1\n"
   })
 }
 
@@ -1600,10 +1606,10 @@ test "a name that's cut isn't taken for one that wasn't, and can't have a rule" 
 
     log_in("operator")
     for line in ["rule e ignore $.{a}…", "rule e ignore $.a…", "unrule e $.a…"] {
-      expect exchange("operator", "{line}\n") == "error bad_rule\n"
+      expect send_and_poll("operator", "{line}\n") == "error bad_rule\n"
     }
 
-    expect exchange("operator", "rule e ignore $.{a}\n") == "ok\n"
+    expect send_and_poll("operator", "rule e ignore $.{a}\n") == "ok\n"
     close("operator")
     play(2, "read e 2", [usual, usual, "\{\"{a}\":2,\"{a}😀x\":2}"].map(text => copy text.bytes))
     expect settled_report().filter(line => line.starts_with("difference "))
