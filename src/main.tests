@@ -1,83 +1,15 @@
-// These tests run the real main on a simulated network and clock, and play the clients and the
-// services. A service's connection is named after its role.
-import net
+// These tests run the real main on a simulated network and clock.
 import tasks
-import server/scenarios { checkpoint, close, connect_to, send_sigterm, start, wait, write_bytes }
+import server/scenarios { checkpoint, close, send_sigterm, start, wait, write_bytes }
 import ./protocol { Effect, Role }
+import ./scenes/harness {
+  Kilobytes, SlowService, answer, ask_for_role, comparisons, is_last_reply, log_in, log_in_on,
+  log_in_services, next_primary, operate, play, poll, read_comparisons, read_report, send_and_poll,
+  send_and_wait, settled_report, token_of, use_control_port, wait_for_text, with_server,
+  with_services,
+}
 
 with scenarios
-
-fn use_control_port(connection: Str) { connect_to(connection, 7001) }
-
-fn token_of(role: Str) -> Text { "{role}-0123456789abcdef" }
-
-// Runs the relay with no service connected. Without a `timeout`, it has its default of 30 s.
-fn with_server(scenario: fn(), timeout: Str? = none, resends: Bool = false) {
-  roles = ["primary", "secondary", "candidate", "operator"]
-  tokens = roles.map(role => "{role}:{token_of(role)}").join(",")
-  var settings: List<Text> = ["--listen", "127.0.0.1:8090", "--control", "127.0.0.1:7001"]
-  if timeout is some(duration) { settings += ["--timeout", "{duration}"] }
-  if resends { settings.push("--resend") }
-  scenarios.run(main, settings: settings + ["TOKENS={tokens}"], scenario)
-}
-
-// Runs the relay with all three services logged in.
-fn with_services(scenario: fn(), timeout: Str? = none, resends: Bool = false) {
-  with_server(timeout: timeout, resends: resends, scenario: () => {
-    log_in_services()
-    scenario()
-  })
-}
-
-// Sends text on the named connection, which stays open, and returns what arrives within 200 ms.
-fn send_and_wait(connection: Str, text: Str) -> Text {
-  write_bytes(connection, text, 200ms).bytes().utf8_lossy()
-}
-
-// Returns only what arrives within 5 ms, so that many of these don't add up to a timeout.
-fn send_and_poll(connection: Str, text: Str) -> Text {
-  write_bytes(connection, text, 5ms).bytes().utf8_lossy()
-}
-
-fn wait_for_text(connection: Str) -> Text { send_and_wait(connection, "") }
-
-fn poll(connection: Str) -> Text { send_and_poll(connection, "") }
-
-fn log_in_on(connection: Str, role: Str) {
-  use_control_port(connection)
-  expect send_and_wait(connection, "login {token_of(role)}\n") == "ok {role}\n"
-}
-
-fn log_in(role: Str) { log_in_on(role, role) }
-
-fn log_in_services() {
-  for role in ["primary", "secondary", "candidate"] { log_in(role) }
-}
-
-// Returns the lines of the report, after the one that counts them.
-fn read_report() -> List<Text> {
-  log_in("operator")
-  lines = send_and_wait("operator", "report\n").lines().map(line => "{line}")
-  close("operator")
-  expect lines[0] == "ok {lines.size - 1}"
-  copy lines[1..]
-}
-
-fn answer(role: Str, id: Int, text: Str) { _ = send_and_wait(role, "answer {id} {text}\n") }
-
-fn is_last_reply(connection: Str, text: Str, expected: Str) -> Bool {
-  reply = write_bytes(connection, text, 200ms)
-  reply.bytes() == expected.bytes and reply.is_closed()
-}
-
-// Returns what a service that logs in on the named connection is sent within 3 s. The relay has to
-// hang up on one that it turns away.
-fn ask_for_role(connection: Str, role: Str) -> Text {
-  use_control_port(connection)
-  reply = write_bytes(connection, "login {token_of(role)}\n", 3s)
-  if reply.bytes() == "error taken\n".bytes { expect reply.is_closed() }
-  reply.bytes().utf8_lossy()
-}
 
 test "a token decides the role, and a wrong one gets nothing" {
   with_services(() => {
@@ -377,8 +309,6 @@ test "a service that sends an endless line of nonsense is dropped without a word
   })
 }
 
-fn read_comparisons() -> Text { read_report()[1] }
-
 test "a shadow's flood is read slowly, and holds up no client and no other service" {
   shadow = each("secondary", "candidate")
   with_services(() => {
@@ -453,230 +383,6 @@ test "a shadow that catches up isn't slowed, and each of its answers is reported
       )
     }
   })
-}
-
-// A plain model of the whole relay. Each request comes from a client of its own.
-type Age = Int where 0 <= it <= 2  // how many requests have come since
-
-type Action =
-  | request(Effect)
-  | answer(Role, Age, Bool)
-  | all_answer(Age, Bool)  // The Bool says whether the candidate's answer is like the others.
-  | leave(Role)
-  | rejoin
-  | restart_primary
-  | rival(Role)  // Another service logs in with this role's token.
-  | time_out
-  | reset
-
-data ModelCall {
-  effect: Effect,
-  is_waiting: Bool,
-  is_pending: Bool,
-  is_carried: Bool = false,
-  answers: Map<Role, Text> = Map(),
-}
-
-data Model {
-  resends: Bool,
-  connected: Set<Role> = Set.of(Role.all),
-  calls: List<ModelCall> = [],
-  counts: Map<Text, Int> = Map(),
-  due: Map<Text, Text> = Map(),  // what each connection should be sent next
-  asked: Set<Role> = Set(),      // those that have had a request since their last answer
-  stalled: Set<Role> = Set(),    // those of them that have let its time run out
-}
-
-fn Model.tell(edit self, id: Int, reply: Str) {
-  if @calls[id - 1].is_waiting { @due["client-{id}"] = "{reply}\n" }
-  @calls[id - 1].is_waiting = false
-}
-
-fn Model.end_trial(edit self, id: Int) {
-  if not replace(edit @calls[id - 1].is_pending, false) { return }
-  answers = @calls[id - 1].answers
-  if not answers.has(:primary) or not answers.has(:secondary) {
-    @counts.increment("abandoned")
-    return
-  }
-
-  @counts.increment("compared")
-  if not answers.has(:candidate) { @counts.increment("unanswered") }
-  expected = answers.get(:primary)
-  if answers.get(:secondary) != expected { @counts.increment("unchecked") }
-  if answers.get(:secondary) == expected and answers.get(:candidate) != expected {
-    @counts.increment("differed")
-  }
-}
-
-fn Model.request(edit self, effect: Effect) {
-  id = @calls.size + 1
-  reply = send_and_poll("client-{id}", "{effect.name} user body {id}\n")
-  if not @connected.has(:primary) {
-    expect reply == "error unavailable\n"
-    return close("client-{id}")
-  }
-
-  expect reply == ""
-  is_copied = effect is :read and @connected.size == 3
-  @counts.increment(
-    if is_copied { "copied" } else if effect is :read { "not_copied" } else { "writes" }
-  )
-  @calls.push(ModelCall { effect, is_waiting: true, is_pending: is_copied })
-  for role in Role.all {
-    if role is :primary or is_copied {
-      @due[role.name] = "{effect.name} {id} user body {id}\n"
-      @asked.add(role)
-    }
-  }
-}
-
-fn Model.answer(edit self, role: Role, age: Age, is_usual: Bool) {
-  id = @calls.size - age
-  if id < 1 or not @connected.has(role) { return }
-  text = if is_usual { "usual {id}" } else { "{role.name} {id}" }
-  expect send_and_poll(role.name, "answer {id} {text}\n") == ""
-  @asked.swap_remove(role)
-  @stalled.swap_remove(role)
-  if role is :primary { @tell(id, "ok {text}") }
-  _ = @calls[id - 1].answers.get_or_insert(role, text)
-  if @calls[id - 1].answers.size == 3 { @end_trial(id) }
-}
-
-fn Model.leave(edit self, role: Role) {
-  @connected.swap_remove(role)
-  @asked.swap_remove(role)
-  @stalled.swap_remove(role)
-  close(role.name)
-  if role is :primary { @lose_primary() }
-}
-
-// Each write here has reached the primary, so none is carried over.
-fn Model.lose_primary(edit self) {
-  for id in 1..=@calls.size {
-    call = @calls[id - 1]
-    if not call.is_waiting { continue }
-    if call.is_carried {
-      @tell(id, "error lost")
-      @end_trial(id)
-    } else if @resends and call.effect is :read {
-      @calls[id - 1].is_carried = true
-    } else {
-      @tell(id, "error lost")
-    }
-  }
-}
-
-// All that a service is sent when it gets its role.
-fn Model.welcome(self, role: Role) -> Text {
-  var lines = "ok {role.name}\n"
-  for i, call in @calls {
-    if role is :primary and call.is_waiting { lines.add("read {i + 1} user body {i + 1}\n") }
-  }
-
-  lines
-}
-
-fn Model.join(edit self, role: Role) {
-  if not @connected.add(role) { return }
-  use_control_port(role.name)
-  expect send_and_wait(role.name, "login {token_of(role.name)}\n") == @welcome(role)
-  if role is :primary and @calls.any(call => call.is_waiting) { @asked.add(role) }
-}
-
-// A rival gets a role just when its service has stalled. This one leaves again at once.
-fn Model.rival(edit self, role: Role) {
-  reply = ask_for_role("rival", role.name)
-  close("rival")
-  if @stalled.has(role) {
-    expect is_last_reply(role.name, "", "")
-    @leave(role)
-    expect reply == @welcome(role)
-    if role is :primary { @lose_primary() }  // The rival has left too.
-  } else {
-    expect reply == "error taken\n"
-  }
-}
-
-fn Model.act(edit self, action: Action) {
-  match action {
-    :request(effect) => @request(effect)
-    :answer(role, age, is_usual) => @answer(role, age, is_usual)
-    :all_answer(age, is_alike) => {
-      for role in Role.all { @answer(role, age, is_alike or role is not :candidate) }
-    }
-    :leave(role) => if @connected.has(role) { @leave(role) }
-    :rival(role) => if @connected.has(role) { @rival(role) }
-    :rejoin => for role in Role.all { @join(role) }
-    :restart_primary => {
-      if @connected.has(:primary) { @leave(:primary) }
-      @join(:primary)
-    }
-    :time_out => {
-      wait(51s)
-      @stalled = @asked
-      for id in 1..=@calls.size {
-        @tell(id, "error timeout")
-        @end_trial(id)
-      }
-    }
-    :reset => {
-      // From here on, the report tells only of requests that are yet to come.
-      operate(["reset"])
-      for name in ["compared", "differed", "unchecked", "unanswered"] { @counts[name] = 0 }
-      for id in 1..=@calls.size {
-        if replace(edit @calls[id - 1].is_pending, false) { @counts.increment("abandoned") }
-      }
-    }
-  }
-}
-
-// Every service and every client that's still there has been sent just what's due.
-fn Model.expect_lines(edit self) {
-  for role in @connected {
-    expect poll(role.name) == (@due.swap_remove(role.name) else "")
-  }
-
-  for i, call in @calls {
-    if call.is_waiting { expect poll("client-{i + 1}") == "" }
-  }
-
-  for client, reply in replace(edit @due, Map()) { expect poll(client) == reply }
-}
-
-fn Model.expect_counts(self) {
-  report = read_report().join("\n")
-  expect report.contains(`"pending":` + "{@calls.count(call => call.is_pending)}}")
-  for name in ["writes", "copied", "not_copied", "abandoned", "compared", "differed", "unchecked"] {
-    expect report.contains("\"{name}\":{@counts.get(name) else 0},")
-  }
-
-  expect report.contains(`"unanswered":` + "{@counts.get("unanswered") else 0}" + `,"excused":0}`)
-}
-
-fn check_against_model(actions: [Action], resends: Bool) {
-  // Each rival that's turned away may take 3 s, and that mustn't add up to a timeout.
-  with_services(timeout: "50s", resends: resends, scenario: () => {
-    var model = Model { resends }
-    opening: List<Action> = [:request(:read), :request(:write), :request(:read)]
-    for action in opening + copy actions[..] {
-      model.act(action)
-      model.expect_lines()
-    }
-
-    model.expect_counts()
-    model.act(:time_out)
-    model.expect_lines()
-    model.expect_counts()
-  })
-}
-
-test "the relay agrees with a plain model, as services come and go" (actions: [Action; 14]) {
-  check_against_model(actions, resends: false)
-}
-
-test "the relay agrees with that model when it carries requests over" (actions: [Action; 14]) {
-  check_against_model(actions, resends: true)
 }
 
 test "what a service sent before it hung up counts, whatever is being written to it" {
@@ -791,25 +497,6 @@ test "a web page can't slip a request in behind a browser's own lines" {
   })
 }
 
-// Sends the relay's `id`th request, and the services' answers in the order of their roles. Those
-// that `answers` doesn't reach stay silent.
-fn play(id: Int, request: Str, answers: [List<u8>]) {
-  _ = send_and_poll("client", "{request}\n")
-  for i, text in answers {
-    _ = write_bytes(Role.all[i].name, concat(["answer {id} ", text, "\n"]), 5ms)
-  }
-
-  expect write_bytes("client", "", 5ms).bytes() == concat(["ok ", answers[0], "\n"])
-}
-
-// Lets requests with a timeout of 1 s run out, and returns the lines after the `relay` line.
-fn settled_report() -> List<Text> {
-  wait(2s)
-  report = read_report()
-  expect report[0].ends_with(`"pending":0}`)
-  copy report[1..]
-}
-
 test "a candidate that never answers is reported, though the old copies' answers are noise" {
   with_services(timeout: "1s", scenario: () => {
     for i in 0..5 { play(i + 1, "read clock {i}", ["at 1", "at 2"]) }
@@ -914,29 +601,11 @@ test "an abandoned request is neither unchecked nor unanswered" {
   })
 }
 
-fn operate(commands: [Str]) {
-  log_in("operator")
-  for command in commands { expect send_and_poll("operator", "{command}\n") == "ok\n" }
-  close("operator")
-}
-
 // Plays `read e 1`, `read e 2` and so on. A line has its answers between slashes.
 fn play_all(lines: [Str]) {
   for i, line in lines {
     play(i + 1, "read e {i + 1}", line.split_text(" / ").map(text => copy text.bytes))
   }
-}
-
-// The report's `comparisons` line, with these counts.
-fn comparisons(
-  compared: Int,
-  differed: Int = 0,
-  unchecked: Int = 0,
-  unanswered: Int = 0,
-  excused: Int = 0,
-) -> Text {
-  "comparisons \{\"compared\":{compared},\"differed\":{differed},\"partly_listed\":0,"
-    + "\"unchecked\":{unchecked},\"unanswered\":{unanswered},\"excused\":{excused}}"
 }
 
 test "an ignored field excuses a request, and its rule outlasts a reset" {
@@ -1127,14 +796,6 @@ test "items are matched by a key, and then judged as usual" {
       `rule {"endpoint":"e","field":"$[*].p","how":"within 1","used":2}`,
     ]
   })
-}
-
-// Logs a primary in on the named connection, and returns the requests that it's sent at once.
-fn next_primary(connection: Str) -> Text {
-  use_control_port(connection)
-  (greeting, requests) = send_and_poll(connection, "login {token_of("primary")}\n").cut('\n')
-  expect greeting == "ok primary"
-  requests else panic("the greeting has no LF")
 }
 
 // Both shadows have been sent just `requests`, and answer each with 1.
@@ -1417,32 +1078,8 @@ test "clients that act while the primary changes each get one reply to each requ
   })
 }
 
-// A service that reads only as much as it's told to. A named connection reads all that comes.
-type SlowService { socket: net.Conn, received: List<u8> = [] }
-
-fn SlowService.new(role: Role) -> SlowService {
-  :ok(socket) = Net.connect("127.0.0.1", 7001) else panic("the relay isn't listening")
-  expect Net.write(socket, "login {token_of(role.name)}\n") is :sent
-  var service = SlowService { socket }
-  service.read(100)
-  expect replace(edit service.received, []) == "ok {role.name}\n".bytes
-  service
-}
-
-// Reads `size` more bytes, or all that come if that's fewer.
-fn SlowService.read(edit self, size: Int) {
-  end = @received.size + size
-  while @received.size < end {
-    wanted = end - @received.size
-    outcome = tasks.limit_waits(5ms, () => Net.read(@socket, edit @received, wanted))
-    if outcome is not :ok(_) { return }
-  }
-}
-
 // What ends the requests that a slow service has yet to be sent.
 type Ending = timeout | reset | answered
-
-type Kilobytes = Int where 0 <= it <= 100
 
 fn check_slow_service(role: Role, ending: Ending, sizes: [Kilobytes], head_start: Int) {
   with_server(() => {
