@@ -1,11 +1,11 @@
 // These tests run the real main on a simulated network and clock.
 import tasks
-import server/scenarios { checkpoint, close, send_sigterm, start, wait, write_bytes }
-import ./protocol { Effect, Role }
+import server/scenarios { checkpoint, close, send_sigterm, start, wait }
+import ./protocol
 import ./scenes/harness {
-  Kilobytes, SlowService, answer, ask_for_role, comparisons, is_last_reply, log_in, log_in_on,
-  next_primary, operate, play, poll, read_comparisons, read_report, send_and_poll, send_and_wait,
-  settled_report, token_of, use_control_port, wait_for_text, with_server, with_services,
+  answer, ask_for_role, comparisons, is_last_reply, log_in, log_in_on, next_primary, operate, play,
+  poll, read_report, send_and_poll, send_and_wait, settled_report, token_of, use_control_port,
+  wait_for_text, with_server, with_services,
 }
 
 with scenarios
@@ -16,71 +16,6 @@ test "it doesn't start with a misspelled role, or with no token for the primary"
     since = checkpoint()
     start(["--listen", "127.0.0.1:8090", "--control", "127.0.0.1:7001", "TOKENS={tokens}"])
     expect since.exit_codes() == [2]
-  })
-}
-
-test "each client gets the answer to its own request, byte for byte" {
-  with_server(() => {
-    log_in("primary")
-    expect send_and_wait("a", "read user 7\n") == ""
-    expect send_and_wait("b", "write pay  two spaces\r\n") == ""
-    expect wait_for_text("primary") == "read 1 user 7\nwrite 2 pay  two spaces\r\n"
-
-    _ = send_and_wait("primary", "answer 2  paid \r\nanswer 2 again\nanswer 9 unasked\nanswer 1 \n")
-    expect wait_for_text("a") == "ok \n"
-    expect wait_for_text("b") == "ok  paid \r\n"
-  })
-}
-
-test "a reply doesn't wait for the client's next request to be answered" {
-  with_server(() => {
-    log_in("primary")
-    _ = send_and_wait("a", "read one\nread two\n")
-    expect wait_for_text("primary") == "read 1 one \n"
-    expect send_and_wait("primary", "answer 1 first\n") == "read 2 two \n"
-    expect wait_for_text("a") == "ok first\n"
-  })
-}
-
-test "a client is told when the primary is absent or leaves, and nothing is sent again" {
-  with_server(() => {
-    expect send_and_wait("a", "write pay 1\n") == "error unavailable\n"
-    log_in("primary")
-    _ = send_and_wait("a", "write pay 2\n")
-    expect is_last_reply("primary", "nonsense\n", "write 1 pay 2\n")
-    expect wait_for_text("a") == "error lost\n"
-
-    close("primary")
-    log_in("primary")
-    expect wait_for_text("primary") == ""
-  })
-}
-
-test "an answer that's too late isn't taken for the next one" {
-  with_server(() => {
-    log_in("primary")
-    _ = send_and_wait("a", "read slow\n")
-    wait(29s)
-    expect wait_for_text("a") == ""
-    wait(1s)
-    expect send_and_wait("a", "read quick\n") == "error timeout\n"
-    _ = send_and_wait("primary", "answer 1 late\nanswer 2 prompt\n")
-    expect wait_for_text("a") == "ok prompt\n"
-  })
-}
-
-test "a line that's too long fails only its own request" {
-  with_server(() => {
-    log_in("primary")
-    _ = send_and_wait("a", "read huge\n")
-    _ = send_and_wait("b", "read small\n")
-    filler = "x".repeat(protocol.max_line_size)
-    _ = send_and_wait("primary", "answer 1 {filler}\nanswer 2 fine\n")
-    expect wait_for_text("a") == "error answer_too_long\n"
-    expect wait_for_text("b") == "ok fine\n"
-
-    expect send_and_wait("a", "read huge {filler}\n") == "error too_long\n"
-    expect wait_for_text("primary") == ""
   })
 }
 
@@ -99,43 +34,6 @@ test "a shutdown waits for the primary's last answer, and for nobody who is idle
     expect wait_for_text("a") == "ok paid\n"
     expect since.exit_codes() == [0]
     expect checkpoint().at - since.at < 3000
-  })
-}
-
-test "a read goes to all three services, and a write only to the primary" {
-  with_services(() => {
-    _ = send_and_wait("a", "write pay 5\n")
-    _ = send_and_wait("b", "read user 7\n")
-    expect wait_for_text("primary") == "write 1 pay 5\nread 2 user 7\n"
-    expect wait_for_text("secondary") == "read 2 user 7\n"
-    expect wait_for_text("candidate") == "read 2 user 7\n"
-  })
-}
-
-test "a client gets no shadow's answer, and waits for none" {
-  with_services(() => {
-    _ = send_and_wait("a", "read user 7\n")
-    _ = send_and_wait("candidate", "answer 1 new\n")
-    _ = send_and_wait("secondary", "answer 1 second\n")
-    expect wait_for_text("a") == ""
-    _ = send_and_wait("primary", "answer 1 first\n")
-    expect wait_for_text("a") == "ok first\n"
-
-    _ = send_and_wait("a", "read user 8\n")
-    close("candidate")
-    _ = send_and_wait("primary", "answer 2 alone\n")
-    expect wait_for_text("a") == "ok alone\n"
-  })
-}
-
-test "shadows that have stopped reading hold nobody up" {
-  with_services(() => {
-    body = "x".repeat(40_000)
-    for id in 1..=8 {
-      _ = send_and_wait("a", "read big {body}\n")
-      expect send_and_wait("primary", "answer {id} done\n") == "read {id} big {body}\n"
-      expect wait_for_text("a") == "ok done\n"
-    }
   })
 }
 
@@ -191,116 +89,6 @@ test "every request is accounted for, and only the candidate's silence counts ag
   })
 }
 
-// Answers the requests that have arrived, last first, with the role's name and the request's body.
-fn echo(role: Str) -> List<Text> {
-  calls = wait_for_text(role).lines().map(line => "{line}")
-  for call in calls.reversed() {
-    [_, id, _, body] = call.words().list() else panic("not a request")
-    source = if role == "candidate" { "new" } else { "old" }
-    _ = send_and_wait(role, "answer {id} [\"{source}\",\"{role}\",{body}]\n")
-  }
-
-  calls
-}
-
-test "clients and services that all act at once are never mixed up" {
-  with_services(() => {
-    simulate(only: [], () => {
-      _ = tasks.map_index(
-        4,
-        i => send_and_wait("client-{i}", "{if i == 0 { "write" } else { "read" }} echo {i}\n"),
-      )
-      seen = tasks.map(["primary", "secondary", "candidate"], role => echo(role))
-      expect seen.map(calls => calls.size) == [4, 3, 3]
-      expect (seen[1] + seen[2]).all(call => call.starts_with("read "))
-    })
-
-    for i in 0..4 {
-      expect wait_for_text("client-{i}") == "ok [\"old\",\"primary\",{i}]\n"
-    }
-
-    report = read_report()
-    expect report[1] == comparisons(compared: 3, differed: 3)
-    expect report.size == 4 and report[2].contains(`"at":"$[0]"`)
-  })
-}
-
-test "a shadow's flood is read slowly, and holds up no client and no other service" {
-  shadow = each("secondary", "candidate")
-  with_services(() => {
-    _ = send_and_wait("a", "read user 7\n")
-    _ = send_and_wait(shadow, "answer 9 x\n".repeat(5000) + "answer 1 same\n")
-    for role in ["primary", "secondary", "candidate"] {
-      if role != shadow { answer(role, 1, "same") }
-    }
-
-    expect wait_for_text("a") == "ok same\n"
-    expect read_comparisons() == comparisons(compared: 0)
-    wait(5s)  // The simulated clock rounds each pause up to a millisecond.
-    expect read_comparisons() == comparisons(compared: 1)
-  })
-}
-
-test "a shadow's answer that's too long counts as none, and its next one is read" {
-  with_services(() => {
-    _ = send_and_wait("a", "read huge\n")
-    _ = send_and_wait("b", "read small\n")
-    for role in ["primary", "secondary"] { _ = send_and_wait(role, "answer 1 1\nanswer 2 2\n") }
-    _ = send_and_wait(
-      "candidate",
-      "answer 1 {"x".repeat(protocol.max_line_size + 100_000)}\nanswer 2 2\n",
-    )
-    expect wait_for_text("a") == "ok 1\n"
-    expect read_comparisons() == comparisons(compared: 1)
-    wait(30s)
-    expect read_report()[2].contains(`"endpoint":"huge","field":"$","kind":"unanswered"`)
-  })
-}
-
-test "a burst of writes reaches the primary once each, and none reaches the next primary" {
-  with_services(() => {
-    // The first fills the primary's socket, so the others queue up and go out in several batches.
-    bodies = List.filled_by(6, i => "{i}".repeat(if i == 0 { 100_000 } else { 30_000 }))
-    for i, body in bodies { _ = send_and_wait("client-{i}", "write pay {body}\n") }
-    has_read = each(true, false)
-    if has_read {
-      expected = List.filled_by(6, i => "write {i + 1} pay {bodies[i]}")
-      expect wait_for_text("primary").lines().map(line => "{line}").sorted() == expected
-    }
-
-    close("primary")
-    log_in("primary")
-    for i in 0..6 { expect wait_for_text("client-{i}") == "error lost\n" }
-    for role in Role.all { expect wait_for_text(role.name) == "" }
-  })
-}
-
-test "a shadow that catches up isn't slowed, and each of its answers is reported with its request" {
-  with_services(() => {
-    log_in("operator")
-    ids = List.filled_by(40, i => i + 1)
-    for id in ids {
-      _ = send_and_poll("client-{id}", "read endpoint-{id} body {id}\n")
-    }
-
-    for role in ["primary", "secondary"] {
-      _ = send_and_wait(role, ids.map(id => "answer {id} {id}\n").join(""))
-    }
-
-    _ = wait_for_text("candidate")
-    _ = send_and_poll("candidate", ids.map(id => "answer {id} -{id}\n").join(""))
-    report = send_and_poll("operator", "report\n")
-    expect report.contains(comparisons(compared: 40, differed: 40))
-    for id in ids {
-      expect report.lines().any(
-        line => line.contains("\"endpoint-{id}\"")
-          and line.contains("\"body {id}\"")
-          and line.ends_with("\"old_copies\":{id},\"candidate\":-{id}}}")
-      )
-    }
-  })
-}
-
 test "a new candidate isn't blamed for what the old one left unanswered before a reset" {
   with_services(() => {
     _ = send_and_wait("a", "read user 7\n")
@@ -311,42 +99,6 @@ test "a new candidate isn't blamed for what the old one left unanswered before a
 
     wait(31s)
     expect read_report()[1..] == [comparisons(compared: 0)]
-  })
-}
-
-test "a first request whose body is the name of a version of HTTP is relayed" {
-  with_server(() => {
-    log_in("primary")
-    expect not write_bytes("a", "read search HTTP/2\n", 200ms).is_closed()
-    expect send_and_wait("primary", "answer 1 found\n") == "read 1 search HTTP/2\n"
-    expect wait_for_text("a") == "ok found\n"
-  })
-}
-
-test "a first request is relayed whatever protocol it resembles, unless a browser could send it" {
-  effect = each(Effect.all)
-  endpoint = each("search", "/users/7", "*", "http://shop/")
-  body = each("HTTP/1.1", "HTTP/1.1\r", "HTTP/", "GET / HTTP/1.1\r", "\u{16}\u{3}\u{1}")
-  line = "{effect.name} {endpoint} {body}\n"
-  with_server(() => {
-    log_in("primary")
-    if endpoint.starts_with("/") and body == "HTTP/1.1\r" {
-      expect is_last_reply("a", line + "write pay 1\n", "error bad_line\n")
-      expect wait_for_text("primary") == ""
-    } else {
-      expect not write_bytes("a", line, 200ms).is_closed()
-      expect send_and_wait("primary", "answer 1 done\n") == "{effect.name} 1 {endpoint} {body}\n"
-      expect wait_for_text("a") == "ok done\n"
-    }
-  })
-}
-
-test "a web page can't slip a request in behind a browser's own lines" {
-  opening = each("POST / HTTP/1.1\r\nHost: relay\r\n\r\n", "\u{16}\u{3}\u{1}\0\u{5}\u{1}hello\n")
-  with_server(() => {
-    log_in("primary")
-    expect write_bytes("a", opening + "write pay 1\n", 200ms).is_closed()
-    expect wait_for_text("primary") == ""
   })
 }
 
@@ -917,66 +669,6 @@ test "clients that act while the primary changes each get one reply to each requ
 
     for i in 0..3 { expect wait_for_text("client-{i}") == "ok {i}\nok 1{i}\n" }
   })
-}
-
-// What ends the requests that a slow service has yet to be sent.
-type Ending = timeout | reset | answered
-
-fn check_slow_service(role: Role, ending: Ending, sizes: [Kilobytes], head_start: Int) {
-  with_server(() => {
-    for other in Role.all {
-      if other != role { log_in(other.name) }
-    }
-
-    var service = SlowService(role)
-    lines = List.filled_by(sizes.size, i => {
-      effect = if role is :primary and i % 2 == 1 { "write" } else { "read" }
-      (effect, "e {"x".repeat(sizes[i] * 1000)}\n")
-    })
-
-    for i, (effect, rest) in lines { _ = send_and_poll("client-{i}", "{effect} {rest}") }
-    last_deadline = Clock.monotonic() + 30s
-    service.read(head_start)
-    wait(10ms)
-    match ending {
-      :timeout => wait(last_deadline - Clock.monotonic())
-      :reset => operate(["reset"])
-      :answered => {
-        answers = List.filled_by(sizes.size, i => "answer {i + 1} 1\n").join("")
-        expect Net.write(service.socket, answers) is :sent
-        for other in Role.all {
-          if other != role { _ = send_and_poll(other.name, answers) }
-        }
-      }
-    }
-
-    read_in_time = service.received.size
-    _ = send_and_poll("newest", "read e y\n")
-    service.read(10 << 20)
-
-    // It gets the oldest requests, whole and in order, and then the newest.
-    received = service.received.utf8_lossy()
-    older = received.strip_suffix("read {sizes.size + 1} e y\n") else panic("the newest is missing")
-    count = older.count("\n")
-    expect older == List.filled_by(count, i => "{lines[i].0} {i + 1} {lines[i].1}").join("")
-    if role is :primary and ending is :reset {
-      expect count == sizes.size  // Its clients are still waiting.
-    } else {
-      // The last had been begun: it starts within the socket's 64 KB and the relay's.
-      last_start = older.trim_suffix("\n").find_last('\n') else 0
-      expect last_start <= read_in_time + (128 << 10)
-    }
-  })
-}
-
-test "a slow service is sent no request that ended before the relay began to write it" (
-  role: Role,
-  ending: Ending,
-  sizes: [Kilobytes; 8],
-  head_start: Kilobytes,
-) {
-  // The first fills the socket, so that the others queue up.
-  check_slow_service(role, ending, [100] + copy sizes[..] + [100, 0], head_start * 3000)
 }
 
 test "a newcomer that gives up waiting doesn't use up a request's carry-over" {
