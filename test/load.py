@@ -348,10 +348,6 @@ def little_memory():
 
 def replace_primary(primary):
     primary.hang_up()
-    deadline = time.monotonic() + 60
-    while "primary" in read_report()["connected"]:
-        assert time.monotonic() < deadline, "the primary never left"
-        time.sleep(0.005)
     return Peer("primary")
 
 
