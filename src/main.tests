@@ -8,13 +8,21 @@ import ./scenes/harness {
 
 with scenarios
 
-test "it doesn't start with a misspelled role, or with no token for the primary" {
-  tokens = each("primary:{token_of("a")},canidate:{token_of("b")}", "candidate:{token_of("a")}")
+fn expect_bad_settings(settings: List<Text>) {
   scenarios.run(main, autostart: false, () => {
     since = checkpoint()
-    start(["--listen", "127.0.0.1:8090", "--control", "127.0.0.1:7001", "TOKENS={tokens}"])
+    start(["--listen", "127.0.0.1:8090", "--control", "127.0.0.1:7001"] + settings)
     expect since.exit_codes() == [2]
   })
+}
+
+test "it doesn't start with a misspelled role, or with no token for the primary" {
+  tokens = each("primary:{token_of("a")},canidate:{token_of("b")}", "candidate:{token_of("a")}")
+  expect_bad_settings(["TOKENS={tokens}"])
+}
+
+test "it doesn't start with a timeout of 0 s" {
+  expect_bad_settings(["--timeout", "0s", "TOKENS=primary:{token_of("primary")}"])
 }
 
 test "a shutdown waits for the primary's last answer, and for nobody who is idle" {

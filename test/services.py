@@ -58,6 +58,22 @@ def burst_for_a_slow_shadow(role, ending):
     assert (report["compared"], report["differed"]) == (1, 0)
 
 
+def new_shadow_gets_the_unsent_requests():
+    """It's sent those that the relay hadn't begun to send to the last one in its role."""
+    for role in ROLES[:2]:
+        start_service(role, lambda _: b"1")
+    stuck, client = Peer("candidate", is_narrow=True), Peer()
+    requests = [BIG_READ] * 20 + [b"read e y"]
+    for request in requests:
+        assert client.ask(request) == b"ok 1"
+    stuck.hang_up()
+
+    lines = read_the_rest(Peer("candidate"))
+    every_line = [b"read %d %s\n" % (number, request[len(b"read "):])
+                  for number, request in enumerate(requests, 1)]
+    assert 0 < len(lines) < 21 and lines == every_line[-len(lines):], [line[:10] for line in lines]
+
+
 def queue_a_write_behind_reads():
     """Returns the primary, which has read ten lines, and the clients. The write's is last."""
     primary, clients = Peer("primary", is_narrow=True), [Peer() for _ in range(41)]
@@ -127,6 +143,7 @@ def rival_of_a_primary_that_stays():
 for shadow in ["candidate", "secondary"]:
     run(burst_for_a_slow_shadow, args=(shadow, "timeout"), timeout="2s")
     run(burst_for_a_slow_shadow, args=(shadow, "reset"), timeout="30s")
+run(new_shadow_gets_the_unsent_requests)
 run(queued_write_times_out, timeout="2s")
 run(queued_write_is_carried_over, "--resend", timeout="10s")
 for _ in range(10):

@@ -3,7 +3,7 @@ import tasks
 import server/scenarios { close, wait, write_bytes }
 import ../protocol { Effect, Role }
 import ./harness {
-  comparisons, is_last_reply, log_in, read_report, send_and_wait, wait_for_text, with_server,
+  comparisons, is_last_reply, log_in, play, read_report, send_and_wait, wait_for_text, with_server,
   with_services,
 }
 
@@ -71,6 +71,25 @@ test "a line that's too long fails only its own request" {
 
     expect send_and_wait("a", "read huge {filler}\n") == "error too_long\n"
     expect wait_for_text("primary") == ""
+  })
+}
+
+test "a client and an operator that are idle for 60 s are disconnected, and the primary isn't" {
+  with_services(() => {
+    play(1, "read e 1", ["1", "1", "1"])
+    log_in("operator")
+    wait(59s)
+    for idle in ["client", "operator"] {
+      reply = write_bytes(idle, "", 5ms)
+      expect reply.bytes().is_empty() and not reply.is_closed()
+    }
+
+    wait(1s)
+    for idle in ["client", "operator"] { expect is_last_reply(idle, "", "") }
+
+    _ = send_and_wait("newcomer", "read e 2\n")
+    expect send_and_wait("primary", "answer 2 2\n") == "read 2 e 2\n"
+    expect wait_for_text("newcomer") == "ok 2\n"
   })
 }
 

@@ -34,6 +34,33 @@ test "the report tells a real difference from noise, until it's reset" {
   })
 }
 
+test "plain text is compared by value only if it's a JSON number" {
+  with_services(() => {
+    play(1, "read e 1", ["1.10", "1.10", "1.1"])
+    play(2, "read e 2", ["1.10.0", "1.10.0", "1.1.0"])
+    expect settled_report() == [
+      comparisons(compared: 2, differed: 1),
+      `difference {"endpoint":"e","field":"$","kind":"wrong_value","count":1,"request":"2","example":{"at":"$","old_copies":{"not_json":"1.10.0"},"candidate":{"not_json":"1.1.0"}}}`,
+    ]
+  })
+}
+
+test "a request is compared though its client has hung up" {
+  with_services(() => {
+    _ = send_and_wait("a", "read e a\n")
+    for role in ["primary", "secondary", "candidate"] {
+      expect wait_for_text(role) == "read 1 e a\n"
+    }
+
+    close("a")
+    answer("primary", 1, "1")
+    answer("secondary", 1, "1")
+    answer("candidate", 1, "2")
+    expect settled_report()[0] == comparisons(compared: 1, differed: 1)
+    expect read_report()[0].contains(`"abandoned":0,`)
+  })
+}
+
 test "every request is accounted for, and only the candidate's silence counts against it" {
   with_server(() => {
     log_in("primary")

@@ -193,6 +193,34 @@ test "items are matched by a key, and then judged as usual" {
   })
 }
 
+test "a timestamp in each item hides a wrong price from unordered, but not from key" {
+  how = each("unordered", "key id")
+  with_services(() => {
+    operate(["rule e {how} $", "rule e ignore $[*].t"])
+    play_all([`[{"id":1,"p":5,"t":1}] / [{"id":1,"p":5,"t":2}] / [{"id":1,"p":6,"t":3}]`])
+    lines = settled_report().filter(line => not line.starts_with("rule "))
+    if how == "unordered" {
+      expect lines
+        == [comparisons(compared: 1, excused: 1), `noise {"endpoint":"e","field":"$[*]","count":1}`]
+    } else {
+      expect lines == [
+        comparisons(compared: 1, differed: 1),
+        `difference {"endpoint":"e","field":"$[*].p","kind":"wrong_value","count":1,"request":"1","example":{"at":"$[0].p","old_copies":5,"candidate":6}}`,
+      ]
+    }
+  })
+}
+
+test "a key's name has the form of an endpoint" {
+  with_services(() => {
+    operate(["rule e key {"k".repeat(128)} $"])
+    log_in("operator")
+    for name in ["k".repeat(129), "é"] {
+      expect send_and_poll("operator", "rule e key {name} $\n") == "error bad_rule\n"
+    }
+  })
+}
+
 test "a name that's cut isn't taken for one that wasn't, and can't have a rule" {
   a = "a".repeat(197)
   usual = "\{\"{a}\":1,\"{a}😀x\":1}"
@@ -214,5 +242,20 @@ test "a name that's cut isn't taken for one that wasn't, and can't have a rule" 
     play(2, "read e 2", [usual, usual, "\{\"{a}\":2,\"{a}😀x\":2}"].map(text => copy text.bytes))
     expect settled_report().filter(line => line.starts_with("difference "))
       == [row.replace(`"count":1`, `"count":2`)]
+  })
+}
+
+test "a rule further out applies to a member whose name is cut" {
+  how = each("ignore", "map")
+  with_services(() => {
+    operate(["rule e {how} $.o"])
+    play_all([`{"o":{"A":1}} / {"o":{"A":1}} / {"o":{"A":2}}`.replace("A", "a".repeat(210))])
+    lines = settled_report().filter(line => not line.starts_with("rule "))
+    if how == "ignore" {
+      expect lines == [comparisons(compared: 1, excused: 1)]
+    } else {
+      row = `difference {"endpoint":"e","field":"$.o.*","kind":"wrong_value","count":1,"request":"1","example":{"at":"$.o.A…","old_copies":1,"candidate":2}}`
+      expect lines == [comparisons(compared: 1, differed: 1), row.replace("A", "a".repeat(196))]
+    }
   })
 }
