@@ -9,6 +9,18 @@ pub const max_line_size = 1 << 20
 // The primary and the secondary run the old code, and the candidate runs the new.
 pub type Role = primary | secondary | candidate
 
+// The services that are sent copies of the reads, and whose answers no client gets.
+pub table Shadow | role: Role {
+  secondary      | :secondary
+  candidate      | :candidate
+}
+
+pub table as_shadow(role: Role) -> Shadow? {
+  :primary   => none
+  :secondary => :secondary
+  :candidate => :candidate
+}
+
 // A client marks a request that has side effects as a write.
 pub type Effect = read | write
 

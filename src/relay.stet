@@ -5,7 +5,7 @@ must only panic explicitly
 import json { Json }
 import tasks
 import ./calls { Calls }
-import ./protocol { Answer, CallId, Outbox, Reply, Request, Role }
+import ./protocol { Answer, CallId, Outbox, Reply, Request, Role, Shadow }
 import ./rules { RuleSet }
 import ./trials { CopiedRequest, Outcome, Sample, Trials }
 
@@ -31,8 +31,7 @@ pub shared port Relay = Switchboard {
   has_unsent,
   unsent_ids,
   take_for_primary,
-  take_for_secondary,
-  take_for_candidate,
+  take_for_shadow,
   receive,
   count_line,
   refuse_long_answer,
@@ -181,9 +180,9 @@ spec fn is_call_untouched(before: Calls, after: Calls, id: CallId) -> Bool {
 }
 
 spec fn is_trial_untouched(before: Trials, after: Trials, id: CallId) -> Bool {
-  after.open.get(id) == before.open.get(id)
-    and after.for_secondary.get(id) == before.for_secondary.get(id)
-    and after.for_candidate.get(id) == before.for_candidate.get(id)
+  after.open.get(id) == before.open.get(id) and every shadow: Shadow {
+    after.outbox(shadow).get(id) == before.outbox(shadow).get(id)
+  }
 }
 
 // Whether just this request has changed. Its trial has ended if it had already been carried over.
@@ -329,8 +328,7 @@ pub fn Switchboard.submit(
   claim if result is some(id) and @trials.started > old @trials.started {
     @trials.open.get(id)?.request == request
       and @trials.open.get(id)?.rules == rules
-      and @trials.for_secondary.get(id) == request
-      and @trials.for_candidate.get(id) == request
+      and every shadow: Shadow { @trials.outbox(shadow).get(id) == request }
   }
 
   // A read is copied whenever both shadows are there and it fits.
@@ -343,12 +341,11 @@ pub fn Switchboard.submit(
   id = @calls.open(request, deadline)
   prompt(:primary, deadline, edit @answer_due)
 
-  has_shadows = @connected.has(:secondary) and @connected.has(:candidate)
+  has_shadows = Shadow.all.all(shadow => @connected.has(shadow.role))
   if request.effect is :write {
     @writes += 1
   } else if has_shadows and @trials.start(id, request, rules, deadline) {
-    prompt(:secondary, deadline, edit @answer_due)
-    prompt(:candidate, deadline, edit @answer_due)
+    for shadow in Shadow.all { prompt(shadow.role, deadline, edit @answer_due) }
   } else {
     @not_copied += 1
   }
@@ -363,11 +360,7 @@ fn prompt(role: Role, deadline: MonotonicTime, edit answer_due: Map<Role, Monoto
 }
 
 fn Switchboard.outbox(self, role: Role) -> read Outbox {
-  match role {
-    :primary => @calls.unsent
-    :secondary => @trials.for_secondary
-    :candidate => @trials.for_candidate
-  }
+  if protocol.as_shadow(role) is some(shadow) { @trials.outbox(shadow) } else { @calls.unsent }
 }
 
 pub fn Switchboard.has_unsent(self, role: Role) -> Bool { not @outbox(role).is_empty() }
@@ -397,37 +390,29 @@ pub fn Switchboard.take_for_primary(edit self, id: CallId) -> Frozen<Request>? {
 // been compared or been abandoned.
 spec fn copy_to_send(
   state: Trials,
-  queued: Outbox,
+  shadow: Shadow,
   id: CallId,
   now: MonotonicTime,
 ) -> Frozen<Request>? {
   trial = try state.open.get(id)
-  if queued.has(id) and now < trial.deadline { trial.request } else { none }
+  if state.outbox(shadow).has(id) and now < trial.deadline { trial.request } else { none }
 }
 
-pub fn Switchboard.take_for_secondary(edit self, id: CallId, now: MonotonicTime) -> CopiedRequest? {
+pub fn Switchboard.take_for_shadow(
+  edit self,
+  shadow: Shadow,
+  id: CallId,
+  now: MonotonicTime,
+) -> CopiedRequest? {
   claim looks_the_same_to_clients(self, old self)
-  claim result?.request == copy_to_send(old @trials, old @trials.for_secondary, id, now)
-  claim not @trials.for_secondary.has(id)
+  claim result?.request == copy_to_send(old @trials, shadow, id, now)
+  claim not @trials.outbox(shadow).has(id)
   claim every other: CallId {
     other == id or is_trial_untouched(old @trials, @trials, other)
   }
 
-  copied = try @trials.take_for_secondary(id, now)
-  @lines_owed[Int(Role.secondary)] += 1
-  copied
-}
-
-pub fn Switchboard.take_for_candidate(edit self, id: CallId, now: MonotonicTime) -> CopiedRequest? {
-  claim looks_the_same_to_clients(self, old self)
-  claim result?.request == copy_to_send(old @trials, old @trials.for_candidate, id, now)
-  claim not @trials.for_candidate.has(id)
-  claim every other: CallId {
-    other == id or is_trial_untouched(old @trials, @trials, other)
-  }
-
-  copied = try @trials.take_for_candidate(id, now)
-  @lines_owed[Int(Role.candidate)] += 1
+  copied = try @trials.take_unsent(shadow, id, now)
+  @lines_owed[Int(shadow.role)] += 1
   copied
 }
 

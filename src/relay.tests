@@ -9,8 +9,7 @@ test "a shadow may send a line for each request that it was sent, however late" 
   expect not relay.count_line(:secondary)
 
   for id in 1..=2 {
-    _ = relay.take_for_secondary(id, Clock.monotonic())
-    _ = relay.take_for_candidate(id, Clock.monotonic())
+    for shadow in Shadow.all { _ = relay.take_for_shadow(shadow, id, Clock.monotonic()) }
   }
 
   relay.expire(Clock.monotonic() + 1s)

@@ -193,17 +193,10 @@ fn write_calls(socket: net.ConnId, role: Role) {
 // Returns none if the request has ended.
 fn take_unsent(role: Role, id: CallId) -> Frozen<Request>? {
   claim before Relay.take_for_primary(taken) { role is :primary and taken == id }
-  claim before Relay.take_for_secondary(taken, now) {
-    role is :secondary and taken == id and last Clock.monotonic returned now
+  claim before Relay.take_for_shadow(shadow, taken, now) {
+    role == shadow.role and taken == id and last Clock.monotonic returned now
   }
 
-  claim before Relay.take_for_candidate(taken, now) {
-    role is :candidate and taken == id and last Clock.monotonic returned now
-  }
-
-  match role {
-    :primary => Relay.take_for_primary(id)
-    :secondary => Relay.take_for_secondary(id, Clock.monotonic())?.request
-    :candidate => Relay.take_for_candidate(id, Clock.monotonic())?.request
-  }
+  shadow = protocol.as_shadow(role) else return Relay.take_for_primary(id)
+  Relay.take_for_shadow(shadow, id, Clock.monotonic())?.request
 }

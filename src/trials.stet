@@ -1,6 +1,6 @@
 // A trial is a request that has been copied to the shadows, and the answers to it so far. Nothing
 // here holds a client up: when there's no room, it's the trial that's given up.
-import ./protocol { Answer, CallId, Outbox, Request, Role }
+import ./protocol { Answer, CallId, Outbox, Request, Role, Shadow }
 import ./rules { RuleSet }
 
 const overhead = 512  // roughly what a trial takes in memory, apart from its request and answers
@@ -37,8 +37,7 @@ pub type Trials {
   pub readonly bytes: Size = 0,
   pub readonly open: Map<CallId, Trial> = Map(),
   pub readonly ready: Deque<Sample> = Deque(),
-  pub readonly for_secondary: Outbox = Map(),
-  pub readonly for_candidate: Outbox = Map(),
+  pub readonly outboxes: [Outbox; 2] = [Map(), Map()],  // one for each shadow
   pub readonly started: Int = 0,
   pub readonly taken: Int = 0,  // samples that are being compared just now
   pub readonly compared: Int = 0,
@@ -49,12 +48,14 @@ pub type Trials {
   claim @taken >= 0 and @compared >= 0 and @abandoned >= 0
 
   // A request with side effects is never copied.
-  claim every _, request in @for_secondary { request.effect is :read }
-  claim every _, request in @for_candidate { request.effect is :read }
+  claim every outbox in @outboxes {
+    every _, request in outbox { request.effect is :read }
+  }
 
   // A shadow is asked just what its answer will be kept under.
-  claim every id, request in @for_secondary { @open.get(id)?.request == request }
-  claim every id, request in @for_candidate { @open.get(id)?.request == request }
+  claim every outbox in @outboxes {
+    every id, request in outbox { @open.get(id)?.request == request }
+  }
 
   // However slow the shadows are, what's kept for them stays within the budget.
   claim @bytes
@@ -135,6 +136,8 @@ pub spec fn has_expired(before: Trials, after: Trials, now: MonotonicTime) -> Bo
 
 pub fn Trials.new(max_bytes: Size) -> Trials { Trials { max_bytes } }
 
+pub fn Trials.outbox(self, shadow: Shadow) -> read Outbox { @outboxes[Int(shadow)] }
+
 pub spec fn Trials.has_room_for(self, request: Request) -> Bool {
   @bytes + overhead + request.endpoint.size + request.body.size <= @max_bytes
 }
@@ -147,8 +150,13 @@ pub fn Trials.start(
   rules: Frozen<RuleSet>,
   deadline: MonotonicTime,
 ) -> Bool {
+  claim result
+    == (request.effect is :read
+      and (old self).has_room_for(request.value)
+      and not (old @open).has(id))
+  claim @started == old @started + Int(result)
   claim if result {
-    @for_secondary.get(id) == request and @for_candidate.get(id) == request
+    every shadow: Shadow { @outbox(shadow).get(id) == request }
   }
 
   // A trial begins with its own request and no answers, and leaves the others alone.
@@ -162,9 +170,9 @@ pub fn Trials.start(
   claim @ready.items() == (old @ready).items()
   claim every other: CallId {
     other == id
-      or (@open.get(other) == (old @open).get(other)
-        and @for_secondary.get(other) == (old @for_secondary).get(other)
-        and @for_candidate.get(other) == (old @for_candidate).get(other))
+      or (@open.get(other) == (old @open).get(other) and every shadow: Shadow {
+        @outbox(shadow).get(other) == (old self).outbox(shadow).get(other)
+      })
   }
 
   size = overhead + request.endpoint.size + request.body.size
@@ -172,8 +180,7 @@ pub fn Trials.start(
   @started += 1
   @bytes += size
   @open[id] = Trial { request, rules, deadline, size }
-  @for_secondary[id] = request
-  @for_candidate[id] = request
+  for edit outbox in @outboxes { outbox[id] = request }
   true
 }
 
@@ -239,26 +246,24 @@ fn Trials.finish(edit self, id: CallId) {
   }
 
   @open.swap_remove(id)
-  @for_secondary.swap_remove(id)
-  @for_candidate.swap_remove(id)
+  for edit outbox in @outboxes { outbox.swap_remove(id) }
   @ready.push_back(sample)
 }
 
 pub fn Trials.abandon(edit self, id: CallId) {
   trial = @open.swap_remove(id) else return
-  @for_secondary.swap_remove(id)
-  @for_candidate.swap_remove(id)
+  for edit outbox in @outboxes { outbox.swap_remove(id) }
   @bytes -= trial.size
   @abandoned += 1
 }
 
-pub fn Trials.take_for_secondary(edit self, id: CallId, now: MonotonicTime) -> CopiedRequest? {
-  request = try @for_secondary.swap_remove(id)
-  if @is_in_time(id, now) { CopiedRequest { request } } else { none }
-}
-
-pub fn Trials.take_for_candidate(edit self, id: CallId, now: MonotonicTime) -> CopiedRequest? {
-  request = try @for_candidate.swap_remove(id)
+pub fn Trials.take_unsent(
+  edit self,
+  shadow: Shadow,
+  id: CallId,
+  now: MonotonicTime,
+) -> CopiedRequest? {
+  request = try @outboxes[Int(shadow)].swap_remove(id)
   if @is_in_time(id, now) { CopiedRequest { request } } else { none }
 }
 

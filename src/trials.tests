@@ -40,7 +40,7 @@ test "at its deadline a trial is compared only if both old copies answered" {
   trials.expire(deadline)
   expect (trials.take_ready() is not none) == (silent is :candidate)
   expect trials.abandoned == if silent is :candidate { 0 } else { 1 }
-  expect trials.bytes == 0 and trials.for_candidate.is_empty()
+  expect trials.bytes == 0 and trials.outbox(:candidate).is_empty()
 }
 
 test "a request or an answer that doesn't fit gives up its trial, and frees the room" {
@@ -51,7 +51,7 @@ test "a request or an answer that doesn't fit gives up its trial, and frees the 
   trials.record(:candidate, 1, answer_of("x".repeat(500)))
   expect trials.abandoned == 1
   expect trials.start(3, request_of("read user"), no_rules(), deadline)
-  expect trials.for_secondary.keys() == [3]
+  expect trials.outbox(:secondary).keys() == [3]
 }
 
 test "a sample that's been taken ends once, in the way that's said first" {
