@@ -37,6 +37,36 @@ pub type Calls {
 
   claim every id in @taken { id < @next_id }
 
+pub spec fn is_untouched(before: Calls, after: Calls, id: CallId) -> Bool {
+  after.waiting.get(id) == before.waiting.get(id)
+    and after.unsent.get(id) == before.unsent.get(id)
+    and after.replies.get(id) == before.replies.get(id)
+}
+
+pub spec fn has_changed_only(id: CallId, before: Calls, after: Calls) -> Bool {
+  every other: CallId { other == id or is_untouched(before, after, other) }
+}
+
+// Whether a request should go on waiting if the primary leaves just now.
+spec fn outlasts_primary(state: Calls, id: CallId) -> Bool {
+  state.resends
+    and state.kept(id) is some(request)
+    and not state.is_carried(id)
+    and (request.effect is :read or state.unsent.has(id))
+}
+
+// Whether a client that was waiting has been told that its request was lost. A reply that had
+// already arrived is kept.
+pub spec fn is_lost(before: Calls, after: Calls, id: CallId) -> Bool {
+  not after.waiting.has(id)
+    and after.replies.get(id) == if before.waiting.has(id) { :lost } else { before.replies.get(id) }
+}
+
+pub spec fn is_carried_or_lost(before: Calls, after: Calls, id: CallId) -> Bool {
+  if not outlasts_primary(before, id) { return is_lost(before, after, id) }
+  after.is_carried(id) and after.unsent.get(id) == before.kept(id)
+}
+
 pub fn Calls.new(resends: Bool) -> Calls { Calls { resends } }
 
 pub fn Calls.kept(self, id: CallId) -> Frozen<Request>? { (try @waiting.get(id)).kept }
@@ -79,9 +109,7 @@ pub fn Calls.carry_over(edit self, id: CallId) -> Bool {
 // Only the first reply to a call counts, and only while its client is waiting.
 pub fn Calls.settle(edit self, id: CallId, take reply: Reply) {
   claim @replies.get(id) == if (old @waiting).has(id) { old reply } else { (old @replies).get(id) }
-  claim every other: CallId {
-    other == id or @replies.get(other) == (old @replies).get(other)
-  }
+  claim has_changed_only(id, old self, self)
 
   if not @waiting.has(id) { return }
   @unsent.swap_remove(id)
@@ -92,9 +120,7 @@ pub fn Calls.settle(edit self, id: CallId, take reply: Reply) {
 // Forgets a call, and returns its reply if it has one.
 pub fn Calls.close(edit self, id: CallId) -> Reply? {
   claim result == (old @replies).get(id)
-  claim every other: CallId {
-    other == id or @replies.get(other) == (old @replies).get(other)
-  }
+  claim has_changed_only(id, old self, self)
 
   @unsent.swap_remove(id)
   @waiting.swap_remove(id)

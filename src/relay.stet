@@ -153,38 +153,6 @@ pub fn Switchboard.join(edit self, role: Role) -> Bool {
   true
 }
 
-// Whether a request should go on waiting if the primary leaves just now.
-spec fn outlasts_primary(state: Calls, id: CallId) -> Bool {
-  state.resends
-    and state.kept(id) is some(request)
-    and not state.is_carried(id)
-    and (request.effect is :read or state.unsent.has(id))
-}
-
-// Whether a client that was waiting has been told that its request was lost. A reply that had
-// already arrived is kept.
-spec fn is_lost(before: Calls, after: Calls, id: CallId) -> Bool {
-  not after.waiting.has(id)
-    and after.replies.get(id) == if before.waiting.has(id) { :lost } else { before.replies.get(id) }
-}
-
-spec fn is_carried_or_lost(before: Calls, after: Calls, id: CallId) -> Bool {
-  if not outlasts_primary(before, id) { return is_lost(before, after, id) }
-  after.is_carried(id) and after.unsent.get(id) == before.kept(id)
-}
-
-spec fn is_call_untouched(before: Calls, after: Calls, id: CallId) -> Bool {
-  after.waiting.get(id) == before.waiting.get(id)
-    and after.unsent.get(id) == before.unsent.get(id)
-    and after.replies.get(id) == before.replies.get(id)
-}
-
-spec fn is_trial_untouched(before: Trials, after: Trials, id: CallId) -> Bool {
-  after.open.get(id) == before.open.get(id) and every shadow: Shadow {
-    after.outbox(shadow).get(id) == before.outbox(shadow).get(id)
-  }
-}
-
 // Whether just this request has changed. Its trial has ended if it had already been carried over.
 spec fn has_changed_only(id: CallId, before: Switchboard, after: Switchboard) -> Bool {
   (if before.calls.is_carried(id) {
@@ -192,12 +160,8 @@ spec fn has_changed_only(id: CallId, before: Switchboard, after: Switchboard) ->
   } else {
     identical(after.trials, before.trials)
   })
-    and (every other: CallId {
-      other == id or is_call_untouched(before.calls, after.calls, other)
-    })
-    and (every other: CallId {
-      other == id or is_trial_untouched(before.trials, after.trials, other)
-    })
+    and calls.has_changed_only(id, before.calls, after.calls)
+    and trials.has_changed_only(id, before.trials, after.trials)
 }
 
 pub fn Switchboard.leave(edit self, role: Role) {
@@ -213,13 +177,13 @@ pub fn Switchboard.leave(edit self, role: Role) {
     if role is :primary and (old @calls).is_carried(id) {
       not @trials.open.has(id)
     } else {
-      is_trial_untouched(old @trials, @trials, id)
+      trials.is_untouched(old @trials, @trials, id)
     }
   }
 
   // A request that's carried over is queued as it was. The next primary is sent none of the others.
   claim if role is :primary {
-    every id: CallId { is_carried_or_lost(old @calls, @calls, id) }
+    every id: CallId { calls.is_carried_or_lost(old @calls, @calls, id) }
   }
 
   if role is :primary {
@@ -230,9 +194,9 @@ pub fn Switchboard.leave(edit self, role: Role) {
       invariant @calls.resends or identical(@trials, old @trials)
       invariant every other: CallId {
         if ids[..at].has(other) {
-          is_carried_or_lost(old @calls, @calls, other)
+          calls.is_carried_or_lost(old @calls, @calls, other)
         } else {
-          is_call_untouched(old @calls, @calls, other)
+          calls.is_untouched(old @calls, @calls, other)
         }
       }
 
@@ -240,7 +204,7 @@ pub fn Switchboard.leave(edit self, role: Role) {
         if ids[..at].has(other) and (old @calls).is_carried(other) {
           not @trials.open.has(other)
         } else {
-          is_trial_untouched(old @trials, @trials, other)
+          trials.is_untouched(old @trials, @trials, other)
         }
       }
 
@@ -257,7 +221,7 @@ pub fn Switchboard.leave(edit self, role: Role) {
 }
 
 fn Switchboard.carry_or_lose(edit self, id: CallId) {
-  claim is_carried_or_lost(old @calls, @calls, id)
+  claim calls.is_carried_or_lost(old @calls, @calls, id)
   claim has_changed_only(id, old self, self)
 
   if not @calls.carry_over(id) { @give_up(id, :lost) }
@@ -268,7 +232,7 @@ pub fn Switchboard.give_up_if_no_primary(edit self) {
   claim if @connected.has(:primary) {
     identical(self, old self)
   } else {
-    every id: CallId { is_lost(old @calls, @calls, id) }
+    every id: CallId { calls.is_lost(old @calls, @calls, id) }
   }
 
   if @connected.has(:primary) { return }
@@ -276,9 +240,9 @@ pub fn Switchboard.give_up_if_no_primary(edit self) {
   for at, id in ids {
     invariant every other: CallId {
       if ids[..at].has(other) {
-        is_lost(old @calls, @calls, other) and not @trials.open.has(other)
+        calls.is_lost(old @calls, @calls, other) and not @trials.open.has(other)
       } else {
-        is_call_untouched(old @calls, @calls, other)
+        calls.is_untouched(old @calls, @calls, other)
       }
     }
 
@@ -371,7 +335,7 @@ pub fn Switchboard.unsent_ids(self, role: Role) -> List<CallId> { @outbox(role).
 // Takes a request that's about to be written. Returns none if it has ended.
 pub fn Switchboard.take_for_primary(edit self, id: CallId) -> Frozen<Request>? {
   claim result == (old @calls.unsent).get(id)
-  claim every other: CallId { other == id or is_call_untouched(old @calls, @calls, other) }
+  claim calls.has_changed_only(id, old @calls, @calls)
 
   // No primary is sent a request whose client has its reply.
   claim result is none or (@calls.waiting.has(id) and not @has_reply(id))
@@ -386,18 +350,6 @@ pub fn Switchboard.take_for_primary(edit self, id: CallId) -> Frozen<Request>? {
   @calls.take_unsent(id)
 }
 
-// What a shadow should be sent under `id`: nothing if it has had it, or if the trial has timed out,
-// been compared or been abandoned.
-spec fn copy_to_send(
-  state: Trials,
-  shadow: Shadow,
-  id: CallId,
-  now: MonotonicTime,
-) -> Frozen<Request>? {
-  trial = try state.open.get(id)
-  if state.outbox(shadow).has(id) and now < trial.deadline { trial.request } else { none }
-}
-
 pub fn Switchboard.take_for_shadow(
   edit self,
   shadow: Shadow,
@@ -405,11 +357,9 @@ pub fn Switchboard.take_for_shadow(
   now: MonotonicTime,
 ) -> CopiedRequest? {
   claim looks_the_same_to_clients(self, old self)
-  claim result?.request == copy_to_send(old @trials, shadow, id, now)
+  claim result?.request == trials.copy_to_send(old @trials, shadow, id, now)
   claim not @trials.outbox(shadow).has(id)
-  claim every other: CallId {
-    other == id or is_trial_untouched(old @trials, @trials, other)
-  }
+  claim trials.has_changed_only(id, old @trials, @trials)
 
   copied = try @trials.take_unsent(shadow, id, now)
   @lines_owed[Int(shadow.role)] += 1
@@ -424,13 +374,7 @@ pub fn Switchboard.receive(edit self, role: Role, id: CallId, answer: Answer) {
     @calls.replies.get(id) == :answer(answer)
   }
 
-  claim every other: CallId {
-    if other != id {
-      @calls.replies.get(other) == (old @calls.replies).get(other)
-        and @calls.waiting.has(other) == (old @calls.waiting).has(other)
-    }
-  }
-
+  claim calls.has_changed_only(id, old @calls, @calls)
   claim trials.has_recorded(old @trials, @trials, role, id, answer)
 
   // A service that answers isn't stalled, however late it is.
@@ -496,12 +440,7 @@ pub fn Switchboard.has_reply(self, id: CallId) -> Bool { @calls.replies.has(id) 
 pub fn Switchboard.close(edit self, id: CallId) -> Reply? {
   claim result == (old @calls.replies).get(id)
   claim not @calls.waiting.has(id) and not @calls.unsent.has(id) and not @has_reply(id)
-  claim every other: CallId {
-    other == id
-      or (@calls.replies.get(other) == (old @calls.replies).get(other)
-        and @calls.waiting.has(other) == (old @calls.waiting).has(other)
-        and @calls.unsent.get(other) == (old @calls.unsent).get(other))
-  }
+  claim calls.has_changed_only(id, old @calls, @calls)
 
   @abandon_if_carried(id)
   @calls.close(id)

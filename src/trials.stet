@@ -95,8 +95,14 @@ spec fn samples_of(ended: Trial?) -> [Sample] {
   ]
 }
 
-spec fn is_the_same_except(id: CallId, a: Map<CallId, Trial>, b: Map<CallId, Trial>) -> Bool {
-  every other: CallId { other == id or a.get(other) == b.get(other) }
+pub spec fn is_untouched(before: Trials, after: Trials, id: CallId) -> Bool {
+  after.open.get(id) == before.open.get(id) and every shadow: Shadow {
+    after.outbox(shadow).get(id) == before.outbox(shadow).get(id)
+  }
+}
+
+pub spec fn has_changed_only(id: CallId, before: Trials, after: Trials) -> Bool {
+  every other: CallId { other == id or is_untouched(before, after, other) }
 }
 
 // Whether `after` is `before` with `answer` kept under its own request and role, and nowhere else.
@@ -109,7 +115,7 @@ pub spec fn has_recorded(
 ) -> Bool {
   trial = before.open.get(id) else return identical(after, before)
   if answer_from(trial, role) is not none { return identical(after, before) }
-  if not is_the_same_except(id, after.open, before.open) { return false }
+  if not has_changed_only(id, before, after) { return false }
 
   (was_ready, ready) = (before.ready.items(), after.ready.items())
   if before.bytes + answer.size > before.max_bytes {
@@ -132,6 +138,18 @@ pub spec fn has_expired(before: Trials, after: Trials, now: MonotonicTime) -> Bo
     and every id: CallId {
       after.open.get(id) == if due.has(id) { none } else { before.open.get(id) }
     }
+}
+
+// What a shadow should be sent under `id`: nothing if it has had it, or if the trial has timed out,
+// been compared or been abandoned.
+pub spec fn copy_to_send(
+  state: Trials,
+  shadow: Shadow,
+  id: CallId,
+  now: MonotonicTime,
+) -> Frozen<Request>? {
+  trial = try state.open.get(id)
+  if state.outbox(shadow).has(id) and now < trial.deadline { trial.request } else { none }
 }
 
 pub fn Trials.new(max_bytes: Size) -> Trials { Trials { max_bytes } }
@@ -168,12 +186,7 @@ pub fn Trials.start(
 
   claim result or identical(self, old self)
   claim @ready.items() == (old @ready).items()
-  claim every other: CallId {
-    other == id
-      or (@open.get(other) == (old @open).get(other) and every shadow: Shadow {
-        @outbox(shadow).get(other) == (old self).outbox(shadow).get(other)
-      })
-  }
+  claim has_changed_only(id, old self, self)
 
   size = overhead + request.endpoint.size + request.body.size
   if request.effect is not :read or size > @max_bytes - @bytes or @open.has(id) { return false }
@@ -231,7 +244,7 @@ fn Trials.due(self, now: MonotonicTime) -> List<CallId> {
 // Without both old copies' answers, noise can't be told from a real difference.
 fn Trials.finish(edit self, id: CallId) {
   claim @ready.items() == (old @ready).items() + samples_of((old @open).get(id))
-  claim not @open.has(id) and is_the_same_except(id, @open, old @open)
+  claim not @open.has(id) and has_changed_only(id, old self, self)
 
   trial = @open.get(id) else return
   primary = trial.primary else return @abandon(id)
