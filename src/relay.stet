@@ -1,5 +1,6 @@
-// The state that the connections share. It's edited in place, where a panic would end the process,
-// so every guard in it has to be proved. Nothing here waits.
+// The state that the connections share, which routes requests and answers among the seats, the
+// calls and the trials. It's edited in place, where a panic would end the process, so every guard
+// in it has to be proved. Nothing here waits.
 must only panic explicitly
 
 import json { Json }
@@ -7,18 +8,16 @@ import tasks
 import ./calls { Calls }
 import ./protocol { Answer, CallId, Outbox, Reply, Request, Role, Shadow }
 import ./rules { RuleSet }
+import ./seats { Seats }
 import ./trials { CopiedRequest, Outcome, Sample, Trials }
 
 const reply_arrived = tasks.Notify.new()
 const outbox_filled = tasks.Notify.new()
-const seat_changed = tasks.Notify.new()
 pub const sample_ready = tasks.Notify.new()
 
 pub fn on_reply(id: CallId) -> tasks.Notify { reply_arrived.derive(id) }
 
 pub fn on_unsent(role: Role) -> tasks.Notify { outbox_filled.derive(Int(role)) }
-
-pub fn on_seat(role: Role) -> tasks.Notify { seat_changed.derive(Int(role)) }
 
 pub shared port Relay = Switchboard {
   join,
@@ -59,18 +58,11 @@ pub data Status is Json {
 // What a client is told depends only on `calls` and on whether the primary keeps its seat. The
 // claims below say that nothing a shadow does can touch either.
 pub type Switchboard {
-  connected: Set<Role> = Set(),
+  seats: Seats,
   calls: Calls,
   trials: Trials,
   writes: Int = 0,
   not_copied: Int = 0,
-
-  // For each shadow, the requests that it's been sent since it joined, less the lines it sent back.
-  lines_owed: [i128; 3] = [0; 3],
-
-  // For each service, the deadline of the first request that it's had since its last answer.
-  answer_due: Map<Role, MonotonicTime> = Map(),
-  ousted: Set<Role> = Set(),  // services that have to leave, so that others can have their roles
 }
   // Every request that was accepted is counted, and only once.
   claim @calls.next_id - 1 == @writes + @trials.started + @not_copied
@@ -87,17 +79,12 @@ pub type Switchboard {
     every id, request in @calls.unsent { (old @calls.unsent).get(id) == request }
   }
 
-  // A service that joins isn't judged by what the last one in its role did.
-  claim every role: Role {
-    @connected.has(role) or not (@answer_due.has(role) or @ousted.has(role))
-  }
-
   claim every method except [oust_if_stalled] {
-    every role in @ousted { (old @ousted).has(role) }
+    every role: Role { not @seats.is_ousted(role) or (old @seats).is_ousted(role) }
   }
 
   // No client is left waiting for a primary that has gone, unless its request is carried over.
-  claim every _, call in @calls.waiting { @connected.has(:primary) or call.is_carried }
+  claim every _, call in @calls.waiting { @seats.is_held(:primary) or call.is_carried }
 
   // A request that has been carried over stays marked while it waits, so it can't be carried again.
   claim every method {
@@ -117,14 +104,11 @@ pub type Switchboard {
   }
 
 pub fn new(max_trial_bytes: Size, resends: Bool = false) -> Switchboard {
-  Switchboard { calls: Calls(resends), trials: Trials(max_trial_bytes) }
+  Switchboard { seats: Seats(), calls: Calls(resends), trials: Trials(max_trial_bytes) }
 }
 
 spec fn looks_the_same_to_clients(a: Switchboard, b: Switchboard) -> Bool {
-  identical(a.calls, b.calls)
-    and a.connected.has(:primary) == b.connected.has(:primary)
-    and a.answer_due.get(:primary) == b.answer_due.get(:primary)
-    and a.ousted.has(:primary) == b.ousted.has(:primary)
+  identical(a.calls, b.calls) and a.seats.holders.get(:primary) == b.seats.holders.get(:primary)
 }
 
 spec fn has_the_clients_answer(copies: Trials, state: Calls, id: CallId) -> Bool {
@@ -136,18 +120,19 @@ spec fn has_the_clients_answer(copies: Trials, state: Calls, id: CallId) -> Bool
 // Returns false if another service already has this role.
 pub fn Switchboard.join(edit self, role: Role) -> Bool {
   claim role is :primary or looks_the_same_to_clients(self, old self)
-  claim result == not (old @connected).has(role)
+  claim result == not (old @seats).is_held(role)
   claim every other: Role {
-    @connected.has(other) == (other == role or (old @connected).has(other))
+    @seats.is_held(other) == (other == role or (old @seats).is_held(other))
   }
 
   claim identical(@calls, old @calls) and identical(@trials, old @trials)
 
-  if not @connected.add(role) { return false }
+  if not @seats.join(role) { return false }
 
   // A new primary owes answers to the requests that were carried over.
   if role is :primary and @calls.first_deadline() is some(deadline) {
-    prompt(role, deadline, edit @answer_due)
+    @seats.start_takeover_clock(role, deadline)
+    on_unsent(role).wake_all()
   }
 
   true
@@ -167,7 +152,7 @@ spec fn has_changed_only(id: CallId, before: Switchboard, after: Switchboard) ->
 pub fn Switchboard.leave(edit self, role: Role) {
   claim role is :primary or looks_the_same_to_clients(self, old self)
   claim every other: Role {
-    @connected.has(other) == (other != role and (old @connected).has(other))
+    @seats.is_held(other) == (other != role and (old @seats).is_held(other))
   }
 
   // No trial is touched, unless its request has now lost two primaries.
@@ -189,7 +174,7 @@ pub fn Switchboard.leave(edit self, role: Role) {
   if role is :primary {
     ids = @calls.waiting.keys()
     for at, id in ids {
-      invariant identical(@connected, old @connected)
+      invariant identical(@seats, old @seats)
       invariant @calls.resends == old @calls.resends
       invariant @calls.resends or identical(@trials, old @trials)
       invariant every other: CallId {
@@ -211,13 +196,13 @@ pub fn Switchboard.leave(edit self, role: Role) {
       prove not ids[..at].has(id)
       @carry_or_lose(id)
     }
+
+    prove every id, call in @calls.waiting { call.is_carried } by {
+      prove calls.is_carried_or_lost(old @calls, @calls, id)
+    }
   }
 
-  @connected.swap_remove(role)
-  @lines_owed[Int(role)] = 0
-  @answer_due.swap_remove(role)
-  @ousted.swap_remove(role)
-  on_seat(role).wake_all()
+  @seats.leave(role)
 }
 
 fn Switchboard.carry_or_lose(edit self, id: CallId) {
@@ -229,13 +214,13 @@ fn Switchboard.carry_or_lose(edit self, id: CallId) {
 
 // Call this when no further primary can log in.
 pub fn Switchboard.give_up_if_no_primary(edit self) {
-  claim if @connected.has(:primary) {
+  claim if @seats.is_held(:primary) {
     identical(self, old self)
   } else {
     every id: CallId { calls.is_lost(old @calls, @calls, id) }
   }
 
-  if @connected.has(:primary) { return }
+  if @seats.is_held(:primary) { return }
   ids = @calls.waiting.keys()
   for at, id in ids {
     invariant every other: CallId {
@@ -250,25 +235,20 @@ pub fn Switchboard.give_up_if_no_primary(edit self) {
   }
 }
 
-// Tells a service to leave if it has let a request time out, and has answered nothing since it was
-// asked. One that has frozen or lost its network can look connected for as long as it likes.
 pub fn Switchboard.oust_if_stalled(edit self, role: Role, now: MonotonicTime) {
   claim role is :primary or looks_the_same_to_clients(self, old self)
   claim every other: Role {
-    @ousted.has(other)
-      == ((old @ousted).has(other)
-        or (other == role and (old @answer_due).get(role) is some(due) and due <= now))
+    @seats.is_ousted(other)
+      == ((old @seats).is_ousted(other)
+        or (other == role and (old @seats).takeover_from(role) is some(due) and due <= now))
   }
 
-  if @answer_due.get(role) is some(deadline) and deadline <= now {
-    @ousted.add(role)
-    on_seat(role).wake_all()
-  }
+  @seats.oust_if_stalled(role, now)
 }
 
-pub fn Switchboard.is_ousted(self, role: Role) -> Bool { @ousted.has(role) }
+pub fn Switchboard.is_ousted(self, role: Role) -> Bool { @seats.is_ousted(role) }
 
-pub fn Switchboard.is_free(self, role: Role) -> Bool { not @connected.has(role) }
+pub fn Switchboard.is_free(self, role: Role) -> Bool { not @seats.is_held(role) }
 
 // Queues a request for the primary, and for both shadows if it can be copied. Returns none if
 // there's no primary.
@@ -279,7 +259,7 @@ pub fn Switchboard.submit(
   deadline: MonotonicTime,
 ) -> CallId? {
   // The state of the shadows is never a reason to refuse a request.
-  claim (result is not none) == (old @connected).has(:primary)
+  claim (result is not none) == (old @seats).is_held(:primary)
   claim if result is some(id) { @calls.unsent.get(id) == request and not @has_reply(id) }
 
   // Nor is it a reason to drop another client's.
@@ -298,29 +278,27 @@ pub fn Switchboard.submit(
   // A read is copied whenever both shadows are there and it fits.
   claim (@trials.started > old @trials.started)
     == (request.effect is :read
-      and (every role: Role { @connected.has(role) })
+      and (every role: Role { @seats.is_held(role) })
       and (old @trials).has_room_for(request.value))
 
-  if not @connected.has(:primary) { return none }
+  if not @seats.is_held(:primary) { return none }
   id = @calls.open(request, deadline)
-  prompt(:primary, deadline, edit @answer_due)
+  @seats.start_takeover_clock(:primary, deadline)
+  on_unsent(:primary).wake_all()
 
-  has_shadows = Shadow.all.all(shadow => @connected.has(shadow.role))
+  has_shadows = Shadow.all.all(shadow => @seats.is_held(shadow.role))
   if request.effect is :write {
     @writes += 1
   } else if has_shadows and @trials.start(id, request, rules, deadline) {
-    for shadow in Shadow.all { prompt(shadow.role, deadline, edit @answer_due) }
+    for shadow in Shadow.all {
+      @seats.start_takeover_clock(shadow.role, deadline)
+      on_unsent(shadow.role).wake_all()
+    }
   } else {
     @not_copied += 1
   }
 
   id
-}
-
-// Call this when a request has been queued for a service.
-fn prompt(role: Role, deadline: MonotonicTime, edit answer_due: Map<Role, MonotonicTime>) {
-  if not answer_due.has(role) { answer_due[role] = deadline }
-  on_unsent(role).wake_all()
 }
 
 fn Switchboard.outbox(self, role: Role) -> read Outbox {
@@ -362,7 +340,7 @@ pub fn Switchboard.take_for_shadow(
   claim trials.has_changed_only(id, old @trials, @trials)
 
   copied = try @trials.take_unsent(shadow, id, now)
-  @lines_owed[Int(shadow.role)] += 1
+  @seats.count_request(shadow)
   copied
 }
 
@@ -378,27 +356,22 @@ pub fn Switchboard.receive(edit self, role: Role, id: CallId, answer: Answer) {
   claim trials.has_recorded(old @trials, @trials, role, id, answer)
 
   // A service that answers isn't stalled, however late it is.
-  claim not @answer_due.has(role)
+  claim @seats.takeover_from(role) is none
 
   if role is :primary {
     @calls.settle(id, :answer(answer))
     on_reply(id).wake_all()
   }
 
-  @answer_due.swap_remove(role)
+  @seats.stop_takeover_clock(role)
   @trials.record(role, id, answer)
   if not @trials.ready.is_empty() { sample_ready.wake_all() }
 }
 
-// Counts a line from a shadow. Returns false if it has sent more lines than it was sent requests.
-// A late answer is still owed, so a shadow that has fallen behind can catch up at full speed.
-pub fn Switchboard.count_line(edit self, role: Role) -> Bool {
+pub fn Switchboard.count_line(edit self, shadow: Shadow) -> Bool {
   claim looks_the_same_to_clients(self, old self) and identical(@trials, old @trials)
 
-  edit owed = @lines_owed[Int(role)]
-  if owed <= 0 { return false }
-  owed -= 1
-  true
+  @seats.count_line(shadow)
 }
 
 pub fn Switchboard.refuse_long_answer(edit self, id: CallId) {
@@ -411,7 +384,7 @@ pub fn Switchboard.refuse_long_answer(edit self, id: CallId) {
       }
   }
 
-  @answer_due.swap_remove(:primary)
+  @seats.stop_takeover_clock(:primary)
   @give_up(id, :answer_too_long)
 }
 
@@ -502,7 +475,7 @@ pub fn Switchboard.status(self) -> Status {
   claim result.writes + result.copied + result.not_copied == @calls.next_id - 1
 
   Status {
-    connected: Role.all.filter(role => @connected.has(role)),
+    connected: Role.all.filter(role => @seats.is_held(role)),
     writes: @writes,
     copied: @trials.started,
     not_copied: @not_copied,

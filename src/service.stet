@@ -4,6 +4,7 @@ import tasks
 import server/listener
 import ./protocol { CallId, Request, Role }
 import ./relay { Relay }
+import ./seats
 
 const stall_timeout = 60s  // How long a service may read nothing, or pause in the middle of a line.
 const last_answers_timeout = 2s  // How long a service that has to leave is still read.
@@ -61,7 +62,7 @@ pub fn serve(edit connection: listener.Connection, role: Role) {
 // newcomer hangs up first, since that one would only use up the requests' one carry-over.
 fn wait_for_seat(edit connection: listener.Connection, role: Role) -> Bool {
   Relay.is_free(role)
-    or connection.wait_for(relay.on_seat(role), handover_timeout, () => Relay.is_free(role))
+    or connection.wait_for(seats.on_change(role), handover_timeout, () => Relay.is_free(role))
       is :condition_met
 }
 
@@ -75,7 +76,7 @@ fn write_while_possible(socket: net.ConnId, role: Role) {
 }
 
 fn wait_until_ousted(socket: net.ConnId, role: Role) {
-  if not relay.on_seat(role).wait_until(forever, () => Relay.is_ousted(role)) { return }
+  if not seats.on_change(role).wait_until(forever, () => Relay.is_ousted(role)) { return }
   Log.line("the {role.name} has stopped answering, and another wants its role")
 
   // It may have answered and hung up just now. The reader then ends by itself, after those answers.
@@ -113,7 +114,9 @@ fn read_answers(edit connection: listener.Connection, role: Role) {
     }
 
     Relay.receive(role, id, Frozen.of(copy answer))
-    if role is not :primary and not Relay.count_line(role) { hold_back(line.size) }
+    if protocol.as_shadow(role) is some(shadow) and not Relay.count_line(shadow) {
+      hold_back(line.size)
+    }
   }
 }
 
@@ -141,13 +144,13 @@ fn wait_while_needed(edit connection: listener.Connection) {
 fn skip_long_answer(edit connection: listener.Connection, role: Role) {
   (id, _) = protocol.parse_answer(connection.buffered()) else fail listener.EndReason.aborted
   Log.line("the {role.name}'s answer to request {id} is too long")
-  if role is :primary {
+  shadow = protocol.as_shadow(role) else {
     Relay.refuse_long_answer(id)
     return connection.skip_line()
   }
 
   // A shadow's line may never end, so it's dropped at the pace of any other unwanted input.
-  _ = Relay.count_line(role)
+  _ = Relay.count_line(shadow)
   loop {
     end = connection.buffered().find('\n')
     size = if end is some(at) { at + 1 } else { connection.buffered().size }
