@@ -1,4 +1,6 @@
 // Compares the three answers to one request, field by field.
+part compare_spec
+
 import json
 import ./excerpt
 import ./fields { Step, Value }
@@ -33,8 +35,6 @@ pub data Difference { path: ProofOnly<List<Step>>, example: Example }
 // Which noisy fields a comparison keeps: the first `size` that it finds, and any that are `wanted`.
 pub data NoiseRoom { size: Size, wanted: Set<Text> = Set() }
 
-const room_for_all = NoiseRoom { size: Size.max_items() }
-
 pub data Findings {
   differences: Map<Pattern, Difference> = Map(),  // the first of each pattern
   noise: Set<Text> = Set(),
@@ -45,239 +45,7 @@ pub data Findings {
   used: Set<RuleId> = Set(),    // the rules whose fields were reached
 }
 
-spec fn inside(value: Value, role: Role, step: Step) -> Value {
-  match step {
-    :member(name) | :entry(name) => if value is :object(members) {
-      members.get(name) else absent
-    } else {
-      absent
-    }
-    :item(position) => if value is :list(items) { items.get(position) else absent } else { absent }
-    :matched(item) => {
-      position = match role {
-        :primary => item.primary
-        :secondary => item.secondary
-        :candidate => item.candidate
-      }
-
-      if value is :list(items) and position is some(at) {
-        items.get(at) else absent
-      } else {
-        absent
-      }
-    }
-  }
-}
-
-spec fn field_at(answer: Value, role: Role, path: [Step]) -> Value {
-  last = path.last() else return answer
-  inside(field_at(answer, role, path[..path.size - 1]), role, last)
-}
-
-spec fn how_at(rules: RuleSet, path: [Step]) -> How? { rule_at(rules, path)?.how }
-
-// What a list or an object holds are fields of their own.
-spec fn agree(how: How?, a: Value, b: Value) -> Bool {
-  (a is :list(_) and b is :list(_))
-    or (a is :object(_) and b is :object(_))
-    or (a is :leaf(x) and b is :leaf(y) and x == y)
-    or (how is some(:within(amount))
-      and a is :leaf(:number(m))
-      and b is :leaf(:number(n))
-      and tolerance.is_within(m, n, amount))
-}
-
-spec fn counts_against_candidate(answers: Answers, rules: RuleSet, path: [Step]) -> Bool {
-  how = how_at(rules, path)
-  primary = field_at(answers.primary, :primary, path)
-  secondary = field_at(answers.secondary, :secondary, path)
-  candidate = field_at(answers.candidate, :candidate, path)
-  how is not some(:ignore)
-    and agree(how, primary, secondary)
-    and not agree(how, primary, candidate)
-    and not agree(how, secondary, candidate)
-}
-
-spec fn have_one_type(a: Value, b: Value) -> Bool {
-  (a is :leaf(:bool(_)) and b is :leaf(:bool(_)))
-    or (a is :leaf(:number(_)) and b is :leaf(:number(_)))
-    or (a is :leaf(:string(_)) and b is :leaf(:string(_)))
-    or (a is :leaf(:opaque(_)) and b is :leaf(:opaque(_)))
-}
-
-spec fn kind_at(answers: Answers, path: [Step]) -> Kind {
-  (expected, found) =
-    (field_at(answers.primary, :primary, path), field_at(answers.candidate, :candidate, path))
-  if answers.candidate is :leaf(:absent) and path.size == 0 { return :unanswered }
-  if found is :leaf(:absent) { return :missing }
-  if expected is :leaf(:absent) { return :extra }
-  if have_one_type(expected, found) { :wrong_value } else { :wrong_type }
-}
-
-// Whether `example` names the field at `path`, and shows the values that it had.
-spec fn shows(example: Example, answers: Answers, path: [Step]) -> Bool {
-  (expected, found) =
-    (field_at(answers.primary, :primary, path), field_at(answers.candidate, :candidate, path))
-  example.at == fields.exact_name(path)
-    and identical(example.old_copies, excerpt.of_value(expected, found))
-    and identical(example.candidate, excerpt.of_value(found, expected))
-}
-
-spec fn are_fair(findings: Findings, answers: Answers, rules: RuleSet) -> Bool {
-  every pattern, difference in findings.differences {
-    is_real_difference(answers, rules, difference.path)
-      and difference.path.size <= Size.max_items()
-      and pattern.field == fields.general_name(difference.path)
-      and pattern.kind == kind_at(answers, difference.path)
-      and shows(difference.example, answers, difference.path)
-  }
-}
-
-spec fn have_same_names(a: Map<Text, Value>, b: Map<Text, Value>) -> Bool {
-  (every name, _ in a { b.has(name) }) and every name, _ in b { a.has(name) }
-}
-
-// Whether the field that `step` leads to from `parent` is judged by itself. It isn't if the parent
-// is ignored, noise or a difference, or if it's an item beyond two old lists of different lengths.
-// Nor is what only the candidate has in a map, unless the old copies have the same names.
-spec fn leads_on(answers: Answers, rules: RuleSet, parent: [Step], step: Step) -> Bool {
-  how = how_at(rules, parent)
-  if how is some(:ignore) { return false }
-  primary = field_at(answers.primary, :primary, parent)
-  secondary = field_at(answers.secondary, :secondary, parent)
-  candidate = field_at(answers.candidate, :candidate, parent)
-  match step {
-    :member(_) => how is not some(:map)
-      and primary is :object(_)
-      and secondary is :object(_)
-      and candidate is :object(_)
-    :entry(name) => how is some(:map)
-      and primary is :object(a)
-      and secondary is :object(b)
-      and candidate is :object(_)
-      and (a.has(name) or b.has(name) or have_same_names(a, b))
-    :matched(item) => how is some(by_value)
-      and by_value is :unordered | :key(_)
-      and primary is :list(a)
-      and secondary is :list(b)
-      and candidate is :list(c)
-      and matching.match_items(by_value, a, b, c).has(item)
-    :item(position) => how is not some(:unordered | :key(_))
-      and primary is :list(a)
-      and secondary is :list(b)
-      and candidate is :list(_)
-      and (a.size == b.size or position < max(a.size, b.size))
-  }
-}
-
-spec fn is_real_difference(answers: Answers, rules: RuleSet, path: [Step]) -> Bool {
-  counts_against_candidate(answers, rules, path) and is_reached(answers, rules, path)
-}
-
-spec fn is_noise(answers: Answers, rules: RuleSet, path: [Step]) -> Bool {
-  how = how_at(rules, path)
-  primary = field_at(answers.primary, :primary, path)
-  secondary = field_at(answers.secondary, :secondary, path)
-  how is not some(:ignore)
-    and not agree(how, primary, secondary)
-    and is_reached(answers, rules, path)
-}
-
-spec fn is_finding(answers: Answers, rules: RuleSet, path: [Step]) -> Bool {
-  is_real_difference(answers, rules, path) or is_noise(answers, rules, path)
-}
-
-spec fn is_reached(answers: Answers, rules: RuleSet, path: [Step]) -> Bool {
-  every depth in 0..path.size { leads_on(answers, rules, path[..depth], path[depth]) }
-}
-
-spec fn accounts_for(findings: Findings, answers: Answers, path: [Step]) -> Bool {
-  findings.is_partial or any pattern, _ in findings.differences {
-    pattern.field == fields.general_name(path) and pattern.kind == kind_at(answers, path)
-  }
-}
-
-spec fn accounts_for_noise(findings: Findings, room: NoiseRoom, path: [Step]) -> Bool {
-  name = fields.general_name(path)
-  findings.noise.has(name) or (findings.noise.size >= room.size and not room.wanted.has(name))
-}
-
-spec fn has_noted(
-  findings: Findings,
-  answers: Answers,
-  rules: RuleSet,
-  room: NoiseRoom,
-  path: [Step],
-) -> Bool {
-  if is_real_difference(answers, rules, path) { return accounts_for(findings, answers, path) }
-  accounts_for_noise(findings, room, path)
-}
-
-// Findings only grow, and they become partial only when they're full.
-spec fn keeps_all(before: Findings, after: Findings) -> Bool {
-  after.differences.size >= before.differences.size
-    and (after.is_partial == before.is_partial
-      or (after.is_partial and after.differences.size >= 1000))
-    and after.noise.size >= before.noise.size
-    and (every field in before.noise { after.noise.has(field) })
-    and every pattern, _ in before.differences { after.differences.has(pattern) }
-}
-
-// There's something to find inside a field only if the step into that field is judged.
-proof fn goes_on_inside(answers: Answers, rules: RuleSet, path: [Step]) {
-  claim every field: List<Step> {
-    if path.is_prefix_of(field) and is_finding(answers, rules, field) and field != path {
-      leads_on(answers, rules, path, field[path.size])
-    }
-  }
-}
-
-proof fn reaches_next(answers: Answers, rules: RuleSet, path: [Step], step: Step) {
-  require is_reached(answers, rules, path) and leads_on(answers, rules, path, step)
-  claim is_reached(answers, rules, path + [step])
-}
-
-// Each field on the way to a finding is in at least one answer.
-proof fn is_in_an_answer(answers: Answers, rules: RuleSet, field: [Step], depth: Int) {
-  claim if is_finding(answers, rules, field) and 0 <= depth < field.size {
-    inside(field_at(answers.primary, :primary, field[..depth]), :primary, field[depth])
-        is not :leaf(:absent)
-      or inside(field_at(answers.secondary, :secondary, field[..depth]), :secondary, field[depth])
-        is not :leaf(:absent)
-      or inside(field_at(answers.candidate, :candidate, field[..depth]), :candidate, field[depth])
-        is not :leaf(:absent)
-  }
-
-  if is_finding(answers, rules, field) and 0 <= depth < field.size - 1 {
-    prove leads_on(answers, rules, field[..depth + 1], field[depth + 1])
-  }
-}
-
-// Answers that are the same have the same value in every field that's reached.
-proof fn same_throughout(answers: Answers, rules: RuleSet, path: [Step]) {
-  require is_reached(answers, rules, path)
-  claim if identical(answers.candidate, answers.primary) {
-    identical(
-      field_at(answers.candidate, :candidate, path),
-      field_at(answers.primary, :primary, path),
-    )
-  }
-
-  claim if identical(answers.candidate, answers.secondary) {
-    identical(
-      field_at(answers.candidate, :candidate, path),
-      field_at(answers.secondary, :secondary, path),
-    )
-  }
-
-  if path.size > 0 { same_throughout(answers, rules, path[..path.size - 1]) }
-}
-
-pub fn compare(
-  answers: Answers,
-  rules: RuleSet = no_rules,
-  room: NoiseRoom = room_for_all,
-) -> Findings {
+pub fn compare(answers: Answers, rules: RuleSet, room: NoiseRoom) -> Findings {
   // A field counts against the candidate only when both old copies agreed on it. Its kind is
   // right, and its example is of that field.
   claim are_fair(result, answers, rules)
@@ -290,7 +58,7 @@ pub fn compare(
 
   // No real difference is missed, unless there are too many to list and the findings say so.
   claim every field: List<Step> {
-    if is_real_difference(answers, rules, field) { accounts_for(result, answers, field) }
+    if is_real_difference(answers, rules, field) { accounts_for_difference(result, answers, field) }
   }
 
   claim if result.is_partial { result.differences.size >= 1000 }
@@ -377,7 +145,7 @@ fn visit(
   claim keeps_all(old findings, findings)
   claim every field: List<Step> {
     if path.is_prefix_of(field) and is_finding(answers, rules, field) {
-      has_noted(findings, answers, rules, room, field)
+      accounts_for_finding(findings, answers, rules, room, field)
     }
   }
 
@@ -422,7 +190,7 @@ fn visit_items(
   claim keeps_all(old findings, findings)
   claim every field: List<Step> {
     if path.is_prefix_of(field) and is_finding(answers, rules, field) {
-      has_noted(findings, answers, rules, room, field)
+      accounts_for_finding(findings, answers, rules, room, field)
     }
   }
 
@@ -446,7 +214,7 @@ fn visit_items(
           and is_finding(answers, rules, field)
           and field.get(path.size) is some(:item(done))
           and done < position {
-        has_noted(findings, answers, rules, room, field)
+        accounts_for_finding(findings, answers, rules, room, field)
       }
     }
 
@@ -488,7 +256,7 @@ fn visit_matches(
   claim keeps_all(old findings, findings)
   claim every field: List<Step> {
     if path.is_prefix_of(field) and is_finding(answers, rules, field) {
-      has_noted(findings, answers, rules, room, field)
+      accounts_for_finding(findings, answers, rules, room, field)
     }
   }
 
@@ -501,7 +269,7 @@ fn visit_matches(
           and is_finding(answers, rules, field)
           and field.get(path.size) is some(:matched(done))
           and matches[..at].has(done) {
-        has_noted(findings, answers, rules, room, field)
+        accounts_for_finding(findings, answers, rules, room, field)
       }
     }
 
@@ -543,7 +311,7 @@ fn visit_members(
   claim keeps_all(old findings, findings)
   claim every field: List<Step> {
     if path.is_prefix_of(field) and is_finding(answers, rules, field) {
-      has_noted(findings, answers, rules, room, field)
+      accounts_for_finding(findings, answers, rules, room, field)
     }
   }
 
@@ -566,7 +334,7 @@ fn visit_members(
           and is_finding(answers, rules, field)
           and field.get(path.size) is some(:member(done) | :entry(done))
           and not _rest.has(done) {
-        has_noted(findings, answers, rules, room, field)
+        accounts_for_finding(findings, answers, rules, room, field)
       }
     }
 
@@ -647,7 +415,7 @@ fn Findings.add_difference(
   proved require identical(candidate, field_at(answers.candidate, :candidate, path))
   proved require is_real_difference(answers, rules, path) and are_fair(self, answers, rules)
   claim are_fair(self, answers, rules)
-  claim keeps_all(old self, self) and accounts_for(self, answers, path)
+  claim keeps_all(old self, self) and accounts_for_difference(self, answers, path)
 
   pattern = Pattern { field: fields.general_name(path), kind: kind_of(path, primary, candidate) }
   if @differences.has(pattern) { return }

@@ -1,11 +1,21 @@
 import ./fields { parse }
 
-fn findings_of(primary: Str, secondary: Str, candidate: Str) -> Findings {
-  compare(Answers {
+const room_for_all = NoiseRoom { size: Size.max_items() }
+
+// A candidate that's none gave no answer.
+pub fn findings_of(
+  primary: Str,
+  secondary: Str,
+  candidate: Str?,
+  rules: RuleSet = no_rules,
+) -> Findings {
+  answers = Answers {
     primary: parse(primary),
     secondary: parse(secondary),
-    candidate: parse(candidate),
-  })
+    candidate: if candidate is some(answer) { parse(answer) } else { absent },
+  }
+
+  compare(answers, rules, room_for_all)
 }
 
 fn lines_of(findings: Findings) -> List<Text> {
@@ -48,11 +58,7 @@ test "noise in one item doesn't excuse the same field in another" {
 }
 
 test "a candidate that gave no answer is reported" {
-  expect describe(compare(Answers {
-    primary: parse("[1]"),
-    secondary: parse("[2]"),
-    candidate: absent,
-  })) == "unanswered $"
+  expect describe(findings_of("[1]", "[2]", none)) == "unanswered $"
 }
 
 test "findings say when there were too many to list" {
@@ -183,7 +189,8 @@ fn expect_as_the_model(plan: Plan, branches: [Int]) {
     values.push(plan.write(branch, "$", edit shown[role]).map(text => parse(text)) else absent)
   }
 
-  findings = compare(Answers { primary: values[0], secondary: values[1], candidate: values[2] })
+  answers = Answers { primary: values[0], secondary: values[1], candidate: values[2] }
+  findings = compare(answers, no_rules, room_for_all)
   expected = shown.flat_map(each => each.keys()).filter_map(name => {
     "{try verdict(name, shown[0], shown[1], shown[2])} {general(name)}"
   })
@@ -260,13 +267,7 @@ fn rules_of(hows: [(Str, How)]) -> RuleSet {
 }
 
 fn findings_under(hows: [(Str, How)], primary: Str, secondary: Str, candidate: Str) -> Findings {
-  answers = Answers {
-    primary: parse(primary),
-    secondary: parse(secondary),
-    candidate: parse(candidate),
-  }
-
-  compare(answers, rules_of(hows))
+  findings_of(primary, secondary, candidate, rules_of(hows))
 }
 
 fn judge_under(hows: [(Str, How)], primary: Str, secondary: Str, candidate: Str) -> Text {

@@ -1,14 +1,8 @@
-import ./compare { Answers }
-import ./fields { parse }
+import ./compare { findings_of }
 
 fn Report.add(edit self, line: Str, primary: Str, secondary: Str, candidate: Str?) {
-  answers = Answers {
-    primary: parse(primary),
-    secondary: parse(secondary),
-    candidate: if candidate is some(answer) { parse(answer) } else { :leaf(:absent) },
-  }
-
-  @record(protocol.parse_request(line) else panic("a bad request"), compare.compare(answers))
+  request = protocol.parse_request(line) else panic("a bad request")
+  @record(request, findings_of(primary, secondary, candidate))
 }
 
 test "differences are grouped, counted once a request, and shown by their first example" {
