@@ -108,251 +108,176 @@ fn differs_without_rules(answers: Answers) -> Bool {
 }
 
 fn visit_all(answers: Answers, rules: RuleSet, room: NoiseRoom) -> Findings {
-  var findings = Findings {}, path = List<Step>()
-  visit(
-    proof_only(answers),
-    rules,
-    room,
-    edit path,
-    answers.primary,
-    answers.secondary,
-    answers.candidate,
-    edit findings,
-  )
-
-  findings
+  var walk = Walk { answers: proof_only(answers), rules, room }
+  walk.visit(answers.primary, answers.secondary, answers.candidate)
+  take walk.findings
 }
 
-// Judges the field at `path` and all that it holds.
-// allow(may-not-terminate): each call goes one level into answers of at most 100.
-fn visit(
+// A walk through three answers in step, which has come to the field at `path`.
+type Walk {
   answers: ProofOnly<Answers>,
-  rules: RuleSet,
-  room: NoiseRoom,
-  edit path: List<Step>,
-  primary: Value,
-  secondary: Value,
-  candidate: Value,
-  edit findings: Findings,
-) {
-  proved require identical(primary, field_at(answers.primary, :primary, path))
-  proved require identical(secondary, field_at(answers.secondary, :secondary, path))
-  proved require identical(candidate, field_at(answers.candidate, :candidate, path))
-  proved require is_reached(answers, rules, path)
-  proved require are_fair(findings, answers, rules)
-  claim are_fair(findings, answers, rules)
-  claim path == old path
-  claim keeps_all(old findings, findings)
-  claim every field: List<Step> {
-    if path.is_prefix_of(field) and is_finding(answers, rules, field) {
-      accounts_for_finding(findings, answers, rules, room, field)
-    }
-  }
+  rules: read RuleSet,
+  room: read NoiseRoom,
+  path: List<Step> = [],
+  findings: Findings = Findings {},
+}
+  claim are_fair(@findings, @answers, @rules)
 
-  proof goes_on_inside(answers, rules, path)
-  rule = rule_at(rules, path)
-  if rule is some(found) { findings.used.add(found.id) }
+// Judges the field that the walk is at, and all that it holds.
+// allow(may-not-terminate): each call goes one level into answers of at most 100.
+fn Walk.visit(edit self, primary: Value, secondary: Value, candidate: Value) {
+  proved require @is_at(primary, secondary, candidate)
+  claim has_judged_its_field(old self, self)
+
+  proof goes_on_inside(@answers, @rules, @path)
+  rule = rule_at(@rules, @path)
+  if rule is some(found) { @findings.used.add(found.id) }
   how = rule?.how
   if how is some(:ignore) { return }
-  if not is_alike(how, primary, secondary) { return findings.add_noise(room, path) }
+  if not is_alike(how, primary, secondary) { return @add_noise() }
   if not is_alike(how, primary, candidate) and not is_alike(how, secondary, candidate) {
-    return findings.add_difference(answers, proof_only(rules), path, primary, candidate)
+    return @add_difference(primary, candidate)
   }
 
   if primary is :list(a) and secondary is :list(b) and candidate is :list(c) {
     if how is some(by_value) and by_value is :unordered | :key(_) {
-      visit_matches(answers, rules, room, edit path, by_value, a, b, c, edit findings)
+      @visit_matches(by_value, a, b, c)
     } else {
-      visit_items(answers, rules, room, edit path, a, b, c, edit findings)
+      @visit_items(a, b, c)
     }
   } else if primary is :object(a) and secondary is :object(b) and candidate is :object(c) {
-    visit_members(answers, rules, room, edit path, how is some(:map), a, b, c, edit findings)
+    @visit_members(how is some(:map), a, b, c)
   }
 }
 
 // allow(may-not-terminate): it's part of `visit`.
-fn visit_items(
-  answers: ProofOnly<Answers>,
-  rules: RuleSet,
-  room: NoiseRoom,
-  edit path: List<Step>,
-  a: List<Value>,
-  b: List<Value>,
-  c: List<Value>,
-  edit findings: Findings,
-) {
-  proved require how_at(rules, path) is not some(:ignore | :unordered | :key(_))
-  proved require identical(field_at(answers.primary, :primary, path), Value.list(a))
-  proved require identical(field_at(answers.secondary, :secondary, path), Value.list(b))
-  proved require identical(field_at(answers.candidate, :candidate, path), Value.list(c))
-  proved require is_reached(answers, rules, path) and are_fair(findings, answers, rules)
-  claim path == old path and are_fair(findings, answers, rules)
-  claim keeps_all(old findings, findings)
-  claim every field: List<Step> {
-    if path.is_prefix_of(field) and is_finding(answers, rules, field) {
-      accounts_for_finding(findings, answers, rules, room, field)
-    }
-  }
+fn Walk.visit_items(edit self, a: List<Value>, b: List<Value>, c: List<Value>) {
+  proved require @is_at(:list(a), :list(b), :list(c))
+  proved require how_at(@rules, @path) is not some(:ignore | :unordered | :key(_))
+  claim has_judged_its_field(old self, self)
 
-  proof goes_on_inside(answers, rules, path)
+  proof goes_on_inside(@answers, @rules, @path)
 
   // If the old copies disagree on the length, then so may the candidate.
   length = if a.size == b.size { max(a.size, c.size) } else { max(a.size, b.size) }
   prove every field: List<Step> {
-    if path.is_prefix_of(field) and is_finding(answers, rules, field) {
-      field.get(path.size) is some(:item(position)) and position < length
+    if @has_to_find(field) {
+      field.get(@path.size) is some(:item(position)) and position < length
     }
   } by {
-    is_in_an_answer(answers, rules, field, path.size)
+    is_in_an_answer(@answers, @rules, field, @path.size)
   }
 
   for position in 0..length {
-    invariant path == old path and are_fair(findings, answers, rules)
-    invariant keeps_all(old findings, findings)
+    invariant has_only_added_findings(old self, self)
     invariant every field: List<Step> {
-      if path.is_prefix_of(field)
-          and is_finding(answers, rules, field)
-          and field.get(path.size) is some(:item(done))
-          and done < position {
-        accounts_for_finding(findings, answers, rules, room, field)
+      if @has_to_find(field) and field.get(@path.size) is some(:item(done)) and done < position {
+        @accounts_for_finding(field)
       }
     }
 
     step: Step = :item(position)
-    proof reaches_next(answers, rules, path, step)
-    path.push(step)
-    visit(
-      answers,
-      rules,
-      room,
-      edit path,
-      a.get(position) else absent,
-      b.get(position) else absent,
-      c.get(position) else absent,
-      edit findings,
-    )
-    path.pop()
+    proof reaches_next(@answers, @rules, @path, step)
+    @path.push(step)
+    @visit(a.get(position) else absent, b.get(position) else absent, c.get(position) else absent)
+    @path.pop()
   }
 }
 
 // allow(may-not-terminate): it's part of `visit`.
-fn visit_matches(
-  answers: ProofOnly<Answers>,
-  rules: RuleSet,
-  room: NoiseRoom,
-  edit path: List<Step>,
-  how: How,
-  a: List<Value>,
-  b: List<Value>,
-  c: List<Value>,
-  edit findings: Findings,
-) {
-  proved require how_at(rules, path) == how and how is :unordered | :key(_)
-  proved require identical(field_at(answers.primary, :primary, path), Value.list(a))
-  proved require identical(field_at(answers.secondary, :secondary, path), Value.list(b))
-  proved require identical(field_at(answers.candidate, :candidate, path), Value.list(c))
-  proved require is_reached(answers, rules, path) and are_fair(findings, answers, rules)
-  claim path == old path and are_fair(findings, answers, rules)
-  claim keeps_all(old findings, findings)
-  claim every field: List<Step> {
-    if path.is_prefix_of(field) and is_finding(answers, rules, field) {
-      accounts_for_finding(findings, answers, rules, room, field)
-    }
-  }
+fn Walk.visit_matches(edit self, how: How, a: List<Value>, b: List<Value>, c: List<Value>) {
+  proved require @is_at(:list(a), :list(b), :list(c))
+  proved require how_at(@rules, @path) == how and how is :unordered | :key(_)
+  claim has_judged_its_field(old self, self)
 
-  proof goes_on_inside(answers, rules, path)
+  proof goes_on_inside(@answers, @rules, @path)
   matches = matching.match_items(how, a, b, c)
   for at, item in matches {
-    invariant path == old path and are_fair(findings, answers, rules)
+    invariant has_only_added_findings(old self, self)
     invariant every field: List<Step> {
-      if path.is_prefix_of(field)
-          and is_finding(answers, rules, field)
-          and field.get(path.size) is some(:matched(done))
+      if @has_to_find(field)
+          and field.get(@path.size) is some(:matched(done))
           and matches[..at].has(done) {
-        accounts_for_finding(findings, answers, rules, room, field)
+        @accounts_for_finding(field)
       }
     }
 
-    step: Step = :matched(item)
-    path.push(step)
-    visit(
-      answers,
-      rules,
-      room,
-      edit path,
-      item_at(a, item.primary),
-      item_at(b, item.secondary),
-      item_at(c, item.candidate),
-      edit findings,
-    )
-    path.pop()
+    @path.push(:matched(item))
+    @visit(item_at(a, item.primary), item_at(b, item.secondary), item_at(c, item.candidate))
+    @path.pop()
   }
 }
 
 // allow(may-not-terminate): it's part of `visit`.
-fn visit_members(
-  answers: ProofOnly<Answers>,
-  rules: RuleSet,
-  room: NoiseRoom,
-  edit path: List<Step>,
+fn Walk.visit_members(
+  edit self,
   is_map: Bool,
   a: Map<Text, Value>,
   b: Map<Text, Value>,
   c: Map<Text, Value>,
-  edit findings: Findings,
 ) {
-  proved require how_at(rules, path) is not some(:ignore)
-  proved require is_map == (how_at(rules, path) is some(:map))
-  proved require identical(field_at(answers.primary, :primary, path), Value.object(a))
-  proved require identical(field_at(answers.secondary, :secondary, path), Value.object(b))
-  proved require identical(field_at(answers.candidate, :candidate, path), Value.object(c))
-  proved require is_reached(answers, rules, path) and are_fair(findings, answers, rules)
-  claim path == old path and are_fair(findings, answers, rules)
-  claim keeps_all(old findings, findings)
-  claim every field: List<Step> {
-    if path.is_prefix_of(field) and is_finding(answers, rules, field) {
-      accounts_for_finding(findings, answers, rules, room, field)
-    }
-  }
+  proved require @is_at(:object(a), :object(b), :object(c))
+  proved require how_at(@rules, @path) is not some(:ignore)
+  proved require is_map == (how_at(@rules, @path) is some(:map))
+  claim has_judged_its_field(old self, self)
 
-  proof goes_on_inside(answers, rules, path)
-  prove not is_finding(answers, rules, path)
+  proof goes_on_inside(@answers, @rules, @path)
+  prove not is_finding(@answers, @rules, @path)
   names = names_to_judge(is_map, a, b, c)
   prove every field: List<Step> {
-    if path.is_prefix_of(field) and is_finding(answers, rules, field) {
-      field.get(path.size) is some(:member(name) | :entry(name)) and names.has(name)
+    if @has_to_find(field) {
+      field.get(@path.size) is some(:member(name) | :entry(name)) and names.has(name)
     }
   } by {
-    is_in_an_answer(answers, rules, field, path.size)
+    is_in_an_answer(@answers, @rules, field, @path.size)
   }
 
   for name in names {
-    invariant path == old path and are_fair(findings, answers, rules)
-    invariant keeps_all(old findings, findings)
+    invariant has_only_added_findings(old self, self)
     invariant every field: List<Step> {
-      if path.is_prefix_of(field)
-          and is_finding(answers, rules, field)
-          and field.get(path.size) is some(:member(done) | :entry(done))
+      if @has_to_find(field)
+          and field.get(@path.size) is some(:member(done) | :entry(done))
           and not _rest.has(done) {
-        accounts_for_finding(findings, answers, rules, room, field)
+        @accounts_for_finding(field)
       }
     }
 
     step: Step = if is_map { :entry(name) } else { :member(name) }
-    proof reaches_next(answers, rules, path, step)
-    path.push(step)
-    visit(
-      answers,
-      rules,
-      room,
-      edit path,
-      a.get(name) else absent,
-      b.get(name) else absent,
-      c.get(name) else absent,
-      edit findings,
-    )
-    path.pop()
+    proof reaches_next(@answers, @rules, @path, step)
+    @path.push(step)
+    @visit(a.get(name) else absent, b.get(name) else absent, c.get(name) else absent)
+    @path.pop()
   }
+}
+
+fn Walk.add_noise(edit self) {
+  has_room = @findings.noise.size < @room.size
+  if not has_room and @room.wanted.is_empty() { return }  // It's slow to spell every field's name.
+  name = fields.general_name(@path)
+  if has_room or @room.wanted.has(name) { @findings.noise.add(name) }
+}
+
+fn Walk.add_difference(edit self, primary: Value, candidate: Value) {
+  proved require identical(primary, field_at(@answers.primary, :primary, @path))
+  proved require identical(candidate, field_at(@answers.candidate, :candidate, @path))
+  proved require is_real_difference(@answers, @rules, @path)
+  claim has_only_added_findings(old self, self)
+  claim accounts_for_difference(@findings, @answers, @path)
+
+  pattern = Pattern { field: fields.general_name(@path), kind: kind_of(@path, primary, candidate) }
+  if @findings.differences.has(pattern) { return }
+  if @findings.differences.size >= max_differences {
+    @findings.is_partial = true
+    return
+  }
+
+  example = Example {
+    at: fields.exact_name(@path),
+    old_copies: excerpt.of_value(primary, candidate),
+    candidate: excerpt.of_value(candidate, primary),
+  }
+
+  @findings.differences[pattern] = Difference { path: proof_only(@path), example }
 }
 
 fn rule_at(rules: RuleSet, path: [Step]) -> read Rule? {
@@ -394,43 +319,6 @@ fn is_alike(how: How?, a: Value, b: Value) -> Bool {
     :list(_) => b is :list(_)
     :object(_) => b is :object(_)
   }
-}
-
-fn Findings.add_noise(edit self, room: NoiseRoom, path: [Step]) {
-  has_room = @noise.size < room.size
-  if not has_room and room.wanted.is_empty() { return }  // It's slow to spell every field's name.
-  name = fields.general_name(path)
-  if has_room or room.wanted.has(name) { @noise.add(name) }
-}
-
-fn Findings.add_difference(
-  edit self,
-  answers: ProofOnly<Answers>,
-  rules: ProofOnly<RuleSet>,
-  path: [Step],
-  primary: Value,
-  candidate: Value,
-) {
-  proved require identical(primary, field_at(answers.primary, :primary, path))
-  proved require identical(candidate, field_at(answers.candidate, :candidate, path))
-  proved require is_real_difference(answers, rules, path) and are_fair(self, answers, rules)
-  claim are_fair(self, answers, rules)
-  claim keeps_all(old self, self) and accounts_for_difference(self, answers, path)
-
-  pattern = Pattern { field: fields.general_name(path), kind: kind_of(path, primary, candidate) }
-  if @differences.has(pattern) { return }
-  if @differences.size >= max_differences {
-    @is_partial = true
-    return
-  }
-
-  example = Example {
-    at: fields.exact_name(path),
-    old_copies: excerpt.of_value(primary, candidate),
-    candidate: excerpt.of_value(candidate, primary),
-  }
-
-  @differences[pattern] = Difference { path: proof_only(path), example }
 }
 
 fn kind_of(path: [Step], primary: Value, candidate: Value) -> Kind {

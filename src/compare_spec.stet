@@ -81,8 +81,8 @@ spec fn shows(example: Example, answers: Answers, path: [Step]) -> Bool {
 
 spec fn are_fair(findings: Findings, answers: Answers, rules: RuleSet) -> Bool {
   every pattern, difference in findings.differences {
-    is_real_difference(answers, rules, difference.path)
-      and difference.path.size <= Size.max_items()
+    difference.path.size <= Size.max_items()
+      and is_real_difference(answers, rules, difference.path)
       and pattern.field == fields.general_name(difference.path)
       and pattern.kind == kind_at(answers, difference.path)
       and shows(difference.example, answers, difference.path)
@@ -162,20 +162,6 @@ spec fn accounts_for_noise(findings: Findings, room: NoiseRoom, path: [Step]) ->
   findings.noise.has(name) or (findings.noise.size >= room.size and not room.wanted.has(name))
 }
 
-spec fn accounts_for_finding(
-  findings: Findings,
-  answers: Answers,
-  rules: RuleSet,
-  room: NoiseRoom,
-  path: [Step],
-) -> Bool {
-  if is_real_difference(answers, rules, path) {
-    accounts_for_difference(findings, answers, path)
-  } else {
-    accounts_for_noise(findings, room, path)
-  }
-}
-
 // Findings only grow, and they become partial only when they're full.
 spec fn keeps_all(before: Findings, after: Findings) -> Bool {
   after.differences.size >= before.differences.size
@@ -184,6 +170,38 @@ spec fn keeps_all(before: Findings, after: Findings) -> Bool {
     and after.noise.size >= before.noise.size
     and (every field in before.noise { after.noise.has(field) })
     and every pattern, _ in before.differences { after.differences.has(pattern) }
+}
+
+// Whether the walk is at a field that's judged, and these are that field's values.
+spec fn Walk.is_at(self, primary: Value, secondary: Value, candidate: Value) -> Bool {
+  is_reached(@answers, @rules, @path)
+    and identical(primary, field_at(@answers.primary, :primary, @path))
+    and identical(secondary, field_at(@answers.secondary, :secondary, @path))
+    and identical(candidate, field_at(@answers.candidate, :candidate, @path))
+}
+
+// Whether `field` is a finding, and is the field that the walk is at or one inside it.
+spec fn Walk.has_to_find(self, field: [Step]) -> Bool {
+  @path.is_prefix_of(field) and is_finding(@answers, @rules, field)
+}
+
+spec fn Walk.accounts_for_finding(self, field: [Step]) -> Bool {
+  if is_real_difference(@answers, @rules, field) {
+    accounts_for_difference(@findings, @answers, field)
+  } else {
+    accounts_for_noise(@findings, @room, field)
+  }
+}
+
+spec fn has_only_added_findings(before: Walk, after: Walk) -> Bool {
+  after.path == before.path and keeps_all(before.findings, after.findings)
+}
+
+// Whether the walk is back where it was, and has missed nothing in that field or inside it.
+spec fn has_judged_its_field(before: Walk, after: Walk) -> Bool {
+  has_only_added_findings(before, after) and every field: List<Step> {
+    if after.has_to_find(field) { after.accounts_for_finding(field) }
+  }
 }
 
 // There's something to find inside a field only if the step into that field is judged.
