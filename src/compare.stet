@@ -33,6 +33,8 @@ pub data Example { at: Text, old_copies: json.Tree?, candidate: json.Tree? }
 pub data Difference { path: ProofOnly<List<Step>>, example: Example }
 
 // Which noisy fields a comparison keeps: the first `size` that it finds, and any that are `wanted`.
+// One request can have hundreds of thousands, and clients wait while they're recorded. So it should
+// keep only those that the report has rows for.
 pub data NoiseRoom { size: Size, wanted: Set<Text> = Set() }
 
 pub data Findings {
