@@ -4,11 +4,10 @@ import server/listener
 import ./protocol { CallId, Reply, Request }
 import ./relay { Relay }
 import ./rulebook { Rules }
-
-const drain_check_interval = 250ms
+import ./shutdown
 
 pub const options: listener.Options = listener.Options {
-  shutdown_timeout: 10s,
+  shutdown_timeout: shutdown.timeout,
   http: true,  // The listener's own check would drop `read search HTTP/2`, so `serve` has one.
   files_per_connection: 0,
   memory_per_connection: 2 * protocol.max_line_size,  // a request and its answer
@@ -52,7 +51,7 @@ pub fn serve(edit connection: listener.Connection, timeout: Duration) {
 pub fn release_at_shutdown() {
   claim before Relay.give_up_if_no_primary() { last listener.is_draining returned true }
 
-  while tasks.sleep(drain_check_interval) is :woke {
+  while tasks.sleep(shutdown.check_interval) is :woke {
     if listener.is_draining() { Relay.give_up_if_no_primary() }
   }
 }

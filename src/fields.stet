@@ -2,6 +2,7 @@
 import json
 
 const max_name_size = 200
+const cut_mark = "…"
 const plain_name = ascii_set_where(c => c is 'a'..='z' | 'A'..='Z' | '0'..='9' | '_' | '-')
 
 // Each value has one spelling here, so `==` compares values.
@@ -66,7 +67,7 @@ pub fn exact_name(path: [Step]) -> Text { name(path, has_positions: true) }
 // Names a field together with its likes in a list's other items, as in `$.items[*].price`.
 pub fn general_name(path: [Step]) -> Text { name(path, has_positions: false) }
 
-// A name that's cut ends in `…`, and no other does.
+// A name that's cut ends in `cut_mark`, and no other does.
 fn name(path: [Step], has_positions: Bool) -> Text {
   var text = "$"
   for step in path {
@@ -91,4 +92,9 @@ fn name(path: [Step], has_positions: Bool) -> Text {
   text
 }
 
-fn cut(text: Str) -> Text { "{text.first_bytes(max_name_size)}…" }
+fn cut(text: Str) -> Text { "{text.first_bytes(max_name_size)}{cut_mark}" }
+
+// Whether `text` could be a field's name that wasn't cut.
+pub fn is_whole_name(text: Str) -> Bool {
+  text.size <= max_name_size and text.starts_with("$") and not text.ends_with(cut_mark)
+}

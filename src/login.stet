@@ -5,12 +5,13 @@ import server/listener
 import ./operator
 import ./protocol { Role }
 import ./service
+import ./shutdown
 
 const max_login_size = 1024
 
 // It has its own listener, so that a primary can dial in again while clients fill theirs.
 pub const options: listener.Options = listener.Options {
-  shutdown_timeout: 10s,
+  shutdown_timeout: shutdown.timeout,
   max_connections: 64,
   files_per_connection: 0,
 }

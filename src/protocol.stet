@@ -3,7 +3,7 @@
 import ./rules { Field, How }
 import ./tolerance { Amount }
 
-const max_endpoint_size = 128
+const max_word_size = 128
 pub const max_line_size = 1 << 20
 
 // The primary and the secondary run the old code, and the candidate runs the new.
@@ -24,8 +24,11 @@ pub table as_shadow(role: Role) -> Shadow? {
 // A client marks a request that has side effects as a write.
 pub type Effect = read | write
 
-pub type Endpoint = Text
-  where 1 <= it.size <= max_endpoint_size and it.bytes.all(byte => byte is '!'..='~')
+// The form of an endpoint and of a key's name. Each has more after it in its line, so it can't hold
+// a space, and each is kept and shown whole in the report, so it's short and printable.
+pub type Word = Text where 1 <= it.size <= max_word_size and it.bytes.all(byte => byte is '!'..='~')
+
+pub type Endpoint = Word
 
 pub data Request { effect: Effect, endpoint: Endpoint, body: List<u8> }
 
@@ -89,7 +92,7 @@ fn parse_how(text: Str) -> (How, Str)? {
     "unordered" => (:unordered, rest)
     "key" => {
       (name, field) = try first_word(rest)
-      (:key(try Endpoint.of(name)), field)
+      (:key(try Word.of(name)), field)
     }
     "within" => {
       (amount, field) = try first_word(rest)

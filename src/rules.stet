@@ -1,8 +1,8 @@
 // An operator's rules, each of which says how one field is compared.
+import ./fields
 import ./tolerance { Amount }
 
-// A field's whole name. One that ends in `…` was cut.
-pub type Field = Text where it.size <= 200 and it.starts_with("$") and not it.ends_with("…")
+pub type Field = Text where fields.is_whole_name(it)
 
 pub type How =
   | ignore

@@ -5,12 +5,14 @@ import server/listener
 import ./protocol { CallId, Request, Role }
 import ./relay { Relay }
 import ./seats
+import ./shutdown
 
 const stall_timeout = 60s  // How long a service may read nothing, or pause in the middle of a line.
 const last_answers_timeout = 2s  // How long a service that has to leave is still read.
 const handover_timeout = last_answers_timeout + 500ms  // How long a newcomer waits for its role.
 const batch_size = 64 << 10  // Small requests are joined into writes of about this size.
-const drain_check_interval = 250ms
+
+// `wait_for_input_or` needs a Notify, even where only input or its timeout should end the wait.
 const never_woken = tasks.Notify.new()
 
 // However the connection ends, even in a panic, dropping its Seat frees the role.
@@ -133,7 +135,8 @@ fn hold_back(bytes: Size) {
 // Waits for the primary's next line. It isn't marked as idle, since a shutdown would then drop it
 // while clients are still waiting for its answers.
 fn wait_while_needed(edit connection: listener.Connection) {
-  while connection.wait_for_input_or(never_woken, drain_check_interval, () => false) is not :input {
+  while connection.wait_for_input_or(never_woken, shutdown.check_interval, () => false)
+      is not :input {
     if listener.is_draining() and not Relay.has_waiting_clients() {
       fail listener.EndReason.draining
     }
