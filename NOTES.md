@@ -15,8 +15,8 @@
 7. No real difference is lost silently. It is in the report, or the report counts what was left out.
    A compared request that would have differed without rules counts as `differed` or `excused`, never
    both, and no other is `excused`.
-8. Every request is counted once, even if it's carried over. A copied one is counted as compared,
-   abandoned or pending.
+8. Every request that the relay takes is counted once, even if it's carried over. A copied one is
+   counted as compared, abandoned or pending.
 9. However full the report is, `unanswered` counts just the compared requests that the candidate didn't
    answer, and `unchecked` just those in which nothing could be judged. A noise row's `count` is exact,
    however much other noise its requests had.

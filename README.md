@@ -1,12 +1,16 @@
 # Shadow Traffic Comparer
 
-A TCP relay that shows where a rewritten service behaves differently from the one it will replace.
+This is a TCP relay that shows where a rewritten service behaves differently from the one that it will
+replace, using live traffic and without changing what clients get.
+
 Two copies of the old service (the *primary* and the *secondary*) and the new one (the *candidate*)
-dial in. A client's request goes to all three, and the client gets the primary's answer. The relay
-compares the answers field by field, treats fields on which the old copies disagree as noise, and
-groups the other differences by pattern, with a short example of each.
+dial in. The last two are the *shadows*. A client's request goes to all three, unless it has side
+effects, and the client gets the primary's answer. The relay compares the answers field by field.
+Fields on which the old copies disagree, such as timestamps, are *noise*. It groups the other
+differences by pattern, and keeps a short example of each.
 
 ## Try it
+These commands build the relay, make a token for each role, and run a demo against it.
 
     stet build
     export TOKENS=$(for role in primary secondary candidate operator; do
@@ -22,8 +26,17 @@ The demo plays a client and the three services, and ends with the report:
     difference {"endpoint":"cart","field":"$.items[*].cents","kind":"wrong_value","count":2,"request":"3","example":{"at":"$.items[2].cents","old_copies":599,"candidate":600}}
     noise {"endpoint":"cart","field":"$.trace","count":4}
 
-`--timeout 5s` changes how long a service has to answer, which is 30 s by default, and `--resend`
-lets waiting requests outlast a restart of the primary (see below).
+So the demo's rewrite drops `coupon` from every cart and gets some prices wrong, while `trace` is noise.
+
+## Compare your own services
+1. Start the relay as above. `--timeout 5s` changes how long a service has to answer, which is 30 s by
+   default, and `--resend` lets waiting requests outlast a restart of the primary.
+2. Have each of the three services connect to `--control`, log in with its role's token, and answer the
+   lines that it's sent. demo/demo.py shows how.
+3. Point your clients at `--listen`, and have them mark each request as a `read` or a `write`.
+4. Connect to `--control`, log in with the operator's token, and send `report`.
+5. Set [rules](#rules) for the differences that don't matter, send `reset`, and read the report again
+   after more traffic. If it's empty, see [what that shows](#before-you-trust-a-report-with-no-differences).
 
 ## The protocol
 A message is one line, ending in LF, and a service has to ignore a last line that has no LF. A body or
@@ -216,106 +229,44 @@ comparison may be abandoned, along with the small ones in its batch.
   can reach another client.
 
 ## What's proved
-Each proof is about one step, for the calls that return, and starts from lines that have been read.
-That the steps add up to a working relay, in which every line that arrives is read and each task gets
-its turn, is only tested.
+Each proof is about one step, such as taking a request or recording an answer, for the calls that
+return. That the steps add up to a working relay is only tested. `stet prove --list-claims` prints the
+exact claims.
 
-**Clients get the primary's answer** (src/client.stet, service.stet, relay.stet, calls.stet, protocol.stet)
-- Every well-formed request is parsed as it was written, and the shared state accepts it whenever the
-  primary is connected. The line that's made for a service has the client's mark, endpoint and body.
-- An answer is passed on under the id in its line, and the role of its connection. The primary's
-  becomes that request's reply at once, and changes no other's. What the client is sent holds the
-  reply that was kept under its request's id, byte for byte.
-- When the primary leaves, answers that had been read are kept. With `--resend`, a waiting read or a
-  write that's still queued is kept for the next primary, unchanged and under its own id, unless it's
-  marked as already carried over. Each other waiting request's reply becomes `error lost`. Carrying a
-  request over sets that mark. That nothing else sets it is only tested.
-- In the shared state, a shadow that joins, answers, stays silent or leaves changes nothing that a
-  client can see. That says nothing of time or memory, which are only tested.
-
-**Writes** (the same files, and trials.stet)
-- Only a line that begins with `read` is taken as free of side effects, and only such requests are
-  queued for a shadow or put in a line for one.
-- A client's line is submitted at most once, and is taken from the queue at most once, even if the
-  primary leaves and another dials in. The one exception is a read that `--resend` carries over.
-  Writing what was taken to the socket once is only tested.
-
-**Requests that have ended** (src/relay.stet, service.stet)
-- A queued request is handed to the primary's writer just when its client is still waiting, and to a
-  shadow's just when it still waits for answers and hasn't timed out. Taking one leaves the others
-  queued.
-- A line is made only for a request that was taken since the last write to that socket. That the lines
-  are then written at once, and about 64 KB at a time, is only tested.
-
-**Comparisons** (src/trials.stet, comparer.stet, compare.stet, report.stet)
-- A read is copied whenever all three services are connected and it fits the budget. A service's
-  first answer is kept under its own request and role, unless there's no room and the request is
-  abandoned. It's compared in that role, and what's found is recorded with that request.
-- Carrying a request over copies nothing, and keeps the shadows' answers. The primary's answer that's
-  kept for its comparison is the one in its client's reply. If the client gets an error instead, no
-  later answer is kept.
-- A request becomes ready to compare just when all three have answered, or when it's expired with
-  both old copies' answers. The sizes counted for those that wait stay within the budget.
-- Of three parsed answers, a field is listed against the candidate only if both old copies agreed on
-  it and the candidate didn't. A candidate that answers just as either old copy did is never blamed.
-- Every such field's pattern is listed, unless 1,000 are listed for the request and it's marked as
-  partly listed. That leaves out what's inside a field that is itself noise or a difference,
-  items beyond two old lists of different lengths, and what a rule ignores or skips.
-- Those two hold under any rules. A comparison is marked as excused just when it has no difference and
-  would have had one without rules, and recording it then adds one to `excused`.
-- A request is compared by the rules that its endpoint had when it was submitted.
-- No rule is ever found for a name that ends in `…`. That every cut name does is only tested.
-- A difference has the right kind, and its example is made from that field's values. A null, a
-  boolean, or a number or string of up to 80 bytes is shown whole.
-- Recording a request adds one to each of its patterns' rows and to no other, or else counts it as
-  `partly_listed`. A row keeps its first example.
-- A comparison finds each field on which the old copies disagree until it has as many as it's given
-  room for, and after that each one that it's asked for by name. That leaves out what's inside a field
-  that is itself noise or a difference, and what a rule ignores or skips.
-- Recording a request adds one to the row of each noisy field that was found and to no other, unless the
-  field is new and the noise rows are full. That a comparison is given room to fill those rows, and is
-  asked for every field that has one, is only tested.
-- A comparison is marked as unanswered just when no answer from the candidate was kept, and as unchecked
-  just when the old copies' parsed answers disagree as a whole. If it's checked and has no difference,
-  the candidate did answer, and agreed with an old copy. For objects or lists, that means only that it
-  gave an object or a list too, since what's inside may all be noise.
-- Recording a request adds one to `unanswered` or `unchecked` just when it's so marked, however full
-  the report is. An unchecked one adds one to its own group's row and to no other, unless the group is
-  new and those rows are full. A row keeps its first request.
-- The counts add up: every accepted request is counted as a write, copied or not copied, and every
-  copied one as compared, abandoned or pending. The split between `writes` and `not_copied` is only
-  tested, and so is that the report's `compared` keeps in step with these.
-
-**Tokens** (src/login.stet, service.stet, main.stet)
-- A connection is served as a service or as the operator only after the library's check of its token
-  has named that role, and a role has one service at a time. No other code can hand in an answer
-  or change a rule, or read the report, apart from the comparer that fills it. The check itself is the
-  library's, and isn't proved here.
-- A newcomer can oust only the service in its own role, and only one that's marked as overdue. An
-  answer clears the mark. When the mark is set is only tested.
+1. **A client gets the primary's answer.** What the primary sends under a request's id becomes the reply
+   to that request and no other, byte for byte. If the primary leaves, a waiting request is carried over
+   unchanged, or else its reply is `error lost`.
+2. **A shadow can't change a client's reply, or get its request refused,** by joining, answering,
+   staying silent or leaving. What a shadow costs in time and memory is only tested.
+3. **A write is never copied,** and it's handed over for sending at most once, even if the primary
+   changes. No request is handed over once it has ended. Writing to the socket is only tested.
+4. **The candidate is blamed only where both old copies agreed** and it didn't, under any rules. One
+   that answers just as either old copy did is never blamed. Reading JSON into fields, `within`, and
+   matching the items of lists are only tested.
+5. **A comparison loses no difference silently.** Its pattern is listed, or the request counts as
+   `partly_listed`. A request that passes only because of rules counts as `excused`, and one in which
+   nothing could be judged as `unchecked`. A comparison doesn't look inside a field that is itself noise
+   or a difference, at items beyond two old lists of different lengths, or at what a rule ignores or
+   skips.
+6. **No copied request goes missing.** A read is copied whenever all three services are connected and
+   there's room, and is then counted as compared, abandoned or pending. That the report records each
+   compared request once is only tested.
+7. **Nobody answers as a service, reads the report or changes a rule without that role's token.** The
+   check of the token itself is the library's, and isn't proved here.
 
 ## What's only tested
-- Reading JSON into fields, how a field's name is spelled, and how a long value or one that isn't JSON
-  is shown. The comparison's claims use that code as it is (src/fields.tests, excerpt.tests).
-- Whether two numbers are within an amount, and which items of two different lists match. The
-  comparison's claims use that code as it is too (src/tolerance.tests, compare.tests).
-- Reading `rule` and `unrule`, that changing one rule keeps its endpoint's others, the `used` counts,
-  and which item gives an example (src/protocol.tests, main.tests).
-- That only noise is listed as noise: under rules by examples and for unordered lists by a model, and
-  with no rules against a model on answers of any shape (src/compare.tests).
-- That every request of a batch is recorded once, that the noise counts are exact when a request has
-  more noise than there are rows, and the report's order and lines (src/comparer.tests, report.tests).
-- The relay as a whole, against a model in which services come, stall and go, and the report is
-  reset. Also that a connection doesn't wait for another, that a service's last answers count, that a
-  shadow's line that's late or too long doesn't, which first lines are refused, the replies to a wrong
-  token, and timeouts and shutdown (src/main.tests).
-- Under `--resend`: that model again, the order in which the next primary is sent requests, their
-  timeouts, and that a client gets one reply to each, in order, while the primary keeps changing
-  (src/main.tests, test/load.py).
-- How much a slow service is still sent of requests that have ended, and that a newcomer gets a role
-  whose holder has hung up (src/main.tests, test/services.py).
-- Many clients, the largest lines, little memory, shadows that stop reading or flood the relay, and
-  that the counts add up in every report that's read (test/load.py).
+- **The relay as a whole** is tested on a simulated network, by examples and against a model in which
+  services come, stall and go (src/scenes/, src/main.tests). That covers the order of replies, timeouts,
+  when a newcomer gets a role, which requests are carried over and in what order, and shutdown.
+- **The details of a comparison** are tested by examples and against plain models (the other .tests
+  files in src/). Besides those named above, they are how names are spelled and cut, how long values are
+  shown, and that only noise is listed as noise.
+- **The rest of the report** is tested in both places. That covers its lines and their order, that its
+  noise counts are exact, the `writes`, `not_copied` and `used` counts, and reading `rule` and `unrule`.
+- **Load** is tested on the built program, with real sockets (test/load.py, test/services.py). Those
+  scripts use many clients, the largest lines, little memory, and services that stall or flood the relay.
+
+`stet prove` checks the proofs, and `stet test --scripts` runs all the tests.
 
 ## What's checked at run time
 An endpoint's form and the timeout are checked as they're read. Indexes, counters and the depth of
@@ -323,6 +274,23 @@ recursion keep a guard where they aren't proved safe. If one fails in a comparis
 memory, its batch is counted as `abandoned`.
 
 ## The source
-client.stet, login.stet, service.stet and operator.stet handle the connections. They share
-relay.stet, which keeps the clients' requests (calls.stet) apart from the copies (trials.stet). In the
-background, comparer.stet takes finished trials through fields.stet and compare.stet to report.stet.
+| In src/ | What it does |
+|-|-|
+| main.stet | It reads the options, starts the two listeners, and says which code may use which state. |
+| budget.stet, shutdown.stet | They set how much memory the shadow work may take, and the timing of a shutdown. |
+| protocol.stet | It reads and writes the lines. |
+| client.stet | It serves a client. |
+| login.stet, service.stet, operator.stet | The first checks a token, and hands the connection to one of the others. |
+| relay.stet | It's the state that the connections share, and routes requests and answers among the next three. |
+| seats.stet | It knows who holds each role, and when a newcomer may take over. |
+| calls.stet | It keeps the requests that clients are waiting on. |
+| trials.stet | It keeps the copied requests and their answers, until they can be compared. |
+| comparer.stet | It compares finished trials in the background, and records what it finds. |
+| compare.stet, compare_spec.stet | The first compares one request's three answers, and the second defines the terms of its claims. |
+| fields.stet | It reads an answer into fields, and names them. |
+| matching.stet, tolerance.stet | They match the items of lists for `unordered` and `key`, and compare numbers for `within`. |
+| rules.stet, rulebook.stet | The first holds one endpoint's rules, and the second all those in force, with their `used` counts. |
+| report.stet, excerpt.stet | The first groups and counts what was found, and the second shortens its examples. |
+
+A module's tests are beside it, in a .tests file. Those in src/scenes/ run the whole relay, with a file
+for each subject and their helpers in harness.tests.
