@@ -158,8 +158,6 @@ fn Walk.visit_items(edit self, a: List<Value>, b: List<Value>, c: List<Value>) {
   proved require how_at(@rules, @path) is not some(:ignore | :unordered | :key(_))
   claim has_judged_its_field(old self, self)
 
-  proof goes_on_inside(@answers, @rules, @path)
-
   // If the old copies disagree on the length, then so may the candidate.
   length = if a.size == b.size { max(a.size, c.size) } else { max(a.size, b.size) }
   prove every field: List<Step> {
@@ -192,7 +190,6 @@ fn Walk.visit_matches(edit self, how: How, a: List<Value>, b: List<Value>, c: Li
   proved require how_at(@rules, @path) == how and how is :unordered | :key(_)
   claim has_judged_its_field(old self, self)
 
-  proof goes_on_inside(@answers, @rules, @path)
   matches = matching.match_items(how, a, b, c)
   for at, item in matches {
     invariant has_only_added_findings(old self, self)
