@@ -233,9 +233,9 @@ Each proof is about one step, such as taking a request or recording an answer, f
 return. That the steps add up to a working relay is only tested. `stet prove --list-claims` prints the
 exact claims.
 
-1. **A client gets the primary's answer.** What the primary sends under a request's id becomes the reply
-   to that request and no other, byte for byte. If the primary leaves, a waiting request is carried over
-   unchanged, or else its reply is `error lost`.
+1. **A client gets the primary's answer.** What the primary sends under a waiting request's id becomes
+   the reply to that request and no other, byte for byte. If the primary leaves, a waiting request is
+   carried over unchanged, or else its reply is `error lost`.
 2. **A shadow can't change a client's reply, or get its request refused,** by joining, answering,
    staying silent or leaving. What a shadow costs in time and memory is only tested.
 3. **A write is never copied,** and it's handed over for sending at most once, even if the primary
